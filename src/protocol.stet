@@ -1,0 +1,40 @@
+// Parses a line into a request. README.md lists the commands.
+import ./chart { Depth, Point }
+import ./refusal { Refusal }
+import ./trap { TrapId }
+
+pub type Request = set(id: TrapId, at: Point, depth: Depth)
+
+type Hundredths = Decimal(2)
+
+pub fn parse(line: [u8]) -> Request {
+  text = line.utf8() else fail Refusal.unknown_command
+  match text.words().list()[..] {
+    ["SET", id, east, north, depth] =>
+      :set(parse_id(id), parse_point(east, north), parse_depth(depth))
+    ["SET", ..] => fail Refusal.bad_arguments
+    else => fail Refusal.unknown_command
+  }
+}
+
+fn parse_id(word: Str) -> TrapId { TrapId.of(word) else fail Refusal.bad_arguments }
+
+fn parse_point(east: Str, north: Str) -> Point {
+  Point { east: parse_coordinate(east), north: parse_coordinate(north) }
+}
+
+fn parse_coordinate(word: Str) -> Int {
+  coordinate = parse_centimetres(word)
+  if not -chart.max_coordinate <= coordinate <= chart.max_coordinate { fail Refusal.bad_arguments }
+  coordinate
+}
+
+fn parse_depth(word: Str) -> Depth {
+  Depth.of(parse_centimetres(word)) else fail Refusal.bad_arguments
+}
+
+// Reads a number of metres that has at most two decimal places.
+fn parse_centimetres(word: Str) -> Int {
+  metres = Hundredths.read(word) else fail Refusal.bad_arguments
+  metres.units
+}

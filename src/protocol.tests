@@ -1,0 +1,26 @@
+test "metres are read exactly, as centimetres" {
+  expect parse("SET A-7 -12.5 10000000 30.25")
+    == :set("A-7", Point { east: -1250, north: 1_000_000_000 }, 3025)
+}
+
+test "a malformed or out-of-range argument is refused" {
+  line: Str = each(
+    "SET A 0 0",
+    "SET A 0 0 30 1",
+    "SET A* 0 0 30",
+    "SET 123456789012345678901234567890123 0 0 30",
+    "SET A 10000000.01 0 30",
+    "SET A 0 -10000000.01 30",
+    "SET A 99999999999999999999 0 30",
+    "SET A 0.001 0 30",
+    "SET A NaN 0 30",
+    "SET A 0 0 0.99",
+    "SET A 0 0 1000.01",
+  )
+  expect parse(line) fails :bad_arguments
+}
+
+test "anything else isn't a command" {
+  expect parse(each("", "set A 0 0 30", "GET / HTTP/1.1")) fails :unknown_command
+  expect parse([0xff]) fails :unknown_command
+}
