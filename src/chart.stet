@@ -5,6 +5,28 @@ pub const metre = 100
 
 pub const max_coordinate = 10_000_000 * metre  // This has room for any UTM northing.
 
+// Boats, traps and buoys can drift past the edge of the chart, though never by this much.
+const margin = 100_000 * metre
+
+pub type Coordinate = Int where -max_coordinate - margin <= it <= max_coordinate + margin
+pub type Length = Int where 0 <= it <= margin
 pub type Depth = Int where 1 * metre <= it <= 1_000 * metre
 
-pub data Point { east: Int, north: Int }
+pub data Point { east: Coordinate, north: Coordinate }
+
+pub fn Point.moved(self, east: Int, north: Int) -> Point {
+  Point { east: @east + east, north: @north + north }
+}
+
+pub fn Point.distance_squared(self, other: Point) -> Int {
+  east = @east - other.east
+  north = @north - other.north
+  east * east + north * north
+}
+
+// A position that's only known to within a radius.
+pub data Circle { centre: Point, radius: Length }
+
+pub fn Circle.holds(self, point: Point) -> Bool {
+  @centre.distance_squared(point) <= @radius * @radius
+}

@@ -1,15 +1,32 @@
 // Carries out each request, and returns its reply.
 import server/rules
+import ./chart { Depth, Point }
 import ./protocol { Request }
+import ./replies
+import ./sea { Scatter }
 import ./state { database }
-import ./trap { Trap }
+import ./trap { Trap, TrapId }
+
+const traps_per_page = 100
 
 pub fn run(request: Request) -> Text {
   match request {
-    :set(id, at, depth) => {
-      trap = Trap { dropped_at: at, depth }
-      database.change(rules.no_caller(), (state, _) => state.add_trap(id, trap))
-      "OK"
-    }
+    :set(id, at, depth) => set_trap(id, at, depth)
+    :trap(id) => "OK {replies.trap_fields(id, database.state().trap(id))}"
+    :traps(after) => list_traps(after)
   }
+}
+
+fn set_trap(id: TrapId, at: Point, depth: Depth) -> Text {
+  trap = Trap.set(at, depth, Scatter.draw())
+  database.change(rules.no_caller(), (state, _) => state.add_trap(id, trap))
+  "OK"
+}
+
+fn list_traps(after: TrapId?) -> Text {
+  start: Str = if after is some(id) { id } else { "" }
+  page = database.state().traps.all().after(start).limit(traps_per_page).to_list()
+  var reply = "OK {page.size}"
+  for (id, trap) in page { reply.add("\n{replies.trap_fields(id, trap)}") }
+  reply
 }

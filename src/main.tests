@@ -18,6 +18,27 @@ fn ask(request: Str) -> Text { ask_on("chart", request) }
 
 // ## Setting traps
 
+test "a new trap is somewhere around where it was dropped" {
+  with_server(() => {
+    expect ask("SET A7 -0.5 4800120.25 60") == "OK"
+    expect ask("TRAP A7") == "OK A7 depth=60.00 east=-0.50 north=4800120.25 within=60.00"
+    expect ask("TRAP A") == "ERR unknown_trap"
+  })
+}
+
+test "traps are listed by identifier, 100 at a time" {
+  with_server(() => {
+    expect ask("TRAPS") == "OK 0"
+    for number in 100..=200 { expect ask("SET T{number} 0 0 60") == "OK" }
+
+    page = ask("TRAPS")
+    lines = page.lines()
+    expect lines[0] == "OK 100" and lines.size == 101
+    for i in 0..100 { expect lines[1 + i].starts_with("T{100 + i} ") }
+    expect ask("TRAPS T199") == "OK 1\n{ask("TRAP T200").trim_prefix("OK ")}"
+  })
+}
+
 test "a trap's identifier stays taken through a power failure" {
   with_server(() => {
     expect ask("SET A7 0 0 60") == "OK"

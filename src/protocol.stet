@@ -1,9 +1,12 @@
 // Parses a line into a request. README.md lists the commands.
-import ./chart { Depth, Point }
+import ./chart { Coordinate, Depth, Point }
 import ./refusal { Refusal }
 import ./trap { TrapId }
 
-pub type Request = set(id: TrapId, at: Point, depth: Depth)
+pub type Request =
+  | set(id: TrapId, at: Point, depth: Depth)
+  | trap(id: TrapId)
+  | traps(after: TrapId?)
 
 type Hundredths = Decimal(2)
 
@@ -12,7 +15,10 @@ pub fn parse(line: [u8]) -> Request {
   match text.words().list()[..] {
     ["SET", id, east, north, depth] =>
       :set(parse_id(id), parse_point(east, north), parse_depth(depth))
-    ["SET", ..] => fail Refusal.bad_arguments
+    ["TRAP", id] => :trap(parse_id(id))
+    ["TRAPS"] => :traps(none)
+    ["TRAPS", after] => :traps(parse_id(after))
+    ["SET" | "TRAP" | "TRAPS", ..] => fail Refusal.bad_arguments
     else => fail Refusal.unknown_command
   }
 }
@@ -23,7 +29,7 @@ fn parse_point(east: Str, north: Str) -> Point {
   Point { east: parse_coordinate(east), north: parse_coordinate(north) }
 }
 
-fn parse_coordinate(word: Str) -> Int {
+fn parse_coordinate(word: Str) -> Coordinate {
   coordinate = parse_centimetres(word)
   if not -chart.max_coordinate <= coordinate <= chart.max_coordinate { fail Refusal.bad_arguments }
   coordinate

@@ -2,5 +2,6 @@
 pub type Refusal =
   | unknown_command
   | bad_arguments  // There are too many or too few, or one is malformed or out of range.
+  | unknown_trap
   | trap_exists
   | too_many_traps

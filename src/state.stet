@@ -20,6 +20,8 @@ pub State is saved_state.Stored {
   }
 }
 
+pub fn State.trap(self, id: TrapId) -> Trap { @traps.get(id) else fail Refusal.unknown_trap }
+
 pub fn State.add_trap(edit self, id: TrapId, take trap: Trap) {
   if @traps.has(id) { fail Refusal.trap_exists }
   if @traps.size() >= max_traps { fail Refusal.too_many_traps }

@@ -1,0 +1,15 @@
+// Writes the fields of a reply. Lengths go out in metres.
+import ./chart { Circle }
+import ./trap { Trap, TrapId }
+
+type Metres = Decimal(2)
+
+fn metres(centimetres: Int) -> Metres { Metres.units(centimetres) }
+
+fn circle(area: Circle) -> Text {
+  "east={metres(area.centre.east)} north={metres(area.centre.north)} within={metres(area.radius)}"
+}
+
+pub fn trap_fields(id: TrapId, trap: Trap) -> Text {
+  "{id} depth={metres(trap.depth())} {circle(trap.fix)}"
+}
