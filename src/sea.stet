@@ -1,6 +1,9 @@
-// The simulation of what's under water.
+// The simulation of what's under water: where a trap really lands, and how sound gets there and
+// back. Chance comes in as arguments, so each rule here holds for any luck.
 import server/store
 import ./chart { Circle, Depth, Length, Point, metre }
+
+// ## Traps
 
 // A trap as it really is. The deck unit doesn't get to see its position.
 pub type Gear { pub readonly position: Point, pub readonly depth: Depth }
@@ -38,4 +41,68 @@ fn stray_by(stray: Stray, radius: Length) -> Int {
   distance = radius * stray / 1000
   prove 10 * distance.abs() <= 7 * radius
   distance
+}
+
+// ## Sound
+
+pub const max_range = 3_000 * metre
+const fade_distance = 1_500 * metre  // Over this last stretch of the range, sound fades to nothing.
+
+pub const reply_delay = 250ms  // A trap lets the call's own echoes die down before it answers.
+
+pub type Percent = Int where 0 <= it <= 100
+pub type Roll = Int where 0 <= it <= 99
+pub type SoundSpeed = Int where 1497 <= it <= 1503  // In metres a second.
+pub type Jitter = Int where -500 <= it <= 500       // In microseconds.
+
+// How many calls and replies are lost, even at close range.
+pub data Noise { call_loss: Percent, reply_loss: Percent }
+
+// One call from the boat, with all the luck that it and its reply will have.
+pub data Call {
+  from: Point,
+  noise: Noise,
+  call_roll: Roll,
+  reply_roll: Roll,
+  sound_speed: SoundSpeed,
+  jitter: Jitter,
+}
+
+pub fn Call.draw(from: Point, noise: Noise) -> Call {
+  Call {
+    from,
+    noise,
+    call_roll: Random.below(100),
+    reply_roll: Random.below(100),
+    sound_speed: 1497 + Random.below(7),
+    jitter: Random.below(1001) - 500,
+  }
+}
+
+// A trap's reply, as the boat hears it.
+pub data Echo { round_trip: Duration }
+
+// The straight distance through the water, rounded down.
+fn Gear.distance_from(self, boat: Point) -> Int {
+  (boat.distance_squared(@position) + @depth * @depth).isqrt()
+}
+
+fn gets_through(distance: Int, loss: Percent, roll: Roll) -> Bool {
+  strength = min(max_range - distance, fade_distance)
+  roll * fade_distance < (100 - loss) * strength
+}
+
+fn Gear.hears(self, call: Call) -> Bool {
+  gets_through(@distance_from(call.from), call.noise.call_loss, call.call_roll)
+}
+
+// Returns none if the call or its reply is lost. The boat can't tell which.
+pub fn Gear.echo(self, call: Call) -> Echo? {
+  distance = @distance_from(call.from)
+  if not @hears(call) or not gets_through(distance, call.noise.reply_loss, call.reply_roll) {
+    return none
+  }
+
+  travel_micros = 2 * distance * 1_000_000 / (call.sound_speed * metre)
+  Echo { round_trip: reply_delay + 1us * (travel_micros + call.jitter) }
 }
