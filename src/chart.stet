@@ -14,6 +14,10 @@ pub type Depth = Int where 1 * metre <= it <= 1_000 * metre
 
 pub data Point { east: Coordinate, north: Coordinate }
 
+pub type Speed = Int where -20 * metre <= it <= 20 * metre  // A second, along one axis.
+
+pub data Velocity { east: Speed, north: Speed }
+
 pub fn Point.moved(self, east: Int, north: Int) -> Point {
   Point { east: @east + east, north: @north + north }
 }

@@ -1,6 +1,8 @@
 // Carries out each request, and returns its reply.
+import shared_state
 import server/rules
 import ./chart { Depth, Point }
+import ./deck { SharedDeck }
 import ./protocol { Request }
 import ./replies
 import ./sea { Scatter }
@@ -11,6 +13,10 @@ const traps_per_page = 100
 
 pub fn run(request: Request) -> Text {
   match request {
+    :boat(boat) => {
+      shared_state.change(SharedDeck, (unit, _) => unit.report_boat(boat, Clock.monotonic()))
+      "OK"
+    }
     :set(id, at, depth) => set_trap(id, at, depth)
     :trap(id) => "OK {replies.trap_fields(id, database.state().trap(id))}"
     :traps(after) => list_traps(after)

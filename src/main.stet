@@ -6,6 +6,7 @@ import system
 import tasks
 import server/listener
 import server/saved_state
+import ./deck { SharedDeck }
 import ./state { database }
 import ./talk
 
@@ -32,7 +33,7 @@ fn main() {
   system.private_file_modes()  // so that this machine's other users can't read where the traps are
   options = cli.read<Options>("deck-unit")
   data: Path = options.data?.path() else "data"
-  with saved_state.Store = database.open_in(data, saved_state.Options {}) {
+  with saved_state.Store = database.open_in(data, saved_state.Options {}), SharedDeck = deck.new() {
     database.upkeep().run(() => run_listener(options.listen))
   }
 }

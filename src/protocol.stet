@@ -1,9 +1,11 @@
 // Parses a line into a request. README.md lists the commands.
-import ./chart { Coordinate, Depth, Point }
+import ./boat { Boat }
+import ./chart { Coordinate, Depth, Point, Speed, Velocity }
 import ./refusal { Refusal }
 import ./trap { TrapId }
 
 pub type Request =
+  | boat(Boat)
   | set(id: TrapId, at: Point, depth: Depth)
   | trap(id: TrapId)
   | traps(after: TrapId?)
@@ -13,12 +15,16 @@ type Hundredths = Decimal(2)
 pub fn parse(line: [u8]) -> Request {
   text = line.utf8() else fail Refusal.unknown_command
   match text.words().list()[..] {
+    ["BOAT", east, north, east_speed, north_speed] => :boat(Boat {
+      position: parse_point(east, north),
+      velocity: parse_velocity(east_speed, north_speed),
+    })
     ["SET", id, east, north, depth] =>
       :set(parse_id(id), parse_point(east, north), parse_depth(depth))
     ["TRAP", id] => :trap(parse_id(id))
     ["TRAPS"] => :traps(none)
     ["TRAPS", after] => :traps(parse_id(after))
-    ["SET" | "TRAP" | "TRAPS", ..] => fail Refusal.bad_arguments
+    ["BOAT" | "SET" | "TRAP" | "TRAPS", ..] => fail Refusal.bad_arguments
     else => fail Refusal.unknown_command
   }
 }
@@ -33,6 +39,14 @@ fn parse_coordinate(word: Str) -> Coordinate {
   coordinate = parse_centimetres(word)
   if not -chart.max_coordinate <= coordinate <= chart.max_coordinate { fail Refusal.bad_arguments }
   coordinate
+}
+
+fn parse_velocity(east: Str, north: Str) -> Velocity {
+  Velocity { east: parse_speed(east), north: parse_speed(north) }
+}
+
+fn parse_speed(word: Str) -> Speed {
+  Speed.of(parse_centimetres(word)) else fail Refusal.bad_arguments
 }
 
 fn parse_depth(word: Str) -> Depth {

@@ -1,10 +1,17 @@
 test "metres are read exactly, as centimetres" {
   expect parse("SET A-7 -12.5 10000000 30.25")
     == :set("A-7", Point { east: -1250, north: 1_000_000_000 }, 3025)
+  expect parse("BOAT 1 2 -0.03 20") == :boat(Boat {
+    position: Point { east: 100, north: 200 },
+    velocity: Velocity { east: -3, north: 2000 },
+  })
 }
 
 test "a malformed or out-of-range argument is refused" {
   line: Str = each(
+    "BOAT 0 0",
+    "BOAT 0 0 20.01 0",
+    "BOAT 0 0 0 -20.01",
     "SET A 0 0",
     "SET A 0 0 30 1",
     "SET A* 0 0 30",

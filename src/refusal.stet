@@ -5,3 +5,4 @@ pub type Refusal =
   | unknown_trap
   | trap_exists
   | too_many_traps
+  | boat_unknown  // There has been no BOAT lately.
