@@ -1,23 +1,28 @@
 // Carries out each request, and returns its reply.
 import shared_state
 import server/rules
+import ./acoustics
 import ./chart { Depth, Point }
 import ./deck { SharedDeck }
 import ./protocol { Request }
 import ./replies
-import ./sea { Scatter }
+import ./sea { Noise, Scatter }
 import ./state { database }
 import ./trap { Trap, TrapId }
 
 const traps_per_page = 100
 
-pub fn run(request: Request) -> Text {
+pub fn run(request: Request, noise: Noise) -> Text {
   match request {
     :boat(boat) => {
       shared_state.change(SharedDeck, (unit, _) => unit.report_boat(boat, Clock.monotonic()))
       "OK"
     }
     :set(id, at, depth) => set_trap(id, at, depth)
+    :ping(id) => {
+      range = acoustics.ping(id, noise) else return "SILENT {id}"
+      "OK {id} range={replies.metres(range.distance)}"
+    }
     :trap(id) => "OK {replies.trap_fields(id, database.state().trap(id))}"
     :traps(after) => list_traps(after)
   }

@@ -18,7 +18,7 @@ fn if_fresh<T: Copy>(told: Told<T>?, lifetime: Duration, now: MonotonicTime) -> 
   if told is some(latest) and now - latest.at <= lifetime { latest } else { none }
 }
 
-pub type Deck { boat_report: Told<Boat>? = none }
+pub type Deck { boat_report: Told<Boat>? = none, is_transducer_taken: Bool = false }
 
 pub fn Deck.report_boat(edit self, boat: Boat, now: MonotonicTime) {
   @boat_report = Told { value: boat, at: now }
@@ -28,4 +28,22 @@ pub fn Deck.report_boat(edit self, boat: Boat, now: MonotonicTime) {
 pub fn Deck.boat(self, now: MonotonicTime) -> Boat {
   report = if_fresh(@boat_report, boat_lifetime, now) else fail Refusal.boat_unknown
   report.value.after(now - report.at)
+}
+
+// ## The transducer
+
+// The right to make sound. There's one at a time, or nobody could tell which call an echo answers.
+pub unique type Transducer {} cleanup free_transducer()
+
+pub fn take_transducer() -> Transducer {
+  shared_state.change(SharedDeck, (deck, _) => {
+    if deck.is_transducer_taken { fail Refusal.busy }
+    deck.is_transducer_taken = true
+  })
+
+  Transducer {}
+}
+
+fn free_transducer() {
+  shared_state.change(SharedDeck, (deck, _) => { deck.is_transducer_taken = false })
 }

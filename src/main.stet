@@ -7,21 +7,24 @@ import tasks
 import server/listener
 import server/saved_state
 import ./deck { SharedDeck }
+import ./sea { Noise, Percent }
 import ./state { database }
 import ./talk
 
 data Options is cli.Cli {
-  listen: net.Address,  // where the chart app connects
-  data: cli.File?,      // the folder that holds the traps (data by default)
+  listen: net.Address,       // where the chart app connects
+  data: cli.File?,           // the folder that holds the traps (data by default)
+  call_loss: Percent = 10,   // the percentage of calls that never reach their trap
+  reply_loss: Percent = 10,  // the percentage of replies that never reach the boat
 }
 
-fn run_listener(address: net.Address) {
+fn run_listener(address: net.Address, noise: Noise) {
   has_listened = listener.serve(
     address.host,
     address.port,
     talk.options,
     port => Console.line("listening on {address.line_with_port(port)}"),
-    connection => talk.handle_connection(edit connection),
+    connection => talk.handle_connection(edit connection, noise),
     talk.send_goodbye,
   )
   if not has_listened { tasks.quit(1) }
@@ -33,7 +36,8 @@ fn main() {
   system.private_file_modes()  // so that this machine's other users can't read where the traps are
   options = cli.read<Options>("deck-unit")
   data: Path = options.data?.path() else "data"
+  noise = Noise { call_loss: options.call_loss, reply_loss: options.reply_loss }
   with saved_state.Store = database.open_in(data, saved_state.Options {}), SharedDeck = deck.new() {
-    database.upkeep().run(() => run_listener(options.listen))
+    database.upkeep().run(() => run_listener(options.listen, noise))
   }
 }

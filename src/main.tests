@@ -1,12 +1,17 @@
 // These tests run the real main on a simulated network, disk and clock.
 import tasks
-import server/scenarios { power_loss, set_disk_fault, start, write_bytes }
+import server/scenarios {
+  checkpoint, close, power_loss, send_sigterm, set_disk_fault, start, wait, write_bytes,
+}
 
 with scenarios
 
-fn with_server(scenario: fn()) {
-  scenarios.run(main, settings: ["--listen", "127.0.0.1:8090"], scenario)
+fn flags(call_loss: Int = 0, reply_loss: Int = 0) -> List<Text> {
+  ["--listen", "127.0.0.1:8090", "--call-loss", "{call_loss}", "--reply-loss", "{reply_loss}"]
 }
+
+// The water is quiet, unless a test starts the server again with other flags.
+fn with_server(scenario: fn()) { scenarios.run(main, settings: flags(), scenario) }
 
 // Sends a request on the named connection, which stays open. Returns the reply, which is empty if
 // there wasn't one.
@@ -15,6 +20,16 @@ fn ask_on(connection: Str, request: Str) -> Text {
 }
 
 fn ask(request: Str) -> Text { ask_on("chart", request) }
+
+fn ask_all(requests: [Str]) {
+  for request in requests { expect ask(request).starts_with("OK") }
+}
+
+// Returns the number in a reply's `name=number`.
+fn field(reply: Str, name: Str) -> F64 {
+  word = reply.words().first_where(word => word.starts_with("{name}=")) else panic("no such field")
+  word.trim_prefix("{name}=").to_float() else panic("not a number")
+}
 
 // ## Setting traps
 
@@ -72,5 +87,82 @@ test "a line that isn't a command closes the connection, and the lines after it 
     expect ask_on("rambler", "x".repeat(300)) == "ERR line_too_long"
     expect ask("SET A7 0 0") == "ERR bad_arguments"
     expect ask("SET A7 0 0 60") == "OK"
+  })
+}
+
+// ## Pinging
+
+// Returns the reply, and how many milliseconds longer it took than one that's sent at once. The
+// difference leaves out the time that write_bytes spends waiting for more.
+fn ask_timed(request: Str) -> (Text, Int) {
+  first = checkpoint().at
+  _ = ask("TRAPS")
+  second = checkpoint().at
+  reply = ask(request)
+  (reply, (checkpoint().at - second) - (second - first))
+}
+
+test "a ping takes as long as sound does" {
+  with_server(() => {
+    ask_all(["SET A7 0 0 20", "BOAT 1200 0 0 0"])
+    (reply, elapsed_ms) = ask_timed("PING A7")
+    expect 1165.0 < field(reply, "range") < 1235.0
+    expect (F64(elapsed_ms) - 250.0 - field(reply, "range") / 0.75).abs() < 5.0
+  })
+}
+
+test "a trap that's out of range, or drowned out, is silent for five seconds" {
+  with_server(() => {
+    (east, call_loss, reply_loss) = each((3100, 0, 0), (0, 100, 0), (0, 0, 100))
+    start(flags(call_loss, reply_loss))
+    ask_all(["SET A7 0 0 20", "BOAT {east} 0 0 0"])
+    (reply, elapsed_ms) = ask_timed("PING A7")
+    expect reply == "SILENT A7" and 5000 <= elapsed_ms < 5005
+  })
+}
+
+test "a ping needs a trap and a recent position" {
+  with_server(() => {
+    ask_all(["SET A7 0 0 20"])
+    expect ask("PING A7") == "ERR boat_unknown"
+    ask_all(["BOAT 0 0 0 0"])
+    expect ask("PING A8") == "ERR unknown_trap"
+    ask_all(["PING A7"])
+    wait(30s)
+    expect ask("PING A7") == "ERR boat_unknown"
+  })
+}
+
+test "of three clients that ping at once, two are told that the unit is busy" {
+  with_server(() => {
+    ask_all(["SET A7 0 0 20", "BOAT 1000 0 0 0"])
+    replies = simulate(only: [], () => tasks.map_index(3, i => ask_on("app-{i}", "PING A7")))
+    expect replies.count(reply => reply == "ERR busy") == 2
+    expect replies.count(reply => reply.starts_with("OK A7 ")) == 1
+  })
+}
+
+test "a ping holds up no other command, and its client can leave without jamming the unit" {
+  with_server(() => {
+    ask_all(["SET A7 0 0 20", "BOAT 5000 0 0 0"])
+    _ = write_bytes("leaver", "PING A7\n", 1s)
+    close("leaver")
+    ask_all(["BOAT 0 0 0 0", "TRAP A7"])
+    wait(4s)
+    ask_all(["PING A7"])
+  })
+}
+
+test "a shutdown waits for a ping that has begun" {
+  with_server(() => {
+    ask_all(["SET A7 0 0 20", "BOAT 5000 0 0 0"])
+    (reply, _) = tasks.all(
+      () => ask("PING A7"),
+      () => {
+        wait(100ms)
+        send_sigterm()
+      },
+    )
+    expect reply == "SILENT A7"
   })
 }

@@ -7,6 +7,7 @@ import ./trap { TrapId }
 pub type Request =
   | boat(Boat)
   | set(id: TrapId, at: Point, depth: Depth)
+  | ping(id: TrapId)
   | trap(id: TrapId)
   | traps(after: TrapId?)
 
@@ -21,10 +22,11 @@ pub fn parse(line: [u8]) -> Request {
     })
     ["SET", id, east, north, depth] =>
       :set(parse_id(id), parse_point(east, north), parse_depth(depth))
+    ["PING", id] => :ping(parse_id(id))
     ["TRAP", id] => :trap(parse_id(id))
     ["TRAPS"] => :traps(none)
     ["TRAPS", after] => :traps(parse_id(after))
-    ["BOAT" | "SET" | "TRAP" | "TRAPS", ..] => fail Refusal.bad_arguments
+    ["BOAT" | "SET" | "PING" | "TRAP" | "TRAPS", ..] => fail Refusal.bad_arguments
     else => fail Refusal.unknown_command
   }
 }

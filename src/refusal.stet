@@ -6,3 +6,4 @@ pub type Refusal =
   | trap_exists
   | too_many_traps
   | boat_unknown  // There has been no BOAT lately.
+  | busy          // The unit is listening for the answer to another client's call.

@@ -2,9 +2,9 @@
 import ./chart { Circle }
 import ./trap { Trap, TrapId }
 
-type Metres = Decimal(2)
+pub type Metres = Decimal(2)
 
-fn metres(centimetres: Int) -> Metres { Metres.units(centimetres) }
+pub fn metres(centimetres: Int) -> Metres { Metres.units(centimetres) }
 
 fn circle(area: Circle) -> Text {
   "east={metres(area.centre.east)} north={metres(area.centre.north)} within={metres(area.radius)}"

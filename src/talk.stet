@@ -5,20 +5,22 @@ import server/listener
 import ./commands
 import ./protocol
 import ./refusal { Refusal }
+import ./sea { Noise }
 
 const max_line_size = 256
 
 pub const options: listener.Options = listener.Options {
   idle_timeout: 30m,
   request_read_timeout: 30s,
-  shutdown_timeout: 4s,
+  drain_timeout: 6s,  // A call that is under way has time to be answered.
+  shutdown_timeout: 10s,
 }
 
-pub fn handle_connection(edit connection: listener.Connection) {
+pub fn handle_connection(edit connection: listener.Connection, noise: Noise) {
   loop {
     connection.mark_idle()  // A shutdown doesn't wait for a connection that is between requests.
     line = connection.read_line(max_line_size)
-    reply = commands.run(protocol.parse(line)) catch e {
+    reply = commands.run(protocol.parse(line), noise) catch e {
       match e {
         // The client may be speaking another protocol, so its later lines mustn't run as commands.
         Refusal(:unknown_command) => return connection.send("ERR unknown_command\n")

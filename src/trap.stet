@@ -1,7 +1,7 @@
 // One trap, and what the deck unit knows about it.
 import server/store
 import ./chart { Circle, Depth, Point }
-import ./sea { Gear, Scatter }
+import ./sea { Call, Echo, Gear, Scatter }
 
 // Identifiers are compared exactly, so "a7", "A7" and "A07" are three different traps.
 pub type TrapId = Text where is_identifier(it)
@@ -25,3 +25,5 @@ pub fn Trap.set(at: Point, depth: Depth, scatter: Scatter) -> Trap {
 
 // The deck unit knows this from the boat's sounder, when the trap is set.
 pub fn Trap.depth(self) -> Depth { @gear.depth }
+
+pub fn Trap.echo(self, call: Call) -> Echo? { @gear.echo(call) }
