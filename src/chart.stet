@@ -34,3 +34,8 @@ pub data Circle { centre: Point, radius: Length }
 pub fn Circle.holds(self, point: Point) -> Bool {
   @centre.distance_squared(point) <= @radius * @radius
 }
+
+pub proof fn square_grows(small: Int, large: Int) {
+  require small.abs() <= large.abs()
+  claim small * small <= large * large
+}
