@@ -20,8 +20,8 @@ pub fn run(request: Request, noise: Noise) -> Text {
     }
     :set(id, at, depth) => set_trap(id, at, depth)
     :ping(id) => {
-      range = acoustics.ping(id, noise) else return "SILENT {id}"
-      "OK {id} range={replies.metres(range.distance)}"
+      contact = acoustics.ping(id, noise) else return "SILENT {id}"
+      "OK {replies.trap_fields(id, contact.trap)} range={replies.metres(contact.range.distance)}"
     }
     :trap(id) => "OK {replies.trap_fields(id, database.state().trap(id))}"
     :traps(after) => list_traps(after)

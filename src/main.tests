@@ -36,7 +36,7 @@ fn field(reply: Str, name: Str) -> F64 {
 test "a new trap is somewhere around where it was dropped" {
   with_server(() => {
     expect ask("SET A7 -0.5 4800120.25 60") == "OK"
-    expect ask("TRAP A7") == "OK A7 depth=60.00 east=-0.50 north=4800120.25 within=60.00"
+    expect ask("TRAP A7") == "OK A7 depth=60.00 pings=0 east=-0.50 north=4800120.25 within=60.00"
     expect ask("TRAP A") == "ERR unknown_trap"
   })
 }
@@ -118,6 +118,19 @@ test "a trap that's out of range, or drowned out, is silent for five seconds" {
     ask_all(["SET A7 0 0 20", "BOAT {east} 0 0 0"])
     (reply, elapsed_ms) = ask_timed("PING A7")
     expect reply == "SILENT A7" and 5000 <= elapsed_ms < 5005
+  })
+}
+
+test "pings from around a trap narrow down its position, which is saved" {
+  with_server(() => {
+    ask_all(["SET A7 0 0 60", "BOAT -200 0 0 0", "PING A7", "BOAT 200 0 0 0", "PING A7"])
+    ask_all(["BOAT 0 200 0 0"])
+    reply = ask("PING A7")
+    expect field(reply, "pings") == 3.0 and field(reply, "within") < 3.0
+
+    power_loss()
+    start([])
+    expect ask_on("later", "TRAP A7") == reply.cut_text(" range=").0
   })
 }
 

@@ -11,5 +11,5 @@ fn circle(area: Circle) -> Text {
 }
 
 pub fn trap_fields(id: TrapId, trap: Trap) -> Text {
-  "{id} depth={metres(trap.depth())} {circle(trap.fix)}"
+  "{id} depth={metres(trap.depth())} pings={trap.answers} {circle(trap.fix)}"
 }

@@ -83,7 +83,7 @@ pub fn Call.draw(from: Point, noise: Noise) -> Call {
 pub data Echo { round_trip: Duration }
 
 // The straight distance through the water, rounded down.
-fn Gear.distance_from(self, boat: Point) -> Int {
+pub fn Gear.distance_from(self, boat: Point) -> Int {
   (boat.distance_squared(@position) + @depth * @depth).isqrt()
 }
 
@@ -98,11 +98,25 @@ fn Gear.hears(self, call: Call) -> Bool {
 
 // Returns none if the call or its reply is lost. The boat can't tell which.
 pub fn Gear.echo(self, call: Call) -> Echo? {
+  claim if result is some(echo) { could_take(echo.round_trip, @distance_from(call.from)) }
+
   distance = @distance_from(call.from)
   if not @hears(call) or not gets_through(distance, call.noise.reply_loss, call.reply_roll) {
     return none
   }
 
-  travel_micros = 2 * distance * 1_000_000 / (call.sound_speed * metre)
-  Echo { round_trip: reply_delay + 1us * (travel_micros + call.jitter) }
+  Echo { round_trip: reply_delay + 1us * (travel_micros(distance, call.sound_speed) + call.jitter) }
+}
+
+// Whether an echo from this far away could take this long, with any sound speed and jitter.
+pub spec fn could_take(round_trip: Duration, distance: Int) -> Bool {
+  travel = round_trip.micros() - reply_delay.micros()
+  0 <= distance < max_range and (travel - 500) * 1497 <= distance * 20_000 < (travel + 501) * 1503
+}
+
+// How long sound takes to go this far and back.
+fn travel_micros(distance: Length, speed: SoundSpeed) -> Int {
+  claim result * 1497 <= distance * 20_000 < (result + 1) * 1503
+
+  2 * distance * 1_000_000 / (speed * metre)
 }

@@ -1,7 +1,9 @@
 // The traps, which are saved to disk.
 import server/saved_state
 import server/store
+import ./ranging { Range }
 import ./refusal { Refusal }
+import ./sea { Call }
 import ./trap { Trap, TrapId }
 
 const max_traps = 10_000
@@ -20,7 +22,16 @@ pub State is saved_state.Stored {
   }
 }
 
+// An answer that was heard, and what's known of its trap as a result.
+pub data Contact { range: Range, trap: Trap }
+
 pub fn State.trap(self, id: TrapId) -> Trap { @traps.get(id) else fail Refusal.unknown_trap }
+
+pub fn State.hear(edit self, id: TrapId, call: Call) -> Contact? {
+  edit trap = @traps.get_to_edit(id) else fail Refusal.unknown_trap
+  range = try trap.hear(call)
+  Contact { range, trap }
+}
 
 pub fn State.add_trap(edit self, id: TrapId, take trap: Trap) {
   if @traps.has(id) { fail Refusal.trap_exists }

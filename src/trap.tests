@@ -1,0 +1,45 @@
+import ./chart { metre }
+import ./helpers { at, clear_call }
+import ./sea { Jitter, SoundSpeed }
+
+// This one lands 30 m east and 15 m south of where it was dropped.
+fn new_trap() -> Trap {
+  Trap.set(at(0, 0), 60 * metre, Scatter { east: 500, north: -250 })
+}
+
+fn Trap.ping_from(edit self, places: [Point]) {
+  for place in places { expect @hear(clear_call(place)) is not none }
+}
+
+test "three pings from around a trap find it" {
+  var trap = new_trap()
+  trap.ping_from([at(-200, 0), at(200, 0), at(0, 200)])
+  expect trap.fix.holds(at(30, -15)) and trap.fix.radius < 3 * metre and trap.answers == 3
+}
+
+test "pings from one spot don't, however many there are" {
+  var trap = new_trap()
+  trap.ping_from(List.filled(40, at(300, 0)))
+  expect trap.fix.radius > 50 * metre
+}
+
+test "a good position outlasts the ranges that gave it" {
+  var trap = new_trap()
+  trap.ping_from([at(-200, 0), at(200, 0), at(0, 200)] + List.filled(40, at(1_000, 0)))
+  expect trap.fix.radius < 3 * metre and trap.ranges.size == 16
+}
+
+test "with any luck and at any depth, a survey gets within 10 m of the trap" (
+  depth: Depth,
+  scatter: Scatter,
+  luck: [(SoundSpeed, Jitter); 4],
+) {
+  var trap = Trap.set(at(0, 0), depth, scatter)
+  reach = 100 + depth / metre * 7 / 10
+  for i, place in [at(-reach, 0), at(0, reach), at(reach, 0), at(0, -reach)] {
+    _ = trap.hear(Call { ..clear_call(place), sound_speed: luck[i].0, jitter: luck[i].1 })
+    expect trap.fix.holds(trap.gear.position)
+  }
+
+  expect trap.fix.radius <= 10 * metre
+}
