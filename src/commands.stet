@@ -2,6 +2,7 @@
 import shared_state
 import server/rules
 import ./acoustics
+import ./buoy
 import ./chart { Depth, Point }
 import ./deck { SharedDeck }
 import ./protocol { Request }
@@ -18,6 +19,10 @@ pub fn run(request: Request, noise: Noise) -> Text {
       shared_state.change(SharedDeck, (unit, _) => unit.report_boat(boat, Clock.monotonic()))
       "OK"
     }
+    :current(current) => {
+      shared_state.change(SharedDeck, (unit, _) => unit.report_current(current, Clock.monotonic()))
+      "OK"
+    }
     :set(id, at, depth) => set_trap(id, at, depth)
     :ping(id) => {
       contact = acoustics.ping(id, noise) else return "SILENT {id}"
@@ -25,6 +30,7 @@ pub fn run(request: Request, noise: Noise) -> Text {
     }
     :trap(id) => "OK {replies.trap_fields(id, database.state().trap(id))}"
     :traps(after) => list_traps(after)
+    :buoy(id) => forecast_buoy(id)
   }
 }
 
@@ -40,4 +46,10 @@ fn list_traps(after: TrapId?) -> Text {
   var reply = "OK {page.size}"
   for (id, trap) in page { reply.add("\n{replies.trap_fields(id, trap)}") }
   reply
+}
+
+fn forecast_buoy(id: TrapId) -> Text {
+  trap = database.state().trap(id)
+  current = shared_state.read(SharedDeck, unit => unit.current(Clock.monotonic()))
+  "OK {replies.buoy_fields(id, buoy.forecast(trap.fix, trap.depth(), current))}"
 }

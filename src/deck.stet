@@ -2,9 +2,11 @@
 // be out of date after a restart.
 import shared_state { SharedState }
 import ./boat { Boat }
+import ./chart { Velocity }
 import ./refusal { Refusal }
 
 const boat_lifetime = 30s
+const current_lifetime = 30m  // The tide turns.
 
 pub shared port SharedDeck = SharedState<Deck>
 
@@ -18,7 +20,11 @@ fn if_fresh<T: Copy>(told: Told<T>?, lifetime: Duration, now: MonotonicTime) -> 
   if told is some(latest) and now - latest.at <= lifetime { latest } else { none }
 }
 
-pub type Deck { boat_report: Told<Boat>? = none, is_transducer_taken: Bool = false }
+pub type Deck {
+  boat_report: Told<Boat>? = none,
+  current_report: Told<Velocity>? = none,
+  is_transducer_taken: Bool = false,
+}
 
 pub fn Deck.report_boat(edit self, boat: Boat, now: MonotonicTime) {
   @boat_report = Told { value: boat, at: now }
@@ -28,6 +34,14 @@ pub fn Deck.report_boat(edit self, boat: Boat, now: MonotonicTime) {
 pub fn Deck.boat(self, now: MonotonicTime) -> Boat {
   report = if_fresh(@boat_report, boat_lifetime, now) else fail Refusal.boat_unknown
   report.value.after(now - report.at)
+}
+
+pub fn Deck.report_current(edit self, current: Velocity, now: MonotonicTime) {
+  @current_report = Told { value: current, at: now }
+}
+
+pub fn Deck.current(self, now: MonotonicTime) -> Velocity {
+  if_fresh(@current_report, current_lifetime, now)?.value else fail Refusal.current_unknown
 }
 
 // ## The transducer

@@ -1,4 +1,3 @@
-import ./chart { Velocity }
 import ./helpers { at }
 
 test "the boat holds its course between reports, and is unknown after 30 seconds" {

@@ -179,3 +179,19 @@ test "a shutdown waits for a ping that has begun" {
     expect reply == "SILENT A7"
   })
 }
+
+// ## Buoys
+
+test "a buoy's forecast follows the current, for 30 minutes after that's given" {
+  with_server(() => {
+    ask_all(["SET A7 0 0 60"])
+    expect ask("BUOY A7") == "ERR current_unknown"
+    ask_all(["CURRENT 0.3 -0.4"])
+    expect ask("BUOY A7") == "OK A7 east=18.00 north=-24.00 within=66.00 rise=60.00"
+    expect ask("BUOY A8") == "ERR unknown_trap"
+    wait(29m, jumps: 10)
+    ask_all(["BUOY A7"])
+    wait(1m)
+    expect ask("BUOY A7") == "ERR current_unknown"
+  })
+}

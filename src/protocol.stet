@@ -6,10 +6,12 @@ import ./trap { TrapId }
 
 pub type Request =
   | boat(Boat)
+  | current(Velocity)
   | set(id: TrapId, at: Point, depth: Depth)
   | ping(id: TrapId)
   | trap(id: TrapId)
   | traps(after: TrapId?)
+  | buoy(id: TrapId)
 
 type Hundredths = Decimal(2)
 
@@ -20,15 +22,21 @@ pub fn parse(line: [u8]) -> Request {
       position: parse_point(east, north),
       velocity: parse_velocity(east_speed, north_speed),
     })
+    ["CURRENT", east, north] => :current(parse_velocity(east, north))
     ["SET", id, east, north, depth] =>
       :set(parse_id(id), parse_point(east, north), parse_depth(depth))
     ["PING", id] => :ping(parse_id(id))
     ["TRAP", id] => :trap(parse_id(id))
     ["TRAPS"] => :traps(none)
     ["TRAPS", after] => :traps(parse_id(after))
-    ["BOAT" | "SET" | "PING" | "TRAP" | "TRAPS", ..] => fail Refusal.bad_arguments
+    ["BUOY", id] => :buoy(parse_id(id))
+    [word, ..] if is_command(word) => fail Refusal.bad_arguments
     else => fail Refusal.unknown_command
   }
+}
+
+fn is_command(word: Str) -> Bool {
+  word is "BOAT" | "CURRENT" | "SET" | "PING" | "TRAP" | "TRAPS" | "BUOY"
 }
 
 fn parse_id(word: Str) -> TrapId { TrapId.of(word) else fail Refusal.bad_arguments }

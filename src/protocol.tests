@@ -12,6 +12,9 @@ test "a malformed or out-of-range argument is refused" {
     "BOAT 0 0",
     "BOAT 0 0 20.01 0",
     "BOAT 0 0 0 -20.01",
+    "CURRENT 1",
+    "CURRENT 21 0",
+    "BUOY",
     "SET A 0 0",
     "SET A 0 0 30 1",
     "SET A* 0 0 30",

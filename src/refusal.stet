@@ -5,5 +5,6 @@ pub type Refusal =
   | unknown_trap
   | trap_exists
   | too_many_traps
-  | boat_unknown  // There has been no BOAT lately.
-  | busy          // The unit is listening for the answer to another client's call.
+  | boat_unknown     // There has been no BOAT lately.
+  | current_unknown  // There has been no CURRENT lately.
+  | busy             // The unit is listening for the answer to another client's call.

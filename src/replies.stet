@@ -1,4 +1,5 @@
 // Writes the fields of a reply. Lengths go out in metres.
+import ./buoy { Surfacing }
 import ./chart { Circle }
 import ./trap { Trap, TrapId }
 
@@ -12,4 +13,8 @@ fn circle(area: Circle) -> Text {
 
 pub fn trap_fields(id: TrapId, trap: Trap) -> Text {
   "{id} depth={metres(trap.depth())} pings={trap.answers} {circle(trap.fix)}"
+}
+
+pub fn buoy_fields(id: TrapId, surfacing: Surfacing) -> Text {
+  "{id} {circle(surfacing.area)} rise={surfacing.rise_time.float_seconds().to_fixed(2)}"
 }
