@@ -1,5 +1,5 @@
 // Where the boat is, and where it's heading.
-import ./chart { Point, Velocity }
+import ./chart { Length, Point, Velocity }
 
 pub data Boat { position: Point, velocity: Velocity }
 
@@ -8,4 +8,100 @@ pub fn Boat.after(self, time: Duration) -> Boat {
   east = @velocity.east * time.ms() / 1000
   north = @velocity.north * time.ms() / 1000
   Boat { position: @position.moved(east, north), velocity: @velocity }
+}
+
+// Whether the boat is at least `gap` from a point, `ms` milliseconds from now. Both sides are
+// scaled by 1000, so that nothing is rounded.
+pub spec fn Boat.is_away_at(self, point: Point, gap: Int, ms: Int) -> Bool {
+  (east, north) = (@position.east - point.east, @position.north - point.north)
+  squared_at(east, north, @velocity.east, @velocity.north, ms) >= 1_000_000 * gap * gap
+}
+
+spec fn squared_at(east: Int, north: Int, east_speed: Int, north_speed: Int, ms: Int) -> Int {
+  (x, y) = (1000 * east + east_speed * ms, 1000 * north + north_speed * ms)
+  x * x + y * y
+}
+
+// Whether the boat stays at least `gap` from a point for all of this time, if it holds its course.
+pub fn Boat.stays_away(self, point: Point, gap: Length, time: Duration) -> Bool {
+  require 0s <= time <= 1h
+  claim if result {
+    every ms in 0..=time.ms() { @is_away_at(point, gap, ms) }
+  }
+
+  (east, north) = (i128(@position.east - point.east), i128(@position.north - point.north))
+  (east_speed, north_speed) = (i128(@velocity.east), i128(@velocity.north))
+  speed_squared = east_speed * east_speed + north_speed * north_speed
+  closing = -(east * east_speed + north * north_speed)
+
+  // It isn't getting any closer, so it's closest now.
+  if closing <= 0 { return east * east + north * north >= gap * gap }
+
+  // It's still closing when the time is up, so it's closest then.
+  if 1000 * closing >= speed_squared * time.ms() {
+    prove every ms in 0..=time.ms() {
+      if @is_away_at(point, gap, time.ms()) { @is_away_at(point, gap, ms) }
+    } by {
+      closest_at_end(east, north, east_speed, north_speed, ms, time.ms())
+    }
+
+    last_east = 1000 * east + east_speed * time.ms()
+    last_north = 1000 * north + north_speed * time.ms()
+    return last_east * last_east + last_north * last_north >= 1_000_000 * i128(gap * gap)
+  }
+
+  // It's closest as it passes the point, which is then `abeam / speed` away.
+  abeam = east * north_speed - north * east_speed
+  prove every ms in 0..=time.ms() {
+    if abeam * abeam >= gap * gap * speed_squared { @is_away_at(point, gap, ms) }
+  } by {
+    closest_abeam(east, north, east_speed, north_speed, ms, gap)
+  }
+
+  abeam * abeam >= gap * gap * speed_squared
+}
+
+proof fn closest_at_end(
+  east: Int,
+  north: Int,
+  east_speed: Int,
+  north_speed: Int,
+  ms: Int,
+  end: Int,
+) {
+  spec speed_squared = east_speed * east_speed + north_speed * north_speed
+  spec closing = -(east * east_speed + north * north_speed)
+
+  require 0 <= ms <= end, 1000 * closing >= speed_squared * end
+
+  claim squared_at(east, north, east_speed, north_speed, ms)
+    >= squared_at(east, north, east_speed, north_speed, end)
+
+  prove speed_squared * ms <= speed_squared * end
+  prove squared_at(east, north, east_speed, north_speed, ms)
+      - squared_at(east, north, east_speed, north_speed, end)
+    == (end - ms) * (2000 * closing - speed_squared * end - speed_squared * ms)
+}
+
+proof fn closest_abeam(
+  east: Int,
+  north: Int,
+  east_speed: Int,
+  north_speed: Int,
+  ms: Int,
+  gap: Int,
+) {
+  spec speed_squared = east_speed * east_speed + north_speed * north_speed
+  spec abeam = east * north_speed - north * east_speed
+
+  require speed_squared > 0, abeam * abeam >= gap * gap * speed_squared
+
+  claim squared_at(east, north, east_speed, north_speed, ms) >= 1_000_000 * gap * gap
+
+  // This is Pythagoras, along the course and across it.
+  along = 1000 * (east * east_speed + north * north_speed) + speed_squared * ms
+  squared = squared_at(east, north, east_speed, north_speed, ms)
+  prove squared * speed_squared == along * along + 1_000_000 * abeam * abeam
+  prove along * along >= 0
+  prove squared * speed_squared >= 1_000_000 * gap * gap * speed_squared
 }
