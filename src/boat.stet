@@ -1,5 +1,5 @@
 // Where the boat is, and where it's heading.
-import ./chart { Length, Point, Velocity }
+import ./chart { Circle, Length, Point, Velocity }
 
 pub data Boat { position: Point, velocity: Velocity }
 
@@ -59,6 +59,47 @@ pub fn Boat.stays_away(self, point: Point, gap: Length, time: Duration) -> Bool 
   }
 
   abeam * abeam >= gap * gap * speed_squared
+}
+
+// Whether the boat stays at least `gap` from every point of an area for all of this time.
+pub fn Boat.clears(self, area: Circle, gap: Length, time: Duration) -> Bool {
+  claim every spot: Point {
+    every ms in 0..=time.ms() {
+      if result and area.holds(spot) { @is_away_at(spot, gap, ms) }
+    }
+  }
+
+  prove every spot: Point {
+    every ms in 0..=time.ms() {
+      if area.holds(spot) and @is_away_at(area.centre, area.radius + gap, ms) {
+        @is_away_at(spot, gap, ms)
+      }
+    }
+  } by {
+    away_from_area(self, area, spot, gap, ms)
+  }
+
+  @stays_away(area.centre, area.radius + gap, time)
+}
+
+// ## Lemmas
+
+proof fn away_from_area(boat: Boat, area: Circle, spot: Point, gap: Length, ms: Int) {
+  require area.holds(spot), boat.is_away_at(area.centre, area.radius + gap, ms)
+  claim boat.is_away_at(spot, gap, ms)
+
+  east = 1000 * (boat.position.east - spot.east) + boat.velocity.east * ms
+  north = 1000 * (boat.position.north - spot.north) + boat.velocity.north * ms
+  if east * east + north * north < 1_000_000 * gap * gap {
+    chart.triangle(
+      east,
+      north,
+      1000 * gap,
+      1000 * (spot.east - area.centre.east),
+      1000 * (spot.north - area.centre.north),
+      1000 * area.radius,
+    )
+  }
 }
 
 proof fn closest_at_end(

@@ -35,7 +35,33 @@ pub fn Circle.holds(self, point: Point) -> Bool {
   @centre.distance_squared(point) <= @radius * @radius
 }
 
+// ## Lemmas
+
 pub proof fn square_grows(small: Int, large: Int) {
   require small.abs() <= large.abs()
   claim small * small <= large * large
+}
+
+proof fn root_grows(small: Int, large: Int) {
+  require large >= 0, small * small <= large * large
+  claim small <= large
+}
+
+proof fn product_grows(a: Int, larger_a: Int, b: Int, larger_b: Int) {
+  require 0 <= a <= larger_a, 0 <= b <= larger_b
+  claim a * b <= larger_a * larger_b
+}
+
+// A step shorter than `a`, and one no longer than `b`, together go less far than `a + b`.
+pub proof fn triangle(x1: Int, y1: Int, a: Int, x2: Int, y2: Int, b: Int) {
+  require a >= 0, b >= 0, x1 * x1 + y1 * y1 < a * a, x2 * x2 + y2 * y2 <= b * b
+  claim (x1 + x2) * (x1 + x2) + (y1 + y2) * (y1 + y2) < (a + b) * (a + b)
+
+  dot = x1 * x2 + y1 * y2
+  cross = x1 * y2 - y1 * x2
+  prove dot * dot + cross * cross == (x1 * x1 + y1 * y1) * (x2 * x2 + y2 * y2)
+  product_grows(x1 * x1 + y1 * y1, a * a, x2 * x2 + y2 * y2, b * b)
+  prove cross * cross >= 0
+  prove dot * dot <= (a * b) * (a * b)
+  root_grows(dot, a * b)
 }

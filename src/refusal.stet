@@ -5,6 +5,8 @@ pub type Refusal =
   | unknown_trap
   | trap_exists
   | too_many_traps
-  | boat_unknown     // There has been no BOAT lately.
-  | current_unknown  // There has been no CURRENT lately.
-  | busy             // The unit is listening for the answer to another client's call.
+  | boat_unknown        // There has been no BOAT lately.
+  | current_unknown     // There has been no CURRENT lately.
+  | position_uncertain  // The trap needs more pings, from other sides.
+  | under_boat          // The buoy could surface too near the boat, or its course.
+  | busy                // The unit is listening for the answer to another client's call.
