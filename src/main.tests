@@ -36,7 +36,8 @@ fn field(reply: Str, name: Str) -> F64 {
 test "a new trap is somewhere around where it was dropped" {
   with_server(() => {
     expect ask("SET A7 -0.5 4800120.25 60") == "OK"
-    expect ask("TRAP A7") == "OK A7 depth=60.00 pings=0 east=-0.50 north=4800120.25 within=60.00"
+    expect ask("TRAP A7")
+      == "OK A7 state=set depth=60.00 pings=0 east=-0.50 north=4800120.25 within=60.00"
     expect ask("TRAP A") == "ERR unknown_trap"
   })
 }

@@ -9,4 +9,6 @@ pub type Refusal =
   | current_unknown     // There has been no CURRENT lately.
   | position_uncertain  // The trap needs more pings, from other sides.
   | under_boat          // The buoy could surface too near the boat, or its course.
-  | busy                // The unit is listening for the answer to another client's call.
+  | already_released
+  | release_unconfirmed  // The last release got no answer. A PING that's answered settles it.
+  | busy                 // The unit is listening for the answer to another client's call.

@@ -12,7 +12,7 @@ fn circle(area: Circle) -> Text {
 }
 
 pub fn trap_fields(id: TrapId, trap: Trap) -> Text {
-  "{id} depth={metres(trap.depth())} pings={trap.answers} {circle(trap.fix)}"
+  "{id} state={trap.status.name} depth={metres(trap.depth())} pings={trap.answers} {circle(trap.fix)}"
 }
 
 pub fn buoy_fields(id: TrapId, surfacing: Surfacing) -> Text {

@@ -6,7 +6,11 @@ import ./chart { Circle, Depth, Length, Point, metre }
 // ## Traps
 
 // A trap as it really is. The deck unit doesn't get to see its position.
-pub type Gear { pub readonly position: Point, pub readonly depth: Depth }
+pub type Gear {
+  pub readonly position: Point,
+  pub readonly depth: Depth,
+  pub readonly is_open: Bool = false,  // Whether its latch has let the buoy go.
+}
 
 pub Gear is store.Row
 
@@ -27,6 +31,7 @@ pub fn landing_area(dropped_at: Point, depth: Depth) -> Circle {
 
 pub fn sink(dropped_at: Point, depth: Depth, scatter: Scatter) -> Gear {
   claim landing_area(dropped_at, depth).holds(result.position) and result.depth == depth
+  claim not result.is_open
 
   radius = landing_area(dropped_at, depth).radius
   Gear {
@@ -80,7 +85,7 @@ pub fn Call.draw(from: Point, noise: Noise) -> Call {
 }
 
 // A trap's reply, as the boat hears it.
-pub data Echo { round_trip: Duration }
+pub data Echo { round_trip: Duration, is_open: Bool }
 
 // The straight distance through the water, rounded down.
 pub fn Gear.distance_from(self, boat: Point) -> Int {
@@ -96,6 +101,11 @@ fn Gear.hears(self, call: Call) -> Bool {
   gets_through(@distance_from(call.from), call.noise.call_loss, call.call_roll)
 }
 
+// The latch opens if the call gets here, whether or not the boat will hear the reply.
+pub fn Gear.receive_release(edit self, call: Call) {
+  if @hears(call) { @is_open = true }
+}
+
 // Returns none if the call or its reply is lost. The boat can't tell which.
 pub fn Gear.echo(self, call: Call) -> Echo? {
   claim if result is some(echo) { could_take(echo.round_trip, @distance_from(call.from)) }
@@ -105,7 +115,10 @@ pub fn Gear.echo(self, call: Call) -> Echo? {
     return none
   }
 
-  Echo { round_trip: reply_delay + 1us * (travel_micros(distance, call.sound_speed) + call.jitter) }
+  Echo {
+    round_trip: reply_delay + 1us * (travel_micros(distance, call.sound_speed) + call.jitter),
+    is_open: @is_open,
+  }
 }
 
 // Whether an echo from this far away could take this long, with any sound speed and jitter.

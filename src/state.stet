@@ -19,6 +19,12 @@ pub State is saved_state.Stored {
   fn rules(before: State, after: State, edit tx: saved_state.Tx) {
     none_removed = after.traps.all_changes(before.traps, (_, _, trap) => trap is not none)
     tx.guard_rule("a trap is never forgotten", none_removed)
+
+    is_final = after.traps.all_changes(before.traps, (_, old_trap, new_trap) => {
+      old_trap?.status is not some(:released) or new_trap?.status is some(:released)
+    })
+
+    tx.guard_rule("a released trap stays released", is_final)
   }
 }
 

@@ -2,6 +2,7 @@
 import server/store
 import ./chart { Circle, Depth, Point }
 import ./ranging { Range }
+import ./refusal { Refusal }
 import ./sea { Call, Echo, Gear, Scatter }
 import ./search
 
@@ -15,8 +16,15 @@ fn is_identifier(text: Str) -> Bool {
   1 <= text.size <= 32 and text.bytes.all(c => c is 'A'..='Z' | 'a'..='z' | '0'..='9' | '-')
 }
 
+// What the deck unit knows of a trap's latch.
+pub type Status =
+  | set          // The buoy is still held.
+  | unconfirmed  // A release was sent, and the trap hasn't been heard since.
+  | released     // The trap has said that it let the buoy go.
+
 pub type Trap {
   gear: Gear,
+  pub readonly status: Status = :set,
   pub readonly fix: Circle,        // Where the deck unit has worked out that it is.
   pub readonly answers: Size = 0,  // How many times it has been heard.
   ranges: List<Range> = [],        // The latest ones, oldest first.
@@ -24,6 +32,10 @@ pub type Trap {
   // The trap really is inside the circle that's reported for it.
   claim @fix.holds(@gear.position)
   claim every range in @ranges { range.ring(@gear.depth).holds(@gear.position) }
+
+  // The unit may not know what the latch has done, but it's never wrong about it.
+  claim if @status is :set { not @gear.is_open }
+  claim if @status is :released { @gear.is_open }
 
 pub Trap is store.Row
 
@@ -40,7 +52,11 @@ pub fn Trap.echo(self, call: Call) -> Echo? { @gear.echo(call) }
 pub fn Trap.hear(edit self, call: Call) -> Range? {
   claim (result is none) == ((old self).echo(call) is none)
   claim if result is none { identical(self, old self) }
-  claim @fix.radius <= old @fix.radius
+  claim if result is not none {
+    @status == if @gear.is_open { :released } else { :set }
+  }
+
+  claim @fix.radius <= old @fix.radius and @gear == old @gear
 
   echo = try @gear.echo(call)
   range = ranging.measure(call.from, echo.round_trip)
@@ -49,5 +65,26 @@ pub fn Trap.hear(edit self, call: Call) -> Range? {
     else panic("the trap's own position fits every range")
   @ranges = ranges
   @answers += 1
+  @status = if echo.is_open { :released } else { :set }
   range
+}
+
+pub fn Trap.check_is_set(self) {
+  match @status {
+    :set => {}
+    :unconfirmed => fail Refusal.release_unconfirmed
+    :released => fail Refusal.already_released
+  }
+}
+
+pub fn Trap.send_release(edit self, call: Call) {
+  claim succeeds == (old @status is :set)
+
+  // A release is never sent to a trap that has already let go, and sending one confirms nothing.
+  claim if succeeds { not old @gear.is_open and @status is :unconfirmed }
+  claim if fails { identical(self, old self) }
+
+  @check_is_set()
+  @gear.receive_release(call)
+  @status = :unconfirmed
 }

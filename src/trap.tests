@@ -1,6 +1,6 @@
 import ./chart { metre }
 import ./helpers { at, clear_call }
-import ./sea { Jitter, SoundSpeed }
+import ./sea { Jitter, Noise, SoundSpeed }
 
 // This one lands 30 m east and 15 m south of where it was dropped.
 fn new_trap() -> Trap {
@@ -42,4 +42,28 @@ test "with any luck and at any depth, a survey gets within 10 m of the trap" (
   }
 
   expect trap.fix.radius <= 10 * metre
+}
+
+fn noisy_call(call_loss: sea.Percent, reply_loss: sea.Percent) -> Call {
+  Call { ..clear_call(at(0, 100)), noise: Noise { call_loss, reply_loss } }
+}
+
+test "a release is confirmed by its answer, and can't be sent again" {
+  var trap = new_trap()
+  trap.send_release(noisy_call(0, 0))
+  expect trap.status == :unconfirmed
+  _ = trap.hear(noisy_call(0, 0))
+  expect trap.status == :released
+  expect trap.send_release(noisy_call(0, 0)) fails :already_released
+}
+
+test "a lost call and a lost reply look the same, until a ping is answered" {
+  (call, truth) = each((noisy_call(100, 0), Status.set), (noisy_call(0, 100), Status.released))
+  var trap = new_trap()
+  trap.send_release(call)
+  expect trap.hear(call) is none and trap.status == :unconfirmed
+  expect trap.send_release(noisy_call(0, 0)) fails :release_unconfirmed
+
+  trap.ping_from([at(0, 100)])
+  expect trap.status == truth
 }
