@@ -31,6 +31,15 @@ pub fn run(request: Request, noise: Noise) -> Text {
     :trap(id) => "OK {replies.trap_fields(id, database.state().trap(id))}"
     :traps(after) => list_traps(after)
     :buoy(id) => forecast_buoy(id)
+    :arm(id) => {
+      database.state().trap(id).check_is_set()
+      shared_state.change(SharedDeck, (unit, _) => unit.arm(id, Clock.monotonic()))
+      "OK {id}"
+    }
+    :disarm => {
+      shared_state.change(SharedDeck, (unit, _) => unit.disarm())
+      "OK"
+    }
   }
 }
 

@@ -2,11 +2,15 @@
 // be out of date after a restart.
 import shared_state { SharedState }
 import ./boat { Boat }
-import ./chart { Velocity }
+import ./buoy { Surfacing }
+import ./chart { Point, Velocity }
 import ./refusal { Refusal }
+import ./safety
+import ./trap { Trap, TrapId }
 
 const boat_lifetime = 30s
 const current_lifetime = 30m  // The tide turns.
+const arm_lifetime = 1m
 
 pub shared port SharedDeck = SharedState<Deck>
 
@@ -23,6 +27,7 @@ fn if_fresh<T: Copy>(told: Told<T>?, lifetime: Duration, now: MonotonicTime) -> 
 pub type Deck {
   boat_report: Told<Boat>? = none,
   current_report: Told<Velocity>? = none,
+  arm_order: Told<TrapId>? = none,
   is_transducer_taken: Bool = false,
 }
 
@@ -42,6 +47,52 @@ pub fn Deck.report_current(edit self, current: Velocity, now: MonotonicTime) {
 
 pub fn Deck.current(self, now: MonotonicTime) -> Velocity {
   if_fresh(@current_report, current_lifetime, now)?.value else fail Refusal.current_unknown
+}
+
+// ## Arming
+
+// Any other trap that was armed no longer is.
+pub fn Deck.arm(edit self, id: TrapId, now: MonotonicTime) {
+  claim @arm_order == Told { value: id, at: now }
+
+  @arm_order = Told { value: id, at: now }
+}
+
+pub fn Deck.disarm(edit self) {
+  claim @arm_order is none
+
+  @arm_order = none
+}
+
+// Leave to send a release to one trap. Only `Deck.permit_release` makes one.
+pub type Permit {
+  pub readonly id: TrapId,
+  pub readonly boat_position: Point,
+  pub readonly surfacing: Surfacing,
+}
+
+pub fn Deck.permit_release(edit self, id: TrapId, trap: Trap, now: MonotonicTime) -> Permit {
+  // It's for exactly the identifier that was armed in the last minute, and uses up that arming.
+  claim if succeeds {
+    old @arm_order is some(order) and order.value == result.id and now - order.at <= 60s
+  }
+
+  claim if succeeds { result.id == id and @arm_order is none }
+
+  claim if succeeds { trap.status is :set and safety.is_located(trap) }
+  claim if succeeds {
+    result.surfacing == buoy.forecast(trap.fix, trap.depth(), (old self).current(now))
+      and safety.is_clear((old self).boat(now), result.surfacing)
+  }
+
+  claim if fails { identical(self, old self) }
+
+  trap.check_is_set()
+  if if_fresh(@arm_order, arm_lifetime, now)?.value != id { fail Refusal.not_armed }
+  boat = @boat(now)
+  surfacing = safety.assess(trap, boat, @current(now))
+  @disarm()
+  Permit { id, boat_position: boat.position, surfacing }
 }
 
 // ## The transducer

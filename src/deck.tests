@@ -1,4 +1,4 @@
-import ./helpers { at }
+import ./helpers { at, located_trap, still, stopped_at }
 
 test "the boat holds its course between reports, and is unknown after 30 seconds" {
   start = Clock.monotonic()
@@ -12,4 +12,45 @@ test "the boat holds its course between reports, and is unknown after 30 seconds
   expect deck.boat(start + 500ms).position == at(99, 2)
   expect deck.boat(start + 30s).position == at(40, 120)
   expect deck.boat(start + 30s + 1us) fails :boat_unknown
+}
+
+// A deck whose boat is well clear of the trap, with A7 armed.
+fn armed_deck(now: MonotonicTime) -> Deck {
+  var deck = Deck {}
+  deck.report_boat(stopped_at(0, 100), now)
+  deck.report_current(still, now)
+  deck.arm("A7", now)
+  deck
+}
+
+test "an arming permits one release, of exactly that identifier" {
+  now = Clock.monotonic()
+  var deck = armed_deck(now)
+  near_miss: TrapId = each("a7", "A07", "A", "A70")
+  expect deck.permit_release(near_miss, located_trap(), now) fails :not_armed
+  expect deck.permit_release("A7", located_trap(), now).id == "A7"
+  expect deck.permit_release("A7", located_trap(), now) fails :not_armed
+}
+
+test "disarming, or arming another trap, ends an arming" {
+  now = Clock.monotonic()
+  var deck = armed_deck(now)
+  if each(true, false) { deck.disarm() } else { deck.arm("B2", now) }
+  expect deck.permit_release("A7", located_trap(), now) fails :not_armed
+}
+
+test "an arming lasts a minute" {
+  start = Clock.monotonic()
+  var deck = armed_deck(start)
+  deck.report_boat(stopped_at(0, 100), start + 59s)
+  expect deck.permit_release("A7", located_trap(), start + 1m + 1us) fails :not_armed
+  expect deck.permit_release("A7", located_trap(), start + 1m).id == "A7"
+}
+
+test "a release is judged from where the boat has got to, and a refusal keeps the arming" {
+  start = Clock.monotonic()
+  var deck = armed_deck(start)
+  deck.report_boat(Boat { position: at(0, 0), velocity: Velocity { east: 200, north: 0 } }, start)
+  expect deck.permit_release("A7", located_trap(), start + 10s) fails :under_boat
+  expect deck.permit_release("A7", located_trap(), start + 20s).boat_position == at(40, 0)
 }

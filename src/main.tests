@@ -196,3 +196,14 @@ test "a buoy's forecast follows the current, for 30 minutes after that's given" 
     expect ask("BUOY A7") == "ERR current_unknown"
   })
 }
+
+// ## Releasing
+
+test "only a trap that exists can be armed" {
+  with_server(() => {
+    ask_all(["SET A7 0 0 60"])
+    expect ask("ARM a7") == "ERR unknown_trap"
+    expect ask("ARM A7") == "OK A7"
+    expect ask("DISARM") == "OK"
+  })
+}

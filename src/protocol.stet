@@ -12,6 +12,8 @@ pub type Request =
   | trap(id: TrapId)
   | traps(after: TrapId?)
   | buoy(id: TrapId)
+  | arm(id: TrapId)
+  | disarm
 
 type Hundredths = Decimal(2)
 
@@ -30,13 +32,15 @@ pub fn parse(line: [u8]) -> Request {
     ["TRAPS"] => :traps(none)
     ["TRAPS", after] => :traps(parse_id(after))
     ["BUOY", id] => :buoy(parse_id(id))
+    ["ARM", id] => :arm(parse_id(id))
+    ["DISARM"] => :disarm
     [word, ..] if is_command(word) => fail Refusal.bad_arguments
     else => fail Refusal.unknown_command
   }
 }
 
 fn is_command(word: Str) -> Bool {
-  word is "BOAT" | "CURRENT" | "SET" | "PING" | "TRAP" | "TRAPS" | "BUOY"
+  word is "BOAT" | "CURRENT" | "SET" | "PING" | "TRAP" | "TRAPS" | "BUOY" | "ARM" | "DISARM"
 }
 
 fn parse_id(word: Str) -> TrapId { TrapId.of(word) else fail Refusal.bad_arguments }

@@ -15,6 +15,8 @@ test "a malformed or out-of-range argument is refused" {
     "CURRENT 1",
     "CURRENT 21 0",
     "BUOY",
+    "ARM A B",
+    "DISARM A",
     "SET A 0 0",
     "SET A 0 0 30 1",
     "SET A* 0 0 30",

@@ -7,6 +7,7 @@ pub type Refusal =
   | too_many_traps
   | boat_unknown        // There has been no BOAT lately.
   | current_unknown     // There has been no CURRENT lately.
+  | not_armed           // This trap isn't the one that was armed in the last minute.
   | position_uncertain  // The trap needs more pings, from other sides.
   | under_boat          // The buoy could surface too near the boat, or its course.
   | already_released
