@@ -2,6 +2,7 @@
 import shared_state
 import tasks
 import server/rules
+import ./buoy { Surfacing }
 import ./deck { SharedDeck, Transducer }
 import ./sea { Call, Noise }
 import ./state { Contact, database }
@@ -9,11 +10,40 @@ import ./trap { TrapId }
 
 const listening_time = 5s  // This is longer than an echo takes from the edge of the range.
 
+// A release that's held up for longer than this is dropped, since its safety check is out of date.
+const max_send_delay = 5s
+
 // Returns none if no answer was heard.
 pub fn ping(id: TrapId, noise: Noise) -> Contact? {
   transducer = deck.take_transducer()
   boat = shared_state.read(SharedDeck, unit => unit.boat(Clock.monotonic()))
   listen(transducer, id, Call.draw(boat.position, noise))
+}
+
+// A release that was sent. Even if it isn't confirmed, its buoy may be on the way up.
+pub data Release { is_confirmed: Bool, surfacing: Surfacing }
+
+pub fn release(id: TrapId, noise: Noise) -> Release {
+  // Silence is never reported as a release.
+  claim if succeeds and result.is_confirmed {
+    any listen(id: heard) returned some(contact) {
+      heard == id and contact.trap.status is :released
+    }
+  }
+
+  transducer = deck.take_transducer()
+  trap = database.state().trap(id)
+  permit =
+    shared_state.change(SharedDeck, (unit, _) => unit.permit_release(id, trap, Clock.monotonic()))
+  call = Call.draw(permit.boat_position, noise)
+
+  // The trap is saved as unconfirmed as the call goes out, so that's what a crash leaves behind.
+  tasks.limit_waits(max_send_delay, () => {
+    database.change(rules.no_caller(), (state, _) => state.send_release(permit, call))
+  })
+
+  contact = listen(transducer, id, call)
+  Release { is_confirmed: contact?.trap.status is some(:released), surfacing: permit.surfacing }
 }
 
 // Waits for the answer to a call, and saves what it shows.

@@ -40,6 +40,11 @@ pub fn run(request: Request, noise: Noise) -> Text {
       shared_state.change(SharedDeck, (unit, _) => unit.disarm())
       "OK"
     }
+    :release(id) => {
+      release = acoustics.release(id, noise)
+      verdict = if release.is_confirmed { "RELEASED" } else { "UNCONFIRMED" }
+      "{verdict} {replies.buoy_fields(id, release.surfacing)}"
+    }
   }
 }
 

@@ -11,6 +11,9 @@ import ./sea { Noise, Percent }
 import ./state { database }
 import ./talk
 
+// Nothing opens a latch but the one function that needs a permit.
+claim never uses sea.Gear.receive_release except [state.State.send_release]
+
 data Options is cli.Cli {
   listen: net.Address,       // where the chart app connects
   data: cli.File?,           // the folder that holds the traps (data by default)

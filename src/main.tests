@@ -207,3 +207,100 @@ test "only a trap that exists can be armed" {
     expect ask("DISARM") == "OK"
   })
 }
+
+// Sets a trap at the origin, and pings it from three sides.
+fn set_and_locate(id: Str) {
+  ask_all(["SET {id} 0 0 60"])
+  for place in ["-200 0", "200 0", "0 200"] { ask_all(["BOAT {place} 0 0", "PING {id}"]) }
+}
+
+fn stand_off_and_arm(id: Str) { ask_all(["BOAT 0 300 0 0", "CURRENT 0.5 0", "ARM {id}"]) }
+
+fn state_of(id: Str) -> Text {
+  ask("TRAP {id}").words().get(2)?.trim_prefix("state=") else panic("no such trap")
+}
+
+fn restart(call_loss: Int = 0, reply_loss: Int = 0) {
+  close("chart")
+  start(flags(call_loss, reply_loss))
+}
+
+test "the armed trap is released once, and the one beside it stays down" {
+  with_server(() => {
+    for id in ["A7", "a7"] { set_and_locate(id) }
+    stand_off_and_arm("A7")
+    expect ask("RELEASE a7") == "ERR not_armed"
+
+    forecast = ask("BUOY A7").trim_prefix("OK ")
+    expect ask("RELEASE A7") == "RELEASED {forecast}"
+    expect ask("RELEASE A7") == "ERR already_released"
+    expect ask("ARM A7") == "ERR already_released"
+
+    expect ask("PING A7").contains(" state=released ")
+    expect ask("PING a7").contains(" state=set ")
+  })
+}
+
+test "each reason to refuse a release is given, and sends nothing" {
+  with_server(() => {
+    ask_all(["SET A7 0 0 60"])
+    expect ask("RELEASE A8") == "ERR unknown_trap"
+    expect ask("RELEASE A7") == "ERR not_armed"
+    ask_all(["ARM A7"])
+    expect ask("RELEASE A7") == "ERR boat_unknown"
+    ask_all(["BOAT -200 0 0 0"])
+    expect ask("RELEASE A7") == "ERR current_unknown"
+    ask_all(["CURRENT 0.5 0", "PING A7", "PING A7", "PING A7"])
+    expect ask("RELEASE A7") == "ERR position_uncertain"
+
+    ask_all(["BOAT 200 0 0 0", "PING A7", "BOAT 0 200 0 0", "PING A7"])
+    buoy = ask("BUOY A7")
+    ask_all(["BOAT {field(buoy, "east")} {field(buoy, "north")} 0 0"])
+    expect ask("RELEASE A7") == "ERR under_boat"
+    ask_all(["BOAT {field(buoy, "east")} 300 0 -4"])
+    expect ask("RELEASE A7") == "ERR under_boat"
+    ask_all(["BOAT 0 300 0 0", "DISARM"])
+    expect ask("RELEASE A7") == "ERR not_armed"
+
+    expect ask("PING A7").contains(" state=set ")
+  })
+}
+
+test "after a lost reply, a release is unconfirmed until a ping shows that it worked" {
+  with_server(() => {
+    set_and_locate("A7")
+    restart(reply_loss: 100)
+    stand_off_and_arm("A7")
+    expect ask("RELEASE A7") == "UNCONFIRMED {ask("BUOY A7").trim_prefix("OK ")}"
+    expect ask("PING A7") == "SILENT A7" and state_of("A7") == "unconfirmed"
+    expect ask("ARM A7") == "ERR release_unconfirmed"
+    expect ask("RELEASE A7") == "ERR release_unconfirmed"
+
+    restart()
+    ask_all(["BOAT 0 300 0 0", "PING A7"])
+    expect state_of("A7") == "released"
+  })
+}
+
+test "after a lost call, a ping shows that the trap is still set, and it can be tried again" {
+  with_server(() => {
+    set_and_locate("A7")
+    stand_off_and_arm("A7")
+    ask_all(["BOAT 0 4000 0 0"])
+    expect ask("RELEASE A7").starts_with("UNCONFIRMED A7 ")
+
+    ask_all(["BOAT 0 300 0 0", "PING A7"])
+    expect state_of("A7") == "set" and ask("RELEASE A7") == "ERR not_armed"
+    ask_all(["ARM A7"])
+    expect ask("RELEASE A7").starts_with("RELEASED A7 ")
+  })
+}
+
+test "a restart disarms the unit" {
+  with_server(() => {
+    set_and_locate("A7")
+    stand_off_and_arm("A7")
+    restart()
+    expect ask("RELEASE A7") == "ERR not_armed"
+  })
+}

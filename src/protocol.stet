@@ -14,6 +14,7 @@ pub type Request =
   | buoy(id: TrapId)
   | arm(id: TrapId)
   | disarm
+  | release(id: TrapId)
 
 type Hundredths = Decimal(2)
 
@@ -34,6 +35,7 @@ pub fn parse(line: [u8]) -> Request {
     ["BUOY", id] => :buoy(parse_id(id))
     ["ARM", id] => :arm(parse_id(id))
     ["DISARM"] => :disarm
+    ["RELEASE", id] => :release(parse_id(id))
     [word, ..] if is_command(word) => fail Refusal.bad_arguments
     else => fail Refusal.unknown_command
   }
@@ -41,6 +43,7 @@ pub fn parse(line: [u8]) -> Request {
 
 fn is_command(word: Str) -> Bool {
   word is "BOAT" | "CURRENT" | "SET" | "PING" | "TRAP" | "TRAPS" | "BUOY" | "ARM" | "DISARM"
+    | "RELEASE"
 }
 
 fn parse_id(word: Str) -> TrapId { TrapId.of(word) else fail Refusal.bad_arguments }

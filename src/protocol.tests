@@ -17,6 +17,8 @@ test "a malformed or out-of-range argument is refused" {
     "BUOY",
     "ARM A B",
     "DISARM A",
+    "RELEASE",
+    "RELEASE *",
     "SET A 0 0",
     "SET A 0 0 30 1",
     "SET A* 0 0 30",

@@ -1,6 +1,7 @@
 // The traps, which are saved to disk.
 import server/saved_state
 import server/store
+import ./deck { Permit }
 import ./ranging { Range }
 import ./refusal { Refusal }
 import ./sea { Call }
@@ -34,6 +35,15 @@ pub data Contact { range: Range, trap: Trap }
 pub fn State.trap(self, id: TrapId) -> Trap { @traps.get(id) else fail Refusal.unknown_trap }
 
 pub fn State.hear(edit self, id: TrapId, call: Call) -> Contact? {
+  // There's no contact without an echo, and it says "released" only if the echo did.
+  claim if succeeds {
+    if result is some(contact) {
+      old @traps.get(id) is some(trap)
+        and trap.echo(call) is some(echo)
+        and echo.is_open == (contact.trap.status is :released)
+    }
+  }
+
   edit trap = @traps.get_to_edit(id) else fail Refusal.unknown_trap
   range = try trap.hear(call)
   Contact { range, trap }
@@ -43,4 +53,13 @@ pub fn State.add_trap(edit self, id: TrapId, take trap: Trap) {
   if @traps.has(id) { fail Refusal.trap_exists }
   if @traps.size() >= max_traps { fail Refusal.too_many_traps }
   @traps.insert(id, trap)
+}
+
+pub fn State.send_release(edit self, permit: Permit, call: Call) {
+  // It touches the permit's trap and no other, and only if that has never let go.
+  claim @traps.differs_only_at(old @traps, permit.id)
+  claim if succeeds { old @traps.get(permit.id)?.status is some(:set) }
+
+  edit trap = @traps.get_to_edit(permit.id) else fail Refusal.unknown_trap
+  trap.send_release(call)
 }
