@@ -10,9 +10,6 @@ import ./trap { TrapId }
 
 const listening_time = 5s  // This is longer than an echo takes from the edge of the range.
 
-// A release that's held up for longer than this is dropped, since its safety check is out of date.
-const max_send_delay = 5s
-
 // Returns none if no answer was heard.
 pub fn ping(id: TrapId, noise: Noise) -> Contact? {
   transducer = deck.take_transducer()
@@ -38,9 +35,7 @@ pub fn release(id: TrapId, noise: Noise) -> Release {
   call = Call.draw(permit.boat_position, noise)
 
   // The trap is saved as unconfirmed as the call goes out, so that's what a crash leaves behind.
-  tasks.limit_waits(max_send_delay, () => {
-    database.change(rules.no_caller(), (state, _) => state.send_release(permit, call))
-  })
+  database.change(rules.no_caller(), (state, _) => state.send_release(permit, call))
 
   contact = listen(transducer, id, call)
   Release { is_confirmed: contact?.trap.status is some(:released), surfacing: permit.surfacing }

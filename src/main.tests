@@ -304,3 +304,91 @@ test "a restart disarms the unit" {
     expect ask("RELEASE A7") == "ERR not_armed"
   })
 }
+
+// ## Races and failures
+
+test "of three clients that release at once, one does" {
+  with_server(() => {
+    set_and_locate("A7")
+    stand_off_and_arm("A7")
+    replies = simulate(only: [], () => tasks.map_index(3, i => ask_on("app-{i}", "RELEASE A7")))
+    expect replies.count(reply => reply.starts_with("RELEASED A7 ")) == 1
+    expect replies.count(reply => reply == "ERR busy") == 2
+  })
+}
+
+test "a release that races with the arming of another trap never lets that one go" {
+  with_server(() => {
+    for id in ["A7", "B2"] { set_and_locate(id) }
+    stand_off_and_arm("A7")
+    (reply, _) = simulate(
+      only: [],
+      () => tasks.all(() => ask_on("bow", "RELEASE A7"), () => ask_on("stern", "ARM B2")),
+    )
+
+    ask_all(["PING A7", "PING B2"])
+    expect state_of("B2") == "set"
+    expect reply.starts_with("RELEASED A7 ") or reply == "ERR not_armed"
+    expect state_of("A7") == if reply == "ERR not_armed" { "set" } else { "released" }
+  })
+}
+
+test "a power failure while the unit listens leaves the release unconfirmed" {
+  with_server(() => {
+    set_and_locate("A7")
+    stand_off_and_arm("A7")
+    expect write_bytes("chart", "RELEASE A7\n", 100ms).bytes().is_empty()
+    power_loss()
+    restart()
+    expect state_of("A7") == "unconfirmed"
+    ask_all(["BOAT 0 300 0 0", "PING A7"])
+    expect state_of("A7") == "released"
+  })
+}
+
+test "on a slow disk, a release isn't reported until it's saved" {
+  with_server(() => {
+    set_and_locate("A7")
+    stand_off_and_arm("A7")
+    set_disk_fault(:slow(8s))
+    expect ask("RELEASE A7") == ""
+    expect write_bytes("chart", "", 30s).bytes().starts_with("RELEASED A7 ")
+
+    set_disk_fault(:ok)
+    power_loss()
+    restart()
+    expect state_of("A7") == "released"
+  })
+}
+
+test "a release that can't be saved is a fault, and uses up the arming" {
+  with_server(() => {
+    set_and_locate("A7")
+    stand_off_and_arm("A7")
+    set_disk_fault(:full)
+    expect ask("RELEASE A7") == "FAULT storage"
+
+    set_disk_fault(:ok)
+    expect ask("PING A7").contains(" state=set ")
+    expect ask("RELEASE A7") == "ERR not_armed"
+  })
+}
+
+// This runs many times, each with a different fault inside `simulate`: a crash, a power loss, a
+// full disk or a failed sync, at each write and sync in turn.
+test "whatever fails, what the unit says of a release agrees with what the trap says later" {
+  with_server(() => {
+    set_and_locate("A7")
+    stand_off_and_arm("A7")
+    reply = simulate(() => ask_on("releaser", "RELEASE A7"))
+
+    restart()
+    recorded = state_of("A7")
+    ask_all(["BOAT 0 300 0 0", "PING A7"])
+    truth = state_of("A7")
+    expect recorded == truth or recorded == "unconfirmed"
+    if reply.starts_with("RELEASED") { expect recorded == "released" }
+    if reply.starts_with("ERR") { expect recorded == "set" }
+    expect ask("ARM A7") == if truth == "set" { "OK A7" } else { "ERR already_released" }
+  })
+}
