@@ -1,0 +1,101 @@
+#!/usr/bin/env python3
+"""Runs the built server on real sockets, with real waits: a release whose reply is lost, the
+largest arguments, and the most traps that it takes, from many clients."""
+import os
+import socket
+import subprocess
+from concurrent.futures import ThreadPoolExecutor
+
+PORT = int(os.environ["PORT"])
+MAX_TRAPS = 10_000
+CLIENTS = 100
+
+
+class Server:
+    def __init__(self, *flags):
+        self.command = [os.environ["PROGRAM"], "--listen", f"127.0.0.1:{PORT}", *flags]
+
+    def __enter__(self):
+        self.process = subprocess.Popen(self.command, stdout=subprocess.PIPE, text=True)
+        assert self.process.stdout.readline().startswith("listening on ")
+
+    def __exit__(self, *_):
+        self.process.terminate()
+        assert self.process.wait(20) == 0
+
+
+class Client:
+    def __init__(self):
+        self.stream = socket.create_connection(("127.0.0.1", PORT), timeout=60).makefile("rw")
+
+    def read(self):
+        return self.stream.readline().rstrip("\n")
+
+    def ask(self, request):
+        self.stream.write(request + "\n")
+        self.stream.flush()
+        return self.read()
+
+    def expect(self, request, start):
+        reply = self.ask(request)
+        assert reply.startswith(start), (request, reply)
+        return reply
+
+
+def release_with_its_reply_lost():
+    with Server("--call-loss", "0", "--reply-loss", "0"):
+        chart = Client()
+        chart.expect("SET A7 0 0 60", "OK")
+        for place in ["-200 0", "200 0", "0 200"]:
+            chart.expect(f"BOAT {place} 0 0", "OK")
+            chart.expect("PING A7", "OK A7 state=set ")
+
+    with Server("--call-loss", "0", "--reply-loss", "100"):
+        chart = Client()
+        for request in ["BOAT 0 300 0 0", "CURRENT 0.5 0", "ARM A7"]:
+            chart.expect(request, "OK")
+        chart.expect("RELEASE A7", "UNCONFIRMED A7 ")
+
+    with Server("--call-loss", "0", "--reply-loss", "0"):
+        chart = Client()
+        chart.expect("TRAP A7", "OK A7 state=unconfirmed ")
+        chart.expect("BOAT 0 300 0 0", "OK")
+        chart.expect("PING A7", "OK A7 state=released ")
+        chart.expect("ARM A7", "ERR already_released")
+
+
+def ping_at_the_limits():
+    """The deepest trap, in a corner of the chart, with the longest name and the fastest current."""
+    name, edge = "Z" * 32, 10_000_000
+    with Server("--data", "limits", "--call-loss", "0", "--reply-loss", "0"):
+        chart = Client()
+        chart.expect(f"SET {name} {edge} {edge} 1000", "OK")
+        chart.expect("CURRENT 20 20", "OK")
+        chart.expect(f"BOAT {edge} {edge} 20 20", "OK")
+        chart.expect(f"PING {name}", f"OK {name} state=set ")
+        chart.expect(f"BUOY {name}", f"OK {name} east=100")
+        chart.expect(f"ARM {name}", "OK")
+        chart.expect(f"RELEASE {name}", "ERR position_uncertain")
+
+
+def fill_the_seabed():
+    def set_share(first):
+        client = Client()
+        for number in range(first, MAX_TRAPS, CLIENTS):
+            client.expect(f"SET T{number:05} {number} 0 60", "OK")
+
+    with Server("--data", "full"), ThreadPoolExecutor(CLIENTS) as pool:
+        list(pool.map(set_share, range(CLIENTS)))
+
+    with Server("--data", "full"):
+        chart = Client()
+        chart.expect("SET one-more 0 0 60", "ERR too_many_traps")
+        names = []
+        while count := int(chart.expect(" ".join(["TRAPS", *names[-1:]]), "OK ").split()[1]):
+            names += [chart.read().split()[0] for _ in range(count)]
+        assert names == [f"T{number:05}" for number in range(MAX_TRAPS)]
+
+
+release_with_its_reply_lost()
+ping_at_the_limits()
+fill_the_seabed()
