@@ -167,6 +167,14 @@ test "a ping holds up no other command, and its client can leave without jamming
   })
 }
 
+test "a reply isn't held back by a ping that's queued behind it" {
+  with_server(() => {
+    ask_all(["SET A7 0 0 20"])
+    expect ask("BOAT 5000 0 0 0\nPING A7") == "OK"
+    expect write_bytes("chart", "", 5s).bytes() == "SILENT A7\n"
+  })
+}
+
 test "a shutdown waits for a ping that has begun" {
   with_server(() => {
     ask_all(["SET A7 0 0 20", "BOAT 5000 0 0 0"])

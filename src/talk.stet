@@ -33,6 +33,7 @@ pub fn handle_connection(edit connection: listener.Connection, noise: Noise) {
     }
 
     connection.send("{reply}\n")
+    connection.flush()  // The next request may wait for sound, and this reply mustn't.
   }
 }
 
