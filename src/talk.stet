@@ -12,8 +12,7 @@ const max_line_size = 256
 pub const options: listener.Options = listener.Options {
   idle_timeout: 30m,
   request_read_timeout: 30s,
-  drain_timeout: 6s,  // A call that is under way has time to be answered.
-  shutdown_timeout: 10s,
+  shutdown_timeout: 10s,  // A call that is under way has time to be answered.
 }
 
 pub fn handle_connection(edit connection: listener.Connection, noise: Noise) {
