@@ -10,6 +10,8 @@ const finest_reach = metre / 10
 // With more squares than this, their size adds little to the circle around them.
 const max_squares = 1_000
 
+const centring_steps = 60
+
 // The points whose squared distance from the centre is between two bounds.
 pub data Ring { centre: Point, inner_squared: Int, outer_squared: Int }
 
@@ -114,7 +116,7 @@ pub fn narrow(area: Circle, rings: [Ring]) -> Circle? {
   }
 
   if squares.is_empty() { return none }
-  centre = middle(squares)
+  centre = best_centre(squares)
   radius = radius_around(squares, centre)
   if radius < area.radius { Circle { centre, radius } } else { area }
 }
@@ -158,6 +160,28 @@ fn Square.touches_all(self, rings: [Ring]) -> Bool {
   }
 
   rings.all(ring => @touches(ring))
+}
+
+// Comes close to the centre of the smallest circle around the squares, by taking ever shorter steps
+// toward the farthest one. Any centre is safe, since the radius is measured afterward.
+fn best_centre(squares: [Square]) -> Point {
+  var centre = middle(squares)
+  var best = centre, best_squared = Int.max_value()
+  for step in 0..centring_steps {
+    farthest =
+      squares.max_by(square => square.farthest_squared(centre)) else panic("there are no squares")
+    if farthest.farthest_squared(centre) < best_squared {
+      best = centre
+      best_squared = farthest.farthest_squared(centre)
+    }
+
+    centre = centre.moved(
+      (farthest.centre.east - centre.east) / (step + 2),
+      (farthest.centre.north - centre.north) / (step + 2),
+    )
+  }
+
+  best
 }
 
 fn middle(squares: [Square]) -> Point {

@@ -11,6 +11,14 @@ fn Trap.ping_from(edit self, places: [Point]) {
   for place in places { expect @hear(clear_call(place)) is not none }
 }
 
+// Pings from this many metres west, north, east and south of the origin.
+fn Trap.survey(edit self, reach: Int, luck: [(SoundSpeed, Jitter); 4]) {
+  for i, place in [at(-reach, 0), at(0, reach), at(reach, 0), at(0, -reach)] {
+    _ = @hear(Call { ..clear_call(place), sound_speed: luck[i].0, jitter: luck[i].1 })
+    expect @fix.holds(@gear.position)
+  }
+}
+
 test "three pings from around a trap find it" {
   var trap = new_trap()
   trap.ping_from([at(-200, 0), at(200, 0), at(0, 200)])
@@ -35,12 +43,7 @@ test "with any luck and at any depth, a survey gets within 10 m of the trap" (
   luck: [(SoundSpeed, Jitter); 4],
 ) {
   var trap = Trap.set(at(0, 0), depth, scatter)
-  reach = 100 + depth / metre * 7 / 10
-  for i, place in [at(-reach, 0), at(0, reach), at(reach, 0), at(0, -reach)] {
-    _ = trap.hear(Call { ..clear_call(place), sound_speed: luck[i].0, jitter: luck[i].1 })
-    expect trap.fix.holds(trap.gear.position)
-  }
-
+  trap.survey(100 + depth / metre * 7 / 10, luck)
   expect trap.fix.radius <= 10 * metre
 }
 
@@ -66,4 +69,12 @@ test "a lost call and a lost reply look the same, until a ping is answered" {
 
   trap.ping_from([at(0, 100)])
   expect trap.status == truth
+}
+
+// A scan finds that the smallest circle around the places that fit these pings has a radius of
+// 8.16 m. One around the middle of their bounding box would need about 10 m.
+test "around a lopsided patch, the circle is within 5% of the smallest" {
+  var trap = Trap.set(at(0, 0), 97_072, Scatter { east: -404, north: 551 })
+  trap.survey(779, [(1503, 0), (1498, 0), (1500, 1), (1499, -387)])
+  expect trap.fix.radius * 100 <= 816 * 105
 }
