@@ -395,8 +395,12 @@ test "whatever fails, what the unit says of a release agrees with what the trap 
     ask_all(["BOAT 0 300 0 0", "PING A7"])
     truth = state_of("A7")
     expect recorded == truth or recorded == "unconfirmed"
-    if reply.starts_with("RELEASED") { expect recorded == "released" }
-    if reply.starts_with("ERR") { expect recorded == "set" }
+    expect match reply.cut(' ').0 {
+      "RELEASED" => recorded == "released"
+      "FAULT" | "" => true  // These promise nothing.
+      else => false         // The water is quiet and the release is safe, so nothing else is right.
+    }
+
     expect ask("ARM A7") == if truth == "set" { "OK A7" } else { "ERR already_released" }
   })
 }
