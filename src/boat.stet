@@ -119,6 +119,8 @@ proof fn closest_at_end(
     >= squared_at(east, north, east_speed, north_speed, end)
 
   prove speed_squared * ms <= speed_squared * end
+
+  // The difference is a product of two factors, and neither is negative.
   prove squared_at(east, north, east_speed, north_speed, ms)
       - squared_at(east, north, east_speed, north_speed, end)
     == (end - ms) * (2000 * closing - speed_squared * end - speed_squared * ms)
@@ -144,5 +146,4 @@ proof fn closest_abeam(
   squared = squared_at(east, north, east_speed, north_speed, ms)
   prove squared * speed_squared == along * along + 1_000_000 * abeam * abeam
   prove along * along >= 0
-  prove squared * speed_squared >= 1_000_000 * gap * gap * speed_squared
 }

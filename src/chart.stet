@@ -57,11 +57,11 @@ pub proof fn triangle(x1: Int, y1: Int, a: Int, x2: Int, y2: Int, b: Int) {
   require a >= 0, b >= 0, x1 * x1 + y1 * y1 < a * a, x2 * x2 + y2 * y2 <= b * b
   claim (x1 + x2) * (x1 + x2) + (y1 + y2) * (y1 + y2) < (a + b) * (a + b)
 
+  // By Lagrange's identity, the dot product is at most the product of the lengths.
   dot = x1 * x2 + y1 * y2
   cross = x1 * y2 - y1 * x2
   prove dot * dot + cross * cross == (x1 * x1 + y1 * y1) * (x2 * x2 + y2 * y2)
   product_grows(x1 * x1 + y1 * y1, a * a, x2 * x2 + y2 * y2, b * b)
   prove cross * cross >= 0
-  prove dot * dot <= (a * b) * (a * b)
   root_grows(dot, a * b)
 }

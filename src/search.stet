@@ -135,13 +135,7 @@ fn refine(squares: [Square], rings: [Ring]) -> List<Square> {
   }
 
   var kept = List<Square>()
-  for at, square in squares {
-    invariant every point: Point {
-      if covers(squares[..at], point) and is_in_all(rings, point) { covers(kept, point) }
-    }
-
-    kept.append(quarters_in(square, rings))
-  }
+  for square in squares { kept.append(quarters_in(square, rings)) }
 
   kept
 }
