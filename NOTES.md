@@ -19,3 +19,17 @@ SPEC.md is a brief, so these were decided here. The owner may want them otherwis
 4. No trap is released if its buoy would rise under my boat, where it is or where it's heading.
 5. I'm never told that a trap was released unless the trap itself said so.
 6. A trap really is inside the circle that my chart shows for it.
+
+## Other rules
+- All connections share one unit, so any of them can use or replace another's arming.
+- A restart forgets the boat, the current and the arming. It keeps the traps and their positions.
+- A refused RELEASE keeps the arming. One that ends in `FAULT storage` uses it up.
+- A trap lands within 30 m plus half its depth of where it was dropped, and never moves. The unit
+  knows its depth exactly. It still answers pings after it's released.
+- Sound travels at 1,497 to 1,503 m/s, and a trap answers after 250 ms. Beyond 1,500 m sound fades,
+  and at 3,000 m nothing is heard.
+- Both legs of an echo are measured from where the boat was when it called.
+- A range is trusted to 1 m plus 0.25%. A trap's `within` never grows.
+- A buoy's circle is its trap's, moved by the drift and widened by a fifth of that drift.
+- BUOY always uses the latest current, even for a trap that was released earlier.
+- A connection that's silent for 30 minutes is closed.
