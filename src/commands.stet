@@ -12,12 +12,19 @@ import ./state { database }
 import ./trap { Trap, TrapId }
 
 const traps_per_page = 100
+const max_boat_wait = 2s  // A BOAT counts from when it's run, so this is how late it may be.
 
-pub fn run(request: Request, noise: Noise) -> Text {
+// `waited` is the longest that the request may have been queued behind others.
+pub fn run(request: Request, waited: Duration, noise: Noise) -> Text {
   match request {
-    :boat(boat) => {
+    :boat(boat) if waited <= max_boat_wait => {
       shared_state.change(SharedDeck, (unit, _) => unit.report_boat(boat, Clock.monotonic()))
       "OK"
+    }
+    // The last position can't be trusted either, since this one may have been sent to correct it.
+    :boat(_) => {
+      shared_state.change(SharedDeck, (unit, _) => unit.forget_boat())
+      "STALE"
     }
     :current(current) => {
       shared_state.change(SharedDeck, (unit, _) => unit.report_current(current, Clock.monotonic()))

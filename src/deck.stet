@@ -35,6 +35,8 @@ pub fn Deck.report_boat(edit self, boat: Boat, now: MonotonicTime) {
   @boat_report = Told { value: boat, at: now }
 }
 
+pub fn Deck.forget_boat(edit self) { @boat_report = none }
+
 // The boat as it is now, by dead reckoning from its last report.
 pub fn Deck.boat(self, now: MonotonicTime) -> Boat {
   report = if_fresh(@boat_report, boat_lifetime, now) else fail Refusal.boat_unknown

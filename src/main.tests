@@ -2,6 +2,7 @@
 import tasks
 import server/scenarios {
   checkpoint, close, power_loss, send_sigterm, set_disk_fault, start, wait, write_bytes,
+  write_bytes_until,
 }
 
 with scenarios
@@ -310,6 +311,72 @@ test "a restart disarms the unit" {
     stand_off_and_arm("A7")
     restart()
     expect ask("RELEASE A7") == "ERR not_armed"
+  })
+}
+
+// ## Positions that are queued
+
+// Sends requests without waiting for their replies.
+fn queue(requests: [Str]) { _ = write_bytes("chart", "{requests.join("\n")}\n", 100ms) }
+
+// Sends any more requests, and returns the first word of each of the next `count` replies.
+fn verdicts(requests: Str, count: Int) -> List<Text> {
+  replies =
+    write_bytes_until("chart", requests, 1m, reply => reply.bytes().count(b => b == '\n') >= count)
+  replies.bytes().utf8_lossy().lines().map(line => {
+    if line.starts_with("ERR") { copy line } else { copy line.cut(' ').0 }
+  })
+}
+
+// A7 is ready to be released, and a ping of FAR takes five seconds.
+fn arm_beside_silent_trap() {
+  set_and_locate("A7")
+  ask_all(["SET FAR 9000 0 60"])
+  stand_off_and_arm("A7")
+}
+
+fn boat_over_buoy() -> Text {
+  buoy = ask_on("helm", "BUOY A7")
+  "BOAT {field(buoy, "east")} {field(buoy, "north")} 0 0"
+}
+
+test "a BOAT that was queued behind a ping can't hide that the boat is now over the buoy" {
+  with_server(() => {
+    arm_beside_silent_trap()
+    queue(["PING FAR", "BOAT 0 300 0 0", "RELEASE A7"])
+    expect ask_on("helm", boat_over_buoy()) == "OK"
+    expect verdicts("", 3) == ["SILENT", "STALE", "ERR boat_unknown"]
+    expect state_of("A7") == "set"
+  })
+}
+
+test "after a stale BOAT, the one before it isn't used either, until a fresh one is given" {
+  with_server(() => {
+    arm_beside_silent_trap()
+    queue(["PING FAR"])
+    expect verdicts("{boat_over_buoy()}\nRELEASE A7\n", 3)
+      == ["SILENT", "STALE", "ERR boat_unknown"]
+
+    ask_all(["BOAT 0 300 0 0"])
+    expect ask("RELEASE A7").starts_with("RELEASED A7 ")
+  })
+}
+
+test "a BOAT may wait for two seconds, counting all that's ahead of it" {
+  with_server(() => {
+    ask_all(["SET A7 0 0 20", "BOAT 450 0 0 0"])
+    wait(10s)  // Time that the connection spends idle doesn't count.
+
+    // Each of these pings takes from 0.8 to 0.9 s.
+    expect verdicts("PING A7\nBOAT 450 0 0 0\n".repeat(3), 6)
+      == ["OK", "OK", "OK", "OK", "OK", "STALE"]
+  })
+}
+
+test "a BOAT that was queued behind a slow save is stale too" {
+  with_server(() => {
+    set_disk_fault(:slow(3s))
+    expect verdicts("SET A7 0 0 20\nBOAT 0 0 0 0\n", 2) == ["OK", "STALE"]
   })
 }
 

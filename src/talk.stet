@@ -1,6 +1,7 @@
 // Handles one connection: it reads each line, and sends one reply.
 import error
 import net
+import tasks
 import server/listener
 import ./commands
 import ./protocol
@@ -8,6 +9,7 @@ import ./refusal { Refusal }
 import ./sea { Noise }
 
 const max_line_size = 256
+const never_woken = tasks.Notify.new()
 
 pub const options: listener.Options = listener.Options {
   idle_timeout: 30m,
@@ -16,10 +18,16 @@ pub const options: listener.Options = listener.Options {
 }
 
 pub fn handle_connection(edit connection: listener.Connection, noise: Noise) {
+  // A request that's queued behind others came at some time after this. There's no telling when.
+  var caught_up_at = Clock.monotonic()
   loop {
+    is_queued = has_input(edit connection)
     connection.mark_idle()  // A shutdown doesn't wait for a connection that is between requests.
     line = connection.read_line(max_line_size)
-    reply = commands.run(protocol.parse(line), noise) catch e {
+    if not is_queued { caught_up_at = Clock.monotonic() }
+
+    waited = Clock.monotonic() - caught_up_at
+    reply = commands.run(protocol.parse(line), waited, noise) catch e {
       match e {
         // The client may be speaking another protocol, so its later lines mustn't run as commands.
         Refusal(:unknown_command) => return connection.send("ERR unknown_command\n")
@@ -31,9 +39,17 @@ pub fn handle_connection(edit connection: listener.Connection, noise: Noise) {
       }
     }
 
+    // This comes before the reply, so that a client who waits for it is never taken to be queuing.
+    if not has_input(edit connection) { caught_up_at = Clock.monotonic() }
     connection.send("{reply}\n")
     connection.flush()  // The next request may wait for sound, and this reply mustn't.
   }
+}
+
+// Whether any of the next request has arrived. This doesn't wait.
+fn has_input(edit connection: listener.Connection) -> Bool {
+  if connection.buffered_size() == 0 { _ = connection.wait_for(never_woken, 0s, () => false) }
+  connection.buffered_size() > 0
 }
 
 pub fn send_goodbye(socket: net.Conn, reason: listener.EndReason) {

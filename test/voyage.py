@@ -1,9 +1,10 @@
 #!/usr/bin/env python3
-"""Runs the built server on real sockets, with real waits: a release whose reply is lost, the
-largest arguments, and the most traps that it takes, from many clients."""
+"""Runs the built server on real sockets, with real waits: a release whose reply is lost, a
+queued position, the largest arguments, and the most traps that it takes, from many clients."""
 import os
 import socket
 import subprocess
+import time
 from concurrent.futures import ThreadPoolExecutor
 
 PORT = int(os.environ["PORT"])
@@ -26,14 +27,17 @@ class Server:
 
 class Client:
     def __init__(self):
-        self.stream = socket.create_connection(("127.0.0.1", PORT), timeout=60).makefile("rw")
+        self.socket = socket.create_connection(("127.0.0.1", PORT), timeout=60)
+        self.stream = self.socket.makefile("r")
 
     def read(self):
         return self.stream.readline().rstrip("\n")
 
+    def send(self, request):
+        self.socket.sendall(f"{request}\n".encode())
+
     def ask(self, request):
-        self.stream.write(request + "\n")
-        self.stream.flush()
+        self.send(request)
         return self.read()
 
     def expect(self, request, start):
@@ -62,6 +66,27 @@ def release_with_its_reply_lost():
         chart.expect("BOAT 0 300 0 0", "OK")
         chart.expect("PING A7", "OK A7 state=released ")
         chart.expect("ARM A7", "ERR already_released")
+
+
+def queue_a_position():
+    """Only real sockets show that a queued line is noticed, and that a prompt one isn't mistaken."""
+    with Server("--data", "queue"):
+        chart = Client()
+        chart.expect("SET FAR 9000 0 60", "OK")
+        chart.expect("BOAT 0 0 0 0", "OK")
+        chart.expect("PING FAR", "SILENT FAR")
+        chart.expect("BOAT 0 0 0 0", "OK")
+
+        chart.send("PING FAR")
+        time.sleep(0.5)  # So that the next line isn't read along with that one.
+        chart.expect("BOAT 0 0 0 0", "SILENT FAR")
+        assert chart.read() == "STALE"
+        chart.expect("PING FAR", "ERR boat_unknown")
+
+        # A client that has finished sending still gets its replies.
+        chart.send("BOAT 0 0 0 0\nSET NEAR 0 0 60")
+        chart.socket.shutdown(socket.SHUT_WR)
+        assert [chart.read(), chart.read(), chart.read()] == ["OK", "OK", ""]
 
 
 def ping_at_the_limits():
@@ -97,5 +122,6 @@ def fill_the_seabed():
 
 
 release_with_its_reply_lost()
+queue_a_position()
 ping_at_the_limits()
 fill_the_seabed()
