@@ -109,6 +109,11 @@ pub fn Gear.receive_release(edit self, call: Call) {
 // Returns none if the call or its reply is lost. The boat can't tell which.
 pub fn Gear.echo(self, call: Call) -> Echo? {
   claim if result is some(echo) { could_take(echo.round_trip, @distance_from(call.from)) }
+  claim if result is some(echo) { echo.is_open == @is_open }
+
+  // Nothing is heard of a call or a reply that the noise drowns.
+  claim if call.call_roll >= 100 - call.noise.call_loss { result is none }
+  claim if call.reply_roll >= 100 - call.noise.reply_loss { result is none }
 
   distance = @distance_from(call.from)
   if not @hears(call) or not gets_through(distance, call.noise.reply_loss, call.reply_roll) {

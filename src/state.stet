@@ -44,6 +44,15 @@ pub fn State.hear(edit self, id: TrapId, call: Call) -> Contact? {
     }
   }
 
+  // The answer counts once, and for the trap that gave it. Silence changes nothing.
+  claim @traps.differs_only_at(old @traps, id)
+  claim if succeeds {
+    old @traps.get(id) is some(before) and @traps.get(id) is some(after) and match result {
+      some(contact) => after.answers == before.answers + 1 and identical(contact.trap, after)
+      none => identical(after, before)
+    }
+  }
+
   edit trap = @traps.get_to_edit(id) else fail Refusal.unknown_trap
   range = try trap.hear(call)
   Contact { range, trap }

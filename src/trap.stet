@@ -37,9 +37,19 @@ pub type Trap {
   claim if @status is :set { not @gear.is_open }
   claim if @status is :released { @gear.is_open }
 
+  // Nothing but a call's answer adds to the count or changes the circle.
+  claim every method except [hear] { @answers == old @answers and @fix == old @fix }
+
+  // A trap never moves, so it's still inside every circle that was ever reported for it.
+  claim every method {
+    @gear.position == old @gear.position and @gear.depth == old @gear.depth
+  }
+
 pub Trap is store.Row
 
 pub fn Trap.set(at: Point, depth: Depth, scatter: Scatter) -> Trap {
+  claim result.answers == 0 and result.status is :set and result.depth() == depth
+
   Trap { gear: sea.sink(at, depth, scatter), fix: sea.landing_area(at, depth) }
 }
 
@@ -53,7 +63,7 @@ pub fn Trap.hear(edit self, call: Call) -> Range? {
   claim (result is none) == ((old self).echo(call) is none)
   claim if result is none { identical(self, old self) }
   claim if result is not none {
-    @status == if @gear.is_open { :released } else { :set }
+    @answers == old @answers + 1 and @status == if @gear.is_open { :released } else { :set }
   }
 
   claim @fix.radius <= old @fix.radius and @gear == old @gear
