@@ -5,9 +5,18 @@ pub data Boat { position: Point, velocity: Velocity }
 
 // Where the boat will be after holding its course and speed for a while.
 pub fn Boat.after(self, time: Duration) -> Boat {
+  claim result.is_reckoned_from(self, time.ms())
+
   east = @velocity.east * time.ms() / 1000
   north = @velocity.north * time.ms() / 1000
   Boat { position: @position.moved(east, north), velocity: @velocity }
+}
+
+// Whether this is an earlier boat `ms` milliseconds on, to within a centimetre along each axis.
+pub spec fn Boat.is_reckoned_from(self, earlier: Boat, ms: Int) -> Bool {
+  east = 1000 * (@position.east - earlier.position.east) - earlier.velocity.east * ms
+  north = 1000 * (@position.north - earlier.position.north) - earlier.velocity.north * ms
+  @velocity == earlier.velocity and east.abs() < 1000 and north.abs() < 1000
 }
 
 // Whether the boat is at least `gap` from a point, `ms` milliseconds from now. Both sides are
@@ -83,6 +92,30 @@ pub fn Boat.clears(self, area: Circle, gap: Length, time: Duration) -> Bool {
 }
 
 // ## Lemmas
+
+// Rounding a reckoned position costs less than 2 cm.
+pub proof fn away_as_reported(
+  boat: Boat,
+  reported: Boat,
+  age: Int,
+  spot: Point,
+  gap: Int,
+  ms: Int,
+) {
+  require gap >= 2, boat.is_reckoned_from(reported, age), boat.is_away_at(spot, gap, ms)
+  claim reported.is_away_at(spot, gap - 2, age + ms)
+
+  east = 1000 * (reported.position.east - spot.east) + reported.velocity.east * (age + ms)
+  north = 1000 * (reported.position.north - spot.north) + reported.velocity.north * (age + ms)
+  east_error = 1000 * (boat.position.east - reported.position.east) - reported.velocity.east * age
+  north_error =
+    1000 * (boat.position.north - reported.position.north) - reported.velocity.north * age
+  chart.square_grows(east_error, 1000)
+  chart.square_grows(north_error, 1000)
+  if east * east + north * north < 1_000_000 * (gap - 2) * (gap - 2) {
+    chart.triangle(east, north, 1000 * (gap - 2), east_error, north_error, 2000)
+  }
+}
 
 proof fn away_from_area(boat: Boat, area: Circle, spot: Point, gap: Length, ms: Int) {
   require area.holds(spot), boat.is_away_at(area.centre, area.radius + gap, ms)

@@ -1,7 +1,7 @@
 // The unit on the boat's deck, which all connections share. None of this is saved, since it would
 // be out of date after a restart.
 import shared_state { SharedState }
-import ./boat { Boat }
+import ./boat { Boat, away_as_reported }
 import ./buoy { Surfacing }
 import ./chart { Point, Velocity }
 import ./refusal { Refusal }
@@ -30,24 +30,44 @@ pub type Deck {
   arm_order: Told<TrapId>? = none,
   is_transducer_taken: Bool = false,
 }
+  // Only the chart app's word makes any of these newer or different.
+  claim every method except [report_boat, forget_boat] { @boat_report == old @boat_report }
+  claim every method except [report_current] { @current_report == old @current_report }
+  claim every method except [arm, disarm, permit_release] { @arm_order == old @arm_order }
 
 pub fn Deck.report_boat(edit self, boat: Boat, now: MonotonicTime) {
+  claim @boat_report == Told { value: boat, at: now }
+
   @boat_report = Told { value: boat, at: now }
 }
 
-pub fn Deck.forget_boat(edit self) { @boat_report = none }
+pub fn Deck.forget_boat(edit self) {
+  claim @boat_report is none
+
+  @boat_report = none
+}
 
 // The boat as it is now, by dead reckoning from its last report.
 pub fn Deck.boat(self, now: MonotonicTime) -> Boat {
+  claim succeeds == (@boat_report is some(told) and now - told.at <= 30s)
+  claim if succeeds {
+    @boat_report is some(told) and result.is_reckoned_from(told.value, (now - told.at).ms())
+  }
+
   report = if_fresh(@boat_report, boat_lifetime, now) else fail Refusal.boat_unknown
   report.value.after(now - report.at)
 }
 
 pub fn Deck.report_current(edit self, current: Velocity, now: MonotonicTime) {
+  claim @current_report == Told { value: current, at: now }
+
   @current_report = Told { value: current, at: now }
 }
 
 pub fn Deck.current(self, now: MonotonicTime) -> Velocity {
+  claim succeeds == (@current_report is some(told) and now - told.at <= 30m)
+  claim if succeeds { @current_report?.value == result }
+
   if_fresh(@current_report, current_lifetime, now)?.value else fail Refusal.current_unknown
 }
 
@@ -87,14 +107,46 @@ pub fn Deck.permit_release(edit self, id: TrapId, trap: Trap, now: MonotonicTime
       and safety.is_clear((old self).boat(now), result.surfacing)
   }
 
+  // The buoy doesn't come up under the boat, going by the chart app's own words.
+  claim if succeeds {
+    old @boat_report is some(told) and keeps_off(told.value, (now - told.at).ms(), result.surfacing)
+  }
+
   claim if fails { identical(self, old self) }
 
   trap.check_is_set()
   if if_fresh(@arm_order, arm_lifetime, now)?.value != id { fail Refusal.not_armed }
   boat = @boat(now)
   surfacing = safety.assess(trap, boat, @current(now))
+  proof if @boat_report is some(told) {
+    clear_keeps_off(boat, told.value, (now - told.at).ms(), surfacing)
+  }
+
   @disarm()
   Permit { id, boat_position: boat.position, surfacing }
+}
+
+// A boat that was reported `age` milliseconds ago, and has held its course, is 29.98 m from every
+// spot where the buoy may surface, from now until a minute after it has.
+spec fn keeps_off(reported: Boat, age: Int, surfacing: Surfacing) -> Bool {
+  every spot: Point {
+    every ms in 0..=surfacing.rise_time.ms() + 60_000 {
+      if surfacing.area.holds(spot) { reported.is_away_at(spot, 2_998, age + ms) }
+    }
+  }
+}
+
+proof fn clear_keeps_off(reckoned: Boat, reported: Boat, age: Int, surfacing: Surfacing) {
+  require reckoned.is_reckoned_from(reported, age), safety.is_clear(reckoned, surfacing)
+  claim keeps_off(reported, age, surfacing)
+
+  prove every spot: Point {
+    every ms in 0..=surfacing.rise_time.ms() + 60_000 {
+      if surfacing.area.holds(spot) { reported.is_away_at(spot, 2_998, age + ms) }
+    }
+  } by {
+    away_as_reported(reckoned, reported, age, spot, 3_000, ms)
+  }
 }
 
 // ## The transducer
