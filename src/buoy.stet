@@ -18,12 +18,62 @@ pub fn forecast(fix: Circle, depth: Depth, current: Velocity) -> Surfacing {
     }
   }
 
+  // So does one that strays from there in any direction, by up to a fifth of the drift.
+  spec drift_east = current.east * depth / 100
+  spec drift_north = current.north * depth / 100
+  spec drift_squared = drift_east * drift_east + drift_north * drift_north
+  claim every trap: Point {
+    every spot: Point {
+      east = spot.east - trap.east - drift_east
+      north = spot.north - trap.north - drift_north
+      if fix.holds(trap) and 25 * (east * east + north * north) <= drift_squared {
+        result.area.holds(spot)
+      }
+    }
+  }
+
+  // The area is no larger than that takes, to the centimetre.
+  claim result.area.centre.east == fix.centre.east + drift_east
+  claim result.area.centre.north == fix.centre.north + drift_north
+  claim is_least_root(5 * (result.area.radius - fix.radius), 5, drift_squared)
+
   claim result.rise_time.ms() == 10 * depth
 
   centre = fix.centre.moved(current.east * depth / rise_speed, current.north * depth / rise_speed)
-  drift = centre.distance_squared(fix.centre).isqrt()
-  Surfacing {
-    area: Circle { centre, radius: fix.radius + drift.ceil_div(drift_doubt) },
-    rise_time: Duration.from_ms(depth * 1000 / rise_speed),
+  doubt = root_rounded_up(centre.distance_squared(fix.centre)).ceil_div(drift_doubt)
+  area = Circle { centre, radius: fix.radius + doubt }
+  prove centre.distance_squared(fix.centre) == drift_squared
+  prove drift_squared <= 25 * doubt * doubt
+  prove every trap: Point {
+    every spot: Point {
+      east = spot.east - trap.east - drift_east
+      north = spot.north - trap.north - drift_north
+      if fix.holds(trap) and 25 * (east * east + north * north) <= drift_squared {
+        area.holds(spot)
+      }
+    }
+  } by {
+    chart.triangle_at_most(
+      trap.east - fix.centre.east,
+      trap.north - fix.centre.north,
+      fix.radius,
+      spot.east - trap.east - drift_east,
+      spot.north - trap.north - drift_north,
+      doubt,
+    )
   }
+
+  Surfacing { area, rise_time: Duration.from_ms(depth * 1000 / rise_speed) }
+}
+
+fn root_rounded_up(squared: Int) -> Int {
+  claim is_least_root(result, 1, squared)
+
+  root = squared.isqrt()
+  if root * root == squared { root } else { root + 1 }
+}
+
+// Whether `root` is at least the square root of `squared`, and wouldn't be if it were `step` less.
+spec fn is_least_root(root: Int, step: Int, squared: Int) -> Bool {
+  root >= 0 and root * root >= squared and (root < step or (root - step) * (root - step) < squared)
 }

@@ -57,7 +57,22 @@ pub proof fn triangle(x1: Int, y1: Int, a: Int, x2: Int, y2: Int, b: Int) {
   require a >= 0, b >= 0, x1 * x1 + y1 * y1 < a * a, x2 * x2 + y2 * y2 <= b * b
   claim (x1 + x2) * (x1 + x2) + (y1 + y2) * (y1 + y2) < (a + b) * (a + b)
 
-  // By Lagrange's identity, the dot product is at most the product of the lengths.
+  dot_at_most(x1, y1, a, x2, y2, b)
+}
+
+// The same, where the first step may be as long as `a`.
+pub proof fn triangle_at_most(x1: Int, y1: Int, a: Int, x2: Int, y2: Int, b: Int) {
+  require a >= 0, b >= 0, x1 * x1 + y1 * y1 <= a * a, x2 * x2 + y2 * y2 <= b * b
+  claim (x1 + x2) * (x1 + x2) + (y1 + y2) * (y1 + y2) <= (a + b) * (a + b)
+
+  dot_at_most(x1, y1, a, x2, y2, b)
+}
+
+// By Lagrange's identity, a dot product is at most the product of the lengths.
+proof fn dot_at_most(x1: Int, y1: Int, a: Int, x2: Int, y2: Int, b: Int) {
+  require a >= 0, b >= 0, x1 * x1 + y1 * y1 <= a * a, x2 * x2 + y2 * y2 <= b * b
+  claim x1 * x2 + y1 * y2 <= a * b
+
   dot = x1 * x2 + y1 * y2
   cross = x1 * y2 - y1 * x2
   prove dot * dot + cross * cross == (x1 * x1 + y1 * y1) * (x2 * x2 + y2 * y2)
