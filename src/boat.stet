@@ -26,6 +26,10 @@ pub spec fn Boat.is_away_at(self, point: Point, gap: Int, ms: Int) -> Bool {
   squared_at(east, north, @velocity.east, @velocity.north, ms) >= 1_000_000 * gap * gap
 }
 
+pub spec fn Boat.comes_within(self, point: Point, gap: Int, last_ms: Int) -> Bool {
+  any ms in 0..=last_ms { not @is_away_at(point, gap, ms) }
+}
+
 spec fn squared_at(east: Int, north: Int, east_speed: Int, north_speed: Int, ms: Int) -> Int {
   (x, y) = (1000 * east + east_speed * ms, 1000 * north + north_speed * ms)
   x * x + y * y
@@ -38,13 +42,19 @@ pub fn Boat.stays_away(self, point: Point, gap: Length, time: Duration) -> Bool 
     every ms in 0..=time.ms() { @is_away_at(point, gap, ms) }
   }
 
+  // It says no only to a boat that really comes close. One moves under 3 cm in a millisecond.
+  claim if not result { @comes_within(point, gap + 3, time.ms()) }
+
   (east, north) = (i128(@position.east - point.east), i128(@position.north - point.north))
   (east_speed, north_speed) = (i128(@velocity.east), i128(@velocity.north))
   speed_squared = east_speed * east_speed + north_speed * north_speed
   closing = -(east * east_speed + north * north_speed)
 
   // It isn't getting any closer, so it's closest now.
-  if closing <= 0 { return east * east + north * north >= gap * gap }
+  if closing <= 0 {
+    prove if @is_away_at(point, gap + 3, 0) { east * east + north * north >= gap * gap }
+    return east * east + north * north >= gap * gap
+  }
 
   // It's still closing when the time is up, so it's closest then.
   if 1000 * closing >= speed_squared * time.ms() {
@@ -54,6 +64,7 @@ pub fn Boat.stays_away(self, point: Point, gap: Length, time: Duration) -> Bool 
       closest_at_end(east, north, east_speed, north_speed, ms, time.ms())
     }
 
+    prove if @is_away_at(point, gap + 3, time.ms()) { @is_away_at(point, gap, time.ms()) }
     last_east = 1000 * east + east_speed * time.ms()
     last_north = 1000 * north + north_speed * time.ms()
     return last_east * last_east + last_north * last_north >= 1_000_000 * i128(gap * gap)
@@ -67,6 +78,14 @@ pub fn Boat.stays_away(self, point: Point, gap: Length, time: Duration) -> Bool 
     closest_abeam(east, north, east_speed, north_speed, ms, gap)
   }
 
+  spec passing_ms = 1000 * closing / speed_squared
+  prove 0 <= passing_ms <= time.ms()
+  prove if abeam * abeam < gap * gap * speed_squared {
+    not @is_away_at(point, gap + 3, passing_ms)
+  } by {
+    near_when_passing(east, north, east_speed, north_speed, passing_ms, gap)
+  }
+
   abeam * abeam >= gap * gap * speed_squared
 }
 
@@ -77,6 +96,8 @@ pub fn Boat.clears(self, area: Circle, gap: Length, time: Duration) -> Bool {
       if result and area.holds(spot) { @is_away_at(spot, gap, ms) }
     }
   }
+
+  claim if not result { @comes_within(area.centre, area.radius + gap + 3, time.ms()) }
 
   prove every spot: Point {
     every ms in 0..=time.ms() {
@@ -174,9 +195,46 @@ proof fn closest_abeam(
 
   claim squared_at(east, north, east_speed, north_speed, ms) >= 1_000_000 * gap * gap
 
-  // This is Pythagoras, along the course and across it.
-  along = 1000 * (east * east_speed + north * north_speed) + speed_squared * ms
+  pythagoras(east, north, east_speed, north_speed, ms)
+  chart.square_grows(0, 1000 * (east * east_speed + north * north_speed) + speed_squared * ms)
+}
+
+proof fn near_when_passing(
+  east: Int,
+  north: Int,
+  east_speed: Int,
+  north_speed: Int,
+  ms: Int,
+  gap: Int,
+) {
+  spec speed_squared = east_speed * east_speed + north_speed * north_speed
+  spec abeam = east * north_speed - north * east_speed
+  spec along = 1000 * (east * east_speed + north * north_speed) + speed_squared * ms
+
+  require east_speed.abs() <= 2_000, north_speed.abs() <= 2_000, gap >= 0
+  require -speed_squared < along <= 0, abeam * abeam < gap * gap * speed_squared
+
+  claim squared_at(east, north, east_speed, north_speed, ms) < 1_000_000 * (gap + 3) * (gap + 3)
+
   squared = squared_at(east, north, east_speed, north_speed, ms)
-  prove squared * speed_squared == along * along + 1_000_000 * abeam * abeam
-  prove along * along >= 0
+  pythagoras(east, north, east_speed, north_speed, ms)
+  chart.square_grows(along, speed_squared)
+  smaller_factor(squared, speed_squared + 1_000_000 * gap * gap, speed_squared)
+  chart.square_grows(east_speed, 2_000)
+  chart.square_grows(north_speed, 2_000)
+}
+
+// A squared distance is the sum of its parts along the course and across it.
+proof fn pythagoras(east: Int, north: Int, east_speed: Int, north_speed: Int, ms: Int) {
+  spec speed_squared = east_speed * east_speed + north_speed * north_speed
+  spec abeam = east * north_speed - north * east_speed
+  spec along = 1000 * (east * east_speed + north * north_speed) + speed_squared * ms
+
+  claim squared_at(east, north, east_speed, north_speed, ms) * speed_squared
+    == along * along + 1_000_000 * abeam * abeam
+}
+
+proof fn smaller_factor(a: Int, b: Int, factor: Int) {
+  require factor > 0, a * factor < b * factor
+  claim a < b
 }

@@ -112,6 +112,12 @@ pub fn Deck.permit_release(edit self, id: TrapId, trap: Trap, now: MonotonicTime
     old @boat_report is some(told) and keeps_off(told.value, (now - told.at).ms(), result.surfacing)
   }
 
+  // A release that's armed and safe is permitted.
+  claim if (old self).is_ready(id, now) and trap.status is :set and safety.is_located(trap) {
+    surfacing = buoy.forecast(trap.fix, trap.depth(), (old self).current(now))
+    succeeds or safety.is_near((old self).boat(now), surfacing)
+  }
+
   claim if fails { identical(self, old self) }
 
   trap.check_is_set()
@@ -124,6 +130,17 @@ pub fn Deck.permit_release(edit self, id: TrapId, trap: Trap, now: MonotonicTime
 
   @disarm()
   Permit { id, boat_position: boat.position, surfacing }
+}
+
+// This trap is armed, and the boat and the current have been given lately.
+spec fn Deck.is_ready(self, id: TrapId, now: MonotonicTime) -> Bool {
+  @arm_order is some(order)
+    and order.value == id
+    and now - order.at <= 60s
+    and @boat_report is some(boat)
+    and now - boat.at <= 30s
+    and @current_report is some(current)
+    and now - current.at <= 30m
 }
 
 // A boat that was reported `age` milliseconds ago, and has held its course, is 29.98 m from every

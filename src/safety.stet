@@ -26,11 +26,25 @@ pub spec fn is_clear(boat: Boat, surfacing: Surfacing) -> Bool {
   }
 }
 
+// The boat comes within 30.03 m of the edge of the buoy's circle in that time.
+pub spec fn is_near(boat: Boat, surfacing: Surfacing) -> Bool {
+  boat.comes_within(
+    surfacing.area.centre,
+    surfacing.area.radius + 3_003,
+    surfacing.rise_time.ms() + 60_000,
+  )
+}
+
 // Returns where the buoy should surface, or fails if it isn't safe to release.
 pub fn assess(trap: Trap, boat: Boat, current: Velocity) -> Surfacing {
   claim (fails Refusal.position_uncertain) == not is_located(trap)
   claim if succeeds {
     result == buoy.forecast(trap.fix, trap.depth(), current) and is_clear(boat, result)
+  }
+
+  // There's no other reason to refuse.
+  claim if fails and is_located(trap) {
+    fails Refusal.under_boat and is_near(boat, buoy.forecast(trap.fix, trap.depth(), current))
   }
 
   if trap.answers < min_answers or trap.fix.radius > max_uncertainty {

@@ -68,6 +68,9 @@ pub fn State.send_release(edit self, permit: Permit, call: Call) {
   // It touches the permit's trap and no other, and only if that has never let go.
   claim @traps.differs_only_at(old @traps, permit.id)
   claim if succeeds { old @traps.get(permit.id)?.status is some(:set) }
+  claim if old @traps.get(permit.id)?.status is some(:set) {
+    succeeds and @traps.get(permit.id)?.status is some(:unconfirmed)
+  }
 
   edit trap = @traps.get_to_edit(permit.id) else fail Refusal.unknown_trap
   trap.send_release(call)
