@@ -2,10 +2,11 @@
 import shared_state
 import tasks
 import server/rules
+import server/saved_state
 import ./buoy { Surfacing }
 import ./deck { SharedDeck, Transducer }
 import ./sea { Call, Noise }
-import ./state { Contact, database }
+import ./state { Contact, State, database }
 import ./trap { TrapId }
 
 const listening_time = 5s  // This is longer than an echo takes from the edge of the range.
@@ -28,6 +29,8 @@ pub fn release(id: TrapId, noise: Noise) -> Release {
     }
   }
 
+  claim if succeeds and result.is_confirmed { was_heard_released(id) }
+
   transducer = deck.take_transducer()
   trap = database.state().trap(id)
   permit =
@@ -43,9 +46,27 @@ pub fn release(id: TrapId, noise: Noise) -> Release {
 
 // Waits for the answer to a call, and saves what it shows.
 fn listen(_transducer: Transducer, id: TrapId, call: Call) -> Contact? {
+  // It reports only what this trap's answer to this call showed, and hears that just once.
+  claim if succeeds and result is some(contact) { was_heard(id, call, contact) }
+  claim before State.hear(_, heard, heard_call) { heard == id and heard_call == call }
+  claim saved_state.Database.change.calls.size <= 1
+
   echo = database.state().trap(id).echo(call)
 
   // If a shutdown cuts the wait short, the echo hasn't arrived.
   if tasks.sleep(echo?.round_trip else listening_time) is not :woke or echo is none { return none }
   database.change(rules.no_caller(), (state, _) => state.hear(id, call))
+}
+
+spec fn was_heard(id: TrapId, call: Call, contact: Contact) -> Bool {
+  any State.hear(_, heard, heard_call) returned some(found) {
+    heard == id and heard_call == call and identical(found, contact)
+  }
+}
+
+// This trap's answer has been heard, and said that its latch was open.
+pub spec fn was_heard_released(id: TrapId) -> Bool {
+  any State.hear(_, heard, _) returned some(contact) {
+    heard == id and contact.trap.status is :released
+  }
 }

@@ -16,6 +16,13 @@ const max_boat_wait = 2s  // A BOAT counts from when it's run, so this is how la
 
 // `waited` is the longest that the request may have been queued behind others.
 pub fn run(request: Request, waited: Duration, noise: Noise) -> Text {
+  // RELEASED is only said in reply to a RELEASE, of the trap that it names, once that has said so.
+  claim if succeeds and result.starts_with("RELEASED") {
+    request is :release(id)
+      and result.starts_with("RELEASED {id} ")
+      and acoustics.was_heard_released(id)
+  }
+
   match request {
     :boat(boat) if waited <= max_boat_wait => {
       shared_state.change(SharedDeck, (unit, _) => unit.report_boat(boat, Clock.monotonic()))
@@ -62,10 +69,17 @@ fn set_trap(id: TrapId, at: Point, depth: Depth) -> Text {
 }
 
 fn list_traps(after: TrapId?) -> Text {
+  claim result.starts_with("OK ")
+
   start: Str = if after is some(id) { id } else { "" }
   page = database.state().traps.all().after(start).limit(traps_per_page).to_list()
   var reply = "OK {page.size}"
-  for (id, trap) in page { reply.add("\n{replies.trap_fields(id, trap)}") }
+  for (id, trap) in page {
+    invariant reply.starts_with("OK ")
+
+    reply.add("\n{replies.trap_fields(id, trap)}")
+  }
+
   reply
 }
 

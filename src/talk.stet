@@ -18,6 +18,13 @@ pub const options: listener.Options = listener.Options {
 }
 
 pub fn handle_connection(edit connection: listener.Connection, noise: Noise) {
+  // The only RELEASED that's sent is the reply to the request that has just been run.
+  claim before listener.Connection.send(_, bytes) {
+    if bytes.starts_with("RELEASED") {
+      last commands.run returned reply and bytes == "{reply}\n".bytes
+    }
+  }
+
   // A request that's queued behind others came at some time after this. There's no telling when.
   var caught_up_at = Clock.monotonic()
   loop {
