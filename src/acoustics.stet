@@ -4,15 +4,19 @@ import tasks
 import server/rules
 import server/saved_state
 import ./buoy { Surfacing }
-import ./deck { SharedDeck, Transducer }
+import ./deck { Deck, Permit, SharedDeck, Transducer }
 import ./sea { Call, Noise }
 import ./state { Contact, State, database }
-import ./trap { TrapId }
+import ./trap { Trap, TrapId }
 
 const listening_time = 5s  // This is longer than an echo takes from the edge of the range.
 
 // Returns none if no answer was heard.
 pub fn ping(id: TrapId, noise: Noise) -> Contact? {
+  // One ping is at most one answer, of this trap.
+  claim listen.calls.size <= 1
+  claim before listen(_, heard, _) { heard == id }
+
   transducer = deck.take_transducer()
   boat = shared_state.read(SharedDeck, unit => unit.boat(Clock.monotonic()))
   listen(transducer, id, Call.draw(boat.position, noise))
@@ -31,17 +35,43 @@ pub fn release(id: TrapId, noise: Noise) -> Release {
 
   claim if succeeds and result.is_confirmed { was_heard_released(id) }
 
+  // What's judged is the saved trap of this identifier.
+  claim before Deck.permit_release(_, asked, judged, _) { asked == id and was_loaded(id, judged) }
+
+  // One release is sent, with the permit for this trap, and from where the boat was judged to be.
+  claim send.calls.size <= 1 and listen.calls.size <= 1
+  claim if succeeds { State.send_release returned _ }
+  claim before State.send_release(_, permit, call) {
+    permit.id == id and was_granted(permit) and call.from == permit.boat_position
+  }
+
+  // The reply has the forecast that was judged safe.
+  claim if succeeds {
+    any Deck.permit_release returned permit { permit.surfacing == result.surfacing }
+  }
+
   transducer = deck.take_transducer()
-  trap = database.state().trap(id)
-  permit =
-    shared_state.change(SharedDeck, (unit, _) => unit.permit_release(id, trap, Clock.monotonic()))
+  permit = get_permit(id)
   call = Call.draw(permit.boat_position, noise)
 
-  // The trap is saved as unconfirmed as the call goes out, so that's what a crash leaves behind.
-  database.change(rules.no_caller(), (state, _) => state.send_release(permit, call))
-
+  send(permit, call)
   contact = listen(transducer, id, call)
   Release { is_confirmed: contact?.trap.status is some(:released), surfacing: permit.surfacing }
+}
+
+fn get_permit(id: TrapId) -> Permit {
+  // It's judged at the present time.
+  claim before Deck.permit_release(_, _, _, at) { last Clock.monotonic returned now and now == at }
+
+  trap = database.state().trap(id)
+  shared_state.change(SharedDeck, (unit, _) => unit.permit_release(id, trap, Clock.monotonic()))
+}
+
+// The trap is saved as unconfirmed as the call goes out, so that's what a crash leaves behind.
+fn send(permit: Permit, call: Call) {
+  claim saved_state.Database.change.calls.size <= 1
+
+  database.change(rules.no_caller(), (state, _) => state.send_release(permit, call))
 }
 
 // Waits for the answer to a call, and saves what it shows.
@@ -56,6 +86,16 @@ fn listen(_transducer: Transducer, id: TrapId, call: Call) -> Contact? {
   // If a shutdown cuts the wait short, the echo hasn't arrived.
   if tasks.sleep(echo?.round_trip else listening_time) is not :woke or echo is none { return none }
   database.change(rules.no_caller(), (state, _) => state.hear(id, call))
+}
+
+spec fn was_loaded(id: TrapId, trap: Trap) -> Bool {
+  last saved_state.Database<State>.state returned saved
+    and saved.traps.row(id) is some(row)
+    and identical(row, trap)
+}
+
+spec fn was_granted(permit: Permit) -> Bool {
+  any Deck.permit_release returned granted { identical(granted, permit) }
 }
 
 spec fn was_heard(id: TrapId, call: Call, contact: Contact) -> Bool {

@@ -6,13 +6,24 @@ import system
 import tasks
 import server/listener
 import server/saved_state
+import ./acoustics
+import ./commands
 import ./deck { SharedDeck }
 import ./sea { Noise, Percent }
 import ./state { database }
 import ./talk
+import ./trap
 
 // Nothing opens a latch but the one function that needs a permit.
 claim never uses sea.Gear.receive_release except [state.State.send_release]
+
+// There's no way around the functions whose claims are about releases and answers.
+claim never uses state.State.send_release except [acoustics.send]
+claim never uses acoustics.send except [acoustics.release]
+claim never uses acoustics.release except [commands.run]
+claim never uses trap.Trap.hear except [state.State.hear]
+claim never uses state.State.hear except [acoustics.listen]
+claim never uses commands.run except [talk.handle_connection]
 
 data Options is cli.Cli {
   listen: net.Address,       // where the chart app connects
