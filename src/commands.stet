@@ -4,7 +4,7 @@ import server/rules
 import ./acoustics
 import ./buoy
 import ./chart { Depth, Point }
-import ./deck { SharedDeck }
+import ./deck { Deck, SharedDeck }
 import ./protocol { Request }
 import ./replies
 import ./sea { Noise, Scatter }
@@ -21,6 +21,21 @@ pub fn run(request: Request, waited: Duration, noise: Noise) -> Text {
     request is :release(id)
       and result.starts_with("RELEASED {id} ")
       and acoustics.was_heard_released(id)
+  }
+
+  // Only ARM arms and only RELEASE releases, each the trap that it names. DISARM always disarms.
+  claim before Deck.arm(_, id, _) { request == :arm(id) }
+  claim before acoustics.release(id, _) { request == :release(id) }
+  claim acoustics.release.calls.size <= 1
+  claim if succeeds and request is :arm(_) { Deck.arm called }
+  claim if succeeds and request is :disarm { Deck.disarm called }
+
+  // The unit is told just what the chart app said, and a BOAT that's late leaves the boat unknown.
+  claim before Deck.report_current(_, current, _) { request == :current(current) }
+  claim before Deck.report_boat(_, boat, _) { request == :boat(boat) and waited <= 2s }
+  claim if succeeds and request is :current(_) { Deck.report_current called }
+  claim if succeeds and request is :boat(_) {
+    if waited <= 2s { Deck.report_boat called } else { Deck.forget_boat called }
   }
 
   match request {

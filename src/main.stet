@@ -17,12 +17,15 @@ import ./trap
 // Nothing opens a latch but the one function that needs a permit.
 claim never uses sea.Gear.receive_release except [state.State.send_release]
 
-// There's no way around the functions whose claims are about releases and answers.
+// There's no way around the functions whose claims are about releases, answers and armings.
 claim never uses state.State.send_release except [acoustics.send]
 claim never uses acoustics.send except [acoustics.release]
 claim never uses acoustics.release except [commands.run]
 claim never uses trap.Trap.hear except [state.State.hear]
 claim never uses state.State.hear except [acoustics.listen]
+claim never uses deck.Deck.arm except [commands.run]
+claim never uses deck.Deck.report_boat except [commands.run]
+claim never uses deck.Deck.report_current except [commands.run]
 claim never uses commands.run except [talk.handle_connection]
 
 data Options is cli.Cli {

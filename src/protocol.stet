@@ -19,6 +19,10 @@ pub type Request =
 type Hundredths = Decimal(2)
 
 pub fn parse(line: [u8]) -> Request {
+  // An identifier is taken exactly as it's written, so one trap is never mistaken for another.
+  claim if succeeds and result is :arm(id) { has_words(line, "ARM", id) }
+  claim if succeeds and result is :release(id) { has_words(line, "RELEASE", id) }
+
   text = line.utf8() else fail Refusal.unknown_command
   match text.words().list()[..] {
     ["BOAT", east, north, east_speed, north_speed] => :boat(Boat {
@@ -39,6 +43,13 @@ pub fn parse(line: [u8]) -> Request {
     [word, ..] if is_command(word) => fail Refusal.bad_arguments
     else => fail Refusal.unknown_command
   }
+}
+
+spec fn has_words(line: [u8], command: Str, id: Str) -> Bool {
+  line.utf8() is some(text)
+    and text.words().remaining()[..] is [first, second]
+    and first == command
+    and second == id
 }
 
 fn is_command(word: Str) -> Bool {

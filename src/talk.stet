@@ -25,6 +25,14 @@ pub fn handle_connection(edit connection: listener.Connection, noise: Noise) {
     }
   }
 
+  // What's run is the line that has just been read.
+  claim before commands.run(request, _, _) {
+    last protocol.parse(parsed) returned found
+      and found == request
+      and last listener.Connection.read_line returned line
+      and line == parsed
+  }
+
   // A request that's queued behind others came at some time after this. There's no telling when.
   var caught_up_at = Clock.monotonic()
   loop {
