@@ -19,13 +19,27 @@ pub State is saved_state.Stored {
   // This runs after every change, and nothing is saved if a rule is broken.
   fn rules(before: State, after: State, edit tx: saved_state.Tx) {
     none_removed = after.traps.all_changes(before.traps, (_, _, trap) => trap is not none)
-    tx.guard_rule("a trap is never forgotten", none_removed)
+    kept_none_removed = tx.keeps_rule("a trap is never forgotten", none_removed)
+    proved require kept_none_removed
 
     is_final = after.traps.all_changes(before.traps, (_, old_trap, new_trap) => {
       old_trap?.status is not some(:released) or new_trap?.status is some(:released)
     })
 
-    tx.guard_rule("a released trap stays released", is_final)
+    kept_is_final = tx.keeps_rule("a released trap stays released", is_final)
+    proved require kept_is_final
+
+    // So what a release was judged on is still true when it's sent.
+    is_same = after.traps.all_changes(before.traps, (_, old_trap, new_trap) => {
+      if old_trap is some(earlier) and new_trap is some(later) {
+        later.follows(earlier)
+      } else {
+        true
+      }
+    })
+
+    kept_is_same = tx.keeps_rule("a trap stays the same trap", is_same)
+    proved require kept_is_same
   }
 }
 
@@ -53,8 +67,9 @@ pub fn State.hear(edit self, id: TrapId, call: Call) -> Contact? {
     }
   }
 
-  edit trap = @traps.get_to_edit(id) else fail Refusal.unknown_trap
+  var trap = @trap(id)
   range = try trap.hear(call)
+  @traps.put(id, trap)
   Contact { range, trap }
 }
 
@@ -72,6 +87,7 @@ pub fn State.send_release(edit self, permit: Permit, call: Call) {
     succeeds and @traps.get(permit.id)?.status is some(:unconfirmed)
   }
 
-  edit trap = @traps.get_to_edit(permit.id) else fail Refusal.unknown_trap
+  var trap = @trap(permit.id)
   trap.send_release(call)
+  @traps.put(permit.id, trap)
 }

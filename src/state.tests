@@ -1,13 +1,29 @@
-import ./helpers { at, clear_call, located_trap }
+import ./helpers { at, clear_call, located_trap, trap_pinged_from }
+import ./sea { Scatter }
+
+fn unconfirmed_trap() -> Trap {
+  var trap = located_trap()
+  trap.send_release(clear_call(at(0, 100)))
+  trap
+}
+
+fn pinged(take trap: Trap) -> Trap {
+  _ = trap.hear(clear_call(at(0, 100)))
+  trap
+}
 
 // Returns whether the rules allow this edit, starting from a State in which A7 has been released.
 fn is_allowed(make_edit: fn(edit State)) -> Bool {
-  var released = located_trap()
-  released.send_release(clear_call(at(0, 100)))
-  _ = released.hear(clear_call(at(0, 100)))
+  is_allowed_from(pinged(unconfirmed_trap()), make_edit)
+}
 
+fn may_become(earlier: Trap, later: Trap) -> Bool {
+  is_allowed_from(earlier, state => state.traps.put("A7", later))
+}
+
+fn is_allowed_from(trap: Trap, make_edit: fn(edit State)) -> Bool {
   var before = State {}
-  before.add_trap("A7", released)
+  before.add_trap("A7", trap)
   var after = copy before, tx = saved_state.fake_tx("", Moment.epoch())
   make_edit(edit after)
   saved_state.run_rules(before, after, edit tx)
@@ -18,4 +34,25 @@ test "no change can bring a released trap back, or forget it" {
   expect is_allowed(state => state.traps.put("A8", located_trap()))
   expect not is_allowed(state => state.traps.put("A7", located_trap()))
   expect not is_allowed(state => state.traps.remove("A7"))
+}
+
+test "a change may send a release, or count one answer" {
+  expect may_become(located_trap(), unconfirmed_trap())
+  expect may_become(located_trap(), pinged(located_trap()))
+  expect may_become(unconfirmed_trap(), pinged(unconfirmed_trap()))
+}
+
+test "no change can close a latch, miscount answers, widen a circle or move a trap" {
+  expect not may_become(unconfirmed_trap(), located_trap())
+  expect not may_become(located_trap(), pinged(pinged(located_trap())))
+  expect not may_become(pinged(located_trap()), located_trap())
+  expect not may_become(located_trap(), trap_pinged_from(List.filled(4, at(200, 0))))
+  expect not may_become(
+    trap_pinged_from([]),
+    Trap.set(at(0, 0), 10_000, Scatter { east: 1, north: 0 }),
+  )
+  expect not may_become(
+    trap_pinged_from([]),
+    Trap.set(at(0, 0), 9_000, Scatter { east: 0, north: 0 }),
+  )
 }

@@ -56,6 +56,16 @@ pub fn Trap.set(at: Point, depth: Depth, scatter: Scatter) -> Trap {
 // The deck unit knows this from the boat's sounder, when the trap is set.
 pub fn Trap.depth(self) -> Depth { @gear.depth }
 
+// Whether one change could lead here. It can't move a trap, close its latch, widen its circle or
+// count more than one answer.
+pub fn Trap.follows(self, earlier: Trap) -> Bool {
+  @gear.position == earlier.gear.position
+    and @gear.depth == earlier.gear.depth
+    and (@gear.is_open or not earlier.gear.is_open)
+    and @fix.radius <= earlier.fix.radius
+    and 0 <= @answers - earlier.answers <= 1
+}
+
 pub fn Trap.echo(self, call: Call) -> Echo? { @gear.echo(call) }
 
 // Learns what it can from the answer to a call, and returns the range. Silence teaches nothing.
