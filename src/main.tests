@@ -217,10 +217,12 @@ test "only a trap that exists can be armed" {
   })
 }
 
-// Sets a trap at the origin, and pings it from three sides.
-fn set_and_locate(id: Str) {
-  ask_all(["SET {id} 0 0 60"])
-  for place in ["-200 0", "200 0", "0 200"] { ask_all(["BOAT {place} 0 0", "PING {id}"]) }
+// Sets a trap east of the origin, or at it, and pings it from three sides.
+fn set_and_locate(id: Str, east: Int = 0) {
+  ask_all(["SET {id} {east} 0 60"])
+  for place in ["{east - 200} 0", "{east + 200} 0", "{east} 200"] {
+    ask_all(["BOAT {place} 0 0", "PING {id}"])
+  }
 }
 
 fn stand_off_and_arm(id: Str) { ask_all(["BOAT 0 300 0 0", "CURRENT 0.5 0", "ARM {id}"]) }
@@ -335,8 +337,8 @@ fn arm_beside_silent_trap() {
   stand_off_and_arm("A7")
 }
 
-fn boat_over_buoy() -> Text {
-  buoy = ask_on("helm", "BUOY A7")
+fn boat_over_buoy(id: Str = "A7") -> Text {
+  buoy = ask_on("helm", "BUOY {id}")
   "BOAT {field(buoy, "east")} {field(buoy, "north")} 0 0"
 }
 
@@ -469,5 +471,174 @@ test "whatever fails, what the unit says of a release agrees with what the trap 
     }
 
     expect ask("ARM A7") == if truth == "set" { "OK A7" } else { "ERR already_released" }
+  })
+}
+
+// ## Against a model
+
+// Two traps are located, 600 m apart. The third is out of range, so it never is.
+table Pot | id: Str {
+  west    | "A7"
+  east    | "a7"
+  far     | "A07"
+}
+
+type Place = clear | over_west | over_east | out_of_range
+type Water = quiet | loses_calls | loses_replies
+
+type Action =
+  | arm(Pot)
+  | disarm
+  | release(Pot)
+  | arm_and_release(Pot)  // Without this, few runs would get as far as sending one.
+  | ping(Pot)
+  | sail(Place)
+  | pause(is_long: Bool)
+  | power_cut(Water, tells_current: Bool)
+
+type Actions = List<Action> where it.size <= 14
+
+// What README.md says that the unit does. Times are in milliseconds.
+type Model {
+  water: Water = :quiet,
+  boat: (Place, Int)? = none,
+  arming: (Pot, Int)? = none,
+  has_current: Bool = true,
+  is_open: [Bool; 3] = [false; 3],
+  states: List<Text> = ["set", "set", "set"],
+  answers: [Int; 3] = [3, 3, 0],
+}
+
+fn Model.place(self, now: Int) -> Place? {
+  if @boat is some((place, since)) and now - since <= 30_000 { place } else { none }
+}
+
+fn Model.state_refusal(self, pot: Pot) -> Text? {
+  match @states[Int(pot)][..] {
+    "released" => "ERR already_released"
+    "unconfirmed" => "ERR release_unconfirmed"
+    else => none
+  }
+}
+
+fn Model.reaches(self, pot: Pot, place: Place) -> Bool {
+  pot != :far and place != :out_of_range and @water != :loses_calls
+}
+
+// Returns whether the trap's answer is heard.
+fn Model.listen(edit self, pot: Pot, place: Place) -> Bool {
+  if not @reaches(pot, place) or @water == :loses_replies { return false }
+  @answers[Int(pot)] += 1
+  @states[Int(pot)] = if @is_open[Int(pot)] { "released" } else { "set" }
+  true
+}
+
+// Each of these returns how the reply should begin.
+fn Model.arm(edit self, pot: Pot, now: Int) -> Text {
+  if @state_refusal(pot) is some(refusal) { return refusal }
+  @arming = (pot, now)
+  "OK {pot.id}"
+}
+
+fn Model.ping(edit self, pot: Pot, now: Int) -> Text {
+  place = @place(now) else return "ERR boat_unknown"
+  if @listen(pot, place) { "OK {pot.id} " } else { "SILENT {pot.id}" }
+}
+
+fn Model.release(edit self, pot: Pot, now: Int) -> Text {
+  if @state_refusal(pot) is some(refusal) { return refusal }
+  some((armed, since)) = @arming else return "ERR not_armed"
+  if armed != pot or now - since > 60_000 { return "ERR not_armed" }
+  place = @place(now) else return "ERR boat_unknown"
+  if not @has_current { return "ERR current_unknown" }
+  if pot == :far { return "ERR position_uncertain" }
+  if (pot, place) is (:west, :over_west) | (:east, :over_east) { return "ERR under_boat" }
+
+  @arming = none
+  @states[Int(pot)] = "unconfirmed"
+  @is_open[Int(pot)] = @reaches(pot, place)
+  if @listen(pot, place) { "RELEASED {pot.id} " } else { "UNCONFIRMED {pot.id} " }
+}
+
+// The time of the next request. If that's too close to call for a deadline, this waits it out.
+fn Model.now(self) -> Int {
+  deadlines = [@boat.map(boat => boat.1 + 30_000), @arming.map(arming => arming.1 + 60_000)]
+  while deadlines.any(due => due is some(at) and (checkpoint().at - at).abs() < 50) { wait(100ms) }
+  checkpoint().at
+}
+
+fn expect_reply(request: Str, start: Str) { expect ask(request).first_bytes(start.size) == start }
+
+// Takes the action on both the model and the server. `boats` has the BOAT line for each place.
+fn Model.play(edit self, action: Action, boats: [Text]) {
+  now = @now()
+  match action {
+    :arm(pot) => expect_reply("ARM {pot.id}", @arm(pot, now))
+    :disarm => {
+      @arming = none
+      ask_all(["DISARM"])
+    }
+    :release(pot) => expect_reply("RELEASE {pot.id}", @release(pot, now))
+    :arm_and_release(pot) => {
+      @play(:arm(pot), boats)
+      @play(:release(pot), boats)
+    }
+    :ping(pot) => expect_reply("PING {pot.id}", @ping(pot, now))
+    :sail(place) => {
+      @boat = (place, now)
+      ask_all([boats[Int(place)]])
+    }
+    :pause(is_long) => wait(if is_long { 45s } else { 20s })
+    :power_cut(water, tells_current) => {
+      power_loss()
+      restart(
+        call_loss: if water == :loses_calls { 100 } else { 0 },
+        reply_loss: if water == :loses_replies { 100 } else { 0 },
+      )
+      self = Model { ..self, water, boat: none, arming: none, has_current: tells_current }
+      if tells_current {
+        ask_all(["CURRENT 0.5 0"])
+        @play(:sail(:clear), boats)
+      }
+    }
+  }
+}
+
+fn Model.expect_same_traps(self) {
+  listed = ask("TRAPS")
+  for pot in Pot.all {
+    at = Int(pot)
+    expect listed.contains("\n{pot.id} state={@states[at]} depth=60.00 pings={@answers[at]} ")
+  }
+}
+
+test "the unit agrees with a plain model, through lost sound, waits and power cuts" (
+  actions: Actions,
+) {
+  set_time_limit(120s)
+  with_server(() => {
+    set_and_locate("A7")
+    set_and_locate("a7", east: 600)
+    ask_all(["SET A07 9000 0 60", "CURRENT 0.5 0"])
+    boats: List<Text> = [
+      "BOAT 300 300 0 0",
+      boat_over_buoy("A7"),
+      boat_over_buoy("a7"),
+      "BOAT 0 5000 0 0",
+    ]
+
+    var model = Model {}
+    model.play(:sail(:clear), boats)
+    for action in actions {
+      model.play(action, boats)
+      model.expect_same_traps()
+    }
+
+    // In quiet water, each trap says what its latch has really done.
+    for action in [Action.power_cut(:quiet, true), :ping(:west), :ping(:east)] {
+      model.play(action, boats)
+    }
+
+    model.expect_same_traps()
   })
 }
