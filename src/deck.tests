@@ -1,4 +1,5 @@
-import ./helpers { at, located_trap, still, stopped_at }
+import ./helpers { at, clear_call, located_trap, still, stopped_at }
+import ./sea { Scatter }
 
 test "the boat holds its course between reports, and is unknown after 30 seconds" {
   start = Clock.monotonic()
@@ -53,4 +54,26 @@ test "a release is judged from where the boat has got to, and a refusal keeps th
   deck.report_boat(Boat { position: at(0, 0), velocity: Velocity { east: 200, north: 0 } }, start)
   expect deck.permit_release("A7", located_trap(), start + 10s) fails :under_boat
   expect deck.permit_release("A7", located_trap(), start + 20s).boat_position == at(40, 0)
+}
+
+// The claims say nothing of a call that panics, so this tries the largest numbers that a line can
+// give.
+test "a release is judged in a corner of the chart, at the greatest depth and speeds" {
+  sign = each(-1, 1)
+  corner = at(sign * 10_000_000, sign * 10_000_000)
+  var trap = Trap.set(corner, 100_000, Scatter { east: sign * 700, north: sign * 700 })
+  for (east, north) in [(-900, 0), (900, 0), (0, 900), (0, -900)] {
+    _ = trap.hear(clear_call(corner.moved(sign * 37_100 + east * 100, sign * 37_100 + north * 100)))
+  }
+
+  start = Clock.monotonic()
+  outward = Velocity { east: sign * 2_000, north: sign * 2_000 }
+  var deck = armed_deck(start)
+  deck.report_current(outward, start)
+  deck.report_boat(Boat { position: corner, velocity: outward }, start)
+  expect deck.permit_release("A7", trap, start + 30s) fails :under_boat
+
+  position = at(each(-10_000_000, 10_000_000), -sign * 10_000_000)
+  deck.report_boat(Boat { position, velocity: outward }, start)
+  expect deck.permit_release("A7", trap, start + 30s).id == "A7"
 }
