@@ -13,9 +13,11 @@ const listening_time = 5s  // This is longer than an echo takes from the edge of
 
 // Returns none if no answer was heard.
 pub fn ping(id: TrapId, noise: Noise) -> Contact? {
-  // One ping is at most one answer, of this trap.
+  // One ping is at most one answer, of this trap, and is ranged from where the boat is.
   claim listen.calls.size <= 1
-  claim before listen(_, heard, _) { heard == id }
+  claim before listen(_, heard, call) {
+    heard == id and any Deck.boat returned boat { call.from == boat.position }
+  }
 
   transducer = deck.take_transducer()
   boat = shared_state.read(SharedDeck, unit => unit.boat(Clock.monotonic()))
@@ -44,6 +46,9 @@ pub fn release(id: TrapId, noise: Noise) -> Release {
   claim before State.send_release(_, permit, call) {
     permit.id == id and was_granted(permit) and call.from == permit.boat_position
   }
+
+  // What's listened for is the answer to that very call, and not to a later one.
+  claim before listen(_, heard, call) { heard == id and send(call: call) returned _ }
 
   // The reply has the forecast that was judged safe.
   claim if succeeds {

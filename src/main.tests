@@ -307,6 +307,17 @@ test "after a lost call, a ping shows that the trap is still set, and it can be 
   })
 }
 
+test "an arming lasts for a minute from its ARM" {
+  with_server(() => {
+    set_and_locate("A7")
+    stand_off_and_arm("A7")
+    (delay, verdict) = each((59s, "RELEASED A7 "), (60s, "ERR not_armed"))
+    wait(delay)
+    ask_all(["BOAT 0 300 0 0"])
+    expect ask("RELEASE A7").starts_with(verdict)
+  })
+}
+
 test "a restart disarms the unit" {
   with_server(() => {
     set_and_locate("A7")
