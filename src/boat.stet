@@ -64,7 +64,6 @@ pub fn Boat.stays_away(self, point: Point, gap: Length, time: Duration) -> Bool 
       closest_at_end(east, north, east_speed, north_speed, ms, time.ms())
     }
 
-    prove if @is_away_at(point, gap + 3, time.ms()) { @is_away_at(point, gap, time.ms()) }
     last_east = 1000 * east + east_speed * time.ms()
     last_north = 1000 * north + north_speed * time.ms()
     return last_east * last_east + last_north * last_north >= 1_000_000 * i128(gap * gap)
@@ -79,7 +78,6 @@ pub fn Boat.stays_away(self, point: Point, gap: Length, time: Duration) -> Bool 
   }
 
   spec passing_ms = 1000 * closing / speed_squared
-  prove 0 <= passing_ms <= time.ms()
   prove if abeam * abeam < gap * gap * speed_squared {
     not @is_away_at(point, gap + 3, passing_ms)
   } by {
@@ -216,12 +214,12 @@ proof fn near_when_passing(
 
   claim squared_at(east, north, east_speed, north_speed, ms) < 1_000_000 * (gap + 3) * (gap + 3)
 
-  squared = squared_at(east, north, east_speed, north_speed, ms)
+  // It's less than a millisecond's travel short of its closest point, so little is along the
+  // course.
   pythagoras(east, north, east_speed, north_speed, ms)
+  squared = squared_at(east, north, east_speed, north_speed, ms)
   chart.square_grows(along, speed_squared)
   smaller_factor(squared, speed_squared + 1_000_000 * gap * gap, speed_squared)
-  chart.square_grows(east_speed, 2_000)
-  chart.square_grows(north_speed, 2_000)
 }
 
 // A squared distance is the sum of its parts along the course and across it.

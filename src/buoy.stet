@@ -42,7 +42,8 @@ pub fn forecast(fix: Circle, depth: Depth, current: Velocity) -> Surfacing {
   centre = fix.centre.moved(current.east * depth / rise_speed, current.north * depth / rise_speed)
   doubt = root_rounded_up(centre.distance_squared(fix.centre)).ceil_div(drift_doubt)
   area = Circle { centre, radius: fix.radius + doubt }
-  prove centre.distance_squared(fix.centre) == drift_squared
+
+  // The trap is within the fix's radius of its centre, and the buoy strays by at most `doubt`.
   prove drift_squared <= 25 * doubt * doubt
   prove every trap: Point {
     every spot: Point {

@@ -75,6 +75,8 @@ proof fn dot_at_most(x1: Int, y1: Int, a: Int, x2: Int, y2: Int, b: Int) {
 
   dot = x1 * x2 + y1 * y2
   cross = x1 * y2 - y1 * x2
+
+  // This is the identity.
   prove dot * dot + cross * cross == (x1 * x1 + y1 * y1) * (x2 * x2 + y2 * y2)
   product_grows(x1 * x1 + y1 * y1, a * a, x2 * x2 + y2 * y2, b * b)
   prove cross * cross >= 0

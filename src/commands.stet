@@ -89,11 +89,7 @@ fn list_traps(after: TrapId?) -> Text {
   start: Str = if after is some(id) { id } else { "" }
   page = database.state().traps.all().after(start).limit(traps_per_page).to_list()
   var reply = "OK {page.size}"
-  for (id, trap) in page {
-    invariant reply.starts_with("OK ")
-
-    reply.add("\n{replies.trap_fields(id, trap)}")
-  }
+  for (id, trap) in page { reply.add("\n{replies.trap_fields(id, trap)}") }
 
   reply
 }
