@@ -60,16 +60,27 @@ A request is one line of words, of at most 256 bytes. Positions are metres east 
 | `unknown_command`, `line_too_long`, `too_many_clients` | What they say, and the connection is closed. |
 
 ## What's proved
-- **Only the armed trap.** A release is permitted only for the exact identifier that was armed in the last minute, and uses up that arming. Sending it changes no other trap, and nothing else opens a latch.
-- **Only once.** A release is never sent to a trap whose latch has opened, even if its reply was lost.
-- **Not while it's uncertain.** A release is permitted only after 3 answers, with the position known to 25 m.
-- **Not under the boat.** A release is permitted only if the boat's reckoned course keeps it 30 m from every point of the buoy's circle, until a minute after the buoy is up. That circle holds the buoy if it drifts with the given current, from anywhere in the trap's circle.
-- **Silence isn't success.** A release counts as confirmed only if the trap's answer said that its latch was open. A trap is never recorded as `released` while it holds its buoy, or as `set` once it has let go.
+- **Only the armed trap.** Only ARM arms and only RELEASE releases, each with the identifier exactly as it's written on its line. A release is permitted only for the identifier that was armed in the last minute, and uses up that arming. It's sent only with that permit, it changes no other trap, and nothing else opens a latch.
+- **Only once.** One RELEASE sends at most one release, and never to a trap whose latch has opened, even if its reply was lost.
+- **Not while it's uncertain.** A release is permitted only if the saved trap of that identifier has answered 3 times, and its position is known to 25 m. The count starts at 0, and goes up by one for each answer heard and for nothing else.
+- **Not under the boat.** A release is permitted only if the course in the last BOAT keeps the boat 30 m from every point of the buoy's circle, less 2 cm for rounding, until a minute after the buoy is up. That BOAT was run in the last 30 seconds, and the CURRENT in the last 30 minutes. The circle holds a buoy that starts anywhere in the trap's circle, drifts with that current, and strays by up to a fifth of the drift. A BOAT that's found to have waited over 2 seconds leaves the boat unknown.
+- **Silence isn't success.** A reply begins with `RELEASED` only if it's to a RELEASE of the trap that it names, and that trap's answer to that call said that its latch was open. A trap is never recorded as `released` while it holds its buoy, or as `set` once it has let go.
+- **A safe release is permitted.** That's one of a trap that's armed, `set` and located, with a fresh BOAT and CURRENT, and a reckoned course that keeps 30.03 m outside the buoy's circle. The circle is no larger than its rule says, to the centimetre.
 - **The trap is in its circle,** whatever the simulated sea does to the echoes, and wherever the pings come from.
+- **No change to the saved traps** forgets or moves one, closes its latch, takes back `released`, widens its circle or counts more than one answer. These rules are also checked on every save.
 
-Two rules are checked on every save: a released trap stays released, and no trap is forgotten.
+### Where the proofs stop
+- They take the word of Stet's libraries, such as the store, the shared state and the listener.
+- Those about a result say nothing of a call that panics, which would close that connection. The largest numbers that a line can give are tested.
+- They trust the chart app's BOAT and CURRENT, and that the boat holds its course. They're about the simulated sea, and not a real one.
 
-The rest is only tested. That includes that safe releases are allowed and circles are small, dead reckoning and the ageing of BOAT and CURRENT, reading requests and wording replies, giving the rules the right trap and time, the waits for sound, clients that act at once, and crashes and disk faults.
+### What's only tested
+- Time: that ARM, BOAT and CURRENT are dated when they're run, how long a BOAT has waited, that a release goes out as soon as it's permitted, and the waits for sound.
+- Reading the numbers in a request, and wording the rest of each reply, including the circles.
+- That a permitted release gets through and is reported as `RELEASED`, and that a few pings give a small circle.
+- Clients that act at once, restarts, crashes and disk faults.
+
+Generated runs of the whole server are also compared with a plain model of arming, releasing and pinging, through lost sound, waits and power cuts.
 
 ## The code
 | In src/ | |
