@@ -40,6 +40,9 @@ pub type Trap {
   // Nothing but a call's answer adds to the count or changes the circle.
   claim every method except [hear] { @answers == old @answers and @fix == old @fix }
 
+  // Nothing but a release changes the latch.
+  claim every method except [send_release] { @gear.is_open == old @gear.is_open }
+
   // A trap never moves, so it's still inside every circle that was ever reported for it.
   claim every method {
     @gear.position == old @gear.position and @gear.depth == old @gear.depth
