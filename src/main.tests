@@ -393,6 +393,26 @@ test "a BOAT that was queued behind a slow save is stale too" {
   })
 }
 
+test "a BOAT whose end comes late can't hide that the boat is now over the buoy" {
+  with_server(() => {
+    arm_beside_silent_trap()
+    _ = write_bytes("chart", "BOAT 0 300 0 ", 20s)
+    expect ask_on("helm", boat_over_buoy()) == "OK"
+    expect verdicts("0\nRELEASE A7\n", 2) == ["STALE", "ERR boat_unknown"]
+  })
+}
+
+// Stops the server for a while, as a machine that's short of memory or stuck on its disk does.
+fn freeze(time: Duration) { scenarios.main_host().pause(time) }
+
+test "a BOAT that came while the unit was frozen isn't taken as fresh" {
+  with_server(() => {
+    arm_beside_silent_trap()
+    freeze(40s)
+    expect verdicts("BOAT 0 300 0 0\nRELEASE A7\n", 2) == ["STALE", "ERR boat_unknown"]
+  })
+}
+
 // ## Races and failures
 
 test "of three clients that release at once, one does" {
