@@ -413,6 +413,55 @@ test "a BOAT that came while the unit was frozen isn't taken as fresh" {
   })
 }
 
+type Holdup = nothing | echoes | slow_save | late_end(cut: Cut) | frozen
+type Cut = Int where 1 <= it <= 14
+type Seconds = Int where 1 <= it <= 25
+type IdleMs = Int where 0 <= it <= 4_000
+
+// Sends a BOAT that can't be run for about this long, and returns its verdict.
+fn hold_up_boat(holdup: Holdup, seconds: Seconds) -> Text {
+  line = "BOAT 450 0 0 0\n"
+  replies = match holdup {
+    :nothing => verdicts(line, 1)
+    :echoes => verdicts("PING A7\n".repeat(seconds) + line, seconds + 1)  // 0.8 to 0.9 s each
+    :slow_save => {
+      set_disk_fault(:slow(seconds * 1s))
+      verdicts("SET B2 0 0 20\n{line}", 2)
+    }
+    :late_end(cut) => {
+      _ = write_bytes("chart", line.bytes[..cut], seconds * 1s)
+      verdicts(line[cut..], 1)
+    }
+    :frozen => {
+      freeze(seconds * 1s)
+      verdicts(line, 1)
+    }
+  }
+
+  replies[replies.size - 1]
+}
+
+test "whatever holds a BOAT up, it's stale after three seconds and fresh after one" (
+  holdup: Holdup,
+  seconds: Seconds,
+  idle: IdleMs,
+) {
+  with_server(() => {
+    ask_all(["SET A7 0 0 20", "BOAT 450 0 0 0"])
+    wait(idle * 1ms)
+
+    verdict = hold_up_boat(holdup, seconds)
+    if holdup is :nothing or seconds == 1 {
+      expect verdict == "OK"
+    } else if seconds >= 3 {
+      expect verdict == "STALE"
+    }
+
+    set_disk_fault(:ok)
+    expect ask("BOAT 450 0 0 0") == "OK"
+  })
+}
+
 // ## Races and failures
 
 test "of three clients that release at once, one does" {
