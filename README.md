@@ -44,7 +44,7 @@ A request is one line of words, of at most 256 bytes. Positions are metres east 
 - `buoy` is `id east=… north=… within=… rise=…`, where `rise` is the seconds that it takes to come up.
 - **`UNCONFIRMED` means that the buoy may be rising.** Either the call or its reply was lost. Keep clear, and ping until the trap answers. It's then `released`, or else `set`, and can be armed again.
 - **`FAULT storage`** means that the disk failed, so the request may or may not have taken effect. After a RELEASE, treat it as `UNCONFIRMED`, as you would a lost connection.
-- **`STALE`** means that this BOAT may have waited for over 2 seconds, so the unit doesn't know where the boat is until it gets another. A connection's requests run in order, and the wait is counted from when it last had none queued. So don't queue a BOAT behind a PING or a RELEASE: wait for the reply, or give positions a connection of their own.
+- **`STALE`** means that this BOAT may have waited for over 2 seconds, so the unit doesn't know where the boat is until it gets another. A connection's requests run in order, and the wait is counted from when it last had none queued. It includes the time that the line took to come in, and any second or more for which the unit's machine was frozen. So don't queue a BOAT behind a PING or a RELEASE: wait for the reply, or give positions a connection of their own.
 
 `ERR reason` means that nothing was sent or changed.
 

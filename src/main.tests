@@ -92,6 +92,25 @@ test "a line that isn't a command closes the connection, and the lines after it 
   })
 }
 
+test "a connection is closed after 30 minutes of silence, or 30 seconds in the middle of a line" {
+  with_server(() => {
+    (start_of_line, limit) = each(("", 30m), ("TRA", 30s))
+    ask_all(["TRAPS"])
+    expect not write_bytes("chart", start_of_line, limit - 1s).is_closed()
+    expect write_bytes("chart", "", 2s).is_closed()
+  })
+}
+
+test "a shutdown doesn't wait for a connection that's idle" {
+  with_server(() => {
+    ask_all(["TRAPS"])
+    wait(5s)
+    before = checkpoint().at
+    send_sigterm()
+    expect checkpoint().at - before < 500
+  })
+}
+
 // ## Pinging
 
 // Returns the reply, and how many milliseconds longer it took than one that's sent at once. The

@@ -10,6 +10,7 @@ import ./sea { Noise }
 
 const max_line_size = 256
 const never_woken = tasks.Notify.new()
+const watch_time = 500ms  // How long an idle connection waits before it looks at the clock again.
 
 pub const options: listener.Options = listener.Options {
   idle_timeout: 30m,
@@ -36,10 +37,9 @@ pub fn handle_connection(edit connection: listener.Connection, noise: Noise) {
   // A request that's queued behind others came at some time after this. There's no telling when.
   var caught_up_at = Clock.monotonic()
   loop {
-    is_queued = has_input(edit connection)
     connection.mark_idle()  // A shutdown doesn't wait for a connection that is between requests.
+    if not has_input(edit connection) { caught_up_at = wait_for_request(edit connection) }
     line = connection.read_line(max_line_size)
-    if not is_queued { caught_up_at = Clock.monotonic() }
 
     waited = Clock.monotonic() - caught_up_at
     reply = commands.run(protocol.parse(line), waited, noise) catch e {
@@ -58,6 +58,23 @@ pub fn handle_connection(edit connection: listener.Connection, noise: Noise) {
     if not has_input(edit connection) { caught_up_at = Clock.monotonic() }
     connection.send("{reply}\n")
     connection.flush()  // The next request may wait for sound, and this reply mustn't.
+  }
+}
+
+// Waits for a request's first byte, and returns the earliest that it may have come. One long wait
+// wouldn't show that the whole unit had been frozen, with the request lying unread.
+fn wait_for_request(edit connection: listener.Connection) -> MonotonicTime {
+  idle_since = Clock.monotonic()
+  loop {
+    watched_from = Clock.monotonic()
+    if watched_from - idle_since >= options.idle_timeout { fail listener.EndReason.idle }
+    _ = connection.wait_for_input_or(never_woken, watch_time, () => false)
+
+    if has_input(edit connection) {
+      now = Clock.monotonic()
+      was_frozen = now - watched_from > 2 * watch_time
+      return if was_frozen { watched_from } else { now }
+    }
   }
 }
 

@@ -2,6 +2,7 @@
 """Runs the built server on real sockets, with real waits: a release whose reply is lost, a
 queued position, the largest arguments, and the most traps that it takes, from many clients."""
 import os
+import signal
 import socket
 import subprocess
 import time
@@ -19,6 +20,7 @@ class Server:
     def __enter__(self):
         self.process = subprocess.Popen(self.command, stdout=subprocess.PIPE, text=True)
         assert self.process.stdout.readline().startswith("listening on ")
+        return self.process
 
     def __exit__(self, *_):
         self.process.terminate()
@@ -70,7 +72,7 @@ def release_with_its_reply_lost():
 
 def queue_a_position():
     """Only real sockets show that a queued line is noticed, and that a prompt one isn't mistaken."""
-    with Server("--data", "queue"):
+    with Server("--data", "queue") as process:
         chart = Client()
         chart.expect("SET FAR 9000 0 60", "OK")
         chart.expect("BOAT 0 0 0 0", "OK")
@@ -82,6 +84,12 @@ def queue_a_position():
         chart.expect("BOAT 0 0 0 0", "SILENT FAR")
         assert chart.read() == "STALE"
         chart.expect("PING FAR", "ERR boat_unknown")
+
+        process.send_signal(signal.SIGSTOP)
+        chart.send("BOAT 0 0 0 0")
+        time.sleep(2.5)
+        process.send_signal(signal.SIGCONT)
+        assert chart.read() == "STALE"
 
         # A client that has finished sending still gets its replies.
         chart.send("BOAT 0 0 0 0\nSET NEAR 0 0 60")
