@@ -481,6 +481,55 @@ test "whatever holds a BOAT up, it's stale after three seconds and fresh after o
   })
 }
 
+// ## Clients whose words cross
+
+// Sends requests behind a ping that takes under two seconds, which is too short to make them stale.
+fn queue_behind_echo(requests: [Text]) { queue(["PING MID", requests.join("\n")]) }
+
+fn arm_beside_distant_trap() {
+  ask_all(["SET MID 1200 300 20"])
+  arm_beside_silent_trap()
+}
+
+test "a queued ARM doesn't undo a later DISARM, or the arming of another trap" {
+  with_server(() => {
+    arm_beside_distant_trap()
+    queue_behind_echo(["ARM A7", "RELEASE A7"])
+    expect ask_on("helm", each("DISARM", "ARM FAR")).starts_with("OK")
+    expect verdicts("", 3) == ["OK", "STALE", "ERR not_armed"]
+  })
+}
+
+test "a queued CURRENT can't hide that the buoy would now drift under the boat" {
+  with_server(() => {
+    arm_beside_distant_trap()
+    queue_behind_echo(["CURRENT 0.5 0", "RELEASE A7"])
+    buoy = ask_on("helm", "BUOY A7")
+    expect ask_on("helm", "CURRENT 0 {((300.0 - field(buoy, "north")) / 60.0).to_fixed(2)}") == "OK"
+    expect verdicts("", 3) == ["OK", "STALE", "ERR current_unknown"]
+  })
+}
+
+test "a BOAT that was queued for under two seconds can't hide that the boat has turned" {
+  with_server(() => {
+    arm_beside_distant_trap()
+    queue_behind_echo(["BOAT 0 300 0 0", "RELEASE A7"])
+    expect ask_on("helm", "BOAT {field(ask_on("helm", "BUOY A7"), "east")} 300 0 -4") == "OK"
+    expect verdicts("", 3) == ["OK", "STALE", "ERR boat_unknown"]
+  })
+}
+
+test "the time that an ARM spends queued comes out of its minute" {
+  with_server(() => {
+    arm_beside_silent_trap()
+    (delay, verdict) = each((54s, "RELEASED A7 "), (55s, "ERR not_armed"))
+    expect verdicts("PING FAR\nARM A7\n", 2) == ["SILENT", "OK"]
+    wait(delay)
+    ask_all(["BOAT 0 300 0 0"])
+    expect ask("RELEASE A7").starts_with(verdict)
+  })
+}
+
 // ## Races and failures
 
 test "of three clients that release at once, one does" {
