@@ -530,6 +530,60 @@ test "the time that an ARM spends queued comes out of its minute" {
   })
 }
 
+// The buoy comes up under the boat if that's downstream in a tide, or over the trap in slack water.
+type Word = boat(is_downstream: Bool) | current(is_tide: Bool) | arm(is_a7: Bool) | disarm
+type Words = List<(Word, Bool)> where it.size <= 6  // Each is true if it's sent from the helm.
+
+fn Word.subject(self) -> Int {
+  match self {
+    :boat(_) => 0
+    :current(_) => 1
+    :arm(_) | :disarm => 2
+  }
+}
+
+fn Word.line(self, trap: Str) -> Text {
+  match self {
+    :boat(is_downstream) => {
+      east = field(trap, "east") + if is_downstream { 120.0 } else { 0.0 }
+      "BOAT {east.to_fixed(2)} {field(trap, "north")} 0 0"
+    }
+    :current(is_tide) => if is_tide { "CURRENT 2 0" } else { "CURRENT 0 0" }
+    :arm(is_a7) => if is_a7 { "ARM A7" } else { "ARM FAR" }
+    :disarm => "DISARM"
+  }
+}
+
+test "a release goes by the words that were sent last, whichever were run last" (words: Words) {
+  set_time_limit(120s)
+  with_server(() => {
+    arm_beside_distant_trap()
+    trap = ask("TRAP A7")
+    var latest = [Word.boat(false), :current(true), :arm(true)]
+    for word in latest { ask_all([word.line(trap)]) }
+
+    queue(["PING MID"])
+    for (word, is_helm) in words {
+      latest[word.subject()] = word
+      if is_helm {
+        expect ask_on("helm", word.line(trap)).starts_with("OK")
+      } else {
+        queue([word.line(trap)])
+      }
+    }
+
+    queued = words.count(((_, is_helm)) => not is_helm)
+    is_released = verdicts("RELEASE A7\n", queued + 2).last() == "RELEASED"
+    is_wanted =
+      latest[2] == :arm(true) and (latest[0] == :boat(true)) != (latest[1] == :current(true))
+    if not is_wanted { expect not is_released and state_of("A7") == "set" }
+
+    // The unit has no doubts unless both clients spoke of the same thing.
+    is_crossed = words.any(a => words.any(b => a.0.subject() == b.0.subject() and a.1 != b.1))
+    if not is_crossed { expect is_released == is_wanted }
+  })
+}
+
 // ## Races and failures
 
 test "of three clients that release at once, one does" {
