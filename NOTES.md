@@ -10,8 +10,9 @@ SPEC.md is a brief, so these were decided here. The owner may want them otherwis
   released for good, so a trap that's set again needs a new one.
 - **Is a flat grid enough?** Positions are metres east and north, as in one UTM zone. The chart app
   converts from latitude and longitude.
-- **Is `STALE` the right answer to a BOAT that was queued?** The unit can't tell when it was sent,
-  so after 2 s it forgets where the boat is. An app that never waits for a reply will meet this.
+- **Is `STALE` the right answer to a request that was queued?** The unit can't tell when it was
+  sent, so in doubt it forgets the boat, the current or the arming. An app that never waits for a
+  reply will meet this.
 - **Who may connect?** There's no sign-in. Anyone who can reach the port can arm and release.
 
 ## Rules that must always hold
@@ -21,12 +22,13 @@ SPEC.md is a brief, so these were decided here. The owner may want them otherwis
 4. No trap is released if its buoy would rise under my boat, where it is or where it's heading.
 5. I'm never told that a trap was released unless the trap itself said so.
 6. A trap really is inside the circle that my chart shows for it.
+7. What I told the unit last is never undone by something that I told it earlier.
 
 ## Other rules
 - All connections share one unit, so any of them can use or replace another's arming.
 - A restart forgets the boat, the current and the arming. It keeps the traps and their positions.
-- An ARM or a CURRENT counts from when it's run, however long it was queued. So does a BOAT that
-  isn't `STALE`.
+- A BOAT that isn't `STALE` counts from when it's run. A RELEASE is judged when it's run, however
+  long it was queued, and even if its client has left.
 - An identifier can be one of the protocol's words, so a line in a TRAPS list may begin with
   `RELEASED`. Only a reply's first line has its verdict.
 - A refused RELEASE keeps the arming. One that ends in `FAULT storage` uses it up.

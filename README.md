@@ -30,13 +30,13 @@ A request is one line of words, of at most 256 bytes. Positions are metres east 
 | Request | Reply | What it does |
 |-|-|-|
 | `BOAT east north east_speed north_speed` | `OK` or `STALE` | Gives the boat's position and its velocity over the ground, which are good for 30 seconds. |
-| `CURRENT east_speed north_speed` | `OK` | Gives the way that the water is flowing, which is good for 30 minutes. |
+| `CURRENT east_speed north_speed` | `OK` or `STALE` | Gives the way that the water is flowing, which is good for 30 minutes. |
 | `SET id east north depth` | `OK` | Drops a trap there, in 1 to 1,000 m of water. |
 | `PING id` | `OK trap range=…` or `SILENT id` | Calls a trap, and waits up to 5 seconds for its answer. |
 | `TRAP id` | `OK trap` | Says what's known of a trap, without a sound. |
 | `TRAPS [after]` | `OK n`, then n lines of `trap` | Lists up to 100 traps, by identifier. |
 | `BUOY id` | `OK buoy` | Says where the buoy should surface if it's released now. |
-| `ARM id` | `OK id` | Arms this trap and no other, for one minute and one release. |
+| `ARM id` | `OK id` or `STALE` | Arms this trap and no other, for one minute and one release. |
 | `DISARM` | `OK` | Leaves no trap armed. |
 | `RELEASE id` | `RELEASED buoy` or `UNCONFIRMED buoy` | Sends the release, and waits up to 5 seconds for the trap to confirm it. |
 
@@ -44,7 +44,8 @@ A request is one line of words, of at most 256 bytes. Positions are metres east 
 - `buoy` is `id east=… north=… within=… rise=…`, where `rise` is the seconds that it takes to come up.
 - **`UNCONFIRMED` means that the buoy may be rising.** Either the call or its reply was lost. Keep clear, and ping until the trap answers. It's then `released`, or else `set`, and can be armed again.
 - **`FAULT storage`** means that the disk failed, so the request may or may not have taken effect. After a RELEASE, treat it as `UNCONFIRMED`, as you would a lost connection.
-- **`STALE`** means that this BOAT may have waited for over 2 seconds, so the unit doesn't know where the boat is until it gets another. A connection's requests run in order, and the wait is counted from when it last had none queued. It includes the time that the line took to come in, and any second or more for which the unit's machine was frozen. So don't queue a BOAT behind a PING or a RELEASE: wait for the reply, or give positions a connection of their own.
+- **`STALE`** means that this BOAT, CURRENT or ARM may be out of date. The boat or the current is then unknown, or no trap is armed, until you send it again. That happens if another connection spoke of the same thing while the request waited, or if a BOAT may have waited for over 2 seconds. The wait comes out of an ARM's minute or a CURRENT's 30, and one that's used up is stale too.
+- A connection's requests run in order, and a request's wait is counted from when the connection last had none queued. It includes the time that the line took to come in, and any second or more for which the unit's machine was frozen. So don't queue a BOAT behind a PING or a RELEASE: wait for the reply, or give positions a connection of their own.
 
 `ERR reason` means that nothing was sent or changed.
 
@@ -63,7 +64,8 @@ A request is one line of words, of at most 256 bytes. Positions are metres east 
 - **Only the armed trap.** Only ARM arms and only RELEASE releases, each with the identifier exactly as it's written on its line. A release is permitted only for the identifier that was armed in the last minute, and uses up that arming. It's sent only with that permit, it changes no other trap, and nothing else opens a latch.
 - **Only once.** One RELEASE sends at most one release, and never to a trap whose latch has opened, even if its reply was lost.
 - **Not while it's uncertain.** A release is permitted only if the saved trap of that identifier has answered 3 times, and its position is known to 25 m. The count starts at 0, and goes up by one for each answer heard and for nothing else.
-- **Not under the boat.** A release is permitted only if the course in the last BOAT keeps the boat 30 m from every point of the buoy's circle, less 2 cm for rounding, until a minute after the buoy is up. That BOAT was run in the last 30 seconds, and the CURRENT in the last 30 minutes. The circle holds a buoy that starts anywhere in the trap's circle, drifts with that current, and strays by up to a fifth of the drift. A BOAT that's found to have waited over 2 seconds leaves the boat unknown.
+- **Not under the boat.** A release is permitted only if the course in the last BOAT keeps the boat 30 m from every point of the buoy's circle, less 2 cm for rounding, until a minute after the buoy is up. That BOAT was run in the last 30 seconds, and the CURRENT arrived in the last 30 minutes. The circle holds a buoy that starts anywhere in the trap's circle, drifts with that current, and strays by up to a fifth of the drift. A BOAT that's found to have waited over 2 seconds leaves the boat unknown.
+- **An old word doesn't replace a new one.** A BOAT, a CURRENT or an ARM is taken only if no other client's word on that subject, including a DISARM, was run since it may have arrived. Otherwise the unit forgets what it knew of the subject.
 - **Silence isn't success.** A reply begins with `RELEASED` only if it's to a RELEASE of the trap that it names, and that trap's answer to that call said that its latch was open. A trap is never recorded as `released` while it holds its buoy, or as `set` once it has let go.
 - **A safe release is permitted.** That's one of a trap that's armed, `set` and located, with a fresh BOAT and CURRENT, and a reckoned course that keeps 30.03 m outside the buoy's circle. The circle is no larger than its rule says, to the centimetre.
 - **The trap is in its circle,** whatever the simulated sea does to the echoes, and wherever the pings come from.
@@ -75,7 +77,8 @@ A request is one line of words, of at most 256 bytes. Positions are metres east 
 - They trust the chart app's BOAT and CURRENT, and that the boat holds its course. They're about the simulated sea, and not a real one.
 
 ### What's only tested
-- Time: that ARM, BOAT and CURRENT are dated when they're run, how long a BOAT has waited, that a release goes out as soon as it's permitted, and the waits for sound.
+- Which client a request came from, and the earliest that it may have arrived.
+- Time: that a release goes out as soon as it's permitted, and the waits for sound.
 - Reading the numbers in a request, and wording the rest of each reply, including the circles.
 - That a permitted release gets through and is reported as `RELEASED`, and that a few pings give a small circle.
 - Clients that act at once, restarts, crashes and disk faults.
@@ -86,6 +89,7 @@ Generated runs of the whole server are also compared with a plain model of armin
 | In src/ | |
 |-|-|
 | main, talk, protocol, commands, replies, refusal | The server and its protocol |
+| turns | Whether a queued request has been overtaken |
 | acoustics | PING and RELEASE, which wait for sound |
 | deck, safety | Arming, and the rules for a release |
 | trap, state | What's known of each trap, and saving it |

@@ -2,20 +2,20 @@
 import shared_state
 import server/rules
 import ./acoustics
+import ./boat { Boat }
 import ./buoy
-import ./chart { Depth, Point }
+import ./chart { Depth, Point, Velocity }
 import ./deck { Deck, SharedDeck }
 import ./protocol { Request }
 import ./replies
 import ./sea { Noise, Scatter }
 import ./state { database }
 import ./trap { Trap, TrapId }
+import ./turns { Arrival }
 
 const traps_per_page = 100
-const max_boat_wait = 2s  // A BOAT counts from when it's run, so this is how late it may be.
 
-// `waited` is the longest that the request may have been queued behind others.
-pub fn run(request: Request, waited: Duration, noise: Noise) -> Text {
+pub fn run(request: Request, arrival: Arrival, noise: Noise) -> Text {
   // RELEASED is only said in reply to a RELEASE, of the trap that it names, once that has said so.
   claim if succeeds and result.starts_with("RELEASED") {
     request is :release(id)
@@ -24,34 +24,26 @@ pub fn run(request: Request, waited: Duration, noise: Noise) -> Text {
   }
 
   // Only ARM arms and only RELEASE releases, each the trap that it names. DISARM always disarms.
-  claim before Deck.arm(_, id, _) { request == :arm(id) }
+  claim before Deck.arm(_, id, told, _) { request == :arm(id) and told == arrival }
+  claim before Deck.disarm(_, told, _) { told == arrival }
   claim before acoustics.release(id, _) { request == :release(id) }
   claim acoustics.release.calls.size <= 1
   claim if succeeds and request is :arm(_) { Deck.arm called }
   claim if succeeds and request is :disarm { Deck.disarm called }
 
-  // The unit is told just what the chart app said, and a BOAT that's late leaves the boat unknown.
-  claim before Deck.report_current(_, current, _) { request == :current(current) }
-  claim before Deck.report_boat(_, boat, _) { request == :boat(boat) and waited <= 2s }
-  claim if succeeds and request is :current(_) { Deck.report_current called }
-  claim if succeeds and request is :boat(_) {
-    if waited <= 2s { Deck.report_boat called } else { Deck.forget_boat called }
+  // The unit is told just what the chart app said, who said it and when.
+  claim before Deck.report_current(_, current, told, _) {
+    request == :current(current) and told == arrival
   }
 
+  claim before Deck.report_boat(_, boat, told, _) { request == :boat(boat) and told == arrival }
+
+  claim if succeeds and request is :current(_) { Deck.report_current called }
+  claim if succeeds and request is :boat(_) { Deck.report_boat called }
+
   match request {
-    :boat(boat) if waited <= max_boat_wait => {
-      shared_state.change(SharedDeck, (unit, _) => unit.report_boat(boat, Clock.monotonic()))
-      "OK"
-    }
-    // The last position can't be trusted either, since this one may have been sent to correct it.
-    :boat(_) => {
-      shared_state.change(SharedDeck, (unit, _) => unit.forget_boat())
-      "STALE"
-    }
-    :current(current) => {
-      shared_state.change(SharedDeck, (unit, _) => unit.report_current(current, Clock.monotonic()))
-      "OK"
-    }
+    :boat(boat) => if report_boat(boat, arrival) { "OK" } else { "STALE" }
+    :current(current) => if report_current(current, arrival) { "OK" } else { "STALE" }
     :set(id, at, depth) => set_trap(id, at, depth)
     :ping(id) => {
       contact = acoustics.ping(id, noise) else return "SILENT {id}"
@@ -62,11 +54,10 @@ pub fn run(request: Request, waited: Duration, noise: Noise) -> Text {
     :buoy(id) => forecast_buoy(id)
     :arm(id) => {
       database.state().trap(id).check_is_set()
-      shared_state.change(SharedDeck, (unit, _) => unit.arm(id, Clock.monotonic()))
-      "OK {id}"
+      if arm(id, arrival) { "OK {id}" } else { "STALE" }
     }
     :disarm => {
-      shared_state.change(SharedDeck, (unit, _) => unit.disarm())
+      disarm(arrival)
       "OK"
     }
     :release(id) => {
@@ -76,6 +67,35 @@ pub fn run(request: Request, waited: Duration, noise: Noise) -> Text {
     }
   }
 }
+
+fn report_boat(boat: Boat, arrival: Arrival) -> Bool {
+  claim before Deck.report_boat(_, _, _, at) { is_now(at) }
+
+  shared_state.change(SharedDeck, (unit, _) => unit.report_boat(boat, arrival, Clock.monotonic()))
+}
+
+fn report_current(current: Velocity, arrival: Arrival) -> Bool {
+  claim before Deck.report_current(_, _, _, at) { is_now(at) }
+
+  shared_state.change(
+    SharedDeck,
+    (unit, _) => unit.report_current(current, arrival, Clock.monotonic()),
+  )
+}
+
+fn arm(id: TrapId, arrival: Arrival) -> Bool {
+  claim before Deck.arm(_, _, _, at) { is_now(at) }
+
+  shared_state.change(SharedDeck, (unit, _) => unit.arm(id, arrival, Clock.monotonic()))
+}
+
+fn disarm(arrival: Arrival) {
+  claim before Deck.disarm(_, _, at) { is_now(at) }
+
+  shared_state.change(SharedDeck, (unit, _) => unit.disarm(arrival, Clock.monotonic()))
+}
+
+spec fn is_now(at: MonotonicTime) -> Bool { last Clock.monotonic returned now and now == at }
 
 fn set_trap(id: TrapId, at: Point, depth: Depth) -> Text {
   trap = Trap.set(at, depth, Scatter.draw())

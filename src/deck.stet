@@ -7,8 +7,10 @@ import ./chart { Point, Velocity }
 import ./refusal { Refusal }
 import ./safety
 import ./trap { Trap, TrapId }
+import ./turns { Arrival, ClientId, Turns }
 
 const boat_lifetime = 30s
+const max_boat_wait = 2s
 const current_lifetime = 30m  // The tide turns.
 const arm_lifetime = 1m
 
@@ -28,23 +30,43 @@ pub type Deck {
   boat_report: Told<Boat>? = none,
   current_report: Told<Velocity>? = none,
   arm_order: Told<TrapId>? = none,
+  boat_turns: Turns = Turns.new(),
+  current_turns: Turns = Turns.new(),
+  arm_turns: Turns = Turns.new(),
+  clients: Int = 0,  // How many have ever connected.
   is_transducer_taken: Bool = false,
 }
   // Only the chart app's word makes any of these newer or different.
-  claim every method except [report_boat, forget_boat] { @boat_report == old @boat_report }
-  claim every method except [report_current] { @current_report == old @current_report }
+  claim every method except [report_boat] {
+    @boat_report == old @boat_report and @boat_turns == old @boat_turns
+  }
+
+  claim every method except [report_current] {
+    @current_report == old @current_report and @current_turns == old @current_turns
+  }
+
+  claim every method except [arm, disarm] { @arm_turns == old @arm_turns }
   claim every method except [arm, disarm, permit_release] { @arm_order == old @arm_order }
 
-pub fn Deck.report_boat(edit self, boat: Boat, now: MonotonicTime) {
-  claim @boat_report == Told { value: boat, at: now }
-
-  @boat_report = Told { value: boat, at: now }
+pub fn Deck.new_client(edit self) -> ClientId {
+  @clients += 1
+  ClientId(@clients)
 }
 
-pub fn Deck.forget_boat(edit self) {
-  claim @boat_report is none
+// ## The boat and the current
+//
+// A word that's stale gives false. The one before it can't be trusted either, since this one may
+// have been sent to correct it.
 
-  @boat_report = none
+// This counts from now. From any earlier, the boat might be reckoned clear of a buoy too soon.
+pub fn Deck.report_boat(edit self, boat: Boat, arrival: Arrival, now: MonotonicTime) -> Bool {
+  claim result == ((old @boat_turns).is_latest(arrival) and now - arrival.earliest <= 2s)
+  claim if result { @boat_report == Told { value: boat, at: now } } else { @boat_report is none }
+  claim @boat_turns.has_noted(old @boat_turns, arrival.client, now)
+
+  is_fresh = @boat_turns.speak(arrival, now) and now - arrival.earliest <= max_boat_wait
+  @boat_report = if is_fresh { Told { value: boat, at: now } } else { none }
+  is_fresh
 }
 
 // The boat as it is now, by dead reckoning from its last report.
@@ -58,10 +80,24 @@ pub fn Deck.boat(self, now: MonotonicTime) -> Boat {
   report.value.after(now - report.at)
 }
 
-pub fn Deck.report_current(edit self, current: Velocity, now: MonotonicTime) {
-  claim @current_report == Told { value: current, at: now }
+pub fn Deck.report_current(
+  edit self,
+  current: Velocity,
+  arrival: Arrival,
+  now: MonotonicTime,
+) -> Bool {
+  claim result == ((old @current_turns).is_latest(arrival) and now - arrival.earliest <= 30m)
+  claim if result {
+    @current_report == Told { value: current, at: arrival.earliest }
+  } else {
+    @current_report is none
+  }
 
-  @current_report = Told { value: current, at: now }
+  claim @current_turns.has_noted(old @current_turns, arrival.client, now)
+
+  is_fresh = @current_turns.speak(arrival, now) and now - arrival.earliest <= current_lifetime
+  @current_report = if is_fresh { Told { value: current, at: arrival.earliest } } else { none }
+  is_fresh
 }
 
 pub fn Deck.current(self, now: MonotonicTime) -> Velocity {
@@ -73,16 +109,28 @@ pub fn Deck.current(self, now: MonotonicTime) -> Velocity {
 
 // ## Arming
 
-// Any other trap that was armed no longer is.
-pub fn Deck.arm(edit self, id: TrapId, now: MonotonicTime) {
-  claim @arm_order == Told { value: id, at: now }
+// Any other trap that was armed no longer is, even if this is stale and gives false.
+pub fn Deck.arm(edit self, id: TrapId, arrival: Arrival, now: MonotonicTime) -> Bool {
+  claim result == ((old @arm_turns).is_latest(arrival) and now - arrival.earliest <= 60s)
+  claim if result {
+    @arm_order == Told { value: id, at: arrival.earliest }
+  } else {
+    @arm_order is none
+  }
 
-  @arm_order = Told { value: id, at: now }
+  claim @arm_turns.has_noted(old @arm_turns, arrival.client, now)
+
+  is_fresh = @arm_turns.speak(arrival, now) and now - arrival.earliest <= arm_lifetime
+  @arm_order = if is_fresh { Told { value: id, at: arrival.earliest } } else { none }
+  is_fresh
 }
 
-pub fn Deck.disarm(edit self) {
+// This is safe however late it is.
+pub fn Deck.disarm(edit self, arrival: Arrival, now: MonotonicTime) {
   claim @arm_order is none
+  claim @arm_turns.has_noted(old @arm_turns, arrival.client, now)
 
+  _ = @arm_turns.speak(arrival, now)
   @arm_order = none
 }
 
@@ -128,7 +176,7 @@ pub fn Deck.permit_release(edit self, id: TrapId, trap: Trap, now: MonotonicTime
     clear_keeps_off(boat, told.value, (now - told.at).ms(), surfacing)
   }
 
-  @disarm()
+  @arm_order = none
   Permit { id, boat_position: boat.position, surfacing }
 }
 

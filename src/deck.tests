@@ -1,12 +1,23 @@
 import ./helpers { at, clear_call, located_trap, still, stopped_at }
 import ./sea { Scatter }
 
+// These are words from one client, each run as soon as it's sent.
+fn prompt(now: MonotonicTime) -> Arrival { Arrival { client: ClientId(1), earliest: now } }
+
+fn Deck.tell_boat(edit self, boat: Boat, now: MonotonicTime) {
+  expect @report_boat(boat, prompt(now), now)
+}
+
+fn Deck.tell_current(edit self, current: Velocity, now: MonotonicTime) {
+  expect @report_current(current, prompt(now), now)
+}
+
 test "the boat holds its course between reports, and is unknown after 30 seconds" {
   start = Clock.monotonic()
   var deck = Deck {}
   expect deck.boat(start) fails :boat_unknown
 
-  deck.report_boat(
+  deck.tell_boat(
     Boat { position: at(100, 0), velocity: Velocity { east: -200, north: 400 } },
     start,
   )
@@ -18,9 +29,9 @@ test "the boat holds its course between reports, and is unknown after 30 seconds
 // A deck whose boat is well clear of the trap, with A7 armed.
 fn armed_deck(now: MonotonicTime) -> Deck {
   var deck = Deck {}
-  deck.report_boat(stopped_at(0, 100), now)
-  deck.report_current(still, now)
-  deck.arm("A7", now)
+  deck.tell_boat(stopped_at(0, 100), now)
+  deck.tell_current(still, now)
+  expect deck.arm("A7", prompt(now), now)
   deck
 }
 
@@ -36,22 +47,38 @@ test "an arming permits one release, of exactly that identifier" {
 test "disarming, or arming another trap, ends an arming" {
   now = Clock.monotonic()
   var deck = armed_deck(now)
-  if each(true, false) { deck.disarm() } else { deck.arm("B2", now) }
+  if each(true, false) {
+    deck.disarm(prompt(now), now)
+  } else {
+    expect deck.arm("B2", prompt(now), now)
+  }
+
   expect deck.permit_release("A7", located_trap(), now) fails :not_armed
 }
 
 test "an arming lasts a minute" {
   start = Clock.monotonic()
   var deck = armed_deck(start)
-  deck.report_boat(stopped_at(0, 100), start + 59s)
+  deck.tell_boat(stopped_at(0, 100), start + 59s)
   expect deck.permit_release("A7", located_trap(), start + 1m + 1us) fails :not_armed
   expect deck.permit_release("A7", located_trap(), start + 1m).id == "A7"
+}
+
+test "an ARM or a CURRENT that was queued for longer than it lasts is stale" {
+  start = Clock.monotonic()
+  var deck = armed_deck(start)
+  expect deck.arm("A7", prompt(start), start + 1m)
+  expect not deck.arm("A7", prompt(start), start + 1m + 1us) and deck.arm_order is none
+
+  expect deck.report_current(still, prompt(start), start + 30m)
+  expect deck.current(start + 30m + 1us) fails :current_unknown
+  expect not deck.report_current(still, prompt(start), start + 30m + 1us)
 }
 
 test "a release is judged from where the boat has got to, and a refusal keeps the arming" {
   start = Clock.monotonic()
   var deck = armed_deck(start)
-  deck.report_boat(Boat { position: at(0, 0), velocity: Velocity { east: 200, north: 0 } }, start)
+  deck.tell_boat(Boat { position: at(0, 0), velocity: Velocity { east: 200, north: 0 } }, start)
   expect deck.permit_release("A7", located_trap(), start + 10s) fails :under_boat
   expect deck.permit_release("A7", located_trap(), start + 20s).boat_position == at(40, 0)
 }
@@ -69,11 +96,11 @@ test "a release is judged in a corner of the chart, at the greatest depth and sp
   start = Clock.monotonic()
   outward = Velocity { east: sign * 2_000, north: sign * 2_000 }
   var deck = armed_deck(start)
-  deck.report_current(outward, start)
-  deck.report_boat(Boat { position: corner, velocity: outward }, start)
+  deck.tell_current(outward, start)
+  deck.tell_boat(Boat { position: corner, velocity: outward }, start)
   expect deck.permit_release("A7", trap, start + 30s) fails :under_boat
 
   position = at(each(-10_000_000, 10_000_000), -sign * 10_000_000)
-  deck.report_boat(Boat { position, velocity: outward }, start)
+  deck.tell_boat(Boat { position, velocity: outward }, start)
   expect deck.permit_release("A7", trap, start + 30s).id == "A7"
 }

@@ -1,12 +1,15 @@
 // Handles one connection: it reads each line, and sends one reply.
 import error
 import net
+import shared_state
 import tasks
 import server/listener
 import ./commands
+import ./deck { SharedDeck }
 import ./protocol
 import ./refusal { Refusal }
 import ./sea { Noise }
+import ./turns { Arrival }
 
 const max_line_size = 256
 const never_woken = tasks.Notify.new()
@@ -34,6 +37,8 @@ pub fn handle_connection(edit connection: listener.Connection, noise: Noise) {
       and line == parsed
   }
 
+  client = shared_state.change(SharedDeck, (unit, _) => unit.new_client())
+
   // A request that's queued behind others came at some time after this. There's no telling when.
   var caught_up_at = Clock.monotonic()
   loop {
@@ -41,8 +46,8 @@ pub fn handle_connection(edit connection: listener.Connection, noise: Noise) {
     if not has_input(edit connection) { caught_up_at = wait_for_request(edit connection) }
     line = connection.read_line(max_line_size)
 
-    waited = Clock.monotonic() - caught_up_at
-    reply = commands.run(protocol.parse(line), waited, noise) catch e {
+    arrival = Arrival { client, earliest: caught_up_at }
+    reply = commands.run(protocol.parse(line), arrival, noise) catch e {
       match e {
         // The client may be speaking another protocol, so its later lines mustn't run as commands.
         Refusal(:unknown_command) => return connection.send("ERR unknown_command\n")
