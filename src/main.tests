@@ -640,6 +640,18 @@ test "on a slow disk, a release isn't reported until it's saved" {
   })
 }
 
+test "a DISARM that's too late isn't followed by a report that the trap is still set" {
+  with_server(() => {
+    set_and_locate("A7")
+    stand_off_and_arm("A7")
+    set_disk_fault(:slow(8s))
+    queue(["RELEASE A7"])
+    expect ask_on("helm", "DISARM") == "OK"
+    expect ask_on("helm", "TRAP A7").starts_with("OK A7 state=unconfirmed ")
+    expect verdicts("", 1) == ["RELEASED"]
+  })
+}
+
 test "a release that can't be saved is a fault, and uses up the arming" {
   with_server(() => {
     set_and_locate("A7")
