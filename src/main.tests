@@ -652,6 +652,37 @@ test "a DISARM that's too late isn't followed by a report that the trap is still
   })
 }
 
+// Every request whose reply shows whether A7 is set, and how it says so.
+table Question | line: Str    | if_set: Str {
+  trap         | "TRAP A7"    | "A7 state=set "
+  traps        | "TRAPS"      | "A7 state=set "
+  arm          | "ARM A7"     | "OK A7"
+  ping         | "PING A7"    | "A7 state=set "
+  release      | "RELEASE A7" | "ERR not_armed"
+}
+
+type Questions = List<Question> where it.size <= 8
+type SyncMs = Int where 1 <= it <= 2_000
+
+test "once a release has gone out, no reply says that its trap is set" (
+  questions: Questions,
+  sync: SyncMs,
+) {
+  with_server(() => {
+    set_and_locate("A7")
+    ask_all(["SET B2 0 0 60"])
+    stand_off_and_arm("A7")
+    set_disk_fault(:slow(sync * 1ms))
+    queue(["RELEASE A7"])
+    for question in questions {
+      expect not ask_on("helm", question.line).contains(question.if_set)
+    }
+
+    expect ask_on("helm", "TRAP B2").starts_with("OK B2 state=set ")
+    expect verdicts("", 1) == ["RELEASED"]
+  })
+}
+
 test "a release that can't be saved is a fault, and uses up the arming" {
   with_server(() => {
     set_and_locate("A7")
