@@ -20,7 +20,8 @@ SPEC.md is a brief, so these were decided here. The owner may want them otherwis
 2. A trap is released only once, even if replies are lost or the unit restarts.
 3. No trap is released while its position is too uncertain.
 4. No trap is released if its buoy would rise under my boat, where it is or where it's heading.
-5. I'm never told that a trap was released unless the trap itself said so.
+5. I'm never told that a trap was released unless the trap itself said so, or that it's set while
+   its buoy may be rising.
 6. A trap really is inside the circle that my chart shows for it.
 7. What I told the unit last is never undone by something that I told it earlier.
 

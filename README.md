@@ -40,7 +40,7 @@ A request is one line of words, of at most 256 bytes. Positions are metres east 
 | `DISARM` | `OK` | Leaves no trap armed. |
 | `RELEASE id` | `RELEASED buoy` or `UNCONFIRMED buoy` | Sends the release, and waits up to 5 seconds for the trap to confirm it. |
 
-- `trap` is `id state=… depth=… pings=… east=… north=… within=…`. The trap is at most `within` metres from that point, `pings` counts its answers, and `state` is `set`, `unconfirmed` or `released`.
+- `trap` is `id state=… depth=… pings=… east=… north=… within=…`. The trap is at most `within` metres from that point, `pings` counts its answers, and `state` is `set`, `unconfirmed` or `released`. It's `unconfirmed` from the moment that a release is permitted, which DISARM can't take back.
 - `buoy` is `id east=… north=… within=… rise=…`, where `rise` is the seconds that it takes to come up.
 - **`UNCONFIRMED` means that the buoy may be rising.** Either the call or its reply was lost. Keep clear, and ping until the trap answers. It's then `released`, or else `set`, and can be armed again.
 - **`FAULT storage`** means that the disk failed, so the request may or may not have taken effect. After a RELEASE, treat it as `UNCONFIRMED`, as you would a lost connection.
@@ -81,6 +81,7 @@ A request is one line of words, of at most 256 bytes. Positions are metres east 
 - Time: that a release goes out as soon as it's permitted, and the waits for sound.
 - Reading the numbers in a request, and wording the rest of each reply, including the circles.
 - That a permitted release gets through and is reported as `RELEASED`, and that a few pings give a small circle.
+- That no reply calls a trap `set` while its release is being saved.
 - Clients that act at once, restarts, crashes and disk faults.
 
 Generated runs of the whole server are also compared with a plain model of arming, releasing and pinging, through lost sound, waits and power cuts.

@@ -49,11 +49,11 @@ pub fn run(request: Request, arrival: Arrival, noise: Noise) -> Text {
       contact = acoustics.ping(id, noise) else return "SILENT {id}"
       "OK {replies.trap_fields(id, contact.trap)} range={replies.metres(contact.range.distance)}"
     }
-    :trap(id) => "OK {replies.trap_fields(id, database.state().trap(id))}"
+    :trap(id) => "OK {replies.trap_fields(id, as_known(id, database.state().trap(id)))}"
     :traps(after) => list_traps(after)
     :buoy(id) => forecast_buoy(id)
     :arm(id) => {
-      database.state().trap(id).check_is_set()
+      as_known(id, database.state().trap(id)).check_is_set()
       if arm(id, arrival) { "OK {id}" } else { "STALE" }
     }
     :disarm => {
@@ -97,6 +97,12 @@ fn disarm(arrival: Arrival) {
 
 spec fn is_now(at: MonotonicTime) -> Bool { last Clock.monotonic returned now and now == at }
 
+// A release goes out before its save has finished, and until then the saved trap is still set.
+fn as_known(id: TrapId, saved: Trap) -> Trap {
+  is_releasing = shared_state.read(SharedDeck, unit => unit.releasing == id)
+  if is_releasing { saved.in_doubt() } else { saved }
+}
+
 fn set_trap(id: TrapId, at: Point, depth: Depth) -> Text {
   trap = Trap.set(at, depth, Scatter.draw())
   database.change(rules.no_caller(), (state, _) => state.add_trap(id, trap))
@@ -109,7 +115,7 @@ fn list_traps(after: TrapId?) -> Text {
   start: Str = if after is some(id) { id } else { "" }
   page = database.state().traps.all().after(start).limit(traps_per_page).to_list()
   var reply = "OK {page.size}"
-  for (id, trap) in page { reply.add("\n{replies.trap_fields(id, trap)}") }
+  for (id, trap) in page { reply.add("\n{replies.trap_fields(id, as_known(id, trap))}") }
 
   reply
 }

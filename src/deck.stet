@@ -35,6 +35,7 @@ pub type Deck {
   arm_turns: Turns = Turns.new(),
   clients: Int = 0,  // How many have ever connected.
   is_transducer_taken: Bool = false,
+  pub readonly releasing: TrapId? = none,  // From a permit until the transducer is free again.
 }
   // Only the chart app's word makes any of these newer or different.
   claim every method except [report_boat] {
@@ -147,7 +148,7 @@ pub fn Deck.permit_release(edit self, id: TrapId, trap: Trap, now: MonotonicTime
     old @arm_order is some(order) and order.value == result.id and now - order.at <= 60s
   }
 
-  claim if succeeds { result.id == id and @arm_order is none }
+  claim if succeeds { result.id == id and @arm_order is none and @releasing == id }
 
   claim if succeeds { trap.status is :set and safety.is_located(trap) }
   claim if succeeds {
@@ -177,6 +178,7 @@ pub fn Deck.permit_release(edit self, id: TrapId, trap: Trap, now: MonotonicTime
   }
 
   @arm_order = none
+  @releasing = id
   Permit { id, boat_position: boat.position, surfacing }
 }
 
@@ -229,5 +231,8 @@ pub fn take_transducer() -> Transducer {
 }
 
 fn free_transducer() {
-  shared_state.change(SharedDeck, (deck, _) => { deck.is_transducer_taken = false })
+  shared_state.change(SharedDeck, (deck, _) => {
+    deck.is_transducer_taken = false
+    deck.releasing = none
+  })
 }

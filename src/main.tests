@@ -688,7 +688,7 @@ test "a release that can't be saved is a fault, and uses up the arming" {
     set_and_locate("A7")
     stand_off_and_arm("A7")
     set_disk_fault(:full)
-    expect ask("RELEASE A7") == "FAULT storage"
+    expect ask("RELEASE A7") == "FAULT storage" and state_of("A7") == "set"
 
     set_disk_fault(:ok)
     expect ask("PING A7").contains(" state=set ")

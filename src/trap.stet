@@ -100,6 +100,13 @@ pub fn Trap.check_is_set(self) {
   }
 }
 
+// What's known of it once a release is on its way.
+pub fn Trap.in_doubt(self) -> Trap {
+  claim result.status is not :set and (result.status is :released) == (@status is :released)
+
+  Trap { ..self, status: if @status is :set { :unconfirmed } else { @status } }
+}
+
 pub fn Trap.send_release(edit self, call: Call) {
   claim succeeds == (old @status is :set)
 
