@@ -696,6 +696,26 @@ test "a release that can't be saved is a fault, and uses up the arming" {
   })
 }
 
+test "a release that the store holds up isn't sent after the boat has moved over it" {
+  with_server(() => {
+    set_and_locate("A7")
+
+    // By the end of this wait, the store has fallen so far behind that new changes have to queue.
+    set_disk_fault(:slow(8s))
+    _ = write_bytes("setter", "SET B2 0 0 60\n", 100ms)
+    wait(70s)
+
+    stand_off_and_arm("A7")
+    queue(["RELEASE A7"])
+    expect ask_on("helm", boat_over_buoy()) == "OK"
+    expect write_bytes("chart", "", 5m).bytes().utf8_lossy() == "FAULT storage\n"
+
+    set_disk_fault(:ok)
+    ask_all(["BOAT 0 300 0 0"])
+    expect ask("PING A7").contains(" state=set ")
+  })
+}
+
 // This runs many times, each with a different fault inside `simulate`: a crash, a power loss, a
 // full disk or a failed sync, at each write and sync in turn.
 test "whatever fails, what the unit says of a release agrees with what the trap says later" {
