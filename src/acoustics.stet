@@ -76,7 +76,16 @@ fn get_permit(id: TrapId) -> Permit {
 fn send(permit: Permit, call: Call) {
   claim saved_state.Database.change.calls.size <= 1
 
-  database.change(rules.no_caller(), (state, _) => state.send_release(permit, call))
+  database.change(rules.no_caller(), (state, _) => transmit(edit state, permit, call))
+}
+
+fn transmit(edit state: State, permit: Permit, call: Call) {
+  // No release goes out more than 2 s after it was judged safe.
+  claim before State.send_release(_, sent, _) {
+    last Clock.monotonic returned now and now - sent.judged_at <= 2s
+  }
+
+  state.send_release(permit, call)
 }
 
 // Waits for the answer to a call, and saves what it shows.

@@ -140,6 +140,7 @@ pub type Permit {
   pub readonly id: TrapId,
   pub readonly boat_position: Point,
   pub readonly surfacing: Surfacing,
+  pub readonly judged_at: MonotonicTime,
 }
 
 pub fn Deck.permit_release(edit self, id: TrapId, trap: Trap, now: MonotonicTime) -> Permit {
@@ -149,6 +150,7 @@ pub fn Deck.permit_release(edit self, id: TrapId, trap: Trap, now: MonotonicTime
   }
 
   claim if succeeds { result.id == id and @arm_order is none and @releasing == id }
+  claim if succeeds { result.judged_at == now }
 
   claim if succeeds { trap.status is :set and safety.is_located(trap) }
   claim if succeeds {
@@ -179,7 +181,7 @@ pub fn Deck.permit_release(edit self, id: TrapId, trap: Trap, now: MonotonicTime
 
   @arm_order = none
   @releasing = id
-  Permit { id, boat_position: boat.position, surfacing }
+  Permit { id, boat_position: boat.position, surfacing, judged_at: now }
 }
 
 // This trap is armed, and the boat and the current have been given lately.

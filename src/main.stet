@@ -18,7 +18,8 @@ import ./trap
 claim never uses sea.Gear.receive_release except [state.State.send_release]
 
 // There's no way around the functions whose claims are about releases, answers and armings.
-claim never uses state.State.send_release except [acoustics.send]
+claim never uses state.State.send_release except [acoustics.transmit]
+claim never uses acoustics.transmit except [acoustics.send]
 claim never uses acoustics.send except [acoustics.release]
 claim never uses acoustics.release except [commands.run]
 claim never uses trap.Trap.hear except [state.State.hear]
