@@ -32,7 +32,8 @@ SPEC.md is a brief, so these were decided here. The owner may want them otherwis
   long it was queued, and even if its client has left.
 - An identifier can be one of the protocol's words, so a line in a TRAPS list may begin with
   `RELEASED`. Only a reply's first line has its verdict.
-- A refused RELEASE keeps the arming. One that ends in `FAULT storage` uses it up.
+- A refused RELEASE keeps the arming. One that ends in `FAULT storage` uses it up. That's the
+  reply if the disk holds a release back for over 2 s, and it's then never sent.
 - A trap lands within 30 m plus half its depth of where it was dropped, and never moves. The unit
   knows its depth exactly. It still answers pings after it's released.
 - Sound travels at 1,497 to 1,503 m/s, and a trap answers after 250 ms. Beyond 1,500 m sound fades,

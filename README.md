@@ -43,7 +43,7 @@ A request is one line of words, of at most 256 bytes. Positions are metres east 
 - `trap` is `id state=… depth=… pings=… east=… north=… within=…`. The trap is at most `within` metres from that point, `pings` counts its answers, and `state` is `set`, `unconfirmed` or `released`. It's `unconfirmed` from the moment that a release is permitted, which DISARM can't take back.
 - `buoy` is `id east=… north=… within=… rise=…`, where `rise` is the seconds that it takes to come up.
 - **`UNCONFIRMED` means that the buoy may be rising.** Either the call or its reply was lost. Keep clear, and ping until the trap answers. It's then `released`, or else `set`, and can be armed again.
-- **`FAULT storage`** means that the disk failed, so the request may or may not have taken effect. After a RELEASE, treat it as `UNCONFIRMED`, as you would a lost connection.
+- **`FAULT storage`** means that the disk failed or fell far behind, so the request may or may not have taken effect. After a RELEASE, treat it as `UNCONFIRMED`, as you would a lost connection.
 - **`STALE`** means that this BOAT, CURRENT or ARM may be out of date. The boat or the current is then unknown, or no trap is armed, until you send it again. That happens if another connection spoke of the same thing while the request waited, or if a BOAT may have waited for over 2 seconds. The wait comes out of an ARM's minute or a CURRENT's 30, and one that's used up is stale too.
 - A connection's requests run in order, and a request's wait is counted from when the connection last had none queued. It includes the time that the line took to come in, and any second or more for which the unit's machine was frozen. So don't queue a BOAT behind a PING or a RELEASE: wait for the reply, or give positions a connection of their own.
 
@@ -61,7 +61,7 @@ A request is one line of words, of at most 256 bytes. Positions are metres east 
 | `unknown_command`, `line_too_long`, `too_many_clients` | What they say, and the connection is closed. |
 
 ## What's proved
-- **Only the armed trap.** Only ARM arms and only RELEASE releases, each with the identifier exactly as it's written on its line. A release is permitted only for the identifier that was armed in the last minute, and uses up that arming. It's sent only with that permit, it changes no other trap, and nothing else opens a latch.
+- **Only the armed trap.** Only ARM arms and only RELEASE releases, each with the identifier exactly as it's written on its line. A release is permitted only for the identifier that was armed in the last minute, and uses up that arming. It's sent only with that permit and within 2 seconds of it, it changes no other trap, and nothing else opens a latch.
 - **Only once.** One RELEASE sends at most one release, and never to a trap whose latch has opened, even if its reply was lost.
 - **Not while it's uncertain.** A release is permitted only if the saved trap of that identifier has answered 3 times, and its position is known to 25 m. The count starts at 0, and goes up by one for each answer heard and for nothing else.
 - **Not under the boat.** A release is permitted only if the course in the last BOAT keeps the boat 30 m from every point of the buoy's circle, less 2 cm for rounding, until a minute after the buoy is up. That BOAT was run in the last 30 seconds, and the CURRENT arrived in the last 30 minutes. The circle holds a buoy that starts anywhere in the trap's circle, drifts with that current, and strays by up to a fifth of the drift. A BOAT that's found to have waited over 2 seconds leaves the boat unknown.
@@ -78,7 +78,7 @@ A request is one line of words, of at most 256 bytes. Positions are metres east 
 
 ### What's only tested
 - Which client a request came from, and the earliest that it may have arrived.
-- Time: that a release goes out as soon as it's permitted, and the waits for sound.
+- The waits for sound.
 - Reading the numbers in a request, and wording the rest of each reply, including the circles.
 - That a permitted release gets through and is reported as `RELEASED`, and that a few pings give a small circle.
 - That no reply calls a trap `set` while its release is being saved.

@@ -1,4 +1,5 @@
 // The requests that send sound into the water, and wait for as long as it takes to come back.
+import error
 import shared_state
 import tasks
 import server/rules
@@ -10,6 +11,7 @@ import ./state { Contact, State, database }
 import ./trap { Trap, TrapId }
 
 const listening_time = 5s  // This is longer than an echo takes from the edge of the range.
+const permit_lifetime = 2s
 
 // Returns none if no answer was heard.
 pub fn ping(id: TrapId, noise: Noise) -> Contact? {
@@ -79,10 +81,15 @@ fn send(permit: Permit, call: Call) {
   database.change(rules.no_caller(), (state, _) => transmit(edit state, permit, call))
 }
 
+// On a slow disk a change can wait minutes for its turn, and the boat moves on meanwhile.
 fn transmit(edit state: State, permit: Permit, call: Call) {
   // No release goes out more than 2 s after it was judged safe.
   claim before State.send_release(_, sent, _) {
     last Clock.monotonic returned now and now - sent.judged_at <= 2s
+  }
+
+  if Clock.monotonic() - permit.judged_at > permit_lifetime {
+    fail error.new(503, "the disk held a release up for too long, so it wasn't sent")
   }
 
   state.send_release(permit, call)
