@@ -23,6 +23,13 @@ pub fn parse(line: [u8]) -> Request {
   claim if succeeds and result is :arm(id) { has_words(line, "ARM", id) }
   claim if succeeds and result is :release(id) { has_words(line, "RELEASE", id) }
 
+  // A line that says DISARM is never refused or taken for anything else.
+  claim if line.utf8() is some(said)
+      and said.words().remaining()[..] is [only]
+      and only == "DISARM" {
+    succeeds and result is :disarm
+  }
+
   text = line.utf8() else fail Refusal.unknown_command
   match text.words().list()[..] {
     ["BOAT", east, north, east_speed, north_speed] => :boat(Boat {
