@@ -432,6 +432,15 @@ test "a BOAT that came while the unit was frozen isn't taken as fresh" {
   })
 }
 
+test "a freeze doesn't count the time that a connection was idle before it" {
+  with_server(() => {
+    ask_all(["TRAPS"])
+    wait(10s)
+    freeze(1.4s)
+    expect ask("BOAT 0 0 0 0") == "OK"
+  })
+}
+
 type Holdup = nothing | echoes | slow_save | late_end(cut: Cut) | frozen
 type Cut = Int where 1 <= it <= 14
 type Seconds = Int where 1 <= it <= 25
@@ -489,6 +498,17 @@ fn queue_behind_echo(requests: [Text]) { queue(["PING MID", requests.join("\n")]
 fn arm_beside_distant_trap() {
   ask_all(["SET MID 1200 300 20"])
   arm_beside_silent_trap()
+}
+
+test "clients that take turns, and wait for their replies, are never stale" {
+  with_server(() => {
+    ask_all(["SET A7 0 0 60"])
+    for line in ["BOAT 0 0 0 0", "CURRENT 0 0", "ARM A7"] {
+      for client in ["chart", "helm", "chart", "helm"] {
+        expect ask_on(client, line).starts_with("OK")
+      }
+    }
+  })
 }
 
 test "a queued ARM doesn't undo a later DISARM, or the arming of another trap" {
