@@ -13,6 +13,20 @@ SPEC.md is a brief, so these were decided here. The owner may want them otherwis
 - **Is `STALE` the right answer to a request that was queued?** The unit can't tell when it was
   sent, so in doubt it forgets the boat, the current or the arming. An app that never waits for a
   reply will meet this.
+- **Should BOAT carry the time of its fix?** It has none, so a position that was held up in the
+  network counts as fresh. A time would show that, but the app's clock would have to match the unit's.
+- **Should a BOAT or a CURRENT that's refused make the unit forget the last one?** `ERR` changes
+  nothing, so after a position with three decimal places, a RELEASE is judged on the one before it,
+  for up to 30 s. Forgetting is safer for an app that ignores errors, but one bad line would stop pings.
+- **Should a RELEASE go ahead of another connection's pings?** It gets `busy`, and keeps getting it
+  for as long as that connection has pings queued. It could wait its turn instead.
+- **Should hanging up cancel a queued RELEASE?** It doesn't, since that looks like a client that has
+  finished sending and still wants its replies. DISARM on another connection does.
+- **May a trap be named `RELEASED`?** It may, and its line in a TRAPS list then begins with that word,
+  which would mislead an app that didn't count the list's lines. The protocol's words could be
+  refused as names, or each line of a list could begin with `TRAP`.
+- **Should BUOY remember a release?** It always uses the latest current, so once that changes, it no
+  longer says where a buoy that's already up surfaced. Only the reply to RELEASE has that.
 - **Who may connect?** There's no sign-in. Anyone who can reach the port can arm and release.
 
 ## Rules that must always hold
@@ -23,15 +37,14 @@ SPEC.md is a brief, so these were decided here. The owner may want them otherwis
 5. I'm never told that a trap was released unless the trap itself said so, or that it's set while
    its buoy may be rising.
 6. A trap really is inside the circle that my chart shows for it.
-7. What I told the unit last is never undone by something that I told it earlier.
+7. My latest BOAT, CURRENT, ARM or DISARM is never replaced by one that reached the unit earlier.
 
 ## Other rules
 - All connections share one unit, so any of them can use or replace another's arming.
 - A restart forgets the boat, the current and the arming. It keeps the traps and their positions.
 - A BOAT that isn't `STALE` counts from when it's run. A RELEASE is judged when it's run, however
-  long it was queued, and even if its client has left.
-- An identifier can be one of the protocol's words, so a line in a TRAPS list may begin with
-  `RELEASED`. Only a reply's first line has its verdict.
+  long it was queued.
+- Only a reply's first line has its verdict.
 - A refused RELEASE keeps the arming. One that ends in `FAULT storage` uses it up. That's the
   reply if the disk holds a release back for over 2 s, and it's then never sent.
 - A trap lands within 30 m plus half its depth of where it was dropped, and never moves. The unit
@@ -41,5 +54,4 @@ SPEC.md is a brief, so these were decided here. The owner may want them otherwis
 - Both legs of an echo are measured from where the boat was when it called.
 - A range is trusted to 1 m plus 0.25%. A trap's `within` never grows.
 - A buoy's circle is its trap's, moved by the drift and widened by a fifth of that drift.
-- BUOY always uses the latest current, even for a trap that was released earlier.
-- A connection that's silent for 30 minutes is closed.
+- A connection that's silent for 30 minutes is closed, as is one whose line takes over 30 s to come.

@@ -61,7 +61,7 @@ A request is one line of words, of at most 256 bytes. Positions are metres east 
 | `unknown_command`, `line_too_long`, `too_many_clients` | What they say, and the connection is closed. |
 
 ## What's proved
-- **Only the armed trap.** Only ARM arms and only RELEASE releases, each with the identifier exactly as it's written on its line. A release is permitted only for the identifier that was armed in the last minute, and uses up that arming. It's sent only with that permit and within 2 seconds of it, it changes no other trap, and nothing else opens a latch.
+- **Only the armed trap.** Only ARM arms and only RELEASE releases, each with the identifier exactly as it's written on its line. A DISARM that's answered leaves no trap armed. A release is permitted only for the identifier that was armed in the last minute, and uses up that arming. It's sent only with that permit and within 2 seconds of it, it changes no other trap, and nothing else opens a latch.
 - **Only once.** One RELEASE sends at most one release, and never to a trap whose latch has opened, even if its reply was lost.
 - **Not while it's uncertain.** A release is permitted only if the saved trap of that identifier has answered 3 times, and its position is known to 25 m. The count starts at 0, and goes up by one for each answer heard and for nothing else.
 - **Not under the boat.** A release is permitted only if the course in the last BOAT keeps the boat 30 m from every point of the buoy's circle, less 2 cm for rounding, until a minute after the buoy is up. That BOAT was run in the last 30 seconds, and the CURRENT arrived in the last 30 minutes. The circle holds a buoy that starts anywhere in the trap's circle, drifts with that current, and strays by up to a fifth of the drift. A BOAT that's found to have waited over 2 seconds leaves the boat unknown.
@@ -75,6 +75,8 @@ A request is one line of words, of at most 256 bytes. Positions are metres east 
 - They take the word of Stet's libraries, such as the store, the shared state and the listener.
 - Those about a result say nothing of a call that panics, which would close that connection. The largest numbers that a line can give are tested.
 - They trust the chart app's BOAT and CURRENT, and that the boat holds its course. They're about the simulated sea, and not a real one.
+- They date a request from when the unit could see it. It can't see a delay in the network, a freeze that began before the client connected, or time that its machine spent asleep.
+- The minute after a buoy is up is reckoned as if it were let go when the release is judged. The BOAT's wait, the save and the call's way down can each take up to 2 seconds of it.
 
 ### What's only tested
 - Which client a request came from, and the earliest that it may have arrived.
