@@ -604,6 +604,51 @@ test "a release goes by the words that were sent last, whichever were run last" 
   })
 }
 
+// ## Words that are refused
+
+// A7 is ready to be released, in slack water, and a ping of FAR takes five seconds.
+fn arm_in_slack_water() {
+  set_and_locate("A7")
+  ask_all(["SET FAR 9000 0 60", "CURRENT 0 0", "BOAT 0 300 0 0", "ARM A7"])
+}
+
+test "a refused BOAT leaves the boat unknown until a good one comes" {
+  with_server(() => {
+    arm_in_slack_water()
+    expect ask("BOAT 0.125 0 0 0") == "ERR bad_arguments"
+    expect ask("RELEASE A7") == "ERR boat_unknown"
+    expect ask("PING A7") == "ERR boat_unknown"
+
+    ask_all(["BOAT 0 300 0 0"])
+    expect ask("RELEASE A7").starts_with("RELEASED A7 ")
+  })
+}
+
+test "a refused CURRENT leaves the current unknown until a good one comes" {
+  with_server(() => {
+    arm_in_slack_water()
+    expect ask("CURRENT 0 21") == "ERR bad_arguments"
+    expect ask("BUOY A7") == "ERR current_unknown"
+    expect ask("RELEASE A7") == "ERR current_unknown"
+
+    ask_all(["PING A7", "CURRENT 0 0"])
+    expect ask("RELEASE A7").starts_with("RELEASED A7 ")
+  })
+}
+
+test "a refused BOAT or CURRENT makes an earlier one that's still queued stale" {
+  with_server(() => {
+    (queued, refused, verdict) = each(
+      ("BOAT 0 300 0 0", "BOAT 0.125 0 0 0", "ERR boat_unknown"),
+      ("CURRENT 0 0", "CURRENT 0 21", "ERR current_unknown"),
+    )
+    arm_beside_distant_trap()
+    queue_behind_echo([queued, "RELEASE A7"])
+    expect ask_on("helm", refused) == "ERR bad_arguments"
+    expect verdicts("", 3) == ["OK", "STALE", verdict]
+  })
+}
+
 // ## Races and failures
 
 test "of three clients that release at once, one does" {
