@@ -551,7 +551,18 @@ test "the time that an ARM spends queued comes out of its minute" {
 }
 
 // The buoy comes up under the boat if that's downstream in a tide, or over the trap in slack water.
-type Word = boat(is_downstream: Bool) | current(is_tide: Bool) | arm(is_a7: Bool) | disarm
+type Word =
+  | boat(is_downstream: Bool)
+  | current(is_tide: Bool)
+  | arm(is_a7: Bool)
+  | disarm
+  | refused(Slip)
+
+table Slip | line: Str          | subject: Int {
+  boat     | "BOAT 0.125 0 0 0" | 0
+  current  | "CURRENT 0 21"     | 1
+}
+
 type Words = List<(Word, Bool)> where it.size <= 6  // Each is true if it's sent from the helm.
 
 fn Word.subject(self) -> Int {
@@ -559,6 +570,7 @@ fn Word.subject(self) -> Int {
     :boat(_) => 0
     :current(_) => 1
     :arm(_) | :disarm => 2
+    :refused(slip) => slip.subject
   }
 }
 
@@ -571,6 +583,7 @@ fn Word.line(self, trap: Str) -> Text {
     :current(is_tide) => if is_tide { "CURRENT 2 0" } else { "CURRENT 0 0" }
     :arm(is_a7) => if is_a7 { "ARM A7" } else { "ARM FAR" }
     :disarm => "DISARM"
+    :refused(slip) => slip.line
   }
 }
 
@@ -586,7 +599,8 @@ test "a release goes by the words that were sent last, whichever were run last" 
     for (word, is_helm) in words {
       latest[word.subject()] = word
       if is_helm {
-        expect ask_on("helm", word.line(trap)).starts_with("OK")
+        reply = ask_on("helm", word.line(trap))
+        expect reply.starts_with(if word is :refused(_) { "ERR" } else { "OK" })
       } else {
         queue([word.line(trap)])
       }
@@ -594,8 +608,9 @@ test "a release goes by the words that were sent last, whichever were run last" 
 
     queued = words.count(((_, is_helm)) => not is_helm)
     is_released = verdicts("RELEASE A7\n", queued + 2).last() == "RELEASED"
-    is_wanted =
-      latest[2] == :arm(true) and (latest[0] == :boat(true)) != (latest[1] == :current(true))
+    is_wanted = not latest.any(word => word is :refused(_))
+      and latest[2] == :arm(true)
+      and (latest[0] == :boat(true)) != (latest[1] == :current(true))
     if not is_wanted { expect not is_released and state_of("A7") == "set" }
 
     // The unit has no doubts unless both clients spoke of the same thing.
@@ -646,6 +661,52 @@ test "a refused BOAT or CURRENT makes an earlier one that's still queued stale" 
     queue_behind_echo([queued, "RELEASE A7"])
     expect ask_on("helm", refused) == "ERR bad_arguments"
     expect verdicts("", 3) == ["OK", "STALE", verdict]
+  })
+}
+
+// Each command, and what a RELEASE gets once a line that begins with it has been refused.
+table Command | word: Str | afterward: Str {
+  boat        | "BOAT"    | "ERR boat_unknown"
+  current     | "CURRENT" | "ERR current_unknown"
+  set         | "SET"     | "RELEASED"
+  ping        | "PING"    | "RELEASED"
+  trap        | "TRAP"    | "RELEASED"
+  traps       | "TRAPS"   | "RELEASED"
+  buoy        | "BUOY"    | "RELEASED"
+  release     | "RELEASE" | "RELEASED"
+}
+
+table Argument | bytes: [u8] {
+  zero         | "0"
+  too_fine     | "0.125"
+  too_fast     | "21"
+  unknown_trap | "a7"
+  symbol       | "*"
+  command      | "DISARM"
+}
+
+type Arguments = List<Argument> where it.size <= 5
+
+test "a refused line takes back the last word on its own subject, and on no other" (
+  arguments: Arguments,
+  is_indented: Bool,
+) {
+  command = each(Command.all)
+  with_server(() => {
+    arm_in_slack_water()
+    var line = concat([if is_indented { " \t" } else { "" }, command.word])
+    for argument in arguments { line += concat([" ", argument.bytes]) }
+    if not write_bytes("helm", concat([line, "\n"]), 10s).bytes().starts_with("ERR") { return }
+
+    expect verdicts("RELEASE A7\n", 1) == [command.afterward]
+    repair = match command {
+      :boat => "BOAT 0 300 0 0"
+      :current => "CURRENT 0 0"
+      else => return
+    }
+
+    ask_all([repair])
+    expect verdicts("RELEASE A7\n", 1) == ["RELEASED"]
   })
 }
 
