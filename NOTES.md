@@ -15,9 +15,6 @@ SPEC.md is a brief, so these were decided here. The owner may want them otherwis
   reply will meet this.
 - **Should BOAT carry the time of its fix?** It has none, so a position that was held up in the
   network counts as fresh. A time would show that, but the app's clock would have to match the unit's.
-- **Should a BOAT or a CURRENT that's refused make the unit forget the last one?** `ERR` changes
-  nothing, so after a position with three decimal places, a RELEASE is judged on the one before it,
-  for up to 30 s. Forgetting is safer for an app that ignores errors, but one bad line would stop pings.
 - **Should a RELEASE go ahead of another connection's pings?** It gets `busy`, and keeps getting it
   for as long as that connection has pings queued. It could wait its turn instead.
 - **Should hanging up cancel a queued RELEASE?** It doesn't, since that looks like a client that has
@@ -38,6 +35,8 @@ SPEC.md is a brief, so these were decided here. The owner may want them otherwis
    its buoy may be rising.
 6. A trap really is inside the circle that my chart shows for it.
 7. My latest BOAT, CURRENT, ARM or DISARM is never replaced by one that reached the unit earlier.
+8. Once I've sent a BOAT or CURRENT, no later RELEASE relies on the one that it was meant to replace,
+   even if it was refused.
 
 ## Other rules
 - All connections share one unit, so any of them can use or replace another's arming.

@@ -68,6 +68,24 @@ pub fn run(request: Request, arrival: Arrival, noise: Noise) -> Text {
   }
 }
 
+// A line that was refused may have been sent to correct the last word on its subject, so the unit
+// forgets that. It still takes its turn, which makes an older word that's queued stale.
+pub fn take_back(line: [u8], arrival: Arrival) {
+  // It forgets what the line's first word is about, and nothing else.
+  claim (Deck.forget_boat called) == (protocol.first_word(line) == "BOAT")
+  claim (Deck.forget_current called) == (protocol.first_word(line) == "CURRENT")
+  claim before Deck.forget_boat(_, told, at) { told == arrival and is_now(at) }
+  claim before Deck.forget_current(_, told, at) { told == arrival and is_now(at) }
+
+  match protocol.first_word(line) {
+    "BOAT" =>
+      shared_state.change(SharedDeck, (unit, _) => unit.forget_boat(arrival, Clock.monotonic()))
+    "CURRENT" =>
+      shared_state.change(SharedDeck, (unit, _) => unit.forget_current(arrival, Clock.monotonic()))
+    else => {}
+  }
+}
+
 fn report_boat(boat: Boat, arrival: Arrival) -> Bool {
   claim before Deck.report_boat(_, _, _, at) { is_now(at) }
 

@@ -38,11 +38,11 @@ pub type Deck {
   pub readonly releasing: TrapId? = none,  // From a permit until the transducer is free again.
 }
   // Only the chart app's word makes any of these newer or different.
-  claim every method except [report_boat] {
+  claim every method except [report_boat, forget_boat] {
     @boat_report == old @boat_report and @boat_turns == old @boat_turns
   }
 
-  claim every method except [report_current] {
+  claim every method except [report_current, forget_current] {
     @current_report == old @current_report and @current_turns == old @current_turns
   }
 
@@ -68,6 +68,14 @@ pub fn Deck.report_boat(edit self, boat: Boat, arrival: Arrival, now: MonotonicT
   is_fresh = @boat_turns.speak(arrival, now) and now - arrival.earliest <= max_boat_wait
   @boat_report = if is_fresh { Told { value: boat, at: now } } else { none }
   is_fresh
+}
+
+pub fn Deck.forget_boat(edit self, arrival: Arrival, now: MonotonicTime) {
+  claim @boat_report is none
+  claim @boat_turns.has_noted(old @boat_turns, arrival.client, now)
+
+  _ = @boat_turns.speak(arrival, now)
+  @boat_report = none
 }
 
 // The boat as it is now, by dead reckoning from its last report.
@@ -99,6 +107,14 @@ pub fn Deck.report_current(
   is_fresh = @current_turns.speak(arrival, now) and now - arrival.earliest <= current_lifetime
   @current_report = if is_fresh { Told { value: current, at: arrival.earliest } } else { none }
   is_fresh
+}
+
+pub fn Deck.forget_current(edit self, arrival: Arrival, now: MonotonicTime) {
+  claim @current_report is none
+  claim @current_turns.has_noted(old @current_turns, arrival.client, now)
+
+  _ = @current_turns.speak(arrival, now)
+  @current_report = none
 }
 
 pub fn Deck.current(self, now: MonotonicTime) -> Velocity {

@@ -52,6 +52,17 @@ pub fn parse(line: [u8]) -> Request {
   }
 }
 
+// Returns a line's first word, however malformed the rest is. That's empty if the line is blank.
+pub fn first_word(line: [u8]) -> [u8] {
+  claim if line.words().remaining()[..] is [first, ..] {
+    result == first
+  } else {
+    result.is_empty()
+  }
+
+  line.words().first() else ""
+}
+
 spec fn has_words(line: [u8], command: Str, id: Str) -> Bool {
   line.utf8() is some(text)
     and text.words().remaining()[..] is [first, second]

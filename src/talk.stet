@@ -37,6 +37,13 @@ pub fn handle_connection(edit connection: listener.Connection, noise: Noise) {
       and line == parsed
   }
 
+  // Before a line gets its reply, it has been carried out or taken back.
+  claim before listener.Connection.send(_, _) {
+    after listener.Connection.read_line returned line {
+      commands.run returned _ or commands.take_back(line) returned _
+    }
+  }
+
   client = shared_state.change(SharedDeck, (unit, _) => unit.new_client())
 
   // A request that's queued behind others came at some time after this. There's no telling when.
@@ -48,6 +55,7 @@ pub fn handle_connection(edit connection: listener.Connection, noise: Noise) {
 
     arrival = Arrival { client, earliest: caught_up_at }
     reply = commands.run(protocol.parse(line), arrival, noise) catch e {
+      commands.take_back(line, arrival)
       match e {
         // The client may be speaking another protocol, so its later lines mustn't run as commands.
         Refusal(:unknown_command) => return connection.send("ERR unknown_command\n")
