@@ -664,6 +664,50 @@ test "a refused BOAT or CURRENT makes an earlier one that's still queued stale" 
   })
 }
 
+test "a refused ARM or DISARM leaves no trap armed, and a refused PING doesn't" {
+  with_server(() => {
+    arm_in_slack_water()
+    for (line, reply) in [
+      ("DISARM A7", "ERR bad_arguments"),
+      ("ARM a7", "ERR unknown_trap"),
+      ("ARM", "ERR bad_arguments"),
+    ] {
+      expect ask(line) == reply
+      expect ask("RELEASE A7") == "ERR not_armed"
+      ask_all(["ARM A7"])
+    }
+
+    expect ask("PING") == "ERR bad_arguments"
+    expect ask("RELEASE A7").starts_with("RELEASED A7 ")
+  })
+}
+
+test "an ARM of a trap that isn't set leaves no trap armed" {
+  with_server(() => {
+    (north, verdict, refusal) = each(
+      (300, "RELEASED B2 ", "ERR already_released"),
+      (4000, "UNCONFIRMED B2 ", "ERR release_unconfirmed"),
+    )
+    set_and_locate("B2")
+    arm_in_slack_water()
+    ask_all(["BOAT 0 {north} 0 0", "ARM B2"])
+    expect ask("RELEASE B2").starts_with(verdict)
+
+    ask_all(["BOAT 0 300 0 0", "ARM A7"])
+    expect ask("ARM B2") == refusal
+    expect ask("RELEASE A7") == "ERR not_armed"
+  })
+}
+
+test "a refused DISARM makes an earlier ARM that's still queued stale" {
+  with_server(() => {
+    arm_in_slack_water()
+    _ = write_bytes("chart", "PING FAR\nARM A7\nRELEASE A7\n", 500ms)
+    expect ask_on("helm", "DISARM A7") == "ERR bad_arguments"
+    expect verdicts("", 3) == ["SILENT", "STALE", "ERR not_armed"]
+  })
+}
+
 // Each command, and what a RELEASE gets once a line that begins with it has been refused.
 table Command | word: Str | afterward: Str {
   boat        | "BOAT"    | "ERR boat_unknown"
