@@ -74,6 +74,7 @@ pub fn take_back(line: [u8], arrival: Arrival) {
   // It forgets what the line's first word is about, and nothing else.
   claim (Deck.forget_boat called) == (protocol.first_word(line) == "BOAT")
   claim (Deck.forget_current called) == (protocol.first_word(line) == "CURRENT")
+  claim (Deck.disarm called) == (protocol.first_word(line) is "ARM" | "DISARM")
   claim before Deck.forget_boat(_, told, at) { told == arrival and is_now(at) }
   claim before Deck.forget_current(_, told, at) { told == arrival and is_now(at) }
 

@@ -561,6 +561,8 @@ type Word =
 table Slip | line: Str          | subject: Int {
   boat     | "BOAT 0.125 0 0 0" | 0
   current  | "CURRENT 0 21"     | 1
+  arm      | "ARM B9"           | 2
+  disarm   | "DISARM A7"        | 2
 }
 
 type Words = List<(Word, Bool)> where it.size <= 6  // Each is true if it's sent from the helm.
@@ -712,6 +714,8 @@ test "a refused DISARM makes an earlier ARM that's still queued stale" {
 table Command | word: Str | afterward: Str {
   boat        | "BOAT"    | "ERR boat_unknown"
   current     | "CURRENT" | "ERR current_unknown"
+  arm         | "ARM"     | "ERR not_armed"
+  disarm      | "DISARM"  | "ERR not_armed"
   set         | "SET"     | "RELEASED"
   ping        | "PING"    | "RELEASED"
   trap        | "TRAP"    | "RELEASED"
@@ -746,6 +750,7 @@ test "a refused line takes back the last word on its own subject, and on no othe
     repair = match command {
       :boat => "BOAT 0 300 0 0"
       :current => "CURRENT 0 0"
+      :arm | :disarm => "ARM A7"
       else => return
     }
 
@@ -927,6 +932,7 @@ type Action =
   | release(Pot)
   | arm_and_release(Pot)  // Without this, few runs would get as far as sending one.
   | ping(Pot)
+  | refused(Slip)
   | sail(Place)
   | pause(is_long: Bool)
   | power_cut(Water, tells_current: Bool)
@@ -970,6 +976,7 @@ fn Model.listen(edit self, pot: Pot, place: Place) -> Bool {
 
 // Each of these returns how the reply should begin.
 fn Model.arm(edit self, pot: Pot, now: Int) -> Text {
+  @arming = none
   if @state_refusal(pot) is some(refusal) { return refusal }
   @arming = (pot, now)
   "OK {pot.id}"
@@ -1019,6 +1026,15 @@ fn Model.play(edit self, action: Action, boats: [Text]) {
       @play(:release(pot), boats)
     }
     :ping(pot) => expect_reply("PING {pot.id}", @ping(pot, now))
+    :refused(slip) => {
+      match slip {
+        :boat => @boat = none
+        :current => @has_current = false
+        :arm | :disarm => @arming = none
+      }
+
+      expect_reply(slip.line, "ERR ")
+    }
     :sail(place) => {
       @boat = (place, now)
       ask_all([boats[Int(place)]])
