@@ -35,8 +35,8 @@ SPEC.md is a brief, so these were decided here. The owner may want them otherwis
    its buoy may be rising.
 6. A trap really is inside the circle that my chart shows for it.
 7. My latest BOAT, CURRENT, ARM or DISARM is never replaced by one that reached the unit earlier.
-8. Once I've sent a BOAT or CURRENT, no later RELEASE relies on the one that it was meant to replace,
-   even if it was refused.
+8. Once I've sent a BOAT, CURRENT, ARM or DISARM, no later RELEASE relies on the one that it was
+   meant to replace or cancel, even if it was refused.
 
 ## Other rules
 - All connections share one unit, so any of them can use or replace another's arming.

@@ -77,12 +77,14 @@ pub fn take_back(line: [u8], arrival: Arrival) {
   claim (Deck.disarm called) == (protocol.first_word(line) is "ARM" | "DISARM")
   claim before Deck.forget_boat(_, told, at) { told == arrival and is_now(at) }
   claim before Deck.forget_current(_, told, at) { told == arrival and is_now(at) }
+  claim before Deck.disarm(_, told, _) { told == arrival }
 
   match protocol.first_word(line) {
     "BOAT" =>
       shared_state.change(SharedDeck, (unit, _) => unit.forget_boat(arrival, Clock.monotonic()))
     "CURRENT" =>
       shared_state.change(SharedDeck, (unit, _) => unit.forget_current(arrival, Clock.monotonic()))
+    "ARM" | "DISARM" => disarm(arrival)
     else => {}
   }
 }
