@@ -710,6 +710,24 @@ test "a refused DISARM makes an earlier ARM that's still queued stale" {
   })
 }
 
+test "an ARM that's too long to read leaves no trap armed" {
+  with_server(() => {
+    arm_in_slack_water()
+    expect ask_on("helm", "ARM {"B".repeat(300)}") == "ERR line_too_long"
+    expect ask("RELEASE A7") == "ERR not_armed"
+  })
+}
+
+test "a DISARM that's still queued when its client hangs up leaves no trap armed" {
+  with_server(() => {
+    arm_in_slack_water()
+    _ = write_bytes("helm", "PING A7\nPING A7\nDISARM\n", 100ms)
+    close("helm")
+    wait(5s)
+    expect ask("RELEASE A7") == "ERR not_armed"
+  })
+}
+
 // Each command, and what a RELEASE gets once a line that begins with it has been refused.
 table Command | word: Str | afterward: Str {
   boat        | "BOAT"    | "ERR boat_unknown"
