@@ -777,6 +777,41 @@ test "a refused line takes back the last word on its own subject, and on no othe
   })
 }
 
+// Every way that a line can reach the unit, and have its connection closed without being run.
+type Mishap = not_text | too_long | unfinished | abandoned | stranded
+
+test "a line that closes or loses its connection takes back its own subject, and no other" {
+  (command, mishap) = (each(Command.all), each(Mishap.all))
+  with_server(() => {
+    arm_in_slack_water()
+    bytes = match mishap {
+      :not_text => concat([command.word, " ", [0xff], "\n"])
+      :too_long => concat([command.word, " 0".repeat(200), "\n"])
+      :unfinished | :abandoned => concat([command.word, " 0"])
+      :stranded => concat(["PING A7\nPING A7\nTRAPS\n", command.word, " 0\n"])
+    }
+
+    _ = write_bytes("helm", bytes, 100ms)
+    if mishap is :abandoned | :stranded { close("helm") }
+    if mishap is :unfinished {
+      wait(28s)
+      ask_all(["BOAT 0 300 0 0"])
+    }
+
+    wait(3s)
+    expect verdicts("RELEASE A7\n", 1) == [command.afterward]
+  })
+}
+
+test "a client that speaks another protocol takes nothing back" {
+  with_server(() => {
+    arm_in_slack_water()
+    greeting: Str = each("HELLO", "", "disarm", "DISARMED", "POST / HTTP/1.1\r\nHost: deck\r\n\r")
+    expect write_bytes("stranger", "{greeting}\nDISARM\nBOAT\n", 1s).is_closed()
+    expect ask("RELEASE A7").starts_with("RELEASED A7 ")
+  })
+}
+
 // ## Races and failures
 
 test "of three clients that release at once, one does" {
