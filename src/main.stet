@@ -42,7 +42,7 @@ fn run_listener(address: net.Address, noise: Noise) {
     address.port,
     talk.options,
     port => Console.line("listening on {address.line_with_port(port)}"),
-    connection => talk.handle_connection(edit connection, noise),
+    connection => talk.serve_client(edit connection, noise),
     talk.send_goodbye,
   )
   if not has_listened { tasks.quit(1) }

@@ -70,7 +70,7 @@ spec fn has_words(line: [u8], command: Str, id: Str) -> Bool {
     and second == id
 }
 
-fn is_command(word: Str) -> Bool {
+pub fn is_command(word: [u8]) -> Bool {
   word is "BOAT" | "CURRENT" | "SET" | "PING" | "TRAP" | "TRAPS" | "BUOY" | "ARM" | "DISARM"
     | "RELEASE"
 }

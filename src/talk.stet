@@ -9,7 +9,7 @@ import ./deck { SharedDeck }
 import ./protocol
 import ./refusal { Refusal }
 import ./sea { Noise }
-import ./turns { Arrival }
+import ./turns { Arrival, ClientId }
 
 const max_line_size = 256
 const never_woken = tasks.Notify.new()
@@ -21,7 +21,21 @@ pub const options: listener.Options = listener.Options {
   shutdown_timeout: 10s,  // A call that is under way has time to be answered.
 }
 
-pub fn handle_connection(edit connection: listener.Connection, noise: Noise) {
+pub fn serve_client(edit connection: listener.Connection, noise: Noise) {
+  client = shared_state.change(SharedDeck, (unit, _) => unit.new_client())
+  handle_connection(edit connection, client, noise) catch reason {
+    // These lines will never be run, so they count as refused. One may be too long or unfinished.
+    for line in connection.buffered().split('\n') {
+      // It may be another protocol.
+      if not protocol.is_command(protocol.first_word(line)) { break }
+      commands.take_back(line, Arrival { client, earliest: Clock.monotonic() })
+    }
+
+    fail reason
+  }
+}
+
+fn handle_connection(edit connection: listener.Connection, client: ClientId, noise: Noise) {
   // The only RELEASED that's sent is the reply to the request that has just been run.
   claim before listener.Connection.send(_, bytes) {
     if bytes.starts_with("RELEASED") {
@@ -43,8 +57,6 @@ pub fn handle_connection(edit connection: listener.Connection, noise: Noise) {
       commands.run returned _ or commands.take_back(line) returned _
     }
   }
-
-  client = shared_state.change(SharedDeck, (unit, _) => unit.new_client())
 
   // A request that's queued behind others came at some time after this. There's no telling when.
   var caught_up_at = Clock.monotonic()
