@@ -812,6 +812,41 @@ test "a client that speaks another protocol takes nothing back" {
   })
 }
 
+// ## Releases that are queued
+
+test "a RELEASE behind a silent ping is too late, sends nothing and keeps the arming" {
+  with_server(() => {
+    arm_in_slack_water()
+    expect verdicts("PING FAR\nRELEASE A7\n", 2) == ["SILENT", "ERR too_late"]
+    expect ask("TRAP A7").starts_with("OK A7 state=set depth=60.00 pings=3 ")
+    expect ask("RELEASE A7").starts_with("RELEASED A7 ")
+  })
+}
+
+test "a RELEASE behind a silent ping doesn't go out ahead of my DISARM, or my new position" {
+  with_server(() => {
+    arm_in_slack_water()
+    (line, verdict) = each(("DISARM", "OK"), (boat_over_buoy(), "STALE"))
+    _ = write_bytes("chart", "PING FAR\nRELEASE A7\n", 500ms)
+    expect verdicts("{line}\n", 3) == ["SILENT", "ERR too_late", verdict]
+  })
+}
+
+test "a RELEASE behind a short ping goes out, even if a DISARM is behind it or I hang up" {
+  with_server(() => {
+    arm_in_slack_water()
+    queue(["PING A7", "RELEASE A7"])
+    match each("wait", "disarm", "hang up") {
+      "wait" => expect verdicts("", 2) == ["OK", "RELEASED"]
+      "disarm" => expect verdicts("DISARM\n", 3) == ["OK", "RELEASED", "OK"]
+      else => close("chart")
+    }
+
+    wait(2s)
+    expect ask_on("helm", "TRAP A7").contains(" state=released ")
+  })
+}
+
 // ## Races and failures
 
 test "of three clients that release at once, one does" {
