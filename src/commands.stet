@@ -9,7 +9,7 @@ import ./deck { Deck, SharedDeck }
 import ./protocol { Request }
 import ./replies
 import ./sea { Noise, Scatter }
-import ./state { database }
+import ./state { State, database }
 import ./trap { Trap, TrapId }
 import ./turns { Arrival }
 
@@ -30,6 +30,9 @@ pub fn run(request: Request, arrival: Arrival, noise: Noise) -> Text {
   claim acoustics.release.calls.size <= 1
   claim if succeeds and request is :arm(_) { Deck.arm called }
   claim if succeeds and request is :disarm { Deck.disarm called }
+
+  // No release goes out unless it was permitted within 2 s of when its RELEASE may have arrived.
+  claim before State.send_release(_, permit, _) { permit.judged_at - arrival.earliest <= 2s }
 
   // The unit is told just what the chart app said, who said it and when.
   claim before Deck.report_current(_, current, told, _) {

@@ -446,9 +446,8 @@ type Cut = Int where 1 <= it <= 14
 type Seconds = Int where 1 <= it <= 25
 type IdleMs = Int where 0 <= it <= 4_000
 
-// Sends a BOAT that can't be run for about this long, and returns its verdict.
-fn hold_up_boat(holdup: Holdup, seconds: Seconds) -> Text {
-  line = "BOAT 450 0 0 0\n"
+// Sends a line of 15 bytes that can't be run for about this long, and returns its verdict.
+fn hold_up(line: Str, holdup: Holdup, seconds: Seconds) -> Text {
   replies = match holdup {
     :nothing => verdicts(line, 1)
     :echoes => verdicts("PING A7\n".repeat(seconds) + line, seconds + 1)  // 0.8 to 0.9 s each
@@ -478,7 +477,7 @@ test "whatever holds a BOAT up, it's stale after three seconds and fresh after o
     ask_all(["SET A7 0 0 20", "BOAT 450 0 0 0"])
     wait(idle * 1ms)
 
-    verdict = hold_up_boat(holdup, seconds)
+    verdict = hold_up("BOAT 450 0 0 0\n", holdup, seconds)
     if holdup is :nothing or seconds == 1 {
       expect verdict == "OK"
     } else if seconds >= 3 {
@@ -844,6 +843,26 @@ test "a RELEASE behind a short ping goes out, even if a DISARM is behind it or I
 
     wait(2s)
     expect ask_on("helm", "TRAP A7").contains(" state=released ")
+  })
+}
+
+test "whatever holds a RELEASE up, it's too late after three seconds and in time after one" (
+  cut: Cut,
+  seconds: Seconds,
+  idle: IdleMs,
+) {
+  holdup = each(Holdup.nothing, :echoes, :slow_save, :late_end(cut), :frozen)
+  with_server(() => {
+    arm_in_slack_water()
+    ask_all(["BOAT 450 0 0 0"])
+    wait(idle * 1ms)
+
+    verdict = hold_up("RELEASE     A7\n", holdup, seconds)
+    if holdup is :nothing or seconds == 1 {
+      expect verdict == "RELEASED"
+    } else if seconds >= 3 {
+      expect verdict == "ERR too_late" and state_of("A7") == "set"
+    }
   })
 }
 
