@@ -17,8 +17,6 @@ SPEC.md is a brief, so these were decided here. The owner may want them otherwis
   network counts as fresh. A time would show that, but the app's clock would have to match the unit's.
 - **Should a RELEASE go ahead of another connection's pings?** It gets `busy`, and keeps getting it
   for as long as that connection has pings queued. It could wait its turn instead.
-- **Should hanging up cancel a queued RELEASE?** It doesn't, since that looks like a client that has
-  finished sending and still wants its replies. DISARM on another connection does.
 - **May a trap be named `RELEASED`?** It may, and its line in a TRAPS list then begins with that word,
   which would mislead an app that didn't count the list's lines. The protocol's words could be
   refused as names, or each line of a list could begin with `TRAP`.
@@ -37,12 +35,12 @@ SPEC.md is a brief, so these were decided here. The owner may want them otherwis
 7. My latest BOAT, CURRENT, ARM or DISARM is never replaced by one that reached the unit earlier.
 8. Once I've sent a BOAT, CURRENT, ARM or DISARM, no later RELEASE relies on the one that it was
    meant to replace or cancel, even if it was refused.
+9. No release is permitted if my RELEASE may have waited for over 2 seconds.
 
 ## Other rules
 - All connections share one unit, so any of them can use or replace another's arming.
 - A restart forgets the boat, the current and the arming. It keeps the traps and their positions.
-- A BOAT that isn't `STALE` counts from when it's run. A RELEASE is judged when it's run, however
-  long it was queued.
+- A BOAT that isn't `STALE` counts from when it's run. A RELEASE is judged when it's run.
 - Only a reply's first line has its verdict.
 - A refused RELEASE keeps the arming. One that ends in `FAULT storage` uses it up. That's the
   reply if the disk holds a release back for over 2 s, and it's then never sent.

@@ -45,7 +45,8 @@ A request is one line of words, of at most 256 bytes. Positions are metres east 
 - **`UNCONFIRMED` means that the buoy may be rising.** Either the call or its reply was lost. Keep clear, and ping until the trap answers. It's then `released`, or else `set`, and can be armed again.
 - **`FAULT storage`** means that the disk failed or fell far behind, so the request may or may not have taken effect. After a RELEASE, treat it as `UNCONFIRMED`, as you would a lost connection.
 - **`STALE`** means that this BOAT, CURRENT or ARM may be out of date. The boat or the current is then unknown, or no trap is armed, until you send it again. That happens if another connection spoke of the same thing while the request waited, or if a BOAT may have waited for over 2 seconds. The wait comes out of an ARM's minute or a CURRENT's 30, and one that's used up is stale too.
-- A connection's requests run in order, and a request's wait is counted from when the connection last had none queued. It includes the time that the line took to come in, and any second or more for which the unit's machine was frozen. So don't queue a BOAT behind a PING or a RELEASE: wait for the reply, or give positions a connection of their own.
+- A connection's requests run in order, and a request's wait is counted from when the connection last had none queued. It includes the time that the line took to come in, and any second or more for which the unit's machine was frozen. So don't queue a BOAT or a RELEASE behind a PING or a RELEASE: wait for the reply, or give positions a connection of their own.
+- **A RELEASE that has waited for 2 seconds or less isn't stopped by a line behind it, or by hanging up.** One that may have waited for longer gets `ERR too_late`.
 
 `ERR reason` means that no sound was sent. Nothing has changed, unless the line began with BOAT, CURRENT, ARM or DISARM. Such a line takes back the last word on its subject, so the boat or the current is unknown, or no trap is armed, until a good one comes, and an earlier one that's still queued on another connection gets `STALE`. That goes for a line that's too long or isn't UTF-8, and for one that the unit has read but not run when its connection ends. Lines behind an `unknown_command` are ignored, and a client that gets `too_many_clients` isn't heard at all.
 
@@ -57,6 +58,7 @@ A request is one line of words, of at most 256 bytes. Positions are metres east 
 | `already_released`, `release_unconfirmed` | The trap's state isn't `set`. |
 | `boat_unknown`, `current_unknown` | Send BOAT or CURRENT again. |
 | `busy` | The unit is listening for the answer to another connection's call. |
+| `too_late` | The RELEASE may have waited for over 2 seconds. Every other refusal comes first. The arming is kept, so you can send it again. |
 | `unknown_trap`, `trap_exists`, `too_many_traps`, `bad_arguments` | What they say. There's room for 10,000 traps. |
 | `unknown_command`, `line_too_long`, `too_many_clients` | What they say, and the connection is closed. |
 

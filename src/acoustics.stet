@@ -9,6 +9,7 @@ import ./deck { Deck, Permit, SharedDeck, Transducer }
 import ./sea { Call, Noise }
 import ./state { Contact, State, database }
 import ./trap { Trap, TrapId }
+import ./turns { Arrival }
 
 const listening_time = 5s  // This is longer than an echo takes from the edge of the range.
 const permit_lifetime = 2s
@@ -29,7 +30,7 @@ pub fn ping(id: TrapId, noise: Noise) -> Contact? {
 // A release that was sent. Even if it isn't confirmed, its buoy may be on the way up.
 pub data Release { is_confirmed: Bool, surfacing: Surfacing }
 
-pub fn release(id: TrapId, noise: Noise) -> Release {
+pub fn release(id: TrapId, arrival: Arrival, noise: Noise) -> Release {
   // Silence is never reported as a release.
   claim if succeeds and result.is_confirmed {
     any listen(id: heard) returned some(contact) {
@@ -40,7 +41,9 @@ pub fn release(id: TrapId, noise: Noise) -> Release {
   claim if succeeds and result.is_confirmed { was_heard_released(id) }
 
   // What's judged is the saved trap of this identifier.
-  claim before Deck.permit_release(_, asked, judged, _) { asked == id and was_loaded(id, judged) }
+  claim before Deck.permit_release(_, asked, judged, _, _) {
+    asked == id and was_loaded(id, judged)
+  }
 
   // One release is sent, with the permit for this trap, and from where the boat was judged to be.
   claim send.calls.size <= 1 and listen.calls.size <= 1
@@ -48,6 +51,9 @@ pub fn release(id: TrapId, noise: Noise) -> Release {
   claim before State.send_release(_, permit, call) {
     permit.id == id and was_granted(permit) and call.from == permit.boat_position
   }
+
+  // It was permitted within 2 s of when it may have been asked for.
+  claim before State.send_release(_, permit, _) { permit.judged_at - arrival.earliest <= 2s }
 
   // What's listened for is the answer to that very call, and not to a later one.
   claim before listen(_, heard, call) { heard == id and send(call: call) returned _ }
@@ -58,7 +64,7 @@ pub fn release(id: TrapId, noise: Noise) -> Release {
   }
 
   transducer = deck.take_transducer()
-  permit = get_permit(id)
+  permit = get_permit(id, arrival)
   call = Call.draw(permit.boat_position, noise)
 
   send(permit, call)
@@ -66,12 +72,17 @@ pub fn release(id: TrapId, noise: Noise) -> Release {
   Release { is_confirmed: contact?.trap.status is some(:released), surfacing: permit.surfacing }
 }
 
-fn get_permit(id: TrapId) -> Permit {
+fn get_permit(id: TrapId, arrival: Arrival) -> Permit {
   // It's judged at the present time.
-  claim before Deck.permit_release(_, _, _, at) { last Clock.monotonic returned now and now == at }
+  claim before Deck.permit_release(_, _, _, _, at) {
+    last Clock.monotonic returned now and now == at
+  }
 
   trap = database.state().trap(id)
-  shared_state.change(SharedDeck, (unit, _) => unit.permit_release(id, trap, Clock.monotonic()))
+  shared_state.change(
+    SharedDeck,
+    (unit, _) => unit.permit_release(id, trap, arrival, Clock.monotonic()),
+  )
 }
 
 // The trap is saved as unconfirmed as the call goes out, so that's what a crash leaves behind.

@@ -26,7 +26,7 @@ pub fn run(request: Request, arrival: Arrival, noise: Noise) -> Text {
   // Only ARM arms and only RELEASE releases, each the trap that it names. DISARM always disarms.
   claim before Deck.arm(_, id, told, _) { request == :arm(id) and told == arrival }
   claim before Deck.disarm(_, told, _) { told == arrival }
-  claim before acoustics.release(id, _) { request == :release(id) }
+  claim before acoustics.release(id, told, _) { request == :release(id) and told == arrival }
   claim acoustics.release.calls.size <= 1
   claim if succeeds and request is :arm(_) { Deck.arm called }
   claim if succeeds and request is :disarm { Deck.disarm called }
@@ -64,7 +64,7 @@ pub fn run(request: Request, arrival: Arrival, noise: Noise) -> Text {
       "OK"
     }
     :release(id) => {
-      release = acoustics.release(id, noise)
+      release = acoustics.release(id, arrival, noise)
       verdict = if release.is_confirmed { "RELEASED" } else { "UNCONFIRMED" }
       "{verdict} {replies.buoy_fields(id, release.surfacing)}"
     }

@@ -11,6 +11,7 @@ import ./turns { Arrival, ClientId, Turns }
 
 const boat_lifetime = 30s
 const max_boat_wait = 2s
+const max_release_wait = 2s
 const current_lifetime = 30m  // The tide turns.
 const arm_lifetime = 1m
 
@@ -159,14 +160,20 @@ pub type Permit {
   pub readonly judged_at: MonotonicTime,
 }
 
-pub fn Deck.permit_release(edit self, id: TrapId, trap: Trap, now: MonotonicTime) -> Permit {
+pub fn Deck.permit_release(
+  edit self,
+  id: TrapId,
+  trap: Trap,
+  arrival: Arrival,
+  now: MonotonicTime,
+) -> Permit {
   // It's for exactly the identifier that was armed in the last minute, and uses up that arming.
   claim if succeeds {
     old @arm_order is some(order) and order.value == result.id and now - order.at <= 60s
   }
 
   claim if succeeds { result.id == id and @arm_order is none and @releasing == id }
-  claim if succeeds { result.judged_at == now }
+  claim if succeeds { result.judged_at == now and now - arrival.earliest <= 2s }
 
   claim if succeeds { trap.status is :set and safety.is_located(trap) }
   claim if succeeds {
@@ -179,10 +186,22 @@ pub fn Deck.permit_release(edit self, id: TrapId, trap: Trap, now: MonotonicTime
     old @boat_report is some(told) and keeps_off(told.value, (now - told.at).ms(), result.surfacing)
   }
 
-  // A release that's armed and safe is permitted.
+  // A release that's armed, safe and prompt is permitted.
   claim if (old self).is_ready(id, now) and trap.status is :set and safety.is_located(trap) {
     surfacing = buoy.forecast(trap.fix, trap.depth(), (old self).current(now))
-    succeeds or safety.is_near((old self).boat(now), surfacing)
+    succeeds or safety.is_near((old self).boat(now), surfacing) or fails Refusal.too_late
+  }
+
+  // Only one that has waited is called too late, and only if there's no other reason to refuse it.
+  claim if fails Refusal.too_late {
+    now - arrival.earliest > 2s
+      and (old self).is_ready(id, now)
+      and trap.status is :set
+      and safety.is_located(trap)
+      and safety.is_clear(
+        (old self).boat(now),
+        buoy.forecast(trap.fix, trap.depth(), (old self).current(now)),
+      )
   }
 
   claim if fails { identical(self, old self) }
@@ -194,6 +213,9 @@ pub fn Deck.permit_release(edit self, id: TrapId, trap: Trap, now: MonotonicTime
   proof if @boat_report is some(told) {
     clear_keeps_off(boat, told.value, (now - told.at).ms(), surfacing)
   }
+
+  // A line that would stop this release may be queued behind it.
+  if now - arrival.earliest > max_release_wait { fail Refusal.too_late }
 
   @arm_order = none
   @releasing = id

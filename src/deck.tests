@@ -12,6 +12,10 @@ fn Deck.tell_current(edit self, current: Velocity, now: MonotonicTime) {
   expect @report_current(current, prompt(now), now)
 }
 
+fn Deck.ask_release(edit self, id: TrapId, trap: Trap, now: MonotonicTime) -> Permit {
+  @permit_release(id, trap, prompt(now), now)
+}
+
 test "the boat holds its course between reports, and is unknown after 30 seconds" {
   start = Clock.monotonic()
   var deck = Deck {}
@@ -39,9 +43,9 @@ test "an arming permits one release, of exactly that identifier" {
   now = Clock.monotonic()
   var deck = armed_deck(now)
   near_miss: TrapId = each("a7", "A07", "A", "A70")
-  expect deck.permit_release(near_miss, located_trap(), now) fails :not_armed
-  expect deck.permit_release("A7", located_trap(), now).id == "A7"
-  expect deck.permit_release("A7", located_trap(), now) fails :not_armed
+  expect deck.ask_release(near_miss, located_trap(), now) fails :not_armed
+  expect deck.ask_release("A7", located_trap(), now).id == "A7"
+  expect deck.ask_release("A7", located_trap(), now) fails :not_armed
 }
 
 test "disarming, or arming another trap, ends an arming" {
@@ -53,15 +57,22 @@ test "disarming, or arming another trap, ends an arming" {
     expect deck.arm("B2", prompt(now), now)
   }
 
-  expect deck.permit_release("A7", located_trap(), now) fails :not_armed
+  expect deck.ask_release("A7", located_trap(), now) fails :not_armed
 }
 
 test "an arming lasts a minute" {
   start = Clock.monotonic()
   var deck = armed_deck(start)
   deck.tell_boat(stopped_at(0, 100), start + 59s)
-  expect deck.permit_release("A7", located_trap(), start + 1m + 1us) fails :not_armed
-  expect deck.permit_release("A7", located_trap(), start + 1m).id == "A7"
+  expect deck.ask_release("A7", located_trap(), start + 1m + 1us) fails :not_armed
+  expect deck.ask_release("A7", located_trap(), start + 1m).id == "A7"
+}
+
+test "a RELEASE may wait for two seconds, and one that's too late keeps the arming" {
+  start = Clock.monotonic()
+  var deck = armed_deck(start)
+  expect deck.permit_release("A7", located_trap(), prompt(start), start + 2s + 1us) fails :too_late
+  expect deck.permit_release("A7", located_trap(), prompt(start), start + 2s).id == "A7"
 }
 
 test "an ARM or a CURRENT that was queued for longer than it lasts is stale" {
@@ -79,8 +90,8 @@ test "a release is judged from where the boat has got to, and a refusal keeps th
   start = Clock.monotonic()
   var deck = armed_deck(start)
   deck.tell_boat(Boat { position: at(0, 0), velocity: Velocity { east: 200, north: 0 } }, start)
-  expect deck.permit_release("A7", located_trap(), start + 10s) fails :under_boat
-  expect deck.permit_release("A7", located_trap(), start + 20s).boat_position == at(40, 0)
+  expect deck.ask_release("A7", located_trap(), start + 10s) fails :under_boat
+  expect deck.ask_release("A7", located_trap(), start + 20s).boat_position == at(40, 0)
 }
 
 // The claims say nothing of a call that panics, so this tries the largest numbers that a line can
@@ -98,9 +109,9 @@ test "a release is judged in a corner of the chart, at the greatest depth and sp
   var deck = armed_deck(start)
   deck.tell_current(outward, start)
   deck.tell_boat(Boat { position: corner, velocity: outward }, start)
-  expect deck.permit_release("A7", trap, start + 30s) fails :under_boat
+  expect deck.ask_release("A7", trap, start + 30s) fails :under_boat
 
   position = at(each(-10_000_000, 10_000_000), -sign * 10_000_000)
   deck.tell_boat(Boat { position, velocity: outward }, start)
-  expect deck.permit_release("A7", trap, start + 30s).id == "A7"
+  expect deck.ask_release("A7", trap, start + 30s).id == "A7"
 }

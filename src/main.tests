@@ -846,6 +846,25 @@ test "a RELEASE behind a short ping goes out, even if a DISARM is behind it or I
   })
 }
 
+test "every other refusal comes before too_late" {
+  with_server(() => {
+    arm_in_slack_water()
+    (before, id, refusal) = each(
+      ("TRAPS", "B9", "unknown_trap"),
+      ("DISARM", "A7", "not_armed"),
+      ("BOAT", "A7", "boat_unknown"),
+      ("CURRENT", "A7", "current_unknown"),
+      ("ARM FAR", "FAR", "position_uncertain"),
+      (boat_over_buoy(), "A7", "under_boat"),
+      ("RELEASE A7", "A7", "already_released"),
+      ("PING FAR", "A7", "busy"),
+    )
+    _ = write_bytes("chart", "RELEASE {id}", 3s)
+    _ = write_bytes("helm", "{before}\n", 2s)
+    expect verdicts("\n", 1) == ["ERR {refusal}"]
+  })
+}
+
 test "whatever holds a RELEASE up, it's too late after three seconds and in time after one" (
   cut: Cut,
   seconds: Seconds,
@@ -1038,6 +1057,7 @@ type Action =
   | disarm
   | release(Pot)
   | arm_and_release(Pot)  // Without this, few runs would get as far as sending one.
+  | late_release(Pot)
   | ping(Pot)
   | refused(Slip)
   | sail(Place)
@@ -1094,7 +1114,7 @@ fn Model.ping(edit self, pot: Pot, now: Int) -> Text {
   if @listen(pot, place) { "OK {pot.id} " } else { "SILENT {pot.id}" }
 }
 
-fn Model.release(edit self, pot: Pot, now: Int) -> Text {
+fn Model.release(edit self, pot: Pot, now: Int, is_late: Bool = false) -> Text {
   if @state_refusal(pot) is some(refusal) { return refusal }
   some((armed, since)) = @arming else return "ERR not_armed"
   if armed != pot or now - since > 60_000 { return "ERR not_armed" }
@@ -1102,6 +1122,7 @@ fn Model.release(edit self, pot: Pot, now: Int) -> Text {
   if not @has_current { return "ERR current_unknown" }
   if pot == :far { return "ERR position_uncertain" }
   if (pot, place) is (:west, :over_west) | (:east, :over_east) { return "ERR under_boat" }
+  if is_late { return "ERR too_late" }
 
   @arming = none
   @states[Int(pot)] = "unconfirmed"
@@ -1131,6 +1152,11 @@ fn Model.play(edit self, action: Action, boats: [Text]) {
     :arm_and_release(pot) => {
       @play(:arm(pot), boats)
       @play(:release(pot), boats)
+    }
+    :late_release(pot) => {
+      @play(:arm(pot), boats)
+      _ = write_bytes("chart", "RELEASE {pot.id}", 3s)  // The end of its line is held up.
+      expect_reply("", @release(pot, @now(), is_late: true))
     }
     :ping(pot) => expect_reply("PING {pot.id}", @ping(pot, now))
     :refused(slip) => {

@@ -14,3 +14,4 @@ pub type Refusal =
   | already_released
   | release_unconfirmed  // The last release got no answer. A PING that's answered settles it.
   | busy                 // The unit is listening for the answer to another client's call.
+  | too_late             // The RELEASE may have waited for over 2 s, and is otherwise good.
