@@ -926,6 +926,29 @@ test "a power failure while the unit listens leaves the release unconfirmed" {
   })
 }
 
+test "a shutdown that runs out of time before the echo is back leaves the release unconfirmed" {
+  with_server(() => {
+    arm_in_slack_water()
+    ask_all(["BOAT 0 1300 0 0"])  // The echo takes about two seconds from here.
+
+    // A shutdown gives a request 9.4 s, and saving this release takes all but one of them.
+    set_disk_fault(:slow(8.5s))
+    queue(["RELEASE A7"])
+    set_disk_fault(:ok)
+    since = checkpoint()
+    (reply, _) = tasks.all(() => write_bytes("chart", "", 30s), () => send_sigterm())
+    expect reply.bytes().is_empty()
+
+    // By then the store refuses every change, which would hide an attempt to save the answer.
+    expect not since.was_logged("can't save a change")
+
+    restart()
+    expect state_of("A7") == "unconfirmed"
+    ask_all(["BOAT 0 300 0 0", "PING A7"])
+    expect state_of("A7") == "released"
+  })
+}
+
 test "on a slow disk, a release isn't reported until it's saved" {
   with_server(() => {
     set_and_locate("A7")
