@@ -1,4 +1,5 @@
 // These tests run the real main on a simulated network, disk and clock.
+import net
 import tasks
 import server/scenarios {
   checkpoint, close, power_loss, send_sigterm, set_disk_fault, start, wait, write_bytes,
@@ -843,6 +844,56 @@ test "a RELEASE behind a short ping goes out, even if a DISARM is behind it or I
 
     wait(2s)
     expect ask_on("helm", "TRAP A7").contains(" state=released ")
+  })
+}
+
+// Holds the unit still after each write, for long enough that the client's next request is in.
+type PauseAfterWrites {}
+
+PauseAfterWrites is Net {
+  fn write(self, c: net.Conn, bytes: [u8]) -> Net.write {
+    outcome = Net.write(c, bytes)
+    _ = tasks.sleep(150ms)
+    outcome
+  }
+
+  // This has the listener use `write` instead.
+  fn write_some(self, _c: net.Conn, _bytes: [u8]) -> Net.write_some { :secured }
+
+  forward listen,
+    listen_as,
+    accept,
+    connect,
+    connect_public,
+    read,
+    read_some,
+    peek,
+    write_pieces,
+    write_counted,
+    wait_for_any,
+    wait_for_close,
+    bytes_written,
+    unacked_bytes,
+    peer_key,
+    shutdown,
+    close,
+    reset_on_close,
+    is_open,
+    cancel_on_close,
+    cancel_holder,
+    keep_open,
+    attach_to_task
+}
+
+fn main_with_pauses() -> u8 {
+  with Net = PauseAfterWrites {} { main() }
+}
+
+test "a client that sends its next request the instant that it has a reply isn't queuing" {
+  scenarios.run(main_with_pauses, settings: flags(), () => {
+    arm_in_slack_water()
+    expect ask("PING FAR") == "SILENT FAR"
+    expect ask("RELEASE A7").starts_with("RELEASED A7 ")
   })
 }
 
