@@ -1,6 +1,7 @@
 #!/usr/bin/env python3
 """Runs the built server on real sockets, with real waits: a release whose reply is lost, a
-queued position, the largest arguments, and the most traps that it takes, from many clients."""
+queued position, words that are taken back, the largest arguments, and the most traps that it
+takes, from many clients."""
 import os
 import signal
 import socket
@@ -97,6 +98,41 @@ def queue_a_position():
         assert [chart.read(), chart.read(), chart.read()] == ["OK", "OK", ""]
 
 
+def take_words_back():
+    with Server("--data", "words", "--call-loss", "0", "--reply-loss", "0"):
+        chart = Client()
+        for request in ["SET A7 0 0 60", "SET FAR 9000 0 60", "CURRENT 0 0"]:
+            chart.expect(request, "OK")
+        for place in ["-200 0", "200 0", "0 200"]:
+            chart.expect(f"BOAT {place} 0 0", "OK")
+            chart.expect("PING A7", "OK")
+        chart.expect("BOAT 0 300 0 0", "OK")
+
+        # The longest line that's read, the shortest that isn't, and a far longer one.
+        for size, reply in [(256, "bad_arguments"), (257, "line_too_long"), (60_000, "line_too_long")]:
+            chart.expect("ARM A7", "OK")
+            Client().expect("ARM ".ljust(size, "B"), f"ERR {reply}")
+            chart.expect("RELEASE A7", "ERR not_armed")
+
+        # The unit can't send these replies, so it never gets as far as the DISARM.
+        chart.expect("ARM A7", "OK")
+        leaver = Client()
+        leaver.send("PING A7\nPING A7\nPING A7")
+        time.sleep(0.2)  # So that the next line isn't read along with those.
+        leaver.send("DISARM")
+        leaver.stream.close()
+        leaver.socket.close()
+        time.sleep(4)
+        chart.expect("RELEASE A7", "ERR not_armed")
+
+        chart.expect("BOAT 0 300 0 0", "OK")
+        chart.expect("ARM A7", "OK")
+        chart.expect("PING FAR\nRELEASE A7", "SILENT FAR")
+        assert chart.read() == "ERR too_late"
+        chart.expect("PING FAR", "SILENT FAR")
+        chart.expect("RELEASE A7", "RELEASED A7 ")
+
+
 def ping_at_the_limits():
     """The deepest trap, in a corner of the chart, with the longest name and the fastest current."""
     name, edge = "Z" * 32, 10_000_000
@@ -131,5 +167,6 @@ def fill_the_seabed():
 
 release_with_its_reply_lost()
 queue_a_position()
+take_words_back()
 ping_at_the_limits()
 fill_the_seabed()
