@@ -48,7 +48,7 @@ A request is one line of words, of at most 256 bytes. Positions are metres east 
 - A connection's requests run in order, and a request's wait is counted from when the connection last had none queued. It includes the time that the line took to come in, and any second or more for which the unit's machine was frozen. So don't queue a BOAT or a RELEASE behind a PING or a RELEASE: wait for the reply, or give positions a connection of their own.
 - **A RELEASE that has waited for 2 seconds or less isn't stopped by a line behind it, or by hanging up.** One that may have waited for longer gets `ERR too_late`.
 
-`ERR reason` means that no sound was sent. Nothing has changed, unless the line began with BOAT, CURRENT, ARM or DISARM. Such a line takes back the last word on its subject, so the boat or the current is unknown, or no trap is armed, until a good one comes, and an earlier one that's still queued on another connection gets `STALE`. That goes for a line that's too long or isn't UTF-8, and for one that the unit has read but not run when its connection ends. Lines behind an `unknown_command` are ignored, and a client that gets `too_many_clients` isn't heard at all.
+`ERR reason` means that no sound was sent. Nothing has changed, unless the line began with BOAT, CURRENT, ARM or DISARM. Such a line takes back the last word on its subject, so the boat or the current is unknown, or no trap is armed, until a good one comes, and an earlier one that's still queued on another connection gets `STALE`. That goes for a line that's too long or isn't UTF-8, and for one that's unfinished or still queued when its connection ends, within the first 64 KB of the queue. Lines behind one that isn't a command are ignored, and a client that gets `too_many_clients` isn't heard at all.
 
 | Reason | Meaning |
 |-|-|

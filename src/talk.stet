@@ -12,6 +12,7 @@ import ./sea { Noise }
 import ./turns { Arrival, ClientId }
 
 const max_line_size = 256
+const last_read_size = 64 << 10  // A client that's cut off may go on sending for ever.
 const never_woken = tasks.Notify.new()
 const watch_time = 500ms  // How long an idle connection waits before it looks at the clock again.
 
@@ -24,14 +25,21 @@ pub const options: listener.Options = listener.Options {
 pub fn serve_client(edit connection: listener.Connection, noise: Noise) {
   client = shared_state.change(SharedDeck, (unit, _) => unit.new_client())
   handle_connection(edit connection, client, noise) catch reason {
-    // These lines will never be run, so they count as refused. One may be too long or unfinished.
-    for line in connection.buffered().split('\n') {
-      // It may be another protocol.
-      if not protocol.is_command(protocol.first_word(line)) { break }
-      commands.take_back(line, Arrival { client, earliest: Clock.monotonic() })
-    }
-
+    take_back_leftovers(connection, client)
     fail reason
+  }
+}
+
+// The lines that a connection leaves behind will never be run, so they count as refused. One may be
+// too long or unfinished, or may not have been read yet.
+fn take_back_leftovers(connection: listener.Connection, client: ClientId) {
+  var leftovers = copy connection.buffered()
+  leftovers.reserve(last_read_size)
+  _ = Net.read_some(connection.socket, edit leftovers, last_read_size)
+
+  for line in leftovers.split('\n') {
+    if not protocol.is_command(protocol.first_word(line)) { return }  // It may be another protocol.
+    commands.take_back(line, Arrival { client, earliest: Clock.monotonic() })
   }
 }
 
