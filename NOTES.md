@@ -1,28 +1,8 @@
 # Notes
 
 ## Open questions
-SPEC.md is a brief, so these were decided here. The owner may want them otherwise.
-
-- **Are the safety margins right for this boat and gear?** A position is too uncertain with fewer
-  than 3 answered pings, or beyond 25 m. The boat has to keep 30 m from anywhere that the buoy may
-  surface. A buoy is taken to rise at 1 m/s.
 - **Can a trap be hauled and set again?** "Only once" is read strictly: an identifier stays
   released for good, so a trap that's set again needs a new one.
-- **Is a flat grid enough?** Positions are metres east and north, as in one UTM zone. The chart app
-  converts from latitude and longitude.
-- **Is `STALE` the right answer to a request that was queued?** The unit can't tell when it was
-  sent, so in doubt it forgets the boat, the current or the arming. An app that never waits for a
-  reply will meet this.
-- **Should BOAT carry the time of its fix?** It has none, so a position that was held up in the
-  network counts as fresh. A time would show that, but the app's clock would have to match the unit's.
-- **Should a RELEASE go ahead of another connection's pings?** It gets `busy`, and keeps getting it
-  for as long as that connection has pings queued. It could wait its turn instead.
-- **May a trap be named `RELEASED`?** It may, and its line in a TRAPS list then begins with that word,
-  which would mislead an app that didn't count the list's lines. The protocol's words could be
-  refused as names, or each line of a list could begin with `TRAP`.
-- **Should BUOY remember a release?** It always uses the latest current, so once that changes, it no
-  longer says where a buoy that's already up surfaced. Only the reply to RELEASE has that.
-- **Who may connect?** There's no sign-in. Anyone who can reach the port can arm and release.
 
 ## Rules that must always hold
 1. Only the trap whose exact identifier I armed is released.
@@ -38,6 +18,17 @@ SPEC.md is a brief, so these were decided here. The owner may want them otherwis
 9. No release is permitted if my RELEASE may have waited for over 2 seconds.
 
 ## Other rules
+- A position is too uncertain with fewer than 3 answered pings, or beyond 25 m. The boat has to keep
+  30 m from anywhere that the buoy may surface. A buoy is taken to rise at 1 m/s.
+- Positions are on a flat grid, as in one UTM zone. The chart app converts from latitude and
+  longitude.
+- A queued BOAT, CURRENT or ARM that may be out of date gets `STALE`, and its subject is forgotten.
+- BOAT doesn't carry the time of its fix, so one that was held up in the network counts as fresh.
+- A RELEASE gets `busy` for as long as another connection has pings queued.
+- A trap may be named `RELEASED`, and its line in a TRAPS list then begins with that word.
+- BUOY always uses the latest current, even for a buoy that's already up. Only the reply to RELEASE
+  says where that one should have surfaced.
+- There's no sign-in. Anyone who can reach the port can arm and release.
 - All connections share one unit, so any of them can use or replace another's arming.
 - A restart forgets the boat, the current and the arming. It keeps the traps and their positions.
 - A BOAT that isn't `STALE` counts from when it's run. A RELEASE is judged when it's run.
