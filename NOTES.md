@@ -3,6 +3,10 @@
 ## Open questions
 - **Can a trap be hauled and set again?** "Only once" is read strictly: an identifier stays
   released for good, so a trap that's set again needs a new one.
+- **Should a RELEASE wait for the other connections' queues?** Rule 8 holds for a word that was sent
+  earlier on the RELEASE's own connection, or that has had its reply. One that's still queued on
+  another connection, behind SETs or replies that aren't being read, hasn't been seen yet and doesn't
+  stop a release. Waiting for it would let one busy client make every RELEASE `too_late`.
 
 ## Rules that must always hold
 1. Only the trap whose exact identifier I armed is released.
