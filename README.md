@@ -49,7 +49,9 @@ A request is one line of words, of at most 256 bytes. Positions are metres east 
 - **A RELEASE that has waited for 2 seconds or less isn't stopped by a line behind it, or by hanging up.** One that may have waited for longer gets `ERR too_late`.
 - A line that's still queued on one connection doesn't stop a RELEASE on another. So wait for its reply, or send both on the same connection.
 
-`ERR reason` means that no sound was sent. Nothing has changed, unless the line began with BOAT, CURRENT, ARM or DISARM. Such a line takes back the last word on its subject, so the boat or the current is unknown, or no trap is armed, until a good one comes, and an earlier one that's still queued on another connection gets `STALE`. That goes for a line that's too long or isn't UTF-8, and for one that's unfinished or still queued when its connection ends, within the first 64 KB of the queue. Lines behind one that isn't a command are ignored, and a client that gets `too_many_clients` isn't heard at all.
+`ERR reason` means that no sound was sent. Nothing has changed, unless the line's first word is BOAT, CURRENT, ARM or DISARM. Such a line takes back the last word on its subject, so the boat or the current is unknown, or no trap is armed, until a good one comes. An earlier one that's still queued on another connection gets `STALE`.
+
+That also goes for a line that's too long or isn't UTF-8, and for one that's unfinished or still queued when its connection ends, within the first 64 KB of the queue. Lines behind one that isn't a command or isn't UTF-8 are ignored, and a client that gets `too_many_clients` isn't heard at all.
 
 | Reason | Meaning |
 |-|-|
@@ -69,7 +71,7 @@ A request is one line of words, of at most 256 bytes. Positions are metres east 
 - **Not while it's uncertain.** A release is permitted only if the saved trap of that identifier has answered 3 times, and its position is known to 25 m. The count starts at 0, and goes up by one for each answer heard and for nothing else.
 - **Not under the boat.** A release is permitted only if the course in the last BOAT keeps the boat 30 m from every point of the buoy's circle, less 2 cm for rounding, until a minute after the buoy is up. That BOAT was run in the last 30 seconds, and the CURRENT arrived in the last 30 minutes. The circle holds a buoy that starts anywhere in the trap's circle, drifts with that current, and strays by up to a fifth of the drift. A BOAT that's found to have waited over 2 seconds leaves the boat unknown.
 - **An old word doesn't replace a new one.** A BOAT, a CURRENT or an ARM is taken only if no other client's word on that subject, including a DISARM or a refused line, was run since it may have arrived. Otherwise the unit forgets what it knew of the subject.
-- **A refused word takes back the old one.** If a line that's read in full begins with BOAT, CURRENT, ARM or DISARM and is refused, the unit forgets that subject before it replies. No release is then permitted until a good BOAT, CURRENT or ARM has replaced it.
+- **A refused word takes back the old one.** If a line is read in full and refused, and its first word is BOAT, CURRENT, ARM or DISARM, the unit forgets that subject before it replies. No release is then permitted until a good BOAT, CURRENT or ARM has replaced it.
 - **Not too late.** A release is permitted only within 2 seconds of the earliest that its RELEASE may have arrived. Only one that has waited longer, and is otherwise good, is judged `too_late`.
 - **Silence isn't success.** A reply begins with `RELEASED` only if it's to a RELEASE of the trap that it names, and that trap's answer to that call said that its latch was open. A trap is never recorded as `released` while it holds its buoy, or as `set` once it has let go.
 - **A safe release is permitted.** That's one of a trap that's armed, `set` and located, with a fresh BOAT and CURRENT, a RELEASE that has waited for 2 seconds or less, and a reckoned course that keeps 30.03 m outside the buoy's circle. The circle is no larger than its rule says, to the centimetre.

@@ -80,7 +80,7 @@ pub fn take_back(line: [u8], arrival: Arrival) {
   claim (Deck.disarm called) == (protocol.first_word(line) is "ARM" | "DISARM")
   claim before Deck.forget_boat(_, told, at) { told == arrival and is_now(at) }
   claim before Deck.forget_current(_, told, at) { told == arrival and is_now(at) }
-  claim before Deck.disarm(_, told, _) { told == arrival }
+  claim before Deck.disarm(_, told, at) { told == arrival and is_now(at) }
 
   match protocol.first_word(line) {
     "BOAT" =>
