@@ -1,16 +1,14 @@
 # Notes
 
 ## Open questions
-- **Can a trap be hauled and set again?** "Only once" is read strictly: an identifier stays
-  released for good, so a trap that's set again needs a new one.
-- **Should a RELEASE wait for the other connections' queues?** Rule 8 holds for a word that was sent
-  earlier on the RELEASE's own connection, or that has had its reply. One that's still queued on
-  another connection, behind SETs or replies that aren't being read, hasn't been seen yet and doesn't
-  stop a release. Waiting for it would let one busy client make every RELEASE `too_late`.
+- **Should `still_rising` allow for the call's way down?** It counts from when the release was sent,
+  as the ticket says, and the simulated latch opens at that instant. A real call would take up to 2 s
+  to get there, so a real buoy could still be that far from the surface.
 
 ## Rules that must always hold
 1. Only the trap whose exact identifier I armed is released.
-2. A trap is released only once, even if replies are lost or the unit restarts.
+2. A trap is released only once each time that it's set, even if replies are lost or the unit
+   restarts.
 3. No trap is released while its position is too uncertain.
 4. No trap is released if its buoy would rise under my boat, where it is or where it's heading.
 5. I'm never told that a trap was released unless the trap itself said so, or that it's set while
@@ -18,8 +16,13 @@
 6. A trap really is inside the circle that my chart shows for it.
 7. My latest BOAT, CURRENT, ARM or DISARM is never replaced by one that reached the unit earlier.
 8. Once I've sent a BOAT, CURRENT, ARM or DISARM, no later RELEASE relies on the one that it was
-   meant to replace or cancel, even if it was refused.
+   meant to replace or cancel, even if it was refused. It counts once it has had its reply, or if it
+   came earlier on the RELEASE's own connection. A RELEASE doesn't wait for other connections' queues.
 9. No release is permitted if my RELEASE may have waited for over 2 seconds.
+10. A trap leaves my chart only by HAUL, after it has said that it's released and its buoy has had
+    time to rise.
+11. No arming, answer, range or release from one setting counts toward another, even if the
+    identifier was retired in between.
 
 ## Other rules
 - A position is too uncertain with fewer than 3 answered pings, or beyond 25 m. The boat has to keep
@@ -29,21 +32,28 @@
 - A queued BOAT, CURRENT or ARM that may be out of date gets `STALE`, and its subject is forgotten.
 - BOAT doesn't carry the time of its fix, so one that was held up in the network counts as fresh.
 - A RELEASE gets `busy` for as long as another connection has pings queued.
-- A trap may be named `RELEASED`, and its line in a TRAPS list then begins with that word.
+- A trap may be named `RELEASED`, and its line in a list or a log then begins with that word.
 - BUOY always uses the latest current, even for a buoy that's already up. Only the reply to RELEASE
   says where that one should have surfaced.
 - There's no sign-in. Anyone who can reach the port can arm and release.
 - All connections share one unit, so any of them can use or replace another's arming.
-- A restart forgets the boat, the current and the arming. It keeps the traps and their positions.
-- A BOAT that isn't `STALE` counts from when it's run. A RELEASE is judged when it's run.
+- A restart forgets the boat, the current and the arming. It keeps the traps, their positions and
+  their logs.
+- A BOAT that isn't `STALE` counts from when it's run. A RELEASE or a HAUL is judged when it's run.
+- A HAUL is never `too_late` or `busy`, and needs no arming or current. It goes by where the boat is
+  reckoned to be, and leaves another trap's arming alone.
+- A buoy's rise is timed on the steady clock, so changing the date doesn't shorten it. A soak goes by
+  the date when its SET and its HAUL were run, so changing the date does change that.
+- A PING whose trap is hauled gets `SILENT` when its echo would have come. If the echo came before
+  the HAUL was run, the answer counts, and is in the log.
 - Only a reply's first line has its verdict.
 - A refused RELEASE keeps the arming. One that ends in `FAULT storage` uses it up. That's the
   reply if the disk holds a release back for over 2 s, and it's then never sent.
-- A trap lands within 30 m plus half its depth of where it was dropped, and never moves. The unit
-  knows its depth exactly. It still answers pings after it's released.
+- A trap lands within 30 m plus half its depth of where it was dropped, and stays there until it's
+  hauled. The unit knows its depth exactly. It still answers pings after it's released.
 - Sound travels at 1,497 to 1,503 m/s, and a trap answers after 250 ms. Beyond 1,500 m sound fades,
   and at 3,000 m nothing is heard.
 - Both legs of an echo are measured from where the boat was when it called.
-- A range is trusted to 1 m plus 0.25%. A trap's `within` never grows.
+- A range is trusted to 1 m plus 0.25%. A trap's `within` never grows during a setting.
 - A buoy's circle is its trap's, moved by the drift and widened by a fifth of that drift.
 - A connection that's silent for 30 minutes is closed, as is one whose line takes over 30 s to come.
