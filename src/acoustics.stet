@@ -48,12 +48,12 @@ pub fn release(id: TrapId, arrival: Arrival, noise: Noise) -> Release {
   // One release is sent, with the permit for this trap, and from where the boat was judged to be.
   claim send.calls.size <= 1 and listen.calls.size <= 1
   claim if succeeds { State.send_release returned _ }
-  claim before State.send_release(_, permit, call) {
+  claim before State.send_release(_, permit, call, _) {
     permit.id == id and was_granted(permit) and call.from == permit.boat_position
   }
 
   // It was permitted within 2 s of when it may have been asked for.
-  claim before State.send_release(_, permit, _) { permit.judged_at - arrival.earliest <= 2s }
+  claim before State.send_release(_, permit, _, _) { permit.judged_at - arrival.earliest <= 2s }
 
   // What's listened for is the answer to that very call, and not to a later one.
   claim before listen(_, heard, call) { heard == id and send(call: call) returned _ }
@@ -94,16 +94,17 @@ fn send(permit: Permit, call: Call) {
 
 // On a slow disk a change can wait minutes for its turn, and the boat moves on meanwhile.
 fn transmit(edit state: State, permit: Permit, call: Call) {
-  // No release goes out more than 2 s after it was judged safe.
-  claim before State.send_release(_, sent, _) {
-    last Clock.monotonic returned now and now - sent.judged_at <= 2s
+  // No release goes out more than 2 s after it was judged safe, and its buoy is timed from then.
+  claim before State.send_release(_, sent, _, at) {
+    last Clock.monotonic returned latest and latest == at and at - sent.judged_at <= 2s
   }
 
-  if Clock.monotonic() - permit.judged_at > permit_lifetime {
+  now = Clock.monotonic()
+  if now - permit.judged_at > permit_lifetime {
     fail error.new(503, "the disk held a release up for too long, so it wasn't sent")
   }
 
-  state.send_release(permit, call)
+  state.send_release(permit, call, now)
 }
 
 // Waits for the answer to a call, and saves what it shows.

@@ -64,8 +64,10 @@ pub fn forecast(fix: Circle, depth: Depth, current: Velocity) -> Surfacing {
     )
   }
 
-  Surfacing { area, rise_time: Duration.from_ms(depth * 1000 / rise_speed) }
+  Surfacing { area, rise_time: rise_time(depth) }
 }
+
+pub fn rise_time(depth: Depth) -> Duration { Duration.from_ms(depth * 1000 / rise_speed) }
 
 fn root_rounded_up(squared: Int) -> Int {
   claim is_least_root(result, 1, squared)

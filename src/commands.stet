@@ -6,6 +6,8 @@ import ./boat { Boat }
 import ./buoy
 import ./chart { Depth, Point, Velocity }
 import ./deck { Deck, SharedDeck }
+import ./hauling { Lookout }
+import ./logbook { Logbook }
 import ./protocol { Request }
 import ./replies
 import ./sea { Noise, Scatter }
@@ -32,7 +34,10 @@ pub fn run(request: Request, arrival: Arrival, noise: Noise) -> Text {
   claim if succeeds and request is :disarm { Deck.disarm called }
 
   // No release goes out unless it was permitted within 2 s of when its RELEASE may have arrived.
-  claim before State.send_release(_, permit, _) { permit.judged_at - arrival.earliest <= 2s }
+  claim before State.send_release(_, permit, _, _) { permit.judged_at - arrival.earliest <= 2s }
+
+  // Only HAUL takes a trap out of the water, and it's the one that it names.
+  claim before State.haul(_, id, _) { request == :haul(id) }
 
   // The unit is told just what the chart app said, who said it and when.
   claim before Deck.report_current(_, current, told, _) {
@@ -52,7 +57,7 @@ pub fn run(request: Request, arrival: Arrival, noise: Noise) -> Text {
       contact = acoustics.ping(id, noise) else return "SILENT {id}"
       "OK {replies.trap_fields(id, contact.trap)} range={replies.metres(contact.range.distance)}"
     }
-    :trap(id) => "OK {replies.trap_fields(id, as_known(id, database.state().trap(id)))}"
+    :trap(id) => "OK {describe_trap(id)}"
     :traps(after) => list_traps(after)
     :buoy(id) => forecast_buoy(id)
     :arm(id) => {
@@ -68,6 +73,7 @@ pub fn run(request: Request, arrival: Arrival, noise: Noise) -> Text {
       verdict = if release.is_confirmed { "RELEASED" } else { "UNCONFIRMED" }
       "{verdict} {replies.buoy_fields(id, release.surfacing)}"
     }
+    :haul(id) => "OK {replies.aboard_fields(id, haul_trap(id))}"
   }
 }
 
@@ -131,6 +137,28 @@ fn set_trap(id: TrapId, at: Point, depth: Depth) -> Text {
   trap = Trap.set(at, depth, Scatter.draw())
   database.change(rules.no_caller(), (state, _) => state.add_trap(id, trap))
   "OK"
+}
+
+// A HAUL is judged as things stand now, however long its change waits for its turn.
+fn haul_trap(id: TrapId) -> Logbook {
+  claim before State.haul(_, _, lookout) { last Deck.lookout returned seen and seen == lookout }
+
+  // The change asks this too, but it can't see a release that's permitted and still queued.
+  as_known(id, database.state().trap(id)).check_is_released()
+  lookout = look_out()
+  database.change(rules.no_caller(), (state, _) => state.haul(id, lookout))
+}
+
+fn look_out() -> Lookout {
+  claim before Deck.lookout(_, at) { is_now(at) }
+
+  shared_state.read(SharedDeck, unit => unit.lookout(Clock.monotonic()))
+}
+
+fn describe_trap(id: TrapId) -> Text {
+  saved = database.state()
+  if saved.aboard.get(id) is some(log) { return replies.aboard_fields(id, log) }
+  replies.trap_fields(id, as_known(id, saved.trap(id)))
 }
 
 fn list_traps(after: TrapId?) -> Text {

@@ -4,6 +4,7 @@ import shared_state { SharedState }
 import ./boat { Boat, away_as_reported }
 import ./buoy { Surfacing }
 import ./chart { Point, Velocity }
+import ./hauling { Lookout }
 import ./refusal { Refusal }
 import ./safety
 import ./trap { Trap, TrapId }
@@ -17,7 +18,7 @@ const arm_lifetime = 1m
 
 pub shared port SharedDeck = SharedState<Deck>
 
-pub fn new() -> SharedState<Deck> { shared_state.new(Deck {}) }
+pub fn new() -> SharedState<Deck> { shared_state.new(Deck { started_at: Clock.monotonic() }) }
 
 // Something that the chart app said, and when.
 data Told<T> { value: T, at: MonotonicTime }
@@ -28,6 +29,7 @@ fn if_fresh<T: Copy>(told: Told<T>?, lifetime: Duration, now: MonotonicTime) -> 
 }
 
 pub type Deck {
+  started_at: MonotonicTime,
   boat_report: Told<Boat>? = none,
   current_report: Told<Velocity>? = none,
   arm_order: Told<TrapId>? = none,
@@ -47,6 +49,7 @@ pub type Deck {
     @current_report == old @current_report and @current_turns == old @current_turns
   }
 
+  claim every method { @started_at == old @started_at }
   claim every method except [arm, disarm] { @arm_turns == old @arm_turns }
   claim every method except [arm, disarm, permit_release] { @arm_order == old @arm_order }
 
@@ -254,6 +257,25 @@ proof fn clear_keeps_off(reckoned: Boat, reported: Boat, age: Int, surfacing: Su
   } by {
     away_as_reported(reckoned, reported, age, spot, 3_000, ms)
   }
+}
+
+// ## Hauling
+
+pub fn Deck.lookout(self, now: MonotonicTime) -> Lookout {
+  claim result.now == now and result.started_at == @started_at
+  claim if @boat_report is some(told) and now - told.at <= 30s {
+    result.boat is some(position)
+      and Boat { position, velocity: told.value.velocity }.is_reckoned_from(
+        told.value,
+        (now - told.at).ms(),
+      )
+  } else {
+    result.boat is none
+  }
+
+  report = if_fresh(@boat_report, boat_lifetime, now)
+  position = report.map(told => told.value.after(now - told.at).position)
+  Lookout { now, started_at: @started_at, boat: position }
 }
 
 // ## The transducer

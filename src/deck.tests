@@ -18,7 +18,7 @@ fn Deck.ask_release(edit self, id: TrapId, trap: Trap, now: MonotonicTime) -> Pe
 
 test "the boat holds its course between reports, and is unknown after 30 seconds" {
   start = Clock.monotonic()
-  var deck = Deck {}
+  var deck = Deck { started_at: start }
   expect deck.boat(start) fails :boat_unknown
 
   deck.tell_boat(
@@ -32,7 +32,7 @@ test "the boat holds its course between reports, and is unknown after 30 seconds
 
 // A deck whose boat is well clear of the trap, with A7 armed.
 fn armed_deck(now: MonotonicTime) -> Deck {
-  var deck = Deck {}
+  var deck = Deck { started_at: now }
   deck.tell_boat(stopped_at(0, 100), now)
   deck.tell_current(still, now)
   expect deck.arm("A7", prompt(now), now)

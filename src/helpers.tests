@@ -29,3 +29,11 @@ pub fn trap_pinged_from(places: [Point]) -> Trap {
 pub fn located_trap() -> Trap {
   trap_pinged_from([at(-200, 0), at(200, 0), at(0, 200), at(0, -200)])
 }
+
+// The same trap, once it has said that it's released.
+pub fn released_trap() -> Trap {
+  var trap = located_trap()
+  trap.send_release(clear_call(at(0, 100)))
+  expect trap.hear(clear_call(at(0, 100))) is not none
+  trap
+}

@@ -740,6 +740,7 @@ table Command | word: Str | afterward: Str {
   traps       | "TRAPS"   | "RELEASED"
   buoy        | "BUOY"    | "RELEASED"
   release     | "RELEASE" | "RELEASED"
+  haul        | "HAUL"    | "RELEASED"
 }
 
 table Argument | bytes: [u8] {
@@ -1034,6 +1035,7 @@ table Question | line: Str    | if_set: Str {
   arm          | "ARM A7"     | "OK A7"
   ping         | "PING A7"    | "A7 state=set "
   release      | "RELEASE A7" | "ERR not_armed"
+  haul         | "HAUL A7"    | "ERR not_released"
 }
 
 type Questions = List<Question> where it.size <= 8
@@ -1111,6 +1113,141 @@ test "whatever fails, what the unit says of a release agrees with what the trap 
     }
 
     expect ask("ARM A7") == if truth == "set" { "OK A7" } else { "ERR already_released" }
+  })
+}
+
+// ## Hauling
+
+// Sets a trap in 5 m of slack water, pings it from three sides, and stands off.
+fn set_shallow(id: Str = "A7") {
+  ask_all(["SET {id} 0 0 5", "CURRENT 0 0"])
+  for place in ["-200 0", "200 0", "0 200"] { ask_all(["BOAT {place} 0 0", "PING {id}"]) }
+  ask_all(["BOAT 0 300 0 0"])
+}
+
+fn release_it(id: Str = "A7") {
+  ask_all(["ARM {id}"])
+  expect ask("RELEASE {id}").starts_with("RELEASED {id} ")
+}
+
+fn release_and_come_alongside(id: Str = "A7") {
+  release_it(id)
+  wait(5s)
+  ask_all(["BOAT 0 0 0 0"])
+}
+
+fn haul_it(id: Str = "A7") {
+  release_and_come_alongside(id)
+  ask_all(["HAUL {id}"])
+}
+
+fn stop_east_of(id: Str, metres: F64) {
+  trap = ask("TRAP {id}")
+  ask_all(["BOAT {(field(trap, "east") + metres).to_fixed(2)} {field(trap, "north")} 0 0"])
+}
+
+test "a trap is hauled once it's released, its buoy is up and the boat is near" {
+  with_server(() => {
+    set_shallow()
+    expect ask("HAUL a7") == "ERR unknown_trap"
+    expect ask("HAUL A7") == "ERR not_released"
+    release_it()
+    expect ask("HAUL A7") == "ERR still_rising"
+    wait(5s)
+    expect ask("HAUL A7") == "ERR too_far"
+    stop_east_of("A7", 105.01)
+    expect ask("HAUL A7") == "ERR too_far"
+    stop_east_of("A7", 105.0)
+    expect ask("HAUL A7") == "OK A7 state=aboard settings=1"
+    expect ask("HAUL A7") == "ERR aboard"
+  })
+}
+
+test "a haul goes by where the boat has got to, and needs to know that last of all" {
+  with_server(() => {
+    set_shallow()
+    release_it()
+    expect ask("BOAT") == "ERR bad_arguments" and ask("HAUL A7") == "ERR still_rising"
+    wait(5s)
+    expect ask("HAUL A7") == "ERR boat_unknown"
+    ask_all(["BOAT 0 0 0 0"])
+    wait(30s)
+    expect ask("HAUL A7") == "ERR boat_unknown"
+
+    ask_all(["BOAT 0 300 0 -20"])
+    expect ask("HAUL A7") == "ERR too_far"
+    wait(14s)
+    ask_all(["HAUL A7"])
+  })
+}
+
+test "a trap that's aboard is off the chart, and can't be pinged, armed or released" {
+  with_server(() => {
+    set_shallow()
+    haul_it()
+    ask_all(["SET B7 500 0 60", "ARM B7"])
+    expect ask("TRAP A7") == "OK A7 state=aboard settings=1"
+    expect ask("TRAPS") == "OK 1\n{ask("TRAP B7").trim_prefix("OK ")}"
+    for word in ["PING", "BUOY", "RELEASE", "ARM"] { expect ask("{word} A7") == "ERR aboard" }
+    expect ask("RELEASE B7") == "ERR not_armed"
+
+    // A PING asks for the boat before the trap, and a BUOY asks for the current after it.
+    restart()
+    expect ask("PING A7") == "ERR boat_unknown" and ask("BUOY A7") == "ERR aboard"
+  })
+}
+
+test "after a restart, a buoy's rise counts from the restart" {
+  with_server(() => {
+    set_shallow()
+    restart(reply_loss: 100)
+    ask_all(["BOAT 0 300 0 0", "CURRENT 0 0", "ARM A7"])
+    expect ask("RELEASE A7").starts_with("UNCONFIRMED A7 ")
+    expect ask("HAUL A7") == "ERR release_unconfirmed"
+
+    restart()
+    ask_all(["BOAT 0 0 0 0"])
+    expect ask("PING A7").contains(" state=released ") and ask("HAUL A7") == "ERR still_rising"
+    wait(5s)
+    expect ask("HAUL A7") == "OK A7 state=aboard settings=1"
+
+    power_loss()
+    restart()
+    expect ask("TRAP A7") == "OK A7 state=aboard settings=1"
+  })
+}
+
+test "a buoy's rise counts from its last release, whatever is pinged or the date does" {
+  with_server(() => {
+    set_shallow()
+    ask_all(["BOAT 0 4000 0 0", "ARM A7"])
+    expect ask("RELEASE A7").starts_with("UNCONFIRMED A7 ")
+    ask_all(["BOAT 0 300 0 0", "PING A7", "ARM A7"])
+
+    queue(["RELEASE A7"])
+    scenarios.move_clock(each(-1h, 1h))
+    expect ask_on("helm", "BOAT 0 0 0 0") == "OK"
+    wait(4s)
+    expect ask_on("helm", "PING A7").contains(" state=released ")
+    expect ask_on("helm", "HAUL A7") == "ERR still_rising"
+    wait(300ms)
+    expect ask_on("helm", "HAUL A7") == "OK A7 state=aboard settings=1"
+  })
+}
+
+test "a disk that fails doesn't make the unit forget that a buoy is rising" {
+  with_server(() => {
+    set_and_locate("A7")
+    wait(2m)
+    stand_off_and_arm("A7")
+    expect ask("RELEASE A7").starts_with("RELEASED A7 ")
+
+    set_disk_fault(each(:full, :error))
+    expect ask("SET B2 0 0 60") == "FAULT storage"
+    set_disk_fault(:ok)
+    wait(20s)
+    ask_all(["BOAT 0 0 0 0", "SET C3 0 0 60"])
+    expect ask("HAUL A7") == "ERR still_rising"
   })
 }
 

@@ -15,6 +15,7 @@ pub type Request =
   | arm(id: TrapId)
   | disarm
   | release(id: TrapId)
+  | haul(id: TrapId)
 
 type Hundredths = Decimal(2)
 
@@ -22,6 +23,7 @@ pub fn parse(line: [u8]) -> Request {
   // An identifier is taken exactly as it's written, so one trap is never mistaken for another.
   claim if succeeds and result is :arm(id) { has_words(line, "ARM", id) }
   claim if succeeds and result is :release(id) { has_words(line, "RELEASE", id) }
+  claim if succeeds and result is :haul(id) { has_words(line, "HAUL", id) }
 
   // A line that says DISARM is never refused or taken for anything else.
   claim if line.utf8() is some(said)
@@ -47,6 +49,7 @@ pub fn parse(line: [u8]) -> Request {
     ["ARM", id] => :arm(parse_id(id))
     ["DISARM"] => :disarm
     ["RELEASE", id] => :release(parse_id(id))
+    ["HAUL", id] => :haul(parse_id(id))
     [word, ..] if is_command(word) => fail Refusal.bad_arguments
     else => fail Refusal.unknown_command
   }
@@ -72,7 +75,7 @@ spec fn has_words(line: [u8], command: Str, id: Str) -> Bool {
 
 pub fn is_command(word: [u8]) -> Bool {
   word is "BOAT" | "CURRENT" | "SET" | "PING" | "TRAP" | "TRAPS" | "BUOY" | "ARM" | "DISARM"
-    | "RELEASE"
+    | "RELEASE" | "HAUL"
 }
 
 fn parse_id(word: Str) -> TrapId { TrapId.of(word) else fail Refusal.bad_arguments }

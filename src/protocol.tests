@@ -19,6 +19,9 @@ test "a malformed or out-of-range argument is refused" {
     "DISARM A",
     "RELEASE",
     "RELEASE *",
+    "HAUL",
+    "HAUL A B",
+    "HAUL *",
     "SET A 0 0",
     "SET A 0 0 30 1",
     "SET A* 0 0 30",

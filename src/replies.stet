@@ -1,6 +1,7 @@
 // Writes the fields of a reply. Lengths go out in metres.
 import ./buoy { Surfacing }
 import ./chart { Circle }
+import ./logbook { Logbook }
 import ./trap { Trap, TrapId }
 
 pub type Metres = Decimal(2)
@@ -14,6 +15,8 @@ fn circle(area: Circle) -> Text {
 pub fn trap_fields(id: TrapId, trap: Trap) -> Text {
   "{id} state={trap.status.name} depth={metres(trap.depth())} pings={trap.answers} {circle(trap.fix)}"
 }
+
+pub fn aboard_fields(id: TrapId, log: Logbook) -> Text { "{id} state=aboard settings={log.hauls}" }
 
 pub fn buoy_fields(id: TrapId, surfacing: Surfacing) -> Text {
   "{id} {circle(surfacing.area)} rise={surfacing.rise_time.float_seconds().to_fixed(2)}"

@@ -2,6 +2,8 @@
 import server/saved_state
 import server/store
 import ./deck { Permit }
+import ./hauling { Lookout }
+import ./logbook { Logbook }
 import ./ranging { Range }
 import ./refusal { Refusal }
 import ./sea { Call }
@@ -9,7 +11,15 @@ import ./trap { Trap, TrapId }
 
 const max_traps = 10_000
 
-pub type State { pub readonly traps: store.Table<TrapId, Trap> = store.Table(max_rows: max_traps) }
+pub type State {
+  // In the water.
+  pub readonly traps: store.Table<TrapId, Trap> = store.Table(max_rows: max_traps),
+  pub readonly aboard: store.Table<TrapId, Logbook> = store.Table(max_rows: max_traps),
+
+  // When each trap's last release was sent. The steady clock's readings mean nothing after a
+  // restart, so these aren't saved.
+  sent_at: store.Table<TrapId, MonotonicTime, store.Unsaved> = store.Table(),
+}
 
 pub State is store.Tables
 
@@ -18,12 +28,15 @@ pub const database = saved_state.Database<State>.new()
 pub State is saved_state.Stored {
   // This runs after every change, and nothing is saved if a rule is broken.
   fn rules(before: State, after: State, edit tx: saved_state.Tx) {
-    none_removed = after.traps.all_changes(before.traps, (_, _, trap) => trap is not none)
-    kept_none_removed = tx.keeps_rule("a trap is never forgotten", none_removed)
-    proved require kept_none_removed
+    is_hauled = after.traps.all_changes(before.traps, (id, old_trap, new_trap) => {
+      new_trap is not none or (old_trap?.status is some(:released) and after.aboard.has(id))
+    })
+
+    kept_is_hauled = tx.keeps_rule("only a released trap leaves the water, to go aboard", is_hauled)
+    proved require kept_is_hauled
 
     is_final = after.traps.all_changes(before.traps, (_, old_trap, new_trap) => {
-      old_trap?.status is not some(:released) or new_trap?.status is some(:released)
+      old_trap?.status is not some(:released) or new_trap?.status is none | some(:released)
     })
 
     kept_is_final = tx.keeps_rule("a released trap stays released", is_final)
@@ -46,7 +59,10 @@ pub State is saved_state.Stored {
 // An answer that was heard, and what's known of its trap as a result.
 pub data Contact { range: Range, trap: Trap }
 
-pub fn State.trap(self, id: TrapId) -> Trap { @traps.get(id) else fail Refusal.unknown_trap }
+// Returns a trap that's in the water.
+pub fn State.trap(self, id: TrapId) -> Trap {
+  @traps.get(id) else fail if @aboard.has(id) { Refusal.aboard } else { Refusal.unknown_trap }
+}
 
 pub fn State.hear(edit self, id: TrapId, call: Call) -> Contact? {
   // There's no contact without an echo, and it says "released" only if the echo did.
@@ -61,25 +77,28 @@ pub fn State.hear(edit self, id: TrapId, call: Call) -> Contact? {
   // The answer counts once, and for the trap that gave it. Silence changes nothing.
   claim @traps.differs_only_at(old @traps, id)
   claim if succeeds {
-    old @traps.get(id) is some(before) and @traps.get(id) is some(after) and match result {
-      some(contact) => after.answers == before.answers + 1 and identical(contact.trap, after)
-      none => identical(after, before)
+    match result {
+      some(contact) => old @traps.get(id) is some(before)
+        and @traps.get(id) is some(after)
+        and after.answers == before.answers + 1
+        and identical(contact.trap, after)
+      none => identical(self, old self)
     }
   }
 
-  var trap = @trap(id)
+  var trap = try @traps.get(id)
   range = try trap.hear(call)
   @traps.put(id, trap)
   Contact { range, trap }
 }
 
 pub fn State.add_trap(edit self, id: TrapId, take trap: Trap) {
-  if @traps.has(id) { fail Refusal.trap_exists }
-  if @traps.size() >= max_traps { fail Refusal.too_many_traps }
+  if @traps.has(id) or @aboard.has(id) { fail Refusal.trap_exists }
+  if @traps.size() + @aboard.size() >= max_traps { fail Refusal.too_many_traps }
   @traps.insert(id, trap)
 }
 
-pub fn State.send_release(edit self, permit: Permit, call: Call) {
+pub fn State.send_release(edit self, permit: Permit, call: Call, now: MonotonicTime) {
   // It touches the permit's trap and no other, and only if that has never let go.
   claim @traps.differs_only_at(old @traps, permit.id)
   claim if succeeds { old @traps.get(permit.id)?.status is some(:set) }
@@ -87,7 +106,32 @@ pub fn State.send_release(edit self, permit: Permit, call: Call) {
     succeeds and @traps.get(permit.id)?.status is some(:unconfirmed)
   }
 
+  claim @sent_at.differs_only_at(old @sent_at, permit.id)
+  claim if succeeds { @sent_at.get(permit.id) == now }
+
   var trap = @trap(permit.id)
   trap.send_release(call)
   @traps.put(permit.id, trap)
+  @sent_at.put(permit.id, now)
+}
+
+pub fn State.haul(edit self, id: TrapId, lookout: Lookout) -> Logbook {
+  claim succeeds
+    == (old @traps.get(id) is some(trap) and hauling.may_haul(trap, old @sent_at.get(id), lookout))
+  claim if fails { identical(self, old self) }
+
+  // That trap goes aboard, and no other.
+  claim if succeeds {
+    not @traps.has(id) and @aboard.get(id) == result and not @sent_at.has(id)
+  }
+
+  claim @traps.differs_only_at(old @traps, id) and @aboard.differs_only_at(old @aboard, id)
+  claim @sent_at.differs_only_at(old @sent_at, id)
+
+  hauling.assess(@trap(id), @sent_at.get(id), lookout)
+  log = Logbook.new().with_haul()
+  @traps.remove(id)
+  @sent_at.remove(id)
+  @aboard.put(id, log)
+  log
 }

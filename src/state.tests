@@ -36,6 +36,15 @@ test "no change can bring a released trap back, or forget it" {
   expect not is_allowed(state => state.traps.remove("A7"))
 }
 
+test "a trap can go aboard only once it's released" {
+  (trap, is_released) =
+    each((located_trap(), false), (unconfirmed_trap(), false), (pinged(unconfirmed_trap()), true))
+  expect is_released == is_allowed_from(trap, state => {
+    state.traps.remove("A7")
+    state.aboard.put("A7", Logbook.new().with_haul())
+  })
+}
+
 test "a change may send a release, or count one answer" {
   expect may_become(located_trap(), unconfirmed_trap())
   expect may_become(located_trap(), pinged(located_trap()))

@@ -100,6 +100,14 @@ pub fn Trap.check_is_set(self) {
   }
 }
 
+pub fn Trap.check_is_released(self) {
+  match @status {
+    :set => fail Refusal.not_released
+    :unconfirmed => fail Refusal.release_unconfirmed
+    :released => {}
+  }
+}
+
 // What's known of it once a release is on its way.
 pub fn Trap.in_doubt(self) -> Trap {
   claim result.status is not :set and (result.status is :released) == (@status is :released)
