@@ -74,6 +74,7 @@ pub fn run(request: Request, arrival: Arrival, noise: Noise) -> Text {
       "{verdict} {replies.buoy_fields(id, release.surfacing)}"
     }
     :haul(id) => "OK {replies.aboard_fields(id, haul_trap(id))}"
+    :aboard(after) => list_aboard(after)
   }
 }
 
@@ -168,6 +169,17 @@ fn list_traps(after: TrapId?) -> Text {
   page = database.state().traps.all().after(start).limit(traps_per_page).to_list()
   var reply = "OK {page.size}"
   for (id, trap) in page { reply.add("\n{replies.trap_fields(id, as_known(id, trap))}") }
+
+  reply
+}
+
+fn list_aboard(after: TrapId?) -> Text {
+  claim result.starts_with("OK ")
+
+  start: Str = if after is some(id) { id } else { "" }
+  page = database.state().aboard.all().after(start).limit(traps_per_page).to_list()
+  var reply = "OK {page.size}"
+  for (id, log) in page { reply.add("\n{replies.aboard_fields(id, log)}") }
 
   reply
 }

@@ -741,6 +741,7 @@ table Command | word: Str | afterward: Str {
   buoy        | "BUOY"    | "RELEASED"
   release     | "RELEASE" | "RELEASED"
   haul        | "HAUL"    | "RELEASED"
+  aboard      | "ABOARD"  | "RELEASED"
 }
 
 table Argument | bytes: [u8] {
@@ -1188,12 +1189,32 @@ test "a trap that's aboard is off the chart, and can't be pinged, armed or relea
     ask_all(["SET B7 500 0 60", "ARM B7"])
     expect ask("TRAP A7") == "OK A7 state=aboard settings=1"
     expect ask("TRAPS") == "OK 1\n{ask("TRAP B7").trim_prefix("OK ")}"
+    expect ask("ABOARD") == "OK 1\nA7 state=aboard settings=1"
     for word in ["PING", "BUOY", "RELEASE", "ARM"] { expect ask("{word} A7") == "ERR aboard" }
     expect ask("RELEASE B7") == "ERR not_armed"
 
     // A PING asks for the boat before the trap, and a BUOY asks for the current after it.
     restart()
     expect ask("PING A7") == "ERR boat_unknown" and ask("BUOY A7") == "ERR aboard"
+  })
+}
+
+test "the traps aboard are listed 100 at a time, and take up none of the chart's pages" {
+  set_time_limit(120s)
+  with_server(() => {
+    expect ask("ABOARD") == "OK 0"
+    ids = ["A7"] + List.filled_by(150, i => "T{(i + 1).zero_pad(3)}")
+    for id in ids {
+      set_shallow(id)
+      haul_it(id)
+    }
+
+    ask_all(["SET Z1 0 0 5"])
+    expect ask("TRAPS") == "OK 1\n{ask("TRAP Z1").trim_prefix("OK ")}"
+    lines = ids.map(id => "{id} state=aboard settings=1")
+    expect ask("ABOARD") == "OK 100\n{lines[..100].join("\n")}"
+    expect ask("ABOARD T099") == "OK 51\n{lines[100..].join("\n")}"
+    expect ask("ABOARD T150") == "OK 0"
   })
 }
 

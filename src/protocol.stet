@@ -16,6 +16,7 @@ pub type Request =
   | disarm
   | release(id: TrapId)
   | haul(id: TrapId)
+  | aboard(after: TrapId?)
 
 type Hundredths = Decimal(2)
 
@@ -50,6 +51,8 @@ pub fn parse(line: [u8]) -> Request {
     ["DISARM"] => :disarm
     ["RELEASE", id] => :release(parse_id(id))
     ["HAUL", id] => :haul(parse_id(id))
+    ["ABOARD"] => :aboard(none)
+    ["ABOARD", after] => :aboard(parse_id(after))
     [word, ..] if is_command(word) => fail Refusal.bad_arguments
     else => fail Refusal.unknown_command
   }
@@ -75,7 +78,7 @@ spec fn has_words(line: [u8], command: Str, id: Str) -> Bool {
 
 pub fn is_command(word: [u8]) -> Bool {
   word is "BOAT" | "CURRENT" | "SET" | "PING" | "TRAP" | "TRAPS" | "BUOY" | "ARM" | "DISARM"
-    | "RELEASE" | "HAUL"
+    | "RELEASE" | "HAUL" | "ABOARD"
 }
 
 fn parse_id(word: Str) -> TrapId { TrapId.of(word) else fail Refusal.bad_arguments }

@@ -22,6 +22,8 @@ test "a malformed or out-of-range argument is refused" {
     "HAUL",
     "HAUL A B",
     "HAUL *",
+    "ABOARD A B",
+    "ABOARD *",
     "SET A 0 0",
     "SET A 0 0 30 1",
     "SET A* 0 0 30",
