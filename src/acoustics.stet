@@ -8,7 +8,7 @@ import ./buoy { Surfacing }
 import ./deck { Deck, Permit, SharedDeck, Transducer }
 import ./sea { Call, Noise }
 import ./state { Contact, State, database }
-import ./trap { Trap, TrapId }
+import ./trap { Setting, Trap, TrapId }
 import ./turns { Arrival }
 
 const listening_time = 5s  // This is longer than an echo takes from the edge of the range.
@@ -19,12 +19,13 @@ pub fn ping(id: TrapId, noise: Noise) -> Contact? {
   // One ping is at most one answer, of this trap, and is ranged from where the boat is.
   claim listen.calls.size <= 1
   claim before listen(_, heard, call) {
-    heard == id and any Deck.boat returned boat { call.from == boat.position }
+    heard.id == id and any Deck.boat returned boat { call.from == boat.position }
   }
 
   transducer = deck.take_transducer()
   boat = shared_state.read(SharedDeck, unit => unit.boat(Clock.monotonic()))
-  listen(transducer, id, Call.draw(boat.position, noise))
+  setting = database.state().trap(id).setting(id)
+  listen(transducer, setting, Call.draw(boat.position, noise))
 }
 
 // A release that was sent. Even if it isn't confirmed, its buoy may be on the way up.
@@ -33,8 +34,8 @@ pub data Release { is_confirmed: Bool, surfacing: Surfacing }
 pub fn release(id: TrapId, arrival: Arrival, noise: Noise) -> Release {
   // Silence is never reported as a release.
   claim if succeeds and result.is_confirmed {
-    any listen(id: heard) returned some(contact) {
-      heard == id and contact.trap.status is :released
+    any listen(setting: heard) returned some(contact) {
+      heard.id == id and contact.trap.status is :released
     }
   }
 
@@ -49,14 +50,17 @@ pub fn release(id: TrapId, arrival: Arrival, noise: Noise) -> Release {
   claim send.calls.size <= 1 and listen.calls.size <= 1
   claim if succeeds { State.send_release returned _ }
   claim before State.send_release(_, permit, call, _) {
-    permit.id == id and was_granted(permit) and call.from == permit.boat_position
+    permit.setting.id == id and was_granted(permit) and call.from == permit.boat_position
   }
 
   // It was permitted within 2 s of when it may have been asked for.
   claim before State.send_release(_, permit, _, _) { permit.judged_at - arrival.earliest <= 2s }
 
-  // What's listened for is the answer to that very call, and not to a later one.
-  claim before listen(_, heard, call) { heard == id and send(call: call) returned _ }
+  // What's listened for is the answer to that very call, in the setting that it was sent to.
+  claim before listen(_, heard, call) {
+    heard.id == id
+      and any send(permit, sent) returned _ { permit.setting == heard and sent == call }
+  }
 
   // The reply has the forecast that was judged safe.
   claim if succeeds {
@@ -68,7 +72,7 @@ pub fn release(id: TrapId, arrival: Arrival, noise: Noise) -> Release {
   call = Call.draw(permit.boat_position, noise)
 
   send(permit, call)
-  contact = listen(transducer, id, call)
+  contact = listen(transducer, permit.setting, call)
   Release { is_confirmed: contact?.trap.status is some(:released), surfacing: permit.surfacing }
 }
 
@@ -107,18 +111,19 @@ fn transmit(edit state: State, permit: Permit, call: Call) {
   state.send_release(permit, call, now)
 }
 
-// Waits for the answer to a call, and saves what it shows.
-fn listen(_transducer: Transducer, id: TrapId, call: Call) -> Contact? {
+// Waits for the answer to a call, and saves what it shows. There's none if the trap is hauled
+// meanwhile.
+fn listen(_transducer: Transducer, setting: Setting, call: Call) -> Contact? {
   // It reports only what this trap's answer to this call showed, and hears that just once.
-  claim if succeeds and result is some(contact) { was_heard(id, call, contact) }
-  claim before State.hear(_, heard, heard_call) { heard == id and heard_call == call }
+  claim if succeeds and result is some(contact) { was_heard(setting, call, contact) }
+  claim before State.hear(_, heard, heard_call) { heard == setting and heard_call == call }
   claim saved_state.Database.change.calls.size <= 1
 
-  echo = database.state().trap(id).echo(call)
+  echo = database.state().trap_during(setting)?.echo(call)
 
   // If a shutdown cuts the wait short, the echo hasn't arrived.
   if tasks.sleep(echo?.round_trip else listening_time) is not :woke or echo is none { return none }
-  database.change(rules.no_caller(), (state, _) => state.hear(id, call))
+  database.change(rules.no_caller(), (state, _) => state.hear(setting, call))
 }
 
 spec fn was_loaded(id: TrapId, trap: Trap) -> Bool {
@@ -131,15 +136,15 @@ spec fn was_granted(permit: Permit) -> Bool {
   any Deck.permit_release returned granted { identical(granted, permit) }
 }
 
-spec fn was_heard(id: TrapId, call: Call, contact: Contact) -> Bool {
+spec fn was_heard(setting: Setting, call: Call, contact: Contact) -> Bool {
   any State.hear(_, heard, heard_call) returned some(found) {
-    heard == id and heard_call == call and identical(found, contact)
+    heard == setting and heard_call == call and identical(found, contact)
   }
 }
 
 // This trap's answer has been heard, and said that its latch was open.
 pub spec fn was_heard_released(id: TrapId) -> Bool {
   any State.hear(_, heard, _) returned some(contact) {
-    heard == id and contact.trap.status is :released
+    heard.id == id and contact.trap.status is :released
   }
 }

@@ -12,7 +12,7 @@ import ./protocol { Request }
 import ./replies
 import ./sea { Noise, Scatter }
 import ./state { State, database }
-import ./trap { Trap, TrapId }
+import ./trap { Setting, Trap, TrapId }
 import ./turns { Arrival }
 
 const traps_per_page = 100
@@ -26,7 +26,7 @@ pub fn run(request: Request, arrival: Arrival, noise: Noise) -> Text {
   }
 
   // Only ARM arms and only RELEASE releases, each the trap that it names. DISARM always disarms.
-  claim before Deck.arm(_, id, told, _) { request == :arm(id) and told == arrival }
+  claim before Deck.arm(_, setting, told, _) { request == :arm(setting.id) and told == arrival }
   claim before Deck.disarm(_, told, _) { told == arrival }
   claim before acoustics.release(id, told, _) { request == :release(id) and told == arrival }
   claim acoustics.release.calls.size <= 1
@@ -61,8 +61,9 @@ pub fn run(request: Request, arrival: Arrival, noise: Noise) -> Text {
     :traps(after) => list_traps(after)
     :buoy(id) => forecast_buoy(id)
     :arm(id) => {
-      as_known(id, database.state().trap(id)).check_is_set()
-      if arm(id, arrival) { "OK {id}" } else { "STALE" }
+      trap = as_known(id, database.state().trap(id))
+      trap.check_is_set()
+      if arm(trap.setting(id), arrival) { "OK {id}" } else { "STALE" }
     }
     :disarm => {
       disarm(arrival)
@@ -114,10 +115,10 @@ fn report_current(current: Velocity, arrival: Arrival) -> Bool {
   )
 }
 
-fn arm(id: TrapId, arrival: Arrival) -> Bool {
+fn arm(setting: Setting, arrival: Arrival) -> Bool {
   claim before Deck.arm(_, _, _, at) { is_now(at) }
 
-  shared_state.change(SharedDeck, (unit, _) => unit.arm(id, arrival, Clock.monotonic()))
+  shared_state.change(SharedDeck, (unit, _) => unit.arm(setting, arrival, Clock.monotonic()))
 }
 
 fn disarm(arrival: Arrival) {
@@ -130,13 +131,13 @@ spec fn is_now(at: MonotonicTime) -> Bool { last Clock.monotonic returned now an
 
 // A release goes out before its save has finished, and until then the saved trap is still set.
 fn as_known(id: TrapId, saved: Trap) -> Trap {
-  is_releasing = shared_state.read(SharedDeck, unit => unit.releasing == id)
+  is_releasing = shared_state.read(SharedDeck, unit => unit.releasing == saved.setting(id))
   if is_releasing { saved.in_doubt() } else { saved }
 }
 
 fn set_trap(id: TrapId, at: Point, depth: Depth) -> Text {
-  trap = Trap.set(at, depth, Scatter.draw())
-  database.change(rules.no_caller(), (state, _) => state.add_trap(id, trap))
+  scatter = Scatter.draw()
+  database.change(rules.no_caller(), (state, _) => state.set_trap(id, at, depth, scatter))
   "OK"
 }
 

@@ -7,7 +7,7 @@ import ./chart { Point, Velocity }
 import ./hauling { Lookout }
 import ./refusal { Refusal }
 import ./safety
-import ./trap { Trap, TrapId }
+import ./trap { Setting, Trap, TrapId }
 import ./turns { Arrival, ClientId, Turns }
 
 const boat_lifetime = 30s
@@ -32,13 +32,13 @@ pub type Deck {
   started_at: MonotonicTime,
   boat_report: Told<Boat>? = none,
   current_report: Told<Velocity>? = none,
-  arm_order: Told<TrapId>? = none,
+  arm_order: Told<Setting>? = none,
   boat_turns: Turns = Turns.new(),
   current_turns: Turns = Turns.new(),
   arm_turns: Turns = Turns.new(),
   clients: Int = 0,  // How many have ever connected.
   is_transducer_taken: Bool = false,
-  pub readonly releasing: TrapId? = none,  // From a permit until the transducer is free again.
+  pub readonly releasing: Setting? = none,  // From a permit until the transducer is free again.
 }
   // Only the chart app's word makes any of these newer or different.
   claim every method except [report_boat, forget_boat] {
@@ -131,10 +131,10 @@ pub fn Deck.current(self, now: MonotonicTime) -> Velocity {
 // ## Arming
 
 // Any other trap that was armed no longer is, even if this is stale and gives false.
-pub fn Deck.arm(edit self, id: TrapId, arrival: Arrival, now: MonotonicTime) -> Bool {
+pub fn Deck.arm(edit self, setting: Setting, arrival: Arrival, now: MonotonicTime) -> Bool {
   claim result == ((old @arm_turns).is_latest(arrival) and now - arrival.earliest <= 60s)
   claim if result {
-    @arm_order == Told { value: id, at: arrival.earliest }
+    @arm_order == Told { value: setting, at: arrival.earliest }
   } else {
     @arm_order is none
   }
@@ -142,7 +142,7 @@ pub fn Deck.arm(edit self, id: TrapId, arrival: Arrival, now: MonotonicTime) -> 
   claim @arm_turns.has_noted(old @arm_turns, arrival.client, now)
 
   is_fresh = @arm_turns.speak(arrival, now) and now - arrival.earliest <= arm_lifetime
-  @arm_order = if is_fresh { Told { value: id, at: arrival.earliest } } else { none }
+  @arm_order = if is_fresh { Told { value: setting, at: arrival.earliest } } else { none }
   is_fresh
 }
 
@@ -157,7 +157,7 @@ pub fn Deck.disarm(edit self, arrival: Arrival, now: MonotonicTime) {
 
 // Leave to send a release to one trap. Only `Deck.permit_release` makes one.
 pub type Permit {
-  pub readonly id: TrapId,
+  pub readonly setting: Setting,
   pub readonly boat_position: Point,
   pub readonly surfacing: Surfacing,
   pub readonly judged_at: MonotonicTime,
@@ -170,12 +170,17 @@ pub fn Deck.permit_release(
   arrival: Arrival,
   now: MonotonicTime,
 ) -> Permit {
-  // It's for exactly the identifier that was armed in the last minute, and uses up that arming.
+  // It's for exactly the identifier and the setting that were armed in the last minute, and uses up
+  // that arming.
   claim if succeeds {
-    old @arm_order is some(order) and order.value == result.id and now - order.at <= 60s
+    old @arm_order is some(order) and order.value == result.setting and now - order.at <= 60s
   }
 
-  claim if succeeds { result.id == id and @arm_order is none and @releasing == id }
+  claim if succeeds {
+    result.setting.id == id and result.setting.serial == trap.serial
+  }
+
+  claim if succeeds { @arm_order is none and @releasing == result.setting }
   claim if succeeds { result.judged_at == now and now - arrival.earliest <= 2s }
 
   claim if succeeds { trap.status is :set and safety.is_located(trap) }
@@ -190,7 +195,9 @@ pub fn Deck.permit_release(
   }
 
   // A release that's armed, safe and prompt is permitted.
-  claim if (old self).is_ready(id, now) and trap.status is :set and safety.is_located(trap) {
+  claim if (old self).is_ready(trap.setting(id), now)
+      and trap.status is :set
+      and safety.is_located(trap) {
     surfacing = buoy.forecast(trap.fix, trap.depth(), (old self).current(now))
     succeeds or safety.is_near((old self).boat(now), surfacing) or fails Refusal.too_late
   }
@@ -198,7 +205,7 @@ pub fn Deck.permit_release(
   // Only one that has waited is called too late, and only if there's no other reason to refuse it.
   claim if fails Refusal.too_late {
     now - arrival.earliest > 2s
-      and (old self).is_ready(id, now)
+      and (old self).is_ready(trap.setting(id), now)
       and trap.status is :set
       and safety.is_located(trap)
       and safety.is_clear(
@@ -210,7 +217,8 @@ pub fn Deck.permit_release(
   claim if fails { identical(self, old self) }
 
   trap.check_is_set()
-  if if_fresh(@arm_order, arm_lifetime, now)?.value != id { fail Refusal.not_armed }
+  setting = trap.setting(id)
+  if if_fresh(@arm_order, arm_lifetime, now)?.value != setting { fail Refusal.not_armed }
   boat = @boat(now)
   surfacing = safety.assess(trap, boat, @current(now))
   proof if @boat_report is some(told) {
@@ -221,14 +229,14 @@ pub fn Deck.permit_release(
   if now - arrival.earliest > max_release_wait { fail Refusal.too_late }
 
   @arm_order = none
-  @releasing = id
-  Permit { id, boat_position: boat.position, surfacing, judged_at: now }
+  @releasing = setting
+  Permit { setting, boat_position: boat.position, surfacing, judged_at: now }
 }
 
 // This trap is armed, and the boat and the current have been given lately.
-spec fn Deck.is_ready(self, id: TrapId, now: MonotonicTime) -> Bool {
+spec fn Deck.is_ready(self, setting: Setting, now: MonotonicTime) -> Bool {
   @arm_order is some(order)
-    and order.value == id
+    and order.value == setting
     and now - order.at <= 60s
     and @boat_report is some(boat)
     and now - boat.at <= 30s

@@ -1218,6 +1218,23 @@ test "the traps aboard are listed 100 at a time, and take up none of the chart's
   })
 }
 
+// The echo takes about two seconds, and half a second of that has passed on return.
+fn begin_distant_ping() {
+  ask_all(["BOAT 0 1300 0 0"])
+  expect write_bytes("pinger", "PING A7\n", 500ms).bytes().is_empty()
+}
+
+test "a ping that's under way when its trap is hauled is silent" {
+  with_server(() => {
+    set_shallow()
+    release_and_come_alongside()
+    begin_distant_ping()
+    ask_all(["BOAT 0 0 0 0", "HAUL A7"])
+    expect write_bytes("pinger", "", 5s).bytes() == "SILENT A7\n"
+    expect ask("TRAP A7") == "OK A7 state=aboard settings=1"
+  })
+}
+
 test "after a restart, a buoy's rise counts from the restart" {
   with_server(() => {
     set_shallow()

@@ -1,13 +1,14 @@
 // The traps, which are saved to disk.
 import server/saved_state
 import server/store
+import ./chart { Depth, Point }
 import ./deck { Permit }
 import ./hauling { Lookout }
 import ./logbook { Logbook }
 import ./ranging { Range }
 import ./refusal { Refusal }
-import ./sea { Call }
-import ./trap { Trap, TrapId }
+import ./sea { Call, Scatter }
+import ./trap { Setting, Trap, TrapId }
 
 const max_traps = 10_000
 
@@ -15,6 +16,7 @@ pub type State {
   // In the water.
   pub readonly traps: store.Table<TrapId, Trap> = store.Table(max_rows: max_traps),
   pub readonly aboard: store.Table<TrapId, Logbook> = store.Table(max_rows: max_traps),
+  last_serial: Size = 0,
 
   // When each trap's last release was sent. The steady clock's readings mean nothing after a
   // restart, so these aren't saved.
@@ -53,6 +55,19 @@ pub State is saved_state.Stored {
 
     kept_is_same = tx.keeps_rule("a trap stays the same trap", is_same)
     proved require kept_is_same
+
+    // So nothing that's held for an earlier setting can be taken for this one's.
+    is_new = after.last_serial >= before.last_serial
+      and after.traps.all_changes(before.traps, (_, old_trap, new_trap) => {
+        if old_trap is none and new_trap is some(trap) {
+          before.last_serial < trap.serial <= after.last_serial
+        } else {
+          true
+        }
+      })
+
+    kept_is_new = tx.keeps_rule("each setting has a new serial number", is_new)
+    proved require kept_is_new
   }
 }
 
@@ -64,11 +79,20 @@ pub fn State.trap(self, id: TrapId) -> Trap {
   @traps.get(id) else fail if @aboard.has(id) { Refusal.aboard } else { Refusal.unknown_trap }
 }
 
-pub fn State.hear(edit self, id: TrapId, call: Call) -> Contact? {
+// Returns none once that setting has ended, even if its identifier has been set again.
+pub fn State.trap_during(self, setting: Setting) -> Trap? {
+  trap = try @traps.get(setting.id)
+  if trap.serial == setting.serial { trap } else { none }
+}
+
+pub fn State.hear(edit self, setting: Setting, call: Call) -> Contact? {
+  spec id = setting.id
+
   // There's no contact without an echo, and it says "released" only if the echo did.
   claim if succeeds {
     if result is some(contact) {
       old @traps.get(id) is some(trap)
+        and trap.serial == setting.serial
         and trap.echo(call) is some(echo)
         and echo.is_open == (contact.trap.status is :released)
     }
@@ -86,33 +110,38 @@ pub fn State.hear(edit self, id: TrapId, call: Call) -> Contact? {
     }
   }
 
-  var trap = try @traps.get(id)
+  var trap = try @trap_during(setting)
   range = try trap.hear(call)
-  @traps.put(id, trap)
+  @traps.put(setting.id, trap)
   Contact { range, trap }
 }
 
-pub fn State.add_trap(edit self, id: TrapId, take trap: Trap) {
+pub fn State.set_trap(edit self, id: TrapId, at: Point, depth: Depth, scatter: Scatter) {
   if @traps.has(id) or @aboard.has(id) { fail Refusal.trap_exists }
   if @traps.size() + @aboard.size() >= max_traps { fail Refusal.too_many_traps }
-  @traps.insert(id, trap)
+  @last_serial += 1
+  @traps.insert(id, Trap.set(at, depth, scatter, @last_serial))
 }
 
 pub fn State.send_release(edit self, permit: Permit, call: Call, now: MonotonicTime) {
-  // It touches the permit's trap and no other, and only if that has never let go.
-  claim @traps.differs_only_at(old @traps, permit.id)
-  claim if succeeds { old @traps.get(permit.id)?.status is some(:set) }
-  claim if old @traps.get(permit.id)?.status is some(:set) {
-    succeeds and @traps.get(permit.id)?.status is some(:unconfirmed)
-  }
+  spec id = permit.setting.id
 
-  claim @sent_at.differs_only_at(old @sent_at, permit.id)
-  claim if succeeds { @sent_at.get(permit.id) == now }
+  // It touches the permit's trap and no other, and only if that's in the setting that was judged
+  // and has never let go.
+  claim @traps.differs_only_at(old @traps, id)
+  claim succeeds
+    == (old @traps.get(id) is some(before)
+      and before.serial == permit.setting.serial
+      and before.status is :set)
+  claim if succeeds { @traps.get(id)?.status is some(:unconfirmed) }
 
-  var trap = @trap(permit.id)
+  claim @sent_at.differs_only_at(old @sent_at, id)
+  claim if succeeds { @sent_at.get(id) == now }
+
+  var trap = @trap_during(permit.setting) else fail Refusal.not_armed
   trap.send_release(call)
-  @traps.put(permit.id, trap)
-  @sent_at.put(permit.id, now)
+  @traps.put(permit.setting.id, trap)
+  @sent_at.put(permit.setting.id, now)
 }
 
 pub fn State.haul(edit self, id: TrapId, lookout: Lookout) -> Logbook {

@@ -1,6 +1,8 @@
 import ./helpers { at, clear_call, located_trap, trap_pinged_from }
 import ./sea { Scatter }
 
+const no_scatter: Scatter = Scatter { east: 0, north: 0 }
+
 fn unconfirmed_trap() -> Trap {
   var trap = located_trap()
   trap.send_release(clear_call(at(0, 100)))
@@ -23,7 +25,7 @@ fn may_become(earlier: Trap, later: Trap) -> Bool {
 
 fn is_allowed_from(trap: Trap, make_edit: fn(edit State)) -> Bool {
   var before = State {}
-  before.add_trap("A7", trap)
+  before.traps.put("A7", trap)
   var after = copy before, tx = saved_state.fake_tx("", Moment.epoch())
   make_edit(edit after)
   saved_state.run_rules(before, after, edit tx)
@@ -31,7 +33,7 @@ fn is_allowed_from(trap: Trap, make_edit: fn(edit State)) -> Bool {
 }
 
 test "no change can bring a released trap back, or forget it" {
-  expect is_allowed(state => state.traps.put("A8", located_trap()))
+  expect is_allowed(state => state.set_trap("A8", at(0, 0), 500, no_scatter))
   expect not is_allowed(state => state.traps.put("A7", located_trap()))
   expect not is_allowed(state => state.traps.remove("A7"))
 }
@@ -43,6 +45,20 @@ test "a trap can go aboard only once it's released" {
     state.traps.remove("A7")
     state.aboard.put("A7", Logbook.new().with_haul())
   })
+}
+
+test "no change can use a serial number again, or give a trap another" {
+  expect not is_allowed(state => state.traps.put("A8", located_trap()))
+  expect not is_allowed(state => state.traps.put("A8", Trap.set(at(0, 0), 500, no_scatter, 1)))
+  expect not may_become(trap_pinged_from([]), Trap.set(at(0, 0), 10_000, no_scatter, 1))
+}
+
+test "an answer counts only for the setting that was called" {
+  var state = State {}
+  state.set_trap("A7", at(0, 0), 500, no_scatter)
+  call = clear_call(at(0, 100))
+  expect state.hear(Setting { id: "A7", serial: each(0, 2) }, call) is none
+  expect state.hear(Setting { id: "A7", serial: 1 }, call)?.trap.answers == 1
 }
 
 test "a change may send a release, or count one answer" {

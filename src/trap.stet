@@ -16,6 +16,10 @@ fn is_identifier(text: Str) -> Bool {
   1 <= text.size <= 32 and text.bytes.all(c => c is 'A'..='Z' | 'a'..='z' | '0'..='9' | '-')
 }
 
+// One stay of one trap in the water. No other has the same identifier and serial number, even if
+// the identifier is used again.
+pub data Setting { id: TrapId, serial: Size }
+
 // What the deck unit knows of a trap's latch.
 pub type Status =
   | set          // The buoy is still held.
@@ -28,6 +32,7 @@ pub type Trap {
   pub readonly fix: Circle,        // Where the deck unit has worked out that it is.
   pub readonly answers: Size = 0,  // How many times it has been heard.
   ranges: List<Range> = [],        // The latest ones, oldest first.
+  pub readonly serial: Size = 0,   // This is 0 if it was set before settings had serial numbers.
 }
   // The trap really is inside the circle that's reported for it.
   claim @fix.holds(@gear.position)
@@ -48,13 +53,18 @@ pub type Trap {
     @gear.position == old @gear.position and @gear.depth == old @gear.depth
   }
 
+  claim every method { @serial == old @serial }
+
 pub Trap is store.Row
 
-pub fn Trap.set(at: Point, depth: Depth, scatter: Scatter) -> Trap {
+pub fn Trap.set(at: Point, depth: Depth, scatter: Scatter, serial: Size = 0) -> Trap {
   claim result.answers == 0 and result.status is :set and result.depth() == depth
+  claim result.serial == serial
 
-  Trap { gear: sea.sink(at, depth, scatter), fix: sea.landing_area(at, depth) }
+  Trap { gear: sea.sink(at, depth, scatter), fix: sea.landing_area(at, depth), serial }
 }
+
+pub fn Trap.setting(self, id: TrapId) -> Setting { Setting { id, serial: @serial } }
 
 // The deck unit knows this from the boat's sounder, when the trap is set.
 pub fn Trap.depth(self) -> Depth { @gear.depth }
@@ -62,7 +72,8 @@ pub fn Trap.depth(self) -> Depth { @gear.depth }
 // Whether one change could lead here. It can't move a trap, close its latch, widen its circle or
 // count more than one answer.
 pub fn Trap.follows(self, earlier: Trap) -> Bool {
-  @gear.position == earlier.gear.position
+  @serial == earlier.serial
+    and @gear.position == earlier.gear.position
     and @gear.depth == earlier.gear.depth
     and (@gear.is_open or not earlier.gear.is_open)
     and @fix.radius <= earlier.fix.radius
