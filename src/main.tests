@@ -1289,6 +1289,56 @@ test "a disk that fails doesn't make the unit forget that a buoy is rising" {
   })
 }
 
+// ## Setting a trap again
+
+test "a trap that's set again starts afresh, and is released once more" {
+  with_server(() => {
+    set_shallow()
+    haul_it()
+    expect ask("SET A7 1000 0 8") == "OK" and ask("ABOARD") == "OK 0"
+    expect ask("TRAP A7")
+      == "OK A7 state=set depth=8.00 pings=0 east=1000.00 north=0.00 within=34.00"
+    expect ask("RELEASE A7") == "ERR not_armed" and ask("HAUL A7") == "ERR not_released"
+    ask_all(["ARM A7"])
+    expect ask("RELEASE A7") == "ERR position_uncertain"
+
+    for place in ["800 0", "1200 0", "1000 200"] { ask_all(["BOAT {place} 0 0", "PING A7"]) }
+    ask_all(["BOAT 1000 300 0 0"])
+    expect ask("RELEASE A7").starts_with("RELEASED A7 ")
+    expect ask("RELEASE A7") == "ERR already_released"
+    expect ask("SET A7 0 0 5") == "ERR trap_exists"
+
+    ask_all(["BOAT 1000 0 0 0"])
+    expect ask("HAUL A7") == "ERR still_rising"
+    wait(8s)
+    expect ask("HAUL A7") == "OK A7 state=aboard settings=2"
+  })
+}
+
+test "a ping that's under way says nothing of the trap's next setting" {
+  with_server(() => {
+    set_shallow()
+    release_and_come_alongside()
+    begin_distant_ping()
+    ask_all(["BOAT 0 0 0 0", "HAUL A7", "SET A7 0 0 5"])
+    expect write_bytes("pinger", "", 5s).bytes() == "SILENT A7\n"
+    expect ask("TRAP A7").starts_with("OK A7 state=set depth=5.00 pings=0 ")
+  })
+}
+
+test "a request that was queued during one setting is about the one that's current when it's run" {
+  with_server(() => {
+    set_shallow()
+    release_and_come_alongside()
+    ask_all(["SET FAR 9000 0 60"])
+    _ = write_bytes("helm", "PING FAR\nARM A7\n", 100ms)
+    ask_all(["HAUL A7", "SET A7 0 0 5"])
+    wait(5s)
+    expect write_bytes("helm", "", 1s).bytes() == "SILENT FAR\nOK A7\n"
+    expect ask("RELEASE A7") == "ERR position_uncertain"
+  })
+}
+
 // ## Against a model
 
 // Two traps are located, 600 m apart. The third is out of range, so it never is.

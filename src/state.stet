@@ -56,17 +56,20 @@ pub State is saved_state.Stored {
     kept_is_same = tx.keeps_rule("a trap stays the same trap", is_same)
     proved require kept_is_same
 
-    // So nothing that's held for an earlier setting can be taken for this one's.
+    // A setting starts from nothing, and what's held for an earlier one can't be taken for its own.
     is_new = after.last_serial >= before.last_serial
-      and after.traps.all_changes(before.traps, (_, old_trap, new_trap) => {
+      and after.traps.all_changes(before.traps, (id, old_trap, new_trap) => {
         if old_trap is none and new_trap is some(trap) {
           before.last_serial < trap.serial <= after.last_serial
+            and trap.status is :set
+            and trap.answers == 0
+            and not after.aboard.has(id)
         } else {
           true
         }
       })
 
-    kept_is_new = tx.keeps_rule("each setting has a new serial number", is_new)
+    kept_is_new = tx.keeps_rule("each setting starts afresh", is_new)
     proved require kept_is_new
   }
 }
@@ -116,11 +119,25 @@ pub fn State.hear(edit self, setting: Setting, call: Call) -> Contact? {
   Contact { range, trap }
 }
 
+fn State.count(self) -> Int { @traps.size() + @aboard.size() }
+
 pub fn State.set_trap(edit self, id: TrapId, at: Point, depth: Depth, scatter: Scatter) {
-  if @traps.has(id) or @aboard.has(id) { fail Refusal.trap_exists }
-  if @traps.size() + @aboard.size() >= max_traps { fail Refusal.too_many_traps }
+  // A trap that's aboard can always be set, and one that's in the water never can.
+  claim (fails Refusal.trap_exists) == (old @traps).has(id)
+  claim succeeds
+    == (not (old @traps).has(id) and ((old @aboard).has(id) or (old self).count() < 10_000))
+  claim if succeeds {
+    @count() == (old self).count() + if (old @aboard).has(id) { 0 } else { 1 }
+  }
+
+  claim @traps.differs_only_at(old @traps, id) and @aboard.differs_only_at(old @aboard, id)
+
+  if @traps.has(id) { fail Refusal.trap_exists }
+  if not @aboard.has(id) and @count() >= max_traps { fail Refusal.too_many_traps }
+  log = @aboard.get(id) else Logbook.new()
+  @aboard.remove(id)
   @last_serial += 1
-  @traps.insert(id, Trap.set(at, depth, scatter, @last_serial))
+  @traps.insert(id, Trap.set(at, depth, scatter, @last_serial, log))
 }
 
 pub fn State.send_release(edit self, permit: Permit, call: Call, now: MonotonicTime) {
@@ -157,8 +174,9 @@ pub fn State.haul(edit self, id: TrapId, lookout: Lookout) -> Logbook {
   claim @traps.differs_only_at(old @traps, id) and @aboard.differs_only_at(old @aboard, id)
   claim @sent_at.differs_only_at(old @sent_at, id)
 
-  hauling.assess(@trap(id), @sent_at.get(id), lookout)
-  log = Logbook.new().with_haul()
+  hauled = @trap(id)
+  hauling.assess(hauled, @sent_at.get(id), lookout)
+  log = hauled.log.with_haul()
   @traps.remove(id)
   @sent_at.remove(id)
   @aboard.put(id, log)

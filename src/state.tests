@@ -53,6 +53,19 @@ test "no change can use a serial number again, or give a trap another" {
   expect not may_become(trap_pinged_from([]), Trap.set(at(0, 0), 10_000, no_scatter, 1))
 }
 
+test "a trap can't start a setting with an answer or a release, or while it's still aboard" {
+  flaw = each("none", "answer", "release", "aboard")
+  var trap = Trap.set(at(0, 0), 500, no_scatter, 1)
+  if flaw == "answer" { trap = pinged(trap) }
+  if flaw == "release" { trap.send_release(clear_call(at(0, 100))) }
+
+  expect (flaw == "none") == is_allowed(state => {
+    if flaw == "aboard" { state.aboard.put("A8", Logbook.new()) }
+    state.last_serial = 1
+    state.traps.put("A8", trap)
+  })
+}
+
 test "an answer counts only for the setting that was called" {
   var state = State {}
   state.set_trap("A7", at(0, 0), 500, no_scatter)

@@ -1,6 +1,7 @@
 // One trap, and what the deck unit knows about it.
 import server/store
 import ./chart { Circle, Depth, Point }
+import ./logbook { Logbook }
 import ./ranging { Range }
 import ./refusal { Refusal }
 import ./sea { Call, Echo, Gear, Scatter }
@@ -29,10 +30,11 @@ pub type Status =
 pub type Trap {
   gear: Gear,
   pub readonly status: Status = :set,
-  pub readonly fix: Circle,        // Where the deck unit has worked out that it is.
+  pub readonly fix: Circle,  // Where the deck unit has worked out that it is.
   pub readonly answers: Size = 0,  // How many times it has been heard.
-  ranges: List<Range> = [],        // The latest ones, oldest first.
-  pub readonly serial: Size = 0,   // This is 0 if it was set before settings had serial numbers.
+  ranges: List<Range> = [],  // The latest ones, oldest first.
+  pub readonly serial: Size = 0,  // This is 0 if it was set before settings had serial numbers.
+  pub readonly log: Logbook = Logbook.new(),  // Its earlier settings.
 }
   // The trap really is inside the circle that's reported for it.
   claim @fix.holds(@gear.position)
@@ -53,15 +55,22 @@ pub type Trap {
     @gear.position == old @gear.position and @gear.depth == old @gear.depth
   }
 
-  claim every method { @serial == old @serial }
+  claim every method { @serial == old @serial and @log == old @log }
 
 pub Trap is store.Row
 
-pub fn Trap.set(at: Point, depth: Depth, scatter: Scatter, serial: Size = 0) -> Trap {
+pub fn Trap.set(
+  at: Point,
+  depth: Depth,
+  scatter: Scatter,
+  serial: Size = 0,
+  take log: Logbook = Logbook.new(),
+) -> Trap {
   claim result.answers == 0 and result.status is :set and result.depth() == depth
-  claim result.serial == serial
+  claim result.fix == sea.landing_area(at, depth) and result.ranges.is_empty()
+  claim result.serial == serial and result.log == old log
 
-  Trap { gear: sea.sink(at, depth, scatter), fix: sea.landing_area(at, depth), serial }
+  Trap { gear: sea.sink(at, depth, scatter), fix: sea.landing_area(at, depth), serial, log }
 }
 
 pub fn Trap.setting(self, id: TrapId) -> Setting { Setting { id, serial: @serial } }
@@ -73,6 +82,7 @@ pub fn Trap.depth(self) -> Depth { @gear.depth }
 // count more than one answer.
 pub fn Trap.follows(self, earlier: Trap) -> Bool {
   @serial == earlier.serial
+    and @log == earlier.log
     and @gear.position == earlier.gear.position
     and @gear.depth == earlier.gear.depth
     and (@gear.is_open or not earlier.gear.is_open)
