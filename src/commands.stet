@@ -37,7 +37,7 @@ pub fn run(request: Request, arrival: Arrival, noise: Noise) -> Text {
   claim before State.send_release(_, permit, _, _) { permit.judged_at - arrival.earliest <= 2s }
 
   // Only HAUL takes a trap out of the water, and it's the one that it names.
-  claim before State.haul(_, id, _) { request == :haul(id) }
+  claim before State.haul(_, id, _, _) { request == :haul(id) }
 
   // The unit is told just what the chart app said, who said it and when.
   claim before Deck.report_current(_, current, told, _) {
@@ -76,6 +76,7 @@ pub fn run(request: Request, arrival: Arrival, noise: Noise) -> Text {
     }
     :haul(id) => "OK {replies.aboard_fields(id, haul_trap(id))}"
     :aboard(after) => list_aboard(after)
+    :log(id) => list_hauls(id)
   }
 }
 
@@ -137,18 +138,20 @@ fn as_known(id: TrapId, saved: Trap) -> Trap {
 
 fn set_trap(id: TrapId, at: Point, depth: Depth) -> Text {
   scatter = Scatter.draw()
-  database.change(rules.no_caller(), (state, _) => state.set_trap(id, at, depth, scatter))
+  date = Clock.now()
+  database.change(rules.no_caller(), (state, _) => state.set_trap(id, at, depth, scatter, date))
   "OK"
 }
 
 // A HAUL is judged as things stand now, however long its change waits for its turn.
 fn haul_trap(id: TrapId) -> Logbook {
-  claim before State.haul(_, _, lookout) { last Deck.lookout returned seen and seen == lookout }
+  claim before State.haul(_, _, lookout, _) { last Deck.lookout returned seen and seen == lookout }
 
   // The change asks this too, but it can't see a release that's permitted and still queued.
   as_known(id, database.state().trap(id)).check_is_released()
   lookout = look_out()
-  database.change(rules.no_caller(), (state, _) => state.haul(id, lookout))
+  date = Clock.now()
+  database.change(rules.no_caller(), (state, _) => state.haul(id, lookout, date))
 }
 
 fn look_out() -> Lookout {
@@ -181,6 +184,16 @@ fn list_aboard(after: TrapId?) -> Text {
   page = database.state().aboard.all().after(start).limit(traps_per_page).to_list()
   var reply = "OK {page.size}"
   for (id, log) in page { reply.add("\n{replies.aboard_fields(id, log)}") }
+
+  reply
+}
+
+fn list_hauls(id: TrapId) -> Text {
+  claim if succeeds { result.starts_with("OK ") }
+
+  log = database.state().log(id)
+  var reply = "OK {log.entries.size}"
+  for entry in log.entries { reply.add("\n{replies.log_fields(id, entry)}") }
 
   reply
 }

@@ -742,6 +742,7 @@ table Command | word: Str | afterward: Str {
   release     | "RELEASE" | "RELEASED"
   haul        | "HAUL"    | "RELEASED"
   aboard      | "ABOARD"  | "RELEASED"
+  log         | "LOG"     | "RELEASED"
 }
 
 table Argument | bytes: [u8] {
@@ -1151,7 +1152,7 @@ test "a trap is hauled once it's released, its buoy is up and the boat is near" 
   with_server(() => {
     set_shallow()
     expect ask("HAUL a7") == "ERR unknown_trap"
-    expect ask("HAUL A7") == "ERR not_released"
+    expect ask("HAUL A7") == "ERR not_released" and ask("LOG A7") == "OK 0"
     release_it()
     expect ask("HAUL A7") == "ERR still_rising"
     wait(5s)
@@ -1249,9 +1250,11 @@ test "after a restart, a buoy's rise counts from the restart" {
     wait(5s)
     expect ask("HAUL A7") == "OK A7 state=aboard settings=1"
 
+    log = ask("LOG A7")
     power_loss()
     restart()
     expect ask("TRAP A7") == "OK A7 state=aboard settings=1"
+    expect ask("LOG A7") == log and log.starts_with("OK 1\nA7 setting=1 ")
   })
 }
 
@@ -1312,6 +1315,12 @@ test "a trap that's set again starts afresh, and is released once more" {
     expect ask("HAUL A7") == "ERR still_rising"
     wait(8s)
     expect ask("HAUL A7") == "OK A7 state=aboard settings=2"
+
+    log = ask("LOG A7")
+    [count, second, first] = log.lines()[..] else panic("there should be two hauls")
+    expect count == "OK 2"
+    expect second.starts_with("A7 setting=2 depth=8.00 pings=4 ") and field(second, "soak") >= 8.0
+    expect first.starts_with("A7 setting=1 depth=5.00 pings=4 ") and field(first, "soak") >= 5.0
   })
 }
 
@@ -1336,6 +1345,42 @@ test "a request that was queued during one setting is about the one that's curre
     wait(5s)
     expect write_bytes("helm", "", 1s).bytes() == "SILENT FAR\nOK A7\n"
     expect ask("RELEASE A7") == "ERR position_uncertain"
+  })
+}
+
+// ## The log
+//
+// From a SET to its HAUL, the steps of these tests take about 8.5 s.
+
+test "the log has the last ten hauls, newest first, as the chart showed each" {
+  with_server(() => {
+    expect ask("LOG A7") == "ERR unknown_trap"
+    var lines = List<Text>()
+    for setting in 1..=11 {
+      set_shallow()
+      expect ask("LOG A7") == (["OK {lines.size}"] + lines).join("\n")
+
+      release_and_come_alongside()
+      shown = ask("TRAP A7").trim_prefix("OK A7 state=released ")
+      expect ask("HAUL A7") == "OK A7 state=aboard settings={setting}"
+      lines = ["A7 setting={setting} {shown} soak=8"] + lines.first_items(9)
+      expect ask("LOG A7") == (["OK {lines.size}"] + lines).join("\n")
+    }
+
+    expect lines.size == 10 and lines[9].starts_with("A7 setting=2 ")
+  })
+}
+
+test "a soak goes by the calendar, even while the unit is off, and is never below 0" {
+  with_server(() => {
+    (time_off, soak) = each((72h, 259_208.0), (-1h, 0.0))
+    set_shallow()
+    power_loss()
+    scenarios.move_clock(time_off)
+    restart()
+    ask_all(["BOAT 0 300 0 0", "CURRENT 0 0"])
+    haul_it()
+    expect field(ask("LOG A7"), "soak") == soak
   })
 }
 

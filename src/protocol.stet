@@ -17,6 +17,7 @@ pub type Request =
   | release(id: TrapId)
   | haul(id: TrapId)
   | aboard(after: TrapId?)
+  | log(id: TrapId)
 
 type Hundredths = Decimal(2)
 
@@ -53,6 +54,7 @@ pub fn parse(line: [u8]) -> Request {
     ["HAUL", id] => :haul(parse_id(id))
     ["ABOARD"] => :aboard(none)
     ["ABOARD", after] => :aboard(parse_id(after))
+    ["LOG", id] => :log(parse_id(id))
     [word, ..] if is_command(word) => fail Refusal.bad_arguments
     else => fail Refusal.unknown_command
   }
@@ -78,7 +80,7 @@ spec fn has_words(line: [u8], command: Str, id: Str) -> Bool {
 
 pub fn is_command(word: [u8]) -> Bool {
   word is "BOAT" | "CURRENT" | "SET" | "PING" | "TRAP" | "TRAPS" | "BUOY" | "ARM" | "DISARM"
-    | "RELEASE" | "HAUL" | "ABOARD"
+    | "RELEASE" | "HAUL" | "ABOARD" | "LOG"
 }
 
 fn parse_id(word: Str) -> TrapId { TrapId.of(word) else fail Refusal.bad_arguments }

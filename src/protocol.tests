@@ -24,6 +24,9 @@ test "a malformed or out-of-range argument is refused" {
     "HAUL *",
     "ABOARD A B",
     "ABOARD *",
+    "LOG",
+    "LOG A B",
+    "LOG *",
     "SET A 0 0",
     "SET A 0 0 30 1",
     "SET A* 0 0 30",

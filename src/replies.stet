@@ -1,7 +1,7 @@
 // Writes the fields of a reply. Lengths go out in metres.
 import ./buoy { Surfacing }
 import ./chart { Circle }
-import ./logbook { Logbook }
+import ./logbook { Entry, Logbook }
 import ./trap { Trap, TrapId }
 
 pub type Metres = Decimal(2)
@@ -17,6 +17,12 @@ pub fn trap_fields(id: TrapId, trap: Trap) -> Text {
 }
 
 pub fn aboard_fields(id: TrapId, log: Logbook) -> Text { "{id} state=aboard settings={log.hauls}" }
+
+pub fn log_fields(id: TrapId, entry: Entry) -> Text {
+  place = "depth={metres(entry.depth)} pings={entry.answers} {circle(entry.fix)}"
+  soak = if entry.soak is some(seconds) { "{seconds}" } else { "unknown" }
+  "{id} setting={entry.setting} {place} soak={soak}"
+}
 
 pub fn buoy_fields(id: TrapId, surfacing: Surfacing) -> Text {
   "{id} {circle(surfacing.area)} rise={surfacing.rise_time.float_seconds().to_fixed(2)}"

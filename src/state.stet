@@ -71,6 +71,16 @@ pub State is saved_state.Stored {
 
     kept_is_new = tx.keeps_rule("each setting starts afresh", is_new)
     proved require kept_is_new
+
+    is_carried = after.traps.all_changes(before.traps, (id, old_trap, new_trap) => {
+      match (old_trap, new_trap) {
+        (none, some(trap)) => trap.log == (before.aboard.get(id) else Logbook.new())
+        else => true
+      }
+    })
+
+    kept_is_carried = tx.keeps_rule("a trap that's set again keeps its log", is_carried)
+    proved require kept_is_carried
   }
 }
 
@@ -81,6 +91,8 @@ pub data Contact { range: Range, trap: Trap }
 pub fn State.trap(self, id: TrapId) -> Trap {
   @traps.get(id) else fail if @aboard.has(id) { Refusal.aboard } else { Refusal.unknown_trap }
 }
+
+pub fn State.log(self, id: TrapId) -> Logbook { @aboard.get(id) else @trap(id).log }
 
 // Returns none once that setting has ended, even if its identifier has been set again.
 pub fn State.trap_during(self, setting: Setting) -> Trap? {
@@ -121,7 +133,14 @@ pub fn State.hear(edit self, setting: Setting, call: Call) -> Contact? {
 
 fn State.count(self) -> Int { @traps.size() + @aboard.size() }
 
-pub fn State.set_trap(edit self, id: TrapId, at: Point, depth: Depth, scatter: Scatter) {
+pub fn State.set_trap(
+  edit self,
+  id: TrapId,
+  at: Point,
+  depth: Depth,
+  scatter: Scatter,
+  date: Moment,
+) {
   // A trap that's aboard can always be set, and one that's in the water never can.
   claim (fails Refusal.trap_exists) == (old @traps).has(id)
   claim succeeds
@@ -137,7 +156,7 @@ pub fn State.set_trap(edit self, id: TrapId, at: Point, depth: Depth, scatter: S
   log = @aboard.get(id) else Logbook.new()
   @aboard.remove(id)
   @last_serial += 1
-  @traps.insert(id, Trap.set(at, depth, scatter, @last_serial, log))
+  @traps.insert(id, Trap.set(at, depth, scatter, @last_serial, log, date))
 }
 
 pub fn State.send_release(edit self, permit: Permit, call: Call, now: MonotonicTime) {
@@ -161,10 +180,19 @@ pub fn State.send_release(edit self, permit: Permit, call: Call, now: MonotonicT
   @sent_at.put(permit.setting.id, now)
 }
 
-pub fn State.haul(edit self, id: TrapId, lookout: Lookout) -> Logbook {
+pub fn State.haul(edit self, id: TrapId, lookout: Lookout, date: Moment) -> Logbook {
   claim succeeds
     == (old @traps.get(id) is some(trap) and hauling.may_haul(trap, old @sent_at.get(id), lookout))
   claim if fails { identical(self, old self) }
+
+  // The log gains what was known of that setting.
+  claim if succeeds {
+    old @traps.get(id) is some(trap)
+      and result.hauls == trap.log.hauls + 1
+      and result.entries.first() is some(entry)
+      and entry.setting == result.hauls
+      and (entry.depth, entry.answers, entry.fix) == (trap.depth(), trap.answers, trap.fix)
+  }
 
   // That trap goes aboard, and no other.
   claim if succeeds {
@@ -176,7 +204,7 @@ pub fn State.haul(edit self, id: TrapId, lookout: Lookout) -> Logbook {
 
   hauled = @trap(id)
   hauling.assess(hauled, @sent_at.get(id), lookout)
-  log = hauled.log.with_haul()
+  log = hauled.log.with_haul(hauled.log_entry(date))
   @traps.remove(id)
   @sent_at.remove(id)
   @aboard.put(id, log)

@@ -9,6 +9,10 @@ fn unconfirmed_trap() -> Trap {
   trap
 }
 
+fn one_haul() -> Logbook {
+  Logbook.new().with_haul(located_trap().log_entry(Moment.epoch()))
+}
+
 fn pinged(take trap: Trap) -> Trap {
   _ = trap.hear(clear_call(at(0, 100)))
   trap
@@ -26,6 +30,16 @@ fn may_become(earlier: Trap, later: Trap) -> Bool {
 fn is_allowed_from(trap: Trap, make_edit: fn(edit State)) -> Bool {
   var before = State {}
   before.traps.put("A7", trap)
+  keeps_rules(before, make_edit)
+}
+
+fn is_allowed_after_haul(make_edit: fn(edit State)) -> Bool {
+  var before = State {}
+  before.aboard.put("A7", one_haul())
+  keeps_rules(before, make_edit)
+}
+
+fn keeps_rules(before: State, make_edit: fn(edit State)) -> Bool {
   var after = copy before, tx = saved_state.fake_tx("", Moment.epoch())
   make_edit(edit after)
   saved_state.run_rules(before, after, edit tx)
@@ -33,7 +47,7 @@ fn is_allowed_from(trap: Trap, make_edit: fn(edit State)) -> Bool {
 }
 
 test "no change can bring a released trap back, or forget it" {
-  expect is_allowed(state => state.set_trap("A8", at(0, 0), 500, no_scatter))
+  expect is_allowed(state => state.set_trap("A8", at(0, 0), 500, no_scatter, Moment.epoch()))
   expect not is_allowed(state => state.traps.put("A7", located_trap()))
   expect not is_allowed(state => state.traps.remove("A7"))
 }
@@ -43,7 +57,7 @@ test "a trap can go aboard only once it's released" {
     each((located_trap(), false), (unconfirmed_trap(), false), (pinged(unconfirmed_trap()), true))
   expect is_released == is_allowed_from(trap, state => {
     state.traps.remove("A7")
-    state.aboard.put("A7", Logbook.new().with_haul())
+    state.aboard.put("A7", one_haul())
   })
 }
 
@@ -66,9 +80,20 @@ test "a trap can't start a setting with an answer or a release, or while it's st
   })
 }
 
+test "no change can lose the log of a trap that's set again, or alter one that's in the water" {
+  log = each(Logbook.new(), one_haul())
+  expect (log == one_haul()) == is_allowed_after_haul(state => {
+    state.aboard.remove("A7")
+    state.last_serial = 1
+    state.traps.put("A7", Trap.set(at(0, 0), 500, no_scatter, 1, log))
+  })
+
+  expect not may_become(trap_pinged_from([]), Trap.set(at(0, 0), 10_000, no_scatter, 0, one_haul()))
+}
+
 test "an answer counts only for the setting that was called" {
   var state = State {}
-  state.set_trap("A7", at(0, 0), 500, no_scatter)
+  state.set_trap("A7", at(0, 0), 500, no_scatter, Moment.epoch())
   call = clear_call(at(0, 100))
   expect state.hear(Setting { id: "A7", serial: each(0, 2) }, call) is none
   expect state.hear(Setting { id: "A7", serial: 1 }, call)?.trap.answers == 1

@@ -1,7 +1,7 @@
 // One trap, and what the deck unit knows about it.
 import server/store
 import ./chart { Circle, Depth, Point }
-import ./logbook { Logbook }
+import ./logbook { Entry, Logbook }
 import ./ranging { Range }
 import ./refusal { Refusal }
 import ./sea { Call, Echo, Gear, Scatter }
@@ -35,6 +35,7 @@ pub type Trap {
   ranges: List<Range> = [],  // The latest ones, oldest first.
   pub readonly serial: Size = 0,  // This is 0 if it was set before settings had serial numbers.
   pub readonly log: Logbook = Logbook.new(),  // Its earlier settings.
+  pub readonly set_at: Moment? = none,  // This is none if it was set before dates were saved.
 }
   // The trap really is inside the circle that's reported for it.
   claim @fix.holds(@gear.position)
@@ -55,7 +56,9 @@ pub type Trap {
     @gear.position == old @gear.position and @gear.depth == old @gear.depth
   }
 
-  claim every method { @serial == old @serial and @log == old @log }
+  claim every method {
+    @serial == old @serial and @log == old @log and @set_at == old @set_at
+  }
 
 pub Trap is store.Row
 
@@ -65,12 +68,13 @@ pub fn Trap.set(
   scatter: Scatter,
   serial: Size = 0,
   take log: Logbook = Logbook.new(),
+  set_at: Moment? = none,
 ) -> Trap {
   claim result.answers == 0 and result.status is :set and result.depth() == depth
   claim result.fix == sea.landing_area(at, depth) and result.ranges.is_empty()
-  claim result.serial == serial and result.log == old log
+  claim result.serial == serial and result.log == old log and result.set_at == set_at
 
-  Trap { gear: sea.sink(at, depth, scatter), fix: sea.landing_area(at, depth), serial, log }
+  Trap { gear: sea.sink(at, depth, scatter), fix: sea.landing_area(at, depth), serial, log, set_at }
 }
 
 pub fn Trap.setting(self, id: TrapId) -> Setting { Setting { id, serial: @serial } }
@@ -83,6 +87,7 @@ pub fn Trap.depth(self) -> Depth { @gear.depth }
 pub fn Trap.follows(self, earlier: Trap) -> Bool {
   @serial == earlier.serial
     and @log == earlier.log
+    and @set_at == earlier.set_at
     and @gear.position == earlier.gear.position
     and @gear.depth == earlier.gear.depth
     and (@gear.is_open or not earlier.gear.is_open)
@@ -127,6 +132,12 @@ pub fn Trap.check_is_released(self) {
     :unconfirmed => fail Refusal.release_unconfirmed
     :released => {}
   }
+}
+
+// What goes in the log if it's hauled at this date.
+pub fn Trap.log_entry(self, hauled_at: Moment) -> Entry {
+  soak = @set_at.map(set_at => logbook.soak_seconds(set_at, hauled_at))
+  Entry { setting: @log.hauls + 1, depth: @depth(), answers: @answers, fix: @fix, soak }
 }
 
 // What's known of it once a release is on its way.
