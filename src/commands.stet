@@ -36,8 +36,10 @@ pub fn run(request: Request, arrival: Arrival, noise: Noise) -> Text {
   // No release goes out unless it was permitted within 2 s of when its RELEASE may have arrived.
   claim before State.send_release(_, permit, _, _) { permit.judged_at - arrival.earliest <= 2s }
 
-  // Only HAUL takes a trap out of the water, and it's the one that it names.
+  // Only HAUL takes a trap out of the water and only RETIRE forgets one, each the one that it
+  // names.
   claim before State.haul(_, id, _, _) { request == :haul(id) }
+  claim before State.retire(_, id) { request == :retire(id) }
 
   // The unit is told just what the chart app said, who said it and when.
   claim before Deck.report_current(_, current, told, _) {
@@ -77,6 +79,10 @@ pub fn run(request: Request, arrival: Arrival, noise: Noise) -> Text {
     :haul(id) => "OK {replies.aboard_fields(id, haul_trap(id))}"
     :aboard(after) => list_aboard(after)
     :log(id) => list_hauls(id)
+    :retire(id) => {
+      database.change(rules.no_caller(), (state, _) => state.retire(id))
+      "OK"
+    }
   }
 }
 

@@ -28,6 +28,7 @@ claim never uses deck.Deck.arm except [commands.run]
 claim never uses deck.Deck.report_boat except [commands.run]
 claim never uses deck.Deck.report_current except [commands.run]
 claim never uses state.State.haul except [commands.run]
+claim never uses state.State.retire except [commands.run]
 claim never uses commands.run except [talk.handle_connection]
 
 data Options is cli.Cli {

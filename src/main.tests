@@ -743,6 +743,7 @@ table Command | word: Str | afterward: Str {
   haul        | "HAUL"    | "RELEASED"
   aboard      | "ABOARD"  | "RELEASED"
   log         | "LOG"     | "RELEASED"
+  retire      | "RETIRE"  | "RELEASED"
 }
 
 table Argument | bytes: [u8] {
@@ -1231,8 +1232,11 @@ test "a ping that's under way when its trap is hauled is silent" {
     release_and_come_alongside()
     begin_distant_ping()
     ask_all(["BOAT 0 0 0 0", "HAUL A7"])
+    (line, shown) =
+      each(("TRAPS", "OK A7 state=aboard settings=1"), ("RETIRE A7", "ERR unknown_trap"))
+    ask_all([line])
     expect write_bytes("pinger", "", 5s).bytes() == "SILENT A7\n"
-    expect ask("TRAP A7") == "OK A7 state=aboard settings=1"
+    expect ask("TRAP A7") == shown
   })
 }
 
@@ -1329,7 +1333,9 @@ test "a ping that's under way says nothing of the trap's next setting" {
     set_shallow()
     release_and_come_alongside()
     begin_distant_ping()
-    ask_all(["BOAT 0 0 0 0", "HAUL A7", "SET A7 0 0 5"])
+    ask_all(["BOAT 0 0 0 0", "HAUL A7"])
+    if each(false, true) { ask_all(["RETIRE A7"]) }
+    ask_all(["SET A7 0 0 5"])
     expect write_bytes("pinger", "", 5s).bytes() == "SILENT A7\n"
     expect ask("TRAP A7").starts_with("OK A7 state=set depth=5.00 pings=0 ")
   })
@@ -1381,6 +1387,30 @@ test "a soak goes by the calendar, even while the unit is off, and is never belo
     ask_all(["BOAT 0 300 0 0", "CURRENT 0 0"])
     haul_it()
     expect field(ask("LOG A7"), "soak") == soak
+  })
+}
+
+// ## Retiring
+
+test "a retired trap's identifier is like one that was never used, even after a power cut" {
+  with_server(() => {
+    expect ask("RETIRE A7") == "ERR unknown_trap"
+    set_shallow()
+    expect ask("RETIRE A7") == "ERR not_aboard"
+    release_and_come_alongside()
+    expect ask("RETIRE A7") == "ERR not_aboard"
+    ask_all(["HAUL A7"])
+    expect ask("RETIRE A7") == "OK"
+
+    power_loss()
+    restart()
+    for word in ["TRAP", "LOG", "HAUL", "RETIRE"] { expect ask("{word} A7") == "ERR unknown_trap" }
+    expect ask("ABOARD") == "OK 0"
+
+    set_shallow()
+    expect ask("LOG A7") == "OK 0"
+    haul_it()
+    expect ask("TRAP A7") == "OK A7 state=aboard settings=1"
   })
 }
 

@@ -18,6 +18,7 @@ pub type Request =
   | haul(id: TrapId)
   | aboard(after: TrapId?)
   | log(id: TrapId)
+  | retire(id: TrapId)
 
 type Hundredths = Decimal(2)
 
@@ -26,6 +27,7 @@ pub fn parse(line: [u8]) -> Request {
   claim if succeeds and result is :arm(id) { has_words(line, "ARM", id) }
   claim if succeeds and result is :release(id) { has_words(line, "RELEASE", id) }
   claim if succeeds and result is :haul(id) { has_words(line, "HAUL", id) }
+  claim if succeeds and result is :retire(id) { has_words(line, "RETIRE", id) }
 
   // A line that says DISARM is never refused or taken for anything else.
   claim if line.utf8() is some(said)
@@ -55,6 +57,7 @@ pub fn parse(line: [u8]) -> Request {
     ["ABOARD"] => :aboard(none)
     ["ABOARD", after] => :aboard(parse_id(after))
     ["LOG", id] => :log(parse_id(id))
+    ["RETIRE", id] => :retire(parse_id(id))
     [word, ..] if is_command(word) => fail Refusal.bad_arguments
     else => fail Refusal.unknown_command
   }
@@ -80,7 +83,7 @@ spec fn has_words(line: [u8], command: Str, id: Str) -> Bool {
 
 pub fn is_command(word: [u8]) -> Bool {
   word is "BOAT" | "CURRENT" | "SET" | "PING" | "TRAP" | "TRAPS" | "BUOY" | "ARM" | "DISARM"
-    | "RELEASE" | "HAUL" | "ABOARD" | "LOG"
+    | "RELEASE" | "HAUL" | "ABOARD" | "LOG" | "RETIRE"
 }
 
 fn parse_id(word: Str) -> TrapId { TrapId.of(word) else fail Refusal.bad_arguments }

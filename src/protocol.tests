@@ -27,6 +27,9 @@ test "a malformed or out-of-range argument is refused" {
     "LOG",
     "LOG A B",
     "LOG *",
+    "RETIRE",
+    "RETIRE A B",
+    "RETIRE *",
     "SET A 0 0",
     "SET A 0 0 30 1",
     "SET A* 0 0 30",

@@ -16,6 +16,7 @@ pub type Refusal =
   | busy                 // The unit is listening for the answer to another client's call.
   | too_late             // The RELEASE may have waited for over 2 s, and is otherwise good.
   | aboard               // The trap has been hauled.
+  | not_aboard
   | not_released
   | still_rising  // The buoy hasn't had time to come up.
   | too_far       // The boat isn't near enough to have the trap on deck.

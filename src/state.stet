@@ -210,3 +210,15 @@ pub fn State.haul(edit self, id: TrapId, lookout: Lookout, date: Moment) -> Logb
   @aboard.put(id, log)
   log
 }
+
+pub fn State.retire(edit self, id: TrapId) {
+  // It forgets that trap and no other, and never one that's in the water.
+  claim succeeds == ((old @aboard).has(id) and not (old @traps).has(id))
+  claim if succeeds { not @aboard.has(id) and @count() == (old self).count() - 1 }
+  claim @aboard.differs_only_at(old @aboard, id)
+  claim identical(self, State { ..old self, aboard: @aboard })
+
+  if @traps.has(id) { fail Refusal.not_aboard }
+  if not @aboard.has(id) { fail Refusal.unknown_trap }
+  @aboard.remove(id)
+}

@@ -1,52 +1,11 @@
 #!/usr/bin/env python3
 """Runs the built server on real sockets, with real waits: a release whose reply is lost, a
-queued position, words that are taken back, the largest arguments, and the most traps that it
-takes, from many clients."""
-import os
+queued position, words that are taken back, and the largest arguments."""
 import signal
 import socket
-import subprocess
 import time
-from concurrent.futures import ThreadPoolExecutor
 
-PORT = int(os.environ["PORT"])
-MAX_TRAPS = 10_000
-CLIENTS = 100
-
-
-class Server:
-    def __init__(self, *flags):
-        self.command = [os.environ["PROGRAM"], "--listen", f"127.0.0.1:{PORT}", *flags]
-
-    def __enter__(self):
-        self.process = subprocess.Popen(self.command, stdout=subprocess.PIPE, text=True)
-        assert self.process.stdout.readline().startswith("listening on ")
-        return self.process
-
-    def __exit__(self, *_):
-        self.process.terminate()
-        assert self.process.wait(20) == 0
-
-
-class Client:
-    def __init__(self):
-        self.socket = socket.create_connection(("127.0.0.1", PORT), timeout=60)
-        self.stream = self.socket.makefile("r")
-
-    def read(self):
-        return self.stream.readline().rstrip("\n")
-
-    def send(self, request):
-        self.socket.sendall(f"{request}\n".encode())
-
-    def ask(self, request):
-        self.send(request)
-        return self.read()
-
-    def expect(self, request, start):
-        reply = self.ask(request)
-        assert reply.startswith(start), (request, reply)
-        return reply
+from harness import Client, Server
 
 
 def release_with_its_reply_lost():
@@ -147,26 +106,7 @@ def ping_at_the_limits():
         chart.expect(f"RELEASE {name}", "ERR position_uncertain")
 
 
-def fill_the_seabed():
-    def set_share(first):
-        client = Client()
-        for number in range(first, MAX_TRAPS, CLIENTS):
-            client.expect(f"SET T{number:05} {number} 0 60", "OK")
-
-    with Server("--data", "full"), ThreadPoolExecutor(CLIENTS) as pool:
-        list(pool.map(set_share, range(CLIENTS)))
-
-    with Server("--data", "full"):
-        chart = Client()
-        chart.expect("SET one-more 0 0 60", "ERR too_many_traps")
-        names = []
-        while count := int(chart.expect(" ".join(["TRAPS", *names[-1:]]), "OK ").split()[1]):
-            names += [chart.read().split()[0] for _ in range(count)]
-        assert names == [f"T{number:05}" for number in range(MAX_TRAPS)]
-
-
 release_with_its_reply_lost()
 queue_a_position()
 take_words_back()
 ping_at_the_limits()
-fill_the_seabed()

@@ -1,0 +1,41 @@
+"""Starts the built server and talks to it, for the scripts in this folder."""
+import os
+import socket
+import subprocess
+
+PORT = int(os.environ["PORT"])
+
+
+class Server:
+    def __init__(self, *flags):
+        self.command = [os.environ["PROGRAM"], "--listen", f"127.0.0.1:{PORT}", *flags]
+
+    def __enter__(self):
+        self.process = subprocess.Popen(self.command, stdout=subprocess.PIPE, text=True)
+        assert self.process.stdout.readline().startswith("listening on ")
+        return self.process
+
+    def __exit__(self, *_):
+        self.process.terminate()
+        assert self.process.wait(20) == 0
+
+
+class Client:
+    def __init__(self):
+        self.socket = socket.create_connection(("127.0.0.1", PORT), timeout=60)
+        self.stream = self.socket.makefile("r")
+
+    def read(self):
+        return self.stream.readline().rstrip("\n")
+
+    def send(self, request):
+        self.socket.sendall(f"{request}\n".encode())
+
+    def ask(self, request):
+        self.send(request)
+        return self.read()
+
+    def expect(self, request, start):
+        reply = self.ask(request)
+        assert reply.startswith(start), (request, reply)
+        return reply
