@@ -1390,6 +1390,26 @@ test "a soak goes by the calendar, even while the unit is off, and is never belo
   })
 }
 
+// The program wrote this before it could haul, as it set, located and released A7.
+const old_journal: [u8] = embed "../test/fixtures/before_hauling.journal"
+
+test "a trap that was saved before there were logs is in its first setting, of unknown soak" {
+  scenarios.run(main, settings: flags(), files: [("data/state.1", old_journal)], () => {
+    shown = "depth=5.00 pings=4 east=3.54 north=19.22 within=2.12"
+    expect ask("TRAP A7") == "OK A7 state=released {shown}"
+    expect ask("HAUL A7") == "ERR still_rising"
+    wait(5s)
+    begin_distant_ping()
+    ask_all(["BOAT 0 0 0 0"])
+    expect ask("HAUL A7") == "OK A7 state=aboard settings=1"
+    expect ask("LOG A7") == "OK 1\nA7 setting=1 {shown} soak=unknown"
+
+    // Its setting had no serial number, and isn't mistaken for the first that has one.
+    ask_all(["SET A7 0 0 5"])
+    expect write_bytes("pinger", "", 5s).bytes() == "SILENT A7\n"
+  })
+}
+
 // ## Retiring
 
 test "a retired trap's identifier is like one that was never used, even after a power cut" {
