@@ -1124,6 +1124,10 @@ test "whatever fails, what the unit says of a release agrees with what the trap 
 // Sets a trap in 5 m of slack water, pings it from three sides, and stands off.
 fn set_shallow(id: Str = "A7") {
   ask_all(["SET {id} 0 0 5", "CURRENT 0 0"])
+  survey_shallow(id)
+}
+
+fn survey_shallow(id: Str) {
   for place in ["-200 0", "200 0", "0 200"] { ask_all(["BOAT {place} 0 0", "PING {id}"]) }
   ask_all(["BOAT 0 300 0 0"])
 }
@@ -1431,6 +1435,119 @@ test "a retired trap's identifier is like one that was never used, even after a 
     expect ask("LOG A7") == "OK 0"
     haul_it()
     expect ask("TRAP A7") == "OK A7 state=aboard settings=1"
+  })
+}
+
+// ## Hauls that race or fail
+
+test "of three clients that haul, set again or retire at once, one does" {
+  (line, winner, loser) = each(
+    ("HAUL A7", "OK A7 state=aboard settings=1", "ERR aboard"),
+    ("SET A7 0 0 5", "OK", "ERR trap_exists"),
+    ("RETIRE A7", "OK", "ERR unknown_trap"),
+  )
+  with_server(() => {
+    set_shallow()
+    release_and_come_alongside()
+    if line != "HAUL A7" { ask_all(["HAUL A7"]) }
+    replies = simulate(only: [], () => tasks.map_index(3, i => ask_on("app-{i}", line)))
+    expect replies.sorted() == [loser, loser, winner]
+  })
+}
+
+test "a RETIRE that races with a SET never takes a trap off the chart" {
+  with_server(() => {
+    set_shallow()
+    haul_it()
+    (set, retired) = simulate(
+      only: [],
+      () => tasks.all(() => ask_on("bow", "SET A7 0 0 5"), () => ask_on("stern", "RETIRE A7")),
+    )
+
+    expect set == "OK" and state_of("A7") == "set" and ask("ABOARD") == "OK 0"
+    expect (retired, ask("LOG A7").cut('\n').0) is ("OK", "OK 0") | ("ERR not_aboard", "OK 1")
+  })
+}
+
+type HaulMs = Int where 0 <= it <= 2_500
+
+test "on any disk, an answer that crosses a haul is either logged or silent" (
+  delay: HaulMs,
+  sync: SyncMs,
+) {
+  with_server(() => {
+    set_shallow()
+    release_and_come_alongside()
+    begin_distant_ping()
+    ask_all(["BOAT 0 0 0 0"])
+    set_disk_fault(:slow(sync * 1ms))
+    wait(delay * 1ms)
+    expect verdicts("HAUL A7\nSET A7 0 0 5\n", 2) == ["OK", "OK"]
+
+    reply = write_bytes("pinger", "", 10s).bytes().utf8_lossy()
+    expect reply == "SILENT A7\n" or reply.starts_with("OK A7 state=released depth=5.00 pings=5 ")
+    expect field(ask("LOG A7"), "pings") == if reply == "SILENT A7\n" { 4.0 } else { 5.0 }
+    expect ask("TRAP A7").starts_with("OK A7 state=set depth=5.00 pings=0 ")
+  })
+}
+
+test "a HAUL doesn't say that a trap is set while the store holds its release up" {
+  with_server(() => {
+    set_and_locate("A7")
+    set_disk_fault(:slow(8s))
+    _ = write_bytes("setter", "SET B2 0 0 60\n", 100ms)
+    wait(70s)
+
+    stand_off_and_arm("A7")
+    queue(["RELEASE A7"])
+    expect ask_on("helm", "HAUL A7") == "ERR release_unconfirmed"
+  })
+}
+
+test "a haul, a new setting or a retirement that can't be saved is a fault, and can be sent again" {
+  with_server(() => {
+    set_shallow()
+    for line in ["HAUL A7", "SET A7 0 0 5", "RETIRE A7"] {
+      if line == "HAUL A7" { release_and_come_alongside() }
+      if line == "RETIRE A7" {
+        survey_shallow("A7")
+        haul_it()
+      }
+
+      before = [ask("TRAP A7"), ask("LOG A7")]
+      set_disk_fault(:full)
+      expect ask(line) == "FAULT storage" and [ask("TRAP A7"), ask("LOG A7")] == before
+      set_disk_fault(:ok)
+      ask_all([line])
+    }
+  })
+}
+
+// Where the unit has A7, and how many hauls are in its log.
+fn whereabouts() -> Text {
+  ["TRAPS", "ABOARD", "LOG A7"].map(line => copy ask(line).cut('\n').0).join(", ")
+}
+
+test "whatever fails, a haul, a new setting or a retirement happens whole or not at all" {
+  (line, done) = each(
+    ("HAUL A7", "OK 0, OK 1, OK 1"),
+    ("SET A7 0 0 5", "OK 1, OK 0, OK 1"),
+    ("RETIRE A7", "OK 0, OK 0, ERR unknown_trap"),
+  )
+  with_server(() => {
+    set_shallow()
+    release_and_come_alongside()
+    if line != "HAUL A7" { ask_all(["HAUL A7"]) }
+    before = whereabouts()
+    reply = simulate(() => ask_on("deckhand", line))
+
+    restart()
+    after = whereabouts()
+    expect match reply.cut(' ').0 {
+      "OK" => after == done
+      "FAULT" | "" => after == done or after == before
+      else => false
+    }
   })
 }
 
