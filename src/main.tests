@@ -240,6 +240,10 @@ test "only a trap that exists can be armed" {
 // Sets a trap east of the origin, or at it, and pings it from three sides.
 fn set_and_locate(id: Str, east: Int = 0) {
   ask_all(["SET {id} {east} 0 60"])
+  locate(id, east)
+}
+
+fn locate(id: Str, east: Int) {
   for place in ["{east - 200} 0", "{east + 200} 0", "{east} 200"] {
     ask_all(["BOAT {place} 0 0", "PING {id}"])
   }
@@ -1554,10 +1558,10 @@ test "whatever fails, a haul, a new setting or a retirement happens whole or not
 // ## Against a model
 
 // Two traps are located, 600 m apart. The third is out of range, so it never is.
-table Pot | id: Str {
-  west    | "A7"
-  east    | "a7"
-  far     | "A07"
+table Pot | id: Str | dropped_at: Int {
+  west    | "A7"    | 0
+  east    | "a7"    | 600
+  far     | "A07"   | 9000
 }
 
 type Place = clear | over_west | over_east | out_of_range
@@ -1570,6 +1574,11 @@ type Action =
   | arm_and_release(Pot)  // Without this, few runs would get as far as sending one.
   | late_release(Pot)
   | ping(Pot)
+  | haul(Pot)
+  | recover(Pot)  // All the steps from arming to hauling, with one HAUL that's too soon.
+  | set(Pot)
+  | retire(Pot)
+  | turn_around(Pot, retires: Bool)  // It's recovered and set again.
   | refused(Slip)
   | sail(Place)
   | pause(is_long: Bool)
@@ -1586,6 +1595,16 @@ type Model {
   is_open: [Bool; 3] = [false; 3],
   states: List<Text> = ["set", "set", "set"],
   answers: [Int; 3] = [3, 3, 0],
+  rising_since: [Int; 3] = [0; 3],
+  logs: List<List<Int>> = [[], [], []],  // How many answers each haul had, oldest first.
+}
+
+fn Model.absence(self, pot: Pot) -> Text? {
+  match @states[Int(pot)][..] {
+    "aboard" => "ERR aboard"
+    "retired" => "ERR unknown_trap"
+    else => none
+  }
 }
 
 fn Model.place(self, now: Int) -> Place? {
@@ -1596,7 +1615,7 @@ fn Model.state_refusal(self, pot: Pot) -> Text? {
   match @states[Int(pot)][..] {
     "released" => "ERR already_released"
     "unconfirmed" => "ERR release_unconfirmed"
-    else => none
+    else => @absence(pot)
   }
 }
 
@@ -1622,6 +1641,7 @@ fn Model.arm(edit self, pot: Pot, now: Int) -> Text {
 
 fn Model.ping(edit self, pot: Pot, now: Int) -> Text {
   place = @place(now) else return "ERR boat_unknown"
+  if @absence(pot) is some(refusal) { return refusal }
   if @listen(pot, place) { "OK {pot.id} " } else { "SILENT {pot.id}" }
 }
 
@@ -1638,12 +1658,44 @@ fn Model.release(edit self, pot: Pot, now: Int, is_late: Bool = false) -> Text {
   @arming = none
   @states[Int(pot)] = "unconfirmed"
   @is_open[Int(pot)] = @reaches(pot, place)
+  @rising_since[Int(pot)] = now
   if @listen(pot, place) { "RELEASED {pot.id} " } else { "UNCONFIRMED {pot.id} " }
+}
+
+fn Model.haul(edit self, pot: Pot, now: Int) -> Text {
+  at = Int(pot)
+  if @absence(pot) is some(refusal) { return refusal }
+  if @states[at] == "set" { return "ERR not_released" }
+  if @states[at] == "unconfirmed" { return "ERR release_unconfirmed" }
+  if now - @rising_since[at] < 60_000 { return "ERR still_rising" }
+  place = @place(now) else return "ERR boat_unknown"
+  if (pot, place) is not (:west, :over_west) | (:east, :over_east) { return "ERR too_far" }
+
+  @states[at] = "aboard"
+  @logs[at].push(@answers[at])
+  "OK {pot.id} state=aboard settings={@logs[at].size}"
+}
+
+fn Model.set(edit self, pot: Pot) -> Text {
+  if @absence(pot) is none { return "ERR trap_exists" }
+  @states[Int(pot)] = "set"
+  @is_open[Int(pot)] = false
+  @answers[Int(pot)] = 0
+  "OK"
+}
+
+fn Model.retire(edit self, pot: Pot) -> Text {
+  if @absence(pot) is none { return "ERR not_aboard" }
+  if @states[Int(pot)] == "retired" { return "ERR unknown_trap" }
+  @states[Int(pot)] = "retired"
+  @logs[Int(pot)].clear()
+  "OK"
 }
 
 // The time of the next request. If that's too close to call for a deadline, this waits it out.
 fn Model.now(self) -> Int {
   deadlines = [@boat.map(boat => boat.1 + 30_000), @arming.map(arming => arming.1 + 60_000)]
+    + @rising_since.map(since => some(since + 60_000))
   while deadlines.any(due => due is some(at) and (checkpoint().at - at).abs() < 50) { wait(100ms) }
   checkpoint().at
 }
@@ -1651,7 +1703,7 @@ fn Model.now(self) -> Int {
 fn expect_reply(request: Str, start: Str) { expect ask(request).first_bytes(start.size) == start }
 
 // Takes the action on both the model and the server. `boats` has the BOAT line for each place.
-fn Model.play(edit self, action: Action, boats: [Text]) {
+fn Model.play(edit self, action: Action, edit boats: List<Text>) {
   now = @now()
   match action {
     :arm(pot) => expect_reply("ARM {pot.id}", @arm(pot, now))
@@ -1661,15 +1713,41 @@ fn Model.play(edit self, action: Action, boats: [Text]) {
     }
     :release(pot) => expect_reply("RELEASE {pot.id}", @release(pot, now))
     :arm_and_release(pot) => {
-      @play(:arm(pot), boats)
-      @play(:release(pot), boats)
+      @play(:arm(pot), edit boats)
+      @play(:release(pot), edit boats)
     }
     :late_release(pot) => {
-      @play(:arm(pot), boats)
+      @play(:arm(pot), edit boats)
       _ = write_bytes("chart", "RELEASE {pot.id}", 3s)  // The end of its line is held up.
       expect_reply("", @release(pot, @now(), is_late: true))
     }
     :ping(pot) => expect_reply("PING {pot.id}", @ping(pot, now))
+    :haul(pot) => expect_reply("HAUL {pot.id}", @haul(pot, now))
+    :recover(pot) => {
+      alongside = Action.sail(if pot == :west { :over_west } else { :over_east })
+      for step in [
+        Action.sail(:clear),
+        :arm_and_release(pot),
+        :pause(true),
+        alongside,
+        :haul(pot),
+        :pause(false),
+        :haul(pot),
+      ] {
+        @play(step, edit boats)
+      }
+    }
+    :set(pot) => {
+      reply = @set(pot)
+      expect_reply("SET {pot.id} {pot.dropped_at} 0 60", reply)
+      if reply == "OK" { @locate_again(pot, edit boats) }
+    }
+    :retire(pot) => expect_reply("RETIRE {pot.id}", @retire(pot))
+    :turn_around(pot, retires) => {
+      @play(:recover(pot), edit boats)
+      if retires { @play(:retire(pot), edit boats) }
+      @play(:set(pot), edit boats)
+    }
     :refused(slip) => {
       match slip {
         :boat => @boat = none
@@ -1691,19 +1769,49 @@ fn Model.play(edit self, action: Action, boats: [Text]) {
         reply_loss: if water == :loses_replies { 100 } else { 0 },
       )
       self = Model { ..self, water, boat: none, arming: none, has_current: tells_current }
+      @rising_since = [checkpoint().at; 3]
       if tells_current {
         ask_all(["CURRENT 0.5 0"])
-        @play(:sail(:clear), boats)
+        @play(:sail(:clear), edit boats)
       }
     }
   }
 }
 
+// The model knows no geometry, so a trap that's set again is located at once, in quiet water.
+fn Model.locate_again(edit self, pot: Pot, edit boats: List<Text>) {
+  @expect_same_traps()
+  if @water != :quiet or not @has_current { @play(:power_cut(:quiet, true), edit boats) }
+  locate(pot.id, pot.dropped_at)
+  @answers[Int(pot)] = 3
+  boats[Int(if pot == :west { Place.over_west } else { :over_east })] = boat_over_buoy(pot.id)
+  @play(:sail(:clear), edit boats)
+}
+
 fn Model.expect_same_traps(self) {
-  listed = ask("TRAPS")
+  (listed, aboard) = (ask("TRAPS"), ask("ABOARD"))
+  expect listed.lines().size == 1 + Pot.all.count(pot => @absence(pot) is none)
+  expect aboard.lines().size == 1 + @states.count(state => state == "aboard")
   for pot in Pot.all {
     at = Int(pot)
-    expect listed.contains("\n{pot.id} state={@states[at]} depth=60.00 pings={@answers[at]} ")
+    if @absence(pot) is none {
+      expect listed.contains("\n{pot.id} state={@states[at]} depth=60.00 pings={@answers[at]} ")
+    } else if @states[at] == "aboard" {
+      expect aboard.contains("\n{pot.id} state=aboard settings={@logs[at].size}")
+    }
+  }
+}
+
+fn Model.expect_same_log(self, pot: Pot) {
+  log = ask("LOG {pot.id}")
+  hauls = @logs[Int(pot)]
+  lines = log.lines()
+  is_retired = @states[Int(pot)] == "retired"
+  expect lines[0] == if is_retired { "ERR unknown_trap" } else { "OK {min(hauls.size, 10)}" }
+  for age, answers in hauls.last_items(10).reversed() {
+    expect lines[1 + age].starts_with(
+      "{pot.id} setting={hauls.size - age} depth=60.00 pings={answers} "
+    )
   }
 }
 
@@ -1715,7 +1823,7 @@ test "the unit agrees with a plain model, through lost sound, waits and power cu
     set_and_locate("A7")
     set_and_locate("a7", east: 600)
     ask_all(["SET A07 9000 0 60", "CURRENT 0.5 0"])
-    boats: List<Text> = [
+    var boats: List<Text> = [
       "BOAT 300 300 0 0",
       boat_over_buoy("A7"),
       boat_over_buoy("a7"),
@@ -1723,17 +1831,18 @@ test "the unit agrees with a plain model, through lost sound, waits and power cu
     ]
 
     var model = Model {}
-    model.play(:sail(:clear), boats)
+    model.play(:sail(:clear), edit boats)
     for action in actions {
-      model.play(action, boats)
+      model.play(action, edit boats)
       model.expect_same_traps()
     }
 
     // In quiet water, each trap says what its latch has really done.
     for action in [Action.power_cut(:quiet, true), :ping(:west), :ping(:east)] {
-      model.play(action, boats)
+      model.play(action, edit boats)
     }
 
     model.expect_same_traps()
+    for pot in Pot.all { model.expect_same_log(pot) }
   })
 }
