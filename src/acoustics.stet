@@ -22,6 +22,9 @@ pub fn ping(id: TrapId, noise: Noise) -> Contact? {
     heard.id == id and any Deck.boat returned boat { call.from == boat.position }
   }
 
+  // It's for the setting that's current when the call goes out.
+  claim before listen(_, heard, _) { is_current(heard) }
+
   transducer = deck.take_transducer()
   boat = shared_state.read(SharedDeck, unit => unit.boat(Clock.monotonic()))
   setting = database.state().trap(id).setting(id)
@@ -130,6 +133,12 @@ spec fn was_loaded(id: TrapId, trap: Trap) -> Bool {
   last saved_state.Database<State>.state returned saved
     and saved.traps.row(id) is some(row)
     and identical(row, trap)
+}
+
+pub spec fn is_current(setting: Setting) -> Bool {
+  last saved_state.Database<State>.state returned saved
+    and saved.traps.row(setting.id) is some(row)
+    and row.serial == setting.serial
 }
 
 spec fn was_granted(permit: Permit) -> Bool {

@@ -29,6 +29,7 @@ pub fn run(request: Request, arrival: Arrival, noise: Noise) -> Text {
   claim before Deck.arm(_, setting, told, _) { request == :arm(setting.id) and told == arrival }
   claim before Deck.disarm(_, told, _) { told == arrival }
   claim before acoustics.release(id, told, _) { request == :release(id) and told == arrival }
+  claim before Deck.arm(_, setting, _, _) { acoustics.is_current(setting) }
   claim acoustics.release.calls.size <= 1
   claim if succeeds and request is :arm(_) { Deck.arm called }
   claim if succeeds and request is :disarm { Deck.disarm called }
@@ -151,7 +152,9 @@ fn set_trap(id: TrapId, at: Point, depth: Depth) -> Text {
 
 // A HAUL is judged as things stand now, however long its change waits for its turn.
 fn haul_trap(id: TrapId) -> Logbook {
-  claim before State.haul(_, _, lookout, _) { last Deck.lookout returned seen and seen == lookout }
+  claim before State.haul(_, hauled, judged, _) {
+    hauled == id and any Deck.lookout returned seen { seen == judged }
+  }
 
   // The change asks this too, but it can't see a release that's permitted and still queued.
   as_known(id, database.state().trap(id)).check_is_released()

@@ -9,6 +9,7 @@ import server/saved_state
 import ./acoustics
 import ./commands
 import ./deck { SharedDeck }
+import ./logbook
 import ./sea { Noise, Percent }
 import ./state { database }
 import ./talk
@@ -17,7 +18,8 @@ import ./trap
 // Nothing opens a latch but the one function that needs a permit.
 claim never uses sea.Gear.receive_release except [state.State.send_release]
 
-// There's no way around the functions whose claims are about releases, answers and armings.
+// There's no way around the functions whose claims are about releases, answers, armings and
+// hauls.
 claim never uses state.State.send_release except [acoustics.transmit]
 claim never uses acoustics.transmit except [acoustics.send]
 claim never uses acoustics.send except [acoustics.release]
@@ -27,6 +29,7 @@ claim never uses state.State.hear except [acoustics.listen]
 claim never uses deck.Deck.arm except [commands.run]
 claim never uses deck.Deck.report_boat except [commands.run]
 claim never uses deck.Deck.report_current except [commands.run]
+claim never uses logbook.Logbook.with_haul except [state.State.haul]
 claim never uses state.State.haul except [commands.run]
 claim never uses state.State.retire except [commands.run]
 claim never uses commands.run except [talk.handle_connection]

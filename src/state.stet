@@ -31,7 +31,11 @@ pub State is saved_state.Stored {
   // This runs after every change, and nothing is saved if a rule is broken.
   fn rules(before: State, after: State, edit tx: saved_state.Tx) {
     is_hauled = after.traps.all_changes(before.traps, (id, old_trap, new_trap) => {
-      new_trap is not none or (old_trap?.status is some(:released) and after.aboard.has(id))
+      if old_trap is some(trap) and new_trap is none {
+        trap.status is :released and after.aboard.get(id)?.hauls == trap.log.hauls + 1
+      } else {
+        true
+      }
     })
 
     kept_is_hauled = tx.keeps_rule("only a released trap leaves the water, to go aboard", is_hauled)
@@ -114,7 +118,7 @@ pub fn State.hear(edit self, setting: Setting, call: Call) -> Contact? {
   }
 
   // The answer counts once, and for the trap that gave it. Silence changes nothing.
-  claim @traps.differs_only_at(old @traps, id)
+  claim @traps.differs_only_at(old @traps, id) and identical(@sent_at, old @sent_at)
   claim if succeeds {
     match result {
       some(contact) => old @traps.get(id) is some(before)
@@ -149,7 +153,17 @@ pub fn State.set_trap(
     @count() == (old self).count() + if (old @aboard).has(id) { 0 } else { 1 }
   }
 
+  // It sinks as a new trap does, and nothing else changes.
+  claim if succeeds {
+    @traps.get(id) is some(trap)
+      and trap.depth() == depth
+      and trap.fix == sea.landing_area(at, depth)
+      and trap.set_at == date
+  }
+
+  claim if fails { identical(self, old self) }
   claim @traps.differs_only_at(old @traps, id) and @aboard.differs_only_at(old @aboard, id)
+  claim identical(@sent_at, old @sent_at)
 
   if @traps.has(id) { fail Refusal.trap_exists }
   if not @aboard.has(id) and @count() >= max_traps { fail Refusal.too_many_traps }
@@ -192,6 +206,9 @@ pub fn State.haul(edit self, id: TrapId, lookout: Lookout, date: Moment) -> Logb
       and result.entries.first() is some(entry)
       and entry.setting == result.hauls
       and (entry.depth, entry.answers, entry.fix) == (trap.depth(), trap.answers, trap.fix)
+      and entry.soak == trap.set_at.map(set_at => logbook.soak_seconds(set_at, date))
+      and result.entries.size == min(trap.log.entries.size + 1, 10)
+      and every i in 1..result.entries.size { result.entries[i] == trap.log.entries[i - 1] }
   }
 
   // That trap goes aboard, and no other.

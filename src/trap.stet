@@ -30,12 +30,14 @@ pub type Status =
 pub type Trap {
   gear: Gear,
   pub readonly status: Status = :set,
-  pub readonly fix: Circle,  // Where the deck unit has worked out that it is.
+  pub readonly fix: Circle,        // Where the deck unit has worked out that it is.
   pub readonly answers: Size = 0,  // How many times it has been heard.
-  ranges: List<Range> = [],  // The latest ones, oldest first.
-  pub readonly serial: Size = 0,  // This is 0 if it was set before settings had serial numbers.
-  pub readonly log: Logbook = Logbook.new(),  // Its earlier settings.
-  pub readonly set_at: Moment? = none,  // This is none if it was set before dates were saved.
+  ranges: List<Range> = [],        // The latest ones, oldest first.
+
+  // A trap that was saved before any could be hauled has these defaults.
+  pub readonly serial: Size = 0,
+  pub readonly log: Logbook = Logbook.new(),
+  pub readonly set_at: Moment? = none,
 }
   // The trap really is inside the circle that's reported for it.
   claim @fix.holds(@gear.position)
