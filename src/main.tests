@@ -1248,6 +1248,26 @@ test "a ping that's under way when its trap is hauled is silent" {
   })
 }
 
+test "the deepest trap is hauled in a corner of the chart, and not from the opposite one" {
+  (id, edge) = ("Z".repeat(32), 10_000_000)
+  with_server(() => {
+    ask_all(["SET {id} {edge} {edge} 1000", "CURRENT 20 20"])
+    for (west, south) in [(1_000, 0), (0, 1_000), (0, 0), (700, 700)] {
+      ask_all(["BOAT {edge - west} {edge - south} 0 0"])
+      while ask("PING {id}") == "SILENT {id}" { ask_all(["BOAT {edge - west} {edge - south} 0 0"]) }
+    }
+
+    ask_all(["BOAT {edge} {edge} 0 0"])
+    release_it(id)
+    wait(1_000s)
+    ask_all(["BOAT {-edge} {-edge} -20 -20"])
+    wait(29s)
+    expect ask("HAUL {id}") == "ERR too_far"
+    ask_all(["BOAT {edge} {edge} 0 0", "HAUL {id}"])
+    expect ask("LOG {id}").starts_with("OK 1\n{id} setting=1 depth=1000.00 pings=5 ")
+  })
+}
+
 test "after a restart, a buoy's rise counts from the restart" {
   with_server(() => {
     set_shallow()
