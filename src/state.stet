@@ -118,7 +118,8 @@ pub fn State.hear(edit self, setting: Setting, call: Call) -> Contact? {
   }
 
   // The answer counts once, and for the trap that gave it. Silence changes nothing.
-  claim @traps.differs_only_at(old @traps, id) and identical(@sent_at, old @sent_at)
+  claim @traps.differs_only_at(old @traps, id)
+  claim identical(self, State { ..old self, traps: @traps })
   claim if succeeds {
     match result {
       some(contact) => old @traps.get(id) is some(before)
@@ -178,7 +179,7 @@ pub fn State.send_release(edit self, permit: Permit, call: Call, now: MonotonicT
 
   // It touches the permit's trap and no other, and only if that's in the setting that was judged
   // and has never let go.
-  claim @traps.differs_only_at(old @traps, id)
+  claim @traps.differs_only_at(old @traps, id) and identical(@aboard, old @aboard)
   claim succeeds
     == (old @traps.get(id) is some(before)
       and before.serial == permit.setting.serial
