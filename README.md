@@ -1,10 +1,10 @@
 # Ropeless trap deck unit
-A TCP server that plays a boat's acoustic deck unit, and the ropeless fish traps on the seabed below it. A chart app gives it the boat's position, pings traps, arms one and releases it. Sound takes its real time and is sometimes lost. The unit works out each trap's position from the ranges, and says where its buoy should surface in the current.
+A TCP server that plays a boat's acoustic deck unit, and the ropeless fish traps on the seabed below it. A chart app gives it the boat's position, pings traps, arms one and releases it. Sound takes its real time and is sometimes lost. The unit works out each trap's position from the ranges, and says where its buoy should surface in the current. Once a trap is hauled, the unit logs where it lay, and it can be set again.
 
     stet build
     tmp/main --listen 127.0.0.1:7400
 
-`--data DIR` is where the traps are saved (`data` by default). `--call-loss N` and `--reply-loss N` are the percentages of calls and of replies that are lost (10 each by default). There's no sign-in, so listen only where everyone may release traps.
+`--data DIR` is where the traps are saved (`data` by default). `--call-loss N` and `--reply-loss N` are the percentages of calls and of replies that are lost (10 each by default). There's no sign-in, so listen only where everyone may release traps. A version from before HAUL refuses data that this one has added to, so keep a copy if you might go back.
 
 ## A trap's day
 Connect with any line client, such as `nc 127.0.0.1 7400`, and send the lines on the left. Your numbers will differ, since a trap strays as it sinks. If a ping gets `SILENT`, send it again.
@@ -21,6 +21,15 @@ Connect with any line client, such as `nc 127.0.0.1 7400`, and send the lines on
     PING A7             OK A7 state=set depth=60.00 pings=3 east=-10.21 north=-30.72 within=2.06 range=239.22
     RELEASE A7          RELEASED A7 east=19.79 north=-42.72 within=8.53 rise=60.00
     RELEASE A7          ERR already_released
+    HAUL A7             ERR still_rising
+
+A minute later:
+
+    BOAT 20 -40 0 0     OK
+    HAUL A7             OK A7 state=aboard settings=1
+    LOG A7              OK 1
+                        A7 setting=1 depth=60.00 pings=4 east=-10.21 north=-30.72 within=2.06 soak=95
+    SET A7 500 0 45     OK
 
 The first two pings fit two places, one on each side of the boat's line, so `within` usually stays large until a ping comes from another side.
 
@@ -31,17 +40,24 @@ A request is one line of words, of at most 256 bytes. Positions are metres east 
 |-|-|-|
 | `BOAT east north east_speed north_speed` | `OK` or `STALE` | Gives the boat's position and its velocity over the ground, which are good for 30 seconds. |
 | `CURRENT east_speed north_speed` | `OK` or `STALE` | Gives the way that the water is flowing, which is good for 30 minutes. |
-| `SET id east north depth` | `OK` | Drops a trap there, in 1 to 1,000 m of water. |
+| `SET id east north depth` | `OK` | Drops a trap there, in 1 to 1,000 m of water. It's a new trap or one that's aboard, and either starts with no pings. |
 | `PING id` | `OK trap range=…` or `SILENT id` | Calls a trap, and waits up to 5 seconds for its answer. |
-| `TRAP id` | `OK trap` | Says what's known of a trap, without a sound. |
-| `TRAPS [after]` | `OK n`, then n lines of `trap` | Lists up to 100 traps, by identifier. |
+| `TRAP id` | `OK trap` or `OK aboard` | Says what's known of a trap, without a sound. |
+| `TRAPS [after]` | `OK n`, then n lines of `trap` | Lists up to 100 of the traps in the water, by identifier. |
 | `BUOY id` | `OK buoy` | Says where the buoy should surface if it's released now. |
 | `ARM id` | `OK id` or `STALE` | Arms this trap and no other, for one minute and one release. |
 | `DISARM` | `OK` | Leaves no trap armed. |
 | `RELEASE id` | `RELEASED buoy` or `UNCONFIRMED buoy` | Sends the release, and waits up to 5 seconds for the trap to confirm it. |
+| `HAUL id` | `OK aboard` | Says that a released trap is on deck, without a sound. |
+| `ABOARD [after]` | `OK n`, then n lines of `aboard` | Lists up to 100 of the traps that are aboard, by identifier. |
+| `LOG id` | `OK n`, then n lines of `haul` | Lists a trap's last 10 hauls, newest first. |
+| `RETIRE id` | `OK` | Forgets a trap that's aboard and its log, and frees its place. |
 
 - `trap` is `id state=… depth=… pings=… east=… north=… within=…`. The trap is at most `within` metres from that point, `pings` counts its answers, and `state` is `set`, `unconfirmed` or `released`. It's `unconfirmed` from the moment that a release is permitted, which DISARM can't take back.
 - `buoy` is `id east=… north=… within=… rise=…`, where `rise` is the seconds that it takes to come up.
+- `aboard` is `id state=aboard settings=…`, which counts the times that it has been set.
+- `haul` is `id setting=… depth=… pings=… east=… north=… within=… soak=…`. The middle five are as TRAP showed them just before the HAUL. `soak` is the whole seconds from SET to HAUL by the calendar, and is never below 0. It's `unknown` for a setting that was saved before the unit could haul.
+- A request is about whichever setting is current when it's run. A PING that's under way when its trap is hauled gets `SILENT`, even if the identifier has been set again.
 - **`UNCONFIRMED` means that the buoy may be rising.** Either the call or its reply was lost. Keep clear, and ping until the trap answers. It's then `released`, or else `set`, and can be armed again.
 - **`FAULT storage`** means that the disk failed or fell far behind, so the request may or may not have taken effect. After a RELEASE, treat it as `UNCONFIRMED`, as you would a lost connection.
 - **`STALE`** means that this BOAT, CURRENT or ARM may be out of date. The boat or the current is then unknown, or no trap is armed, until you send it again. That happens if another connection spoke of the same thing while the request waited, or if a BOAT may have waited for over 2 seconds. The wait comes out of an ARM's minute or a CURRENT's 30, and one that's used up is stale too.
@@ -58,17 +74,21 @@ That also goes for a line that's too long or isn't UTF-8, and for one that's unf
 | `not_armed` | This isn't the trap that was armed in the last minute. |
 | `position_uncertain` | The trap has answered fewer than 3 times, or its `within` is over 25 m. |
 | `under_boat` | On its present course, the boat would come within 30 m of the buoy's circle, at some time between now and a minute after the buoy is up. |
-| `already_released`, `release_unconfirmed` | The trap's state isn't `set`. |
+| `already_released`, `release_unconfirmed` | An ARM or a RELEASE needs a trap that's `set`. |
+| `not_released`, `release_unconfirmed` | A HAUL needs a trap that's `released`. |
+| `still_rising` | The trap's `rise` hasn't passed since its last release was sent, or since the unit restarted if that was later. |
+| `too_far` | The boat is more than 100 m plus the trap's depth from the point that TRAP shows. A HAUL's other refusals come first, and `boat_unknown` is the last of those. |
+| `aboard`, `not_aboard` | PING, BUOY, ARM, RELEASE and HAUL need a trap that's in the water, and RETIRE needs one that's aboard. |
 | `boat_unknown`, `current_unknown` | Send BOAT or CURRENT again. |
 | `busy` | The unit is listening for the answer to another connection's call. |
 | `too_late` | The RELEASE may have waited for over 2 seconds. Every other refusal comes first. The arming is kept, so you can send it again. |
-| `unknown_trap`, `trap_exists`, `too_many_traps`, `bad_arguments` | What they say. There's room for 10,000 traps. |
+| `unknown_trap`, `trap_exists`, `too_many_traps`, `bad_arguments` | What they say. There's room for 10,000 traps, counting those aboard. |
 | `unknown_command`, `line_too_long`, `too_many_clients` | What they say, and the connection is closed. |
 
 ## What's proved
 - **Only the armed trap.** Only ARM arms and only RELEASE releases, each with the identifier exactly as it's written on its line. A DISARM that's answered leaves no trap armed. A release is permitted only for the identifier that was armed in the last minute, and uses up that arming. It's sent only with that permit and within 2 seconds of it, it changes no other trap, and nothing else opens a latch.
-- **Only once.** One RELEASE sends at most one release, and never to a trap whose latch has opened, even if its reply was lost.
-- **Not while it's uncertain.** A release is permitted only if the saved trap of that identifier has answered 3 times, and its position is known to 25 m. The count starts at 0, and goes up by one for each answer heard and for nothing else.
+- **Only once in each setting.** One RELEASE sends at most one release, and never to a trap whose latch has opened, even if its reply was lost.
+- **Not while it's uncertain.** A release is permitted only if the saved trap of that identifier has answered 3 times, and its position is known to 25 m. The count starts at 0 with each SET, and goes up by one for each answer heard and for nothing else.
 - **Not under the boat.** A release is permitted only if the course in the last BOAT keeps the boat 30 m from every point of the buoy's circle, less 2 cm for rounding, until a minute after the buoy is up. That BOAT was run in the last 30 seconds, and the CURRENT arrived in the last 30 minutes. The circle holds a buoy that starts anywhere in the trap's circle, drifts with that current, and strays by up to a fifth of the drift. A BOAT that's found to have waited over 2 seconds leaves the boat unknown.
 - **An old word doesn't replace a new one.** A BOAT, a CURRENT or an ARM is taken only if no other client's word on that subject, including a DISARM or a refused line, was run since it may have arrived. Otherwise the unit forgets what it knew of the subject.
 - **A refused word takes back the old one.** If a line is read in full and refused, and its first word is BOAT, CURRENT, ARM or DISARM, the unit forgets that subject before it replies. No release is then permitted until a good BOAT, CURRENT or ARM has replaced it.
@@ -76,7 +96,11 @@ That also goes for a line that's too long or isn't UTF-8, and for one that's unf
 - **Silence isn't success.** A reply begins with `RELEASED` only if it's to a RELEASE of the trap that it names, and that trap's answer to that call said that its latch was open. A trap is never recorded as `released` while it holds its buoy, or as `set` once it has let go.
 - **A safe release is permitted.** That's one of a trap that's armed, `set` and located, with a fresh BOAT and CURRENT, a RELEASE that has waited for 2 seconds or less, and a reckoned course that keeps 30.03 m outside the buoy's circle. The circle is no larger than its rule says, to the centimetre.
 - **The trap is in its circle,** whatever the simulated sea does to the echoes, and wherever the pings come from.
-- **No change to the saved traps** forgets or moves one, closes its latch, takes back `released`, widens its circle or counts more than one answer. These rules are also checked on every save.
+- **Off the chart only by HAUL.** A trap leaves the water only to go aboard, by a HAUL of exactly its identifier. That's allowed just when it's `released`, its buoy has had its `rise` since its last release was sent or else since the unit started, and the boat is known and in reach. Only RETIRE forgets a trap, and never one that's in the water.
+- **Nothing carries over to another setting.** Each SET gets a serial number that the unit has never used, and starts `set`, with no answers or ranges and the whole landing circle. An ARM or a PING is for the setting that's current when it's run. An arming, a release or an answer counts only for the identifier and serial number that it was for.
+- **A trap that's aboard can be set again,** even in a full unit, and one in the water can't. A new one can be set just when there are fewer than 10,000, counting those aboard.
+- **The log.** A haul adds the setting's number, depth, answers, circle and soak, and keeps the nine hauls before it. Setting the trap again keeps its log.
+- **No change to a trap in the water** moves it, closes its latch, takes back `released`, widens its circle, counts more than one answer or alters its log. These rules are also checked on every save.
 
 ### Where the proofs stop
 - They take the word of Stet's libraries, such as the store, the shared state and the listener.
@@ -92,9 +116,12 @@ That also goes for a line that's too long or isn't UTF-8, and for one that's unf
 - Reading the numbers in a request, and wording the rest of each reply, including the circles.
 - That a permitted release gets through and is reported as `RELEASED`, and that a few pings give a small circle.
 - That no reply calls a trap `set` while its release is being saved.
+- When the unit started, that it keeps the time of each release until it stops, and the dates that a soak is worked out from.
+- Which traps and hauls TRAPS, ABOARD and LOG list, and that a ping of a hauled trap is reported as `SILENT`.
+- Opening the traps that were saved before the unit could haul.
 - Clients that act at once, restarts, crashes and disk faults.
 
-Generated runs of the whole server are also compared with a plain model of arming, releasing and pinging, through lost sound, waits and power cuts.
+Generated runs of the whole server are also compared with a plain model of arming, releasing, pinging, hauling, setting again and retiring, through lost sound, waits and power cuts.
 
 ## The code
 | In src/ | |
@@ -103,7 +130,8 @@ Generated runs of the whole server are also compared with a plain model of armin
 | turns | Whether a queued request has been overtaken |
 | acoustics | PING and RELEASE, which wait for sound |
 | deck, safety | Arming, and the rules for a release |
-| trap, state | What's known of each trap, and saving it |
+| hauling | The rules for a haul |
+| trap, logbook, state | What's known of each trap and its past settings, and saving it |
 | ranging, search | From echoes to a position |
 | boat, buoy, chart | Courses, drift and geometry |
 | sea | The simulation of the traps and of sound |
