@@ -372,8 +372,8 @@ fn arm_beside_silent_trap() {
   stand_off_and_arm("A7")
 }
 
-fn boat_over_buoy(id: Str = "A7") -> Text {
-  buoy = ask_on("helm", "BUOY {id}")
+fn boat_over_buoy(id: Str = "A7", connection: Str = "helm") -> Text {
+  buoy = ask_on(connection, "BUOY {id}")
   "BOAT {field(buoy, "east")} {field(buoy, "north")} 0 0"
 }
 
@@ -1804,7 +1804,8 @@ fn Model.locate_again(edit self, pot: Pot, edit boats: List<Text>) {
   if @water != :quiet or not @has_current { @play(:power_cut(:quiet, true), edit boats) }
   locate(pot.id, pot.dropped_at)
   @answers[Int(pot)] = 3
-  boats[Int(if pot == :west { Place.over_west } else { :over_east })] = boat_over_buoy(pot.id)
+  boats[Int(if pot == :west { Place.over_west } else { :over_east })] =
+    boat_over_buoy(pot.id, "chart")
   @play(:sail(:clear), edit boats)
 }
 
