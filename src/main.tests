@@ -500,7 +500,7 @@ test "whatever holds a BOAT up, it's stale after three seconds and fresh after o
 fn queue_behind_echo(requests: [Text]) { queue(["PING MID", requests.join("\n")]) }
 
 fn arm_beside_distant_trap() {
-  ask_all(["SET MID 1200 300 20"])
+  ask_all(["SET MID 1100 300 20"])  // However the traps stray, its echo takes under 1.9 s.
   arm_beside_silent_trap()
 }
 
