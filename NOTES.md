@@ -1,9 +1,7 @@
 # Notes
 
 ## Open questions
-- **Should `still_rising` allow for the call's way down?** It counts from when the release was sent,
-  as the ticket says, and the simulated latch opens at that instant. A real call would take up to 2 s
-  to get there, so a real buoy could still be that far from the surface.
+None.
 
 ## Rules that must always hold
 1. Only the trap whose exact identifier I armed is released.
@@ -22,7 +20,9 @@
 10. A trap leaves my chart only by HAUL, after it has said that it's released and its buoy has had
     time to rise.
 11. No arming, answer, range or release from one setting counts toward another, even if the
-    identifier was retired in between.
+    identifier was retired in between, or passed to another trap by RENAME.
+12. A RENAME never loses a trap or its log, and never makes two of one, even if the power fails.
+13. No two traps ever have the same identifier.
 
 ## Other rules
 - A position is too uncertain with fewer than 3 answered pings, or beyond 25 m. The boat has to keep
@@ -44,11 +44,22 @@
   reckoned to be, and leaves another trap's arming alone.
 - A buoy's rise is timed on the steady clock, so changing the date doesn't shorten it. A soak goes by
   the date when its SET and its HAUL were run, so changing the date does change that.
+- `still_rising` counts from when the release was sent, and doesn't allow for the call's way down.
+  A RENAME doesn't restart or shorten the wait.
+- An arming is for one trap under one identifier (rules 1 and 11). After `ARM A7` and
+  `RENAME A7 A17`, A17 isn't armed, and nor is another trap that becomes A7. The arming isn't
+  cancelled, so it's good again if the trap is renamed back within its minute.
+- The answer to a PING or a RELEASE that's under way counts for its trap, even if that's renamed
+  meanwhile. The reply has the new identifier, since the old one may be another trap's by then (rules
+  5 and 6). `SILENT` repeats the one that was asked for.
+- A trap that's renamed between two pages of TRAPS or ABOARD may be on both, or on neither.
 - A PING whose trap is hauled gets `SILENT` when its echo would have come. If the echo came before
   the HAUL was run, the answer counts, and is in the log.
 - Only a reply's first line has its verdict.
-- A refused RELEASE keeps the arming. One that ends in `FAULT storage` uses it up. That's the
-  reply if the disk holds a release back for over 2 s, and it's then never sent.
+- A RELEASE whose trap is renamed after it's permitted, but before it's sent, isn't sent. It gets
+  `unknown_trap`, or `not_armed` if another trap has the identifier, and uses up the arming.
+- Any other refused RELEASE keeps the arming. One that ends in `FAULT storage` uses it up. That's
+  the reply if the disk holds a release back for over 2 s, and it's then never sent.
 - A trap lands within 30 m plus half its depth of where it was dropped, and stays there until it's
   hauled. The unit knows its depth exactly. It still answers pings after it's released.
 - Sound travels at 1,497 to 1,503 m/s, and a trap answers after 250 ms. Beyond 1,500 m sound fades,
