@@ -5,7 +5,7 @@ import tasks
 import server/rules
 import server/saved_state
 import ./buoy { Surfacing }
-import ./deck { Deck, Permit, SharedDeck, Transducer }
+import ./deck { Deck, Permit, SharedDeck, Target, Transducer }
 import ./sea { Call, Noise }
 import ./state { Contact, State, database }
 import ./trap { Setting, Trap, TrapId }
@@ -18,12 +18,12 @@ const permit_lifetime = 2s
 pub fn ping(id: TrapId, noise: Noise) -> Contact? {
   // One ping is at most one answer, of this trap, and is ranged from where the boat is.
   claim listen.calls.size <= 1
-  claim before listen(_, heard, call) {
-    heard.id == id and any Deck.boat returned boat { call.from == boat.position }
+  claim before listen(_, _, call) {
+    any Deck.boat returned boat { call.from == boat.position }
   }
 
   // It's for the setting that's current when the call goes out.
-  claim before listen(_, heard, _) { is_current(heard) }
+  claim before listen(_, heard, _) { is_current(Target { id, setting: heard }) }
 
   transducer = deck.take_transducer()
   boat = shared_state.read(SharedDeck, unit => unit.boat(Clock.monotonic()))
@@ -38,7 +38,7 @@ pub fn release(id: TrapId, arrival: Arrival, noise: Noise) -> Release {
   // Silence is never reported as a release.
   claim if succeeds and result.is_confirmed {
     any listen(setting: heard) returned some(contact) {
-      heard.id == id and contact.trap.status is :released
+      was_sent_to(id, heard) and contact.trap.status is :released
     }
   }
 
@@ -53,7 +53,7 @@ pub fn release(id: TrapId, arrival: Arrival, noise: Noise) -> Release {
   claim send.calls.size <= 1 and listen.calls.size <= 1
   claim if succeeds { State.send_release returned _ }
   claim before State.send_release(_, permit, call, _) {
-    permit.setting.id == id and was_granted(permit) and call.from == permit.boat_position
+    permit.id == id and was_granted(permit) and call.from == permit.boat_position
   }
 
   // It was permitted within 2 s of when it may have been asked for.
@@ -61,8 +61,9 @@ pub fn release(id: TrapId, arrival: Arrival, noise: Noise) -> Release {
 
   // What's listened for is the answer to that very call, in the setting that it was sent to.
   claim before listen(_, heard, call) {
-    heard.id == id
-      and any send(permit, sent) returned _ { permit.setting == heard and sent == call }
+    any send(permit, sent) returned _ {
+      permit.id == id and permit.setting == heard and sent == call
+    }
   }
 
   // The reply has the forecast that was judged safe.
@@ -122,7 +123,7 @@ fn listen(_transducer: Transducer, setting: Setting, call: Call) -> Contact? {
   claim before State.hear(_, heard, heard_call) { heard == setting and heard_call == call }
   claim saved_state.Database.change.calls.size <= 1
 
-  echo = database.state().trap_during(setting)?.echo(call)
+  echo = database.state().trap_during(setting).map(((_, trap)) => trap)?.echo(call)
 
   // If a shutdown cuts the wait short, the echo hasn't arrived.
   if tasks.sleep(echo?.round_trip else listening_time) is not :woke or echo is none { return none }
@@ -135,10 +136,10 @@ spec fn was_loaded(id: TrapId, trap: Trap) -> Bool {
     and identical(row, trap)
 }
 
-pub spec fn is_current(setting: Setting) -> Bool {
+pub spec fn is_current(target: Target) -> Bool {
   last saved_state.Database<State>.state returned saved
-    and saved.traps.row(setting.id) is some(row)
-    and row.serial == setting.serial
+    and saved.traps.row(target.id) is some(row)
+    and row.setting(target.id) == target.setting
 }
 
 spec fn was_granted(permit: Permit) -> Bool {
@@ -151,9 +152,16 @@ spec fn was_heard(setting: Setting, call: Call, contact: Contact) -> Bool {
   }
 }
 
+// A release went to this setting, whose trap had this identifier at the time.
+spec fn was_sent_to(id: TrapId, setting: Setting) -> Bool {
+  any State.send_release(_, permit, _, _) returned _ {
+    permit.id == id and permit.setting == setting
+  }
+}
+
 // This trap's answer has been heard, and said that its latch was open.
 pub spec fn was_heard_released(id: TrapId) -> Bool {
   any State.hear(_, heard, _) returned some(contact) {
-    heard.id == id and contact.trap.status is :released
+    was_sent_to(id, heard) and contact.trap.status is :released
   }
 }

@@ -5,14 +5,14 @@ import ./acoustics
 import ./boat { Boat }
 import ./buoy
 import ./chart { Depth, Point, Velocity }
-import ./deck { Deck, SharedDeck }
+import ./deck { Deck, SharedDeck, Target }
 import ./hauling { Lookout }
 import ./logbook { Logbook }
 import ./protocol { Request }
 import ./replies
 import ./sea { Noise, Scatter }
 import ./state { State, database }
-import ./trap { Setting, Trap, TrapId }
+import ./trap { Trap, TrapId }
 import ./turns { Arrival }
 
 const traps_per_page = 100
@@ -26,10 +26,10 @@ pub fn run(request: Request, arrival: Arrival, noise: Noise) -> Text {
   }
 
   // Only ARM arms and only RELEASE releases, each the trap that it names. DISARM always disarms.
-  claim before Deck.arm(_, setting, told, _) { request == :arm(setting.id) and told == arrival }
+  claim before Deck.arm(_, target, told, _) { request == :arm(target.id) and told == arrival }
   claim before Deck.disarm(_, told, _) { told == arrival }
   claim before acoustics.release(id, told, _) { request == :release(id) and told == arrival }
-  claim before Deck.arm(_, setting, _, _) { acoustics.is_current(setting) }
+  claim before Deck.arm(_, target, _, _) { acoustics.is_current(target) }
   claim acoustics.release.calls.size <= 1
   claim if succeeds and request is :arm(_) { Deck.arm called }
   claim if succeeds and request is :disarm { Deck.disarm called }
@@ -66,7 +66,7 @@ pub fn run(request: Request, arrival: Arrival, noise: Noise) -> Text {
     :arm(id) => {
       trap = as_known(id, database.state().trap(id))
       trap.check_is_set()
-      if arm(trap.setting(id), arrival) { "OK {id}" } else { "STALE" }
+      if arm(Target { id, setting: trap.setting(id) }, arrival) { "OK {id}" } else { "STALE" }
     }
     :disarm => {
       disarm(arrival)
@@ -123,10 +123,10 @@ fn report_current(current: Velocity, arrival: Arrival) -> Bool {
   )
 }
 
-fn arm(setting: Setting, arrival: Arrival) -> Bool {
+fn arm(target: Target, arrival: Arrival) -> Bool {
   claim before Deck.arm(_, _, _, at) { is_now(at) }
 
-  shared_state.change(SharedDeck, (unit, _) => unit.arm(setting, arrival, Clock.monotonic()))
+  shared_state.change(SharedDeck, (unit, _) => unit.arm(target, arrival, Clock.monotonic()))
 }
 
 fn disarm(arrival: Arrival) {

@@ -28,11 +28,14 @@ fn if_fresh<T: Copy>(told: Told<T>?, lifetime: Duration, now: MonotonicTime) -> 
   if told is some(latest) and now - latest.at <= lifetime { latest } else { none }
 }
 
+// An ARM is for one identifier, and for the setting that had it then.
+pub data Target { id: TrapId, setting: Setting }
+
 pub type Deck {
   started_at: MonotonicTime,
   boat_report: Told<Boat>? = none,
   current_report: Told<Velocity>? = none,
-  arm_order: Told<Setting>? = none,
+  arm_order: Told<Target>? = none,
   boat_turns: Turns = Turns.new(),
   current_turns: Turns = Turns.new(),
   arm_turns: Turns = Turns.new(),
@@ -131,10 +134,10 @@ pub fn Deck.current(self, now: MonotonicTime) -> Velocity {
 // ## Arming
 
 // Any other trap that was armed no longer is, even if this is stale and gives false.
-pub fn Deck.arm(edit self, setting: Setting, arrival: Arrival, now: MonotonicTime) -> Bool {
+pub fn Deck.arm(edit self, target: Target, arrival: Arrival, now: MonotonicTime) -> Bool {
   claim result == ((old @arm_turns).is_latest(arrival) and now - arrival.earliest <= 60s)
   claim if result {
-    @arm_order == Told { value: setting, at: arrival.earliest }
+    @arm_order == Told { value: target, at: arrival.earliest }
   } else {
     @arm_order is none
   }
@@ -142,7 +145,7 @@ pub fn Deck.arm(edit self, setting: Setting, arrival: Arrival, now: MonotonicTim
   claim @arm_turns.has_noted(old @arm_turns, arrival.client, now)
 
   is_fresh = @arm_turns.speak(arrival, now) and now - arrival.earliest <= arm_lifetime
-  @arm_order = if is_fresh { Told { value: setting, at: arrival.earliest } } else { none }
+  @arm_order = if is_fresh { Told { value: target, at: arrival.earliest } } else { none }
   is_fresh
 }
 
@@ -157,6 +160,7 @@ pub fn Deck.disarm(edit self, arrival: Arrival, now: MonotonicTime) {
 
 // Leave to send a release to one trap. Only `Deck.permit_release` makes one.
 pub type Permit {
+  pub readonly id: TrapId,
   pub readonly setting: Setting,
   pub readonly boat_position: Point,
   pub readonly surfacing: Surfacing,
@@ -170,15 +174,15 @@ pub fn Deck.permit_release(
   arrival: Arrival,
   now: MonotonicTime,
 ) -> Permit {
+  spec asked = Target { id, setting: trap.setting(id) }
+
   // It's for exactly the identifier and the setting that were armed in the last minute, and uses up
   // that arming.
   claim if succeeds {
-    old @arm_order is some(order) and order.value == result.setting and now - order.at <= 60s
+    old @arm_order is some(order) and order.value == asked and now - order.at <= 60s
   }
 
-  claim if succeeds {
-    result.setting.id == id and result.setting.serial == trap.serial
-  }
+  claim if succeeds { result.id == id and result.setting == trap.setting(id) }
 
   claim if succeeds { @arm_order is none and @releasing == result.setting }
   claim if succeeds { result.judged_at == now and now - arrival.earliest <= 2s }
@@ -195,9 +199,7 @@ pub fn Deck.permit_release(
   }
 
   // A release that's armed, safe and prompt is permitted.
-  claim if (old self).is_ready(trap.setting(id), now)
-      and trap.status is :set
-      and safety.is_located(trap) {
+  claim if (old self).is_ready(asked, now) and trap.status is :set and safety.is_located(trap) {
     surfacing = buoy.forecast(trap.fix, trap.depth(), (old self).current(now))
     succeeds or safety.is_near((old self).boat(now), surfacing) or fails Refusal.too_late
   }
@@ -205,7 +207,7 @@ pub fn Deck.permit_release(
   // Only one that has waited is called too late, and only if there's no other reason to refuse it.
   claim if fails Refusal.too_late {
     now - arrival.earliest > 2s
-      and (old self).is_ready(trap.setting(id), now)
+      and (old self).is_ready(asked, now)
       and trap.status is :set
       and safety.is_located(trap)
       and safety.is_clear(
@@ -218,7 +220,8 @@ pub fn Deck.permit_release(
 
   trap.check_is_set()
   setting = trap.setting(id)
-  if if_fresh(@arm_order, arm_lifetime, now)?.value != setting { fail Refusal.not_armed }
+  armed = if_fresh(@arm_order, arm_lifetime, now)?.value
+  if armed != some(Target { id, setting }) { fail Refusal.not_armed }
   boat = @boat(now)
   surfacing = safety.assess(trap, boat, @current(now))
   proof if @boat_report is some(told) {
@@ -230,13 +233,13 @@ pub fn Deck.permit_release(
 
   @arm_order = none
   @releasing = setting
-  Permit { setting, boat_position: boat.position, surfacing, judged_at: now }
+  Permit { id, setting, boat_position: boat.position, surfacing, judged_at: now }
 }
 
 // This trap is armed, and the boat and the current have been given lately.
-spec fn Deck.is_ready(self, setting: Setting, now: MonotonicTime) -> Bool {
+spec fn Deck.is_ready(self, target: Target, now: MonotonicTime) -> Bool {
   @arm_order is some(order)
-    and order.value == setting
+    and order.value == target
     and now - order.at <= 60s
     and @boat_report is some(boat)
     and now - boat.at <= 30s

@@ -30,12 +30,14 @@ test "the boat holds its course between reports, and is unknown after 30 seconds
   expect deck.boat(start + 30s + 1us) fails :boat_unknown
 }
 
+fn target(id: TrapId) -> Target { Target { id, setting: located_trap().setting(id) } }
+
 // A deck whose boat is well clear of the trap, with A7 armed.
 fn armed_deck(now: MonotonicTime) -> Deck {
   var deck = Deck { started_at: now }
   deck.tell_boat(stopped_at(0, 100), now)
   deck.tell_current(still, now)
-  expect deck.arm(located_trap().setting("A7"), prompt(now), now)
+  expect deck.arm(target("A7"), prompt(now), now)
   deck
 }
 
@@ -44,7 +46,7 @@ test "an arming permits one release, of exactly that identifier" {
   var deck = armed_deck(now)
   near_miss: TrapId = each("a7", "A07", "A", "A70")
   expect deck.ask_release(near_miss, located_trap(), now) fails :not_armed
-  expect deck.ask_release("A7", located_trap(), now).setting.id == "A7"
+  expect deck.ask_release("A7", located_trap(), now).id == "A7"
   expect deck.ask_release("A7", located_trap(), now) fails :not_armed
 }
 
@@ -54,7 +56,7 @@ test "disarming, or arming another trap, ends an arming" {
   if each(true, false) {
     deck.disarm(prompt(now), now)
   } else {
-    expect deck.arm(located_trap().setting("B2"), prompt(now), now)
+    expect deck.arm(target("B2"), prompt(now), now)
   }
 
   expect deck.ask_release("A7", located_trap(), now) fails :not_armed
@@ -72,22 +74,21 @@ test "an arming lasts a minute" {
   var deck = armed_deck(start)
   deck.tell_boat(stopped_at(0, 100), start + 59s)
   expect deck.ask_release("A7", located_trap(), start + 1m + 1us) fails :not_armed
-  expect deck.ask_release("A7", located_trap(), start + 1m).setting.id == "A7"
+  expect deck.ask_release("A7", located_trap(), start + 1m).id == "A7"
 }
 
 test "a RELEASE may wait for two seconds, and one that's too late keeps the arming" {
   start = Clock.monotonic()
   var deck = armed_deck(start)
   expect deck.permit_release("A7", located_trap(), prompt(start), start + 2s + 1us) fails :too_late
-  expect deck.permit_release("A7", located_trap(), prompt(start), start + 2s).setting.id == "A7"
+  expect deck.permit_release("A7", located_trap(), prompt(start), start + 2s).id == "A7"
 }
 
 test "an ARM or a CURRENT that was queued for longer than it lasts is stale" {
   start = Clock.monotonic()
   var deck = armed_deck(start)
-  expect deck.arm(located_trap().setting("A7"), prompt(start), start + 1m)
-  expect not deck.arm(located_trap().setting("A7"), prompt(start), start + 1m + 1us)
-    and deck.arm_order is none
+  expect deck.arm(target("A7"), prompt(start), start + 1m)
+  expect not deck.arm(target("A7"), prompt(start), start + 1m + 1us) and deck.arm_order is none
 
   expect deck.report_current(still, prompt(start), start + 30m)
   expect deck.current(start + 30m + 1us) fails :current_unknown
@@ -121,5 +122,5 @@ test "a release is judged in a corner of the chart, at the greatest depth and sp
 
   position = at(each(-10_000_000, 10_000_000), -sign * 10_000_000)
   deck.tell_boat(Boat { position, velocity: outward }, start)
-  expect deck.ask_release("A7", trap, start + 30s).setting.id == "A7"
+  expect deck.ask_release("A7", trap, start + 30s).id == "A7"
 }

@@ -12,15 +12,22 @@ import ./trap { Setting, Trap, TrapId }
 
 const max_traps = 10_000
 
+data TrapIndexes { setting: store.Index<Setting> }
+
+TrapIndexes is store.Indexes<TrapId, Trap> {
+  fn add_keys(edit self, id: TrapId, trap: Trap) { @setting.add_unique(trap.setting(id)) }
+}
+
 pub type State {
   // In the water.
-  pub readonly traps: store.Table<TrapId, Trap> = store.Table(max_rows: max_traps),
+  pub readonly traps: store.Table<TrapId, Trap, store.InMemory, TrapIndexes> =
+    store.Table(max_rows: max_traps),
   pub readonly aboard: store.Table<TrapId, Logbook> = store.Table(max_rows: max_traps),
   last_serial: Size = 0,
 
-  // When each trap's last release was sent. The steady clock's readings mean nothing after a
+  // When each setting's last release was sent. The steady clock's readings mean nothing after a
   // restart, so these aren't saved.
-  sent_at: store.Table<TrapId, MonotonicTime, store.Unsaved> = store.Table(),
+  sent_at: store.Table<Setting, MonotonicTime, store.Unsaved> = store.Table(),
 }
 
 pub State is store.Tables
@@ -89,7 +96,7 @@ pub State is saved_state.Stored {
 }
 
 // An answer that was heard, and what's known of its trap as a result.
-pub data Contact { range: Range, trap: Trap }
+pub data Contact { id: TrapId, range: Range, trap: Trap }
 
 // Returns a trap that's in the water.
 pub fn State.trap(self, id: TrapId) -> Trap {
@@ -98,42 +105,42 @@ pub fn State.trap(self, id: TrapId) -> Trap {
 
 pub fn State.log(self, id: TrapId) -> Logbook { @aboard.get(id) else @trap(id).log }
 
-// Returns none once that setting has ended, even if its identifier has been set again.
-pub fn State.trap_during(self, setting: Setting) -> Trap? {
-  trap = try @traps.get(setting.id)
-  if trap.serial == setting.serial { trap } else { none }
+// Returns a setting's trap and the identifier that it has now. That's none once the setting has
+// ended, even if its identifier has been set again.
+pub fn State.trap_during(self, setting: Setting) -> (TrapId, Trap)? {
+  @traps.find(it => it.setting, setting)
 }
 
 pub fn State.hear(edit self, setting: Setting, call: Call) -> Contact? {
-  spec id = setting.id
-
   // There's no contact without an echo, and it says "released" only if the echo did.
   claim if succeeds {
     if result is some(contact) {
-      old @traps.get(id) is some(trap)
-        and trap.serial == setting.serial
+      old @traps.get(contact.id) is some(trap)
+        and trap.setting(contact.id) == setting
         and trap.echo(call) is some(echo)
         and echo.is_open == (contact.trap.status is :released)
     }
   }
 
   // The answer counts once, and for the trap that gave it. Silence changes nothing.
-  claim @traps.differs_only_at(old @traps, id)
+  claim if fails { identical(self, old self) }
   claim identical(self, State { ..old self, traps: @traps })
   claim if succeeds {
     match result {
-      some(contact) => old @traps.get(id) is some(before)
-        and @traps.get(id) is some(after)
+      some(contact) => @traps.differs_only_at(old @traps, contact.id)
+        and old @traps.get(contact.id) is some(before)
+        and @traps.get(contact.id) is some(after)
         and after.answers == before.answers + 1
         and identical(contact.trap, after)
       none => identical(self, old self)
     }
   }
 
-  var trap = try @trap_during(setting)
+  (id, found) = try @trap_during(setting)
+  var trap = found
   range = try trap.hear(call)
-  @traps.put(setting.id, trap)
-  Contact { range, trap }
+  @traps.put(id, trap)
+  Contact { id, range, trap }
 }
 
 fn State.count(self) -> Int { @traps.size() + @aboard.size() }
@@ -175,29 +182,31 @@ pub fn State.set_trap(
 }
 
 pub fn State.send_release(edit self, permit: Permit, call: Call, now: MonotonicTime) {
-  spec id = permit.setting.id
+  spec id = permit.id
 
   // It touches the permit's trap and no other, and only if that's in the setting that was judged
   // and has never let go.
   claim @traps.differs_only_at(old @traps, id) and identical(@aboard, old @aboard)
   claim succeeds
     == (old @traps.get(id) is some(before)
-      and before.serial == permit.setting.serial
+      and before.setting(id) == permit.setting
       and before.status is :set)
   claim if succeeds { @traps.get(id)?.status is some(:unconfirmed) }
 
-  claim @sent_at.differs_only_at(old @sent_at, id)
-  claim if succeeds { @sent_at.get(id) == now }
+  claim @sent_at.differs_only_at(old @sent_at, permit.setting)
+  claim if succeeds { @sent_at.get(permit.setting) == now }
 
-  var trap = @trap_during(permit.setting) else fail Refusal.not_armed
+  var trap = @trap(permit.id)
+  if trap.setting(permit.id) != permit.setting { fail Refusal.not_armed }
   trap.send_release(call)
-  @traps.put(permit.setting.id, trap)
-  @sent_at.put(permit.setting.id, now)
+  @traps.put(permit.id, trap)
+  @sent_at.put(permit.setting, now)
 }
 
 pub fn State.haul(edit self, id: TrapId, lookout: Lookout, date: Moment) -> Logbook {
   claim succeeds
-    == (old @traps.get(id) is some(trap) and hauling.may_haul(trap, old @sent_at.get(id), lookout))
+    == (old @traps.get(id) is some(trap)
+      and hauling.may_haul(trap, (old @sent_at).get(trap.setting(id)), lookout))
   claim if fails { identical(self, old self) }
 
   // The log gains what was known of that setting.
@@ -213,18 +222,19 @@ pub fn State.haul(edit self, id: TrapId, lookout: Lookout, date: Moment) -> Logb
   }
 
   // That trap goes aboard, and no other.
+  claim if succeeds { not @traps.has(id) and @aboard.get(id) == result }
+  claim @traps.differs_only_at(old @traps, id) and @aboard.differs_only_at(old @aboard, id)
   claim if succeeds {
-    not @traps.has(id) and @aboard.get(id) == result and not @sent_at.has(id)
+    old @traps.get(id) is some(trap)
+      and not @sent_at.has(trap.setting(id))
+      and @sent_at.differs_only_at(old @sent_at, trap.setting(id))
   }
 
-  claim @traps.differs_only_at(old @traps, id) and @aboard.differs_only_at(old @aboard, id)
-  claim @sent_at.differs_only_at(old @sent_at, id)
-
   hauled = @trap(id)
-  hauling.assess(hauled, @sent_at.get(id), lookout)
+  hauling.assess(hauled, @sent_at.get(hauled.setting(id)), lookout)
   log = hauled.log.with_haul(hauled.log_entry(date))
   @traps.remove(id)
-  @sent_at.remove(id)
+  @sent_at.remove(hauled.setting(id))
   @aboard.put(id, log)
   log
 }

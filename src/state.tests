@@ -95,8 +95,8 @@ test "an answer counts only for the setting that was called" {
   var state = State {}
   state.set_trap("A7", at(0, 0), 500, no_scatter, Moment.epoch())
   call = clear_call(at(0, 100))
-  expect state.hear(Setting { id: "A7", serial: each(0, 2) }, call) is none
-  expect state.hear(Setting { id: "A7", serial: 1 }, call)?.trap.answers == 1
+  expect state.hear(Setting { set_as: "A7", serial: each(0, 2) }, call) is none
+  expect state.hear(Setting { set_as: "A7", serial: 1 }, call)?.trap.answers == 1
 }
 
 test "a change may send a release, or count one answer" {

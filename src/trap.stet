@@ -18,8 +18,10 @@ fn is_identifier(text: Str) -> Bool {
 }
 
 // One stay of one trap in the water. No other has the same identifier and serial number, even if
-// the identifier is used again.
-pub data Setting { id: TrapId, serial: Size }
+// the identifier is used again. The serial number alone won't do, as the oldest traps all have 0.
+pub data Setting { set_as: TrapId, serial: Size }
+
+pub Setting is Ordered
 
 // What the deck unit knows of a trap's latch.
 pub type Status =
@@ -79,7 +81,7 @@ pub fn Trap.set(
   Trap { gear: sea.sink(at, depth, scatter), fix: sea.landing_area(at, depth), serial, log, set_at }
 }
 
-pub fn Trap.setting(self, id: TrapId) -> Setting { Setting { id, serial: @serial } }
+pub fn Trap.setting(self, id: TrapId) -> Setting { Setting { set_as: id, serial: @serial } }
 
 // The deck unit knows this from the boat's sounder, when the trap is set.
 pub fn Trap.depth(self) -> Depth { @gear.depth }
