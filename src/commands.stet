@@ -84,6 +84,10 @@ pub fn run(request: Request, arrival: Arrival, noise: Noise) -> Text {
       database.change(rules.no_caller(), (state, _) => state.retire(id))
       "OK"
     }
+    :rename(old_id, new_id) => {
+      database.change(rules.no_caller(), (state, _) => state.rename(old_id, new_id))
+      "OK"
+    }
   }
 }
 

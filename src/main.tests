@@ -748,6 +748,7 @@ table Command | word: Str | afterward: Str {
   aboard      | "ABOARD"  | "RELEASED"
   log         | "LOG"     | "RELEASED"
   retire      | "RETIRE"  | "RELEASED"
+  rename      | "RENAME"  | "RELEASED"
 }
 
 table Argument | bytes: [u8] {
@@ -1572,6 +1573,87 @@ test "whatever fails, a haul, a new setting or a retirement happens whole or not
       "FAULT" | "" => after == done or after == before
       else => false
     }
+  })
+}
+
+// ## Renaming
+
+test "a renamed trap has its new identifier, and the old one is free" {
+  with_server(() => {
+    ask_all(["SET A7 0 0 60"])
+    expect ask("RENAME A7 A17") == "OK"
+    expect ask("TRAP A17")
+      == "OK A17 state=set depth=60.00 pings=0 east=0.00 north=0.00 within=60.00"
+    expect ask("TRAP A7") == "ERR unknown_trap" and ask("LOG A7") == "ERR unknown_trap"
+    expect ask("SET A17 0 0 5") == "ERR trap_exists"
+    expect ask("SET A7 500 0 10") == "OK"
+  })
+}
+
+test "a renamed trap keeps its pings and its circle, and its soak runs from its SET" {
+  with_server(() => {
+    set_shallow()
+    wait(3s)
+    shown = ask("TRAP A7").trim_prefix("OK A7 ")
+    expect ask("RENAME A7 A17") == "OK"
+    expect ask("TRAP A17") == "OK A17 {shown}" and field(shown, "pings") == 3.0
+
+    expect ask("ARM A17") == "OK A17"
+    expect ask("RELEASE A17").starts_with("RELEASED A17 ")
+    wait(5s)
+    ask_all(["BOAT 0 0 0 0"])
+    expect ask("HAUL A17") == "OK A17 state=aboard settings=1"
+    log = ask("LOG A17")
+    expect log.starts_with("OK 1\nA17 setting=1 depth=5.00 pings=4 ") and field(log, "soak") == 11.0
+  })
+}
+
+test "a renamed trap keeps its log, whether it's aboard or has been set again" {
+  with_server(() => {
+    set_shallow()
+    haul_it()
+    haul = ask("LOG A7").trim_prefix("OK 1\nA7 ")
+    expect ask("RENAME A7 A17") == "OK"
+    expect ask("ABOARD") == "OK 1\nA17 state=aboard settings=1"
+    expect ask("LOG A17") == "OK 1\nA17 {haul}"
+
+    ask_all(["SET A17 0 0 5", "RENAME A17 A18"])
+    expect ask("LOG A18") == "OK 1\nA18 {haul}" and ask("ABOARD") == "OK 0"
+  })
+}
+
+test "each reason to refuse a RENAME is given, and changes nothing" {
+  with_server(() => {
+    set_shallow()
+    haul_it()
+    ask_all(["SET B7 500 0 60"])
+    lists = [ask("TRAPS"), ask("ABOARD")]
+    for ids in ["B7 A7", "A7 B7", "B7 B7", "A7 A7"] {
+      expect ask("RENAME {ids}") == "ERR trap_exists"
+    }
+
+    for ids in ["C7 B7", "C7 C7", "b7 C7"] { expect ask("RENAME {ids}") == "ERR unknown_trap" }
+    for ids in ["B7", "B7 C7 D7", "B7 C_7"] { expect ask("RENAME {ids}") == "ERR bad_arguments" }
+    expect [ask("TRAPS"), ask("ABOARD")] == lists
+    expect ask("RENAME B7 b7") == "OK"
+  })
+}
+
+test "renamed traps are listed in their new order, even after a power cut" {
+  with_server(() => {
+    ask_all(["SET A1 0 0 10", "SET B1 0 0 20", "SET C1 0 0 30"])
+    expect ask("RENAME A1 D1") == "OK" and ask("RENAME C1 A1") == "OK"
+    listed = ask("TRAPS")
+    expect listed.lines().map(line => copy line.cut_text(" pings=").0) == [
+      "OK 3",
+      "A1 state=set depth=30.00",
+      "B1 state=set depth=20.00",
+      "D1 state=set depth=10.00",
+    ]
+
+    power_loss()
+    restart()
+    expect ask("TRAPS") == listed
   })
 }
 

@@ -19,6 +19,7 @@ pub type Request =
   | aboard(after: TrapId?)
   | log(id: TrapId)
   | retire(id: TrapId)
+  | rename(old_id: TrapId, new_id: TrapId)
 
 type Hundredths = Decimal(2)
 
@@ -58,6 +59,7 @@ pub fn parse(line: [u8]) -> Request {
     ["ABOARD", after] => :aboard(parse_id(after))
     ["LOG", id] => :log(parse_id(id))
     ["RETIRE", id] => :retire(parse_id(id))
+    ["RENAME", old_id, new_id] => :rename(parse_id(old_id), parse_id(new_id))
     [word, ..] if is_command(word) => fail Refusal.bad_arguments
     else => fail Refusal.unknown_command
   }
@@ -83,7 +85,7 @@ spec fn has_words(line: [u8], command: Str, id: Str) -> Bool {
 
 pub fn is_command(word: [u8]) -> Bool {
   word is "BOAT" | "CURRENT" | "SET" | "PING" | "TRAP" | "TRAPS" | "BUOY" | "ARM" | "DISARM"
-    | "RELEASE" | "HAUL" | "ABOARD" | "LOG" | "RETIRE"
+    | "RELEASE" | "HAUL" | "ABOARD" | "LOG" | "RETIRE" | "RENAME"
 }
 
 fn parse_id(word: Str) -> TrapId { TrapId.of(word) else fail Refusal.bad_arguments }

@@ -30,6 +30,9 @@ test "a malformed or out-of-range argument is refused" {
     "RETIRE",
     "RETIRE A B",
     "RETIRE *",
+    "RENAME",
+    "RENAME * B",
+    "RENAME A 123456789012345678901234567890123",
     "SET A 0 0",
     "SET A 0 0 30 1",
     "SET A* 0 0 30",

@@ -39,7 +39,8 @@ pub State is saved_state.Stored {
   fn rules(before: State, after: State, edit tx: saved_state.Tx) {
     is_hauled = after.traps.all_changes(before.traps, (id, old_trap, new_trap) => {
       if old_trap is some(trap) and new_trap is none {
-        trap.status is :released and after.aboard.get(id)?.hauls == trap.log.hauls + 1
+        (trap.status is :released and after.aboard.get(id)?.hauls == trap.log.hauls + 1)
+          or is_renamed(before, after, trap.setting(id))
       } else {
         true
       }
@@ -71,10 +72,10 @@ pub State is saved_state.Stored {
     is_new = after.last_serial >= before.last_serial
       and after.traps.all_changes(before.traps, (id, old_trap, new_trap) => {
         if old_trap is none and new_trap is some(trap) {
-          before.last_serial < trap.serial <= after.last_serial
-            and trap.status is :set
-            and trap.answers == 0
-            and not after.aboard.has(id)
+          (before.last_serial < trap.serial <= after.last_serial
+              and trap.status is :set
+              and trap.answers == 0)
+            or is_renamed(before, after, trap.setting(id))
         } else {
           true
         }
@@ -86,13 +87,31 @@ pub State is saved_state.Stored {
     is_carried = after.traps.all_changes(before.traps, (id, old_trap, new_trap) => {
       match (old_trap, new_trap) {
         (none, some(trap)) => trap.log == (before.aboard.get(id) else Logbook.new())
+          or is_renamed(before, after, trap.setting(id))
         else => true
       }
     })
 
     kept_is_carried = tx.keeps_rule("a trap that's set again keeps its log", is_carried)
     proved require kept_is_carried
+
+    is_distinct = after.traps.all_changes(before.traps, (id, old_trap, _) => {
+      old_trap is not none or not after.aboard.has(id)
+    })
+      and after.aboard.all_changes(before.aboard, (id, old_log, _) => {
+        old_log is not none or not after.traps.has(id)
+      })
+
+    kept_is_distinct = tx.keeps_rule("no two traps have the same identifier", is_distinct)
+    proved require kept_is_distinct
   }
+}
+
+// Whether this setting's trap is in the water in both, and differs only as a RENAME makes it.
+fn is_renamed(before: State, after: State, setting: Setting) -> Bool {
+  before.trap_during(setting) is some((old_id, earlier))
+    and after.trap_during(setting) is some((_, later))
+    and later == earlier.renamed_from(old_id)
 }
 
 // An answer that was heard, and what's known of its trap as a result.
@@ -142,6 +161,8 @@ pub fn State.hear(edit self, setting: Setting, call: Call) -> Contact? {
   @traps.put(id, trap)
   Contact { id, range, trap }
 }
+
+fn State.has(self, id: TrapId) -> Bool { @traps.has(id) or @aboard.has(id) }
 
 fn State.count(self) -> Int { @traps.size() + @aboard.size() }
 
@@ -249,4 +270,19 @@ pub fn State.retire(edit self, id: TrapId) {
   if @traps.has(id) { fail Refusal.not_aboard }
   if not @aboard.has(id) { fail Refusal.unknown_trap }
   @aboard.remove(id)
+}
+
+pub fn State.rename(edit self, old_id: TrapId, new_id: TrapId) {
+  if not @has(old_id) { fail Refusal.unknown_trap }
+  if @has(new_id) { fail Refusal.trap_exists }
+
+  if @traps.get(old_id) is some(trap) {
+    @traps.remove(old_id)
+    @traps.insert(new_id, trap.renamed_from(old_id))
+  }
+
+  if @aboard.get(old_id) is some(log) {
+    @aboard.remove(old_id)
+    @aboard.insert(new_id, log)
+  }
 }

@@ -91,6 +91,24 @@ test "no change can lose the log of a trap that's set again, or alter one that's
   expect not may_become(trap_pinged_from([]), Trap.set(at(0, 0), 10_000, no_scatter, 0, one_haul()))
 }
 
+test "a trap may change its identifier, but nothing else along with it" {
+  trap = each(trap_pinged_from([]), unconfirmed_trap(), pinged(unconfirmed_trap()))
+  renamed = trap.renamed_from("A7")
+  (moved, is_same) = each((renamed, true), (pinged(renamed), false), (trap, false))
+  expect is_same == is_allowed_from(trap, state => {
+    state.traps.remove("A7")
+    state.traps.put("A17", moved)
+  })
+}
+
+test "no change can give a trap in the water and one aboard the same identifier" {
+  expect not is_allowed(state => state.aboard.put("A7", one_haul()))
+  expect not is_allowed(state => {
+    state.rename("A7", "A17") catch _ { panic("A17 is free") }
+    state.aboard.put("A17", one_haul())
+  })
+}
+
 test "an answer counts only for the setting that was called" {
   var state = State {}
   state.set_trap("A7", at(0, 0), 500, no_scatter, Moment.epoch())

@@ -17,8 +17,9 @@ fn is_identifier(text: Str) -> Bool {
   1 <= text.size <= 32 and text.bytes.all(c => c is 'A'..='Z' | 'a'..='z' | '0'..='9' | '-')
 }
 
-// One stay of one trap in the water. No other has the same identifier and serial number, even if
-// the identifier is used again. The serial number alone won't do, as the oldest traps all have 0.
+// One stay of one trap in the water, which no other is equal to, whatever is renamed or set again.
+// It has the identifier that the trap was set under, since the oldest traps' serial numbers are
+// all 0.
 pub data Setting { set_as: TrapId, serial: Size }
 
 pub Setting is Ordered
@@ -40,6 +41,8 @@ pub type Trap {
   pub readonly serial: Size = 0,
   pub readonly log: Logbook = Logbook.new(),
   pub readonly set_at: Moment? = none,
+
+  set_as: TrapId? = none,  // The identifier that it was set under, once it has been renamed.
 }
   // The trap really is inside the circle that's reported for it.
   claim @fix.holds(@gear.position)
@@ -61,7 +64,10 @@ pub type Trap {
   }
 
   claim every method {
-    @serial == old @serial and @log == old @log and @set_at == old @set_at
+    @serial == old @serial
+      and @log == old @log
+      and @set_at == old @set_at
+      and @set_as == old @set_as
   }
 
 pub Trap is store.Row
@@ -81,7 +87,18 @@ pub fn Trap.set(
   Trap { gear: sea.sink(at, depth, scatter), fix: sea.landing_area(at, depth), serial, log, set_at }
 }
 
-pub fn Trap.setting(self, id: TrapId) -> Setting { Setting { set_as: id, serial: @serial } }
+// `id` is the identifier that it has now.
+pub fn Trap.setting(self, id: TrapId) -> Setting {
+  Setting { set_as: @set_as else id, serial: @serial }
+}
+
+// The same trap, to be kept under any identifier in place of `id`.
+pub fn Trap.renamed_from(self, id: TrapId) -> Trap {
+  claim every new_id: TrapId { result.setting(new_id) == @setting(id) }
+  claim identical(result, Trap { ..self, set_as: result.set_as })
+
+  Trap { ..self, set_as: @set_as else id }
+}
 
 // The deck unit knows this from the boat's sounder, when the trap is set.
 pub fn Trap.depth(self) -> Depth { @gear.depth }
@@ -92,6 +109,7 @@ pub fn Trap.follows(self, earlier: Trap) -> Bool {
   @serial == earlier.serial
     and @log == earlier.log
     and @set_at == earlier.set_at
+    and @set_as == earlier.set_as
     and @gear.position == earlier.gear.position
     and @gear.depth == earlier.gear.depth
     and (@gear.is_open or not earlier.gear.is_open)

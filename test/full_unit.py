@@ -1,6 +1,6 @@
 #!/usr/bin/env python3
 """Fills the built server with the most traps that it takes, from many clients. Then it hauls one,
-sets it again and retires it."""
+sets it again, retires it and renames another."""
 import time
 from concurrent.futures import ThreadPoolExecutor
 
@@ -59,5 +59,15 @@ def haul_in_a_full_unit():
         chart.expect("SET T00000 0 0 5", "ERR too_many_traps")
 
 
+def rename_in_a_full_unit():
+    with Server("--data", "full"):
+        chart = Client()
+        for request in ["RENAME NEW A7", "RENAME A7 A17", f"RENAME T09999 {'Z' * 32}"]:
+            assert chart.ask(request) == "OK"
+        chart.expect("SET NEW 0 0 5", "ERR too_many_traps")
+        chart.expect("SET A7 0 0 5", "ERR too_many_traps")
+
+
 fill_the_seabed()
 haul_in_a_full_unit()
+rename_in_a_full_unit()
