@@ -31,18 +31,19 @@ pub fn ping(id: TrapId, noise: Noise) -> Contact? {
   listen(transducer, setting, Call.draw(boat.position, noise))
 }
 
-// A release that was sent. Even if it isn't confirmed, its buoy may be on the way up.
-pub data Release { is_confirmed: Bool, surfacing: Surfacing }
+// A release that was sent. Even if it isn't confirmed, its buoy may be on the way up. `id` is
+// what its trap is called now.
+pub data Release { id: TrapId, is_confirmed: Bool, surfacing: Surfacing }
 
 pub fn release(id: TrapId, arrival: Arrival, noise: Noise) -> Release {
   // Silence is never reported as a release.
   claim if succeeds and result.is_confirmed {
     any listen(setting: heard) returned some(contact) {
-      was_sent_to(id, heard) and contact.trap.status is :released
+      was_sent_to(id, heard) and contact.id == result.id and contact.trap.status is :released
     }
   }
 
-  claim if succeeds and result.is_confirmed { was_heard_released(id) }
+  claim if succeeds and result.is_confirmed { was_heard_released(id, result.id) }
 
   // What's judged is the saved trap of this identifier.
   claim before Deck.permit_release(_, asked, judged, _, _) {
@@ -77,7 +78,16 @@ pub fn release(id: TrapId, arrival: Arrival, noise: Noise) -> Release {
 
   send(permit, call)
   contact = listen(transducer, permit.setting, call)
-  Release { is_confirmed: contact?.trap.status is some(:released), surfacing: permit.surfacing }
+  Release {
+    id: contact?.id else current_id(permit.setting),
+    is_confirmed: contact?.trap.status is some(:released),
+    surfacing: permit.surfacing,
+  }
+}
+
+fn current_id(unconfirmed: Setting) -> TrapId {
+  (id, _) = database.state().trap_during(unconfirmed) else panic("only a released trap is hauled")
+  id
 }
 
 fn get_permit(id: TrapId, arrival: Arrival) -> Permit {
@@ -159,9 +169,10 @@ spec fn was_sent_to(id: TrapId, setting: Setting) -> Bool {
   }
 }
 
-// This trap's answer has been heard, and said that its latch was open.
-pub spec fn was_heard_released(id: TrapId) -> Bool {
+// The trap whose release was sent as `sent_as` has answered, and said that its latch was open. Its
+// identifier was then `heard_as`.
+pub spec fn was_heard_released(sent_as: TrapId, heard_as: TrapId) -> Bool {
   any State.hear(_, heard, _) returned some(contact) {
-    was_sent_to(id, heard) and contact.trap.status is :released
+    was_sent_to(sent_as, heard) and contact.id == heard_as and contact.trap.status is :released
   }
 }

@@ -19,10 +19,11 @@ const traps_per_page = 100
 
 pub fn run(request: Request, arrival: Arrival, noise: Noise) -> Text {
   // RELEASED is only said in reply to a RELEASE, of the trap that it names, once that has said so.
+  // The reply has the identifier that the trap had when it answered.
   claim if succeeds and result.starts_with("RELEASED") {
-    request is :release(id)
-      and result.starts_with("RELEASED {id} ")
-      and acoustics.was_heard_released(id)
+    request is :release(id) and any acoustics.release returned release {
+      result.starts_with("RELEASED {release.id} ") and acoustics.was_heard_released(id, release.id)
+    }
   }
 
   // Only ARM arms and only RELEASE releases, each the trap that it names. DISARM always disarms.
@@ -58,7 +59,8 @@ pub fn run(request: Request, arrival: Arrival, noise: Noise) -> Text {
     :set(id, at, depth) => set_trap(id, at, depth)
     :ping(id) => {
       contact = acoustics.ping(id, noise) else return "SILENT {id}"
-      "OK {replies.trap_fields(id, contact.trap)} range={replies.metres(contact.range.distance)}"
+      fields = replies.trap_fields(contact.id, contact.trap)
+      "OK {fields} range={replies.metres(contact.range.distance)}"
     }
     :trap(id) => "OK {describe_trap(id)}"
     :traps(after) => list_traps(after)
@@ -75,7 +77,7 @@ pub fn run(request: Request, arrival: Arrival, noise: Noise) -> Text {
     :release(id) => {
       release = acoustics.release(id, arrival, noise)
       verdict = if release.is_confirmed { "RELEASED" } else { "UNCONFIRMED" }
-      "{verdict} {replies.buoy_fields(id, release.surfacing)}"
+      "{verdict} {replies.buoy_fields(release.id, release.surfacing)}"
     }
     :haul(id) => "OK {replies.aboard_fields(id, haul_trap(id))}"
     :aboard(after) => list_aboard(after)

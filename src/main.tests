@@ -1657,6 +1657,43 @@ test "renamed traps are listed in their new order, even after a power cut" {
   })
 }
 
+// ## Renaming a trap that's being called
+
+// A7 becomes A17, and B7 takes its place.
+fn pass_identifier_on() {
+  expect verdicts("RENAME A7 A17\nRENAME B7 A7\n", 2) == ["OK", "OK"]
+}
+
+test "an answer that's on its way counts for its own trap, and has that trap's new identifier" {
+  with_server(() => {
+    for id in ["A7", "B7"] { set_shallow(id) }
+    other = ask("TRAP B7").trim_prefix("OK B7 ")
+    begin_distant_ping()
+    pass_identifier_on()
+
+    reply = write_bytes("pinger", "", 5s).bytes().utf8_lossy()
+    expect reply.starts_with("OK A17 state=set depth=5.00 pings=4 ")
+    expect ask("TRAP A17") == reply.cut_text(" range=").0 and ask("TRAP A7") == "OK A7 {other}"
+  })
+}
+
+test "a release that's under way is reported and recorded under its trap's new identifier" {
+  with_server(() => {
+    (reply_loss, verdict, state) =
+      each((0, "RELEASED", "released"), (100, "UNCONFIRMED", "unconfirmed"))
+    for id in ["A7", "B7"] { set_shallow(id) }
+    restart(reply_loss: reply_loss)
+    ask_all(["CURRENT 0 0", "BOAT 0 1300 0 0", "ARM A7"])
+    forecast = ask("BUOY A7").trim_prefix("OK A7 ")
+    expect write_bytes("helm", "RELEASE A7\n", 500ms).bytes().is_empty()
+    pass_identifier_on()
+    expect state_of("A17") == "unconfirmed" and state_of("A7") == "set"
+
+    expect write_bytes("helm", "", 5s).bytes().utf8_lossy() == "{verdict} A17 {forecast}\n"
+    expect state_of("A17") == state and state_of("A7") == "set"
+  })
+}
+
 // ## Against a model
 
 // Two traps are located, 600 m apart. The third is out of range, so it never is.
