@@ -1548,9 +1548,9 @@ test "a haul, a new setting or a retirement that can't be saved is a fault, and 
   })
 }
 
-// Where the unit has A7, and how many hauls are in its log.
-fn whereabouts() -> Text {
-  ["TRAPS", "ABOARD", "LOG A7"].map(line => copy ask(line).cut('\n').0).join(", ")
+// Where the unit has its one trap, and how many hauls are in its log.
+fn whereabouts(id: Str = "A7") -> Text {
+  ["TRAPS", "ABOARD", "LOG {id}"].map(line => copy ask(line).cut('\n').0).join(", ")
 }
 
 test "whatever fails, a haul, a new setting or a retirement happens whole or not at all" {
@@ -1691,6 +1691,164 @@ test "a release that's under way is reported and recorded under its trap's new i
 
     expect write_bytes("helm", "", 5s).bytes().utf8_lossy() == "{verdict} A17 {forecast}\n"
     expect state_of("A17") == state and state_of("A7") == "set"
+  })
+}
+
+test "an arming passes neither to its trap's new identifier, nor to the trap that takes the old" {
+  with_server(() => {
+    for id in ["A7", "B7"] { set_shallow(id) }
+    ask_all(["ARM A7", "RENAME A7 A17"])
+    expect ask("RELEASE A17") == "ERR not_armed" and ask("RELEASE A7") == "ERR unknown_trap"
+    ask_all(["RENAME B7 A7"])
+    expect ask("RELEASE A7") == "ERR not_armed"
+
+    ask_all(["RENAME A7 B7", "RENAME A17 A7"])
+    expect ask("RELEASE A7").starts_with("RELEASED A7 ") and state_of("B7") == "set"
+  })
+}
+
+test "a RENAME doesn't restart or shorten a buoy's rise, or let it be released twice" {
+  with_server(() => {
+    for id in ["A7", "B7"] { set_shallow(id) }
+    haul_it("B7")
+    ask_all(["BOAT 0 300 0 0", "ARM A7"])
+    sent_at = checkpoint().at
+    expect ask("RELEASE A7").starts_with("RELEASED A7 ")
+    wait(2s)
+    pass_identifier_on()
+    expect ask("ARM A17") == "ERR already_released"
+
+    ask_all(["BOAT 0 0 0 0"])
+    wait((sent_at + 4_800 - checkpoint().at) * 1ms)
+    expect ask("HAUL A17") == "ERR still_rising"
+    wait(200ms)
+    expect ask("HAUL A17") == "OK A17 state=aboard settings=1"
+  })
+}
+
+// A7 and B7 were set and located before settings had serial numbers. The last version without
+// RENAME then set and hauled C7.
+const mixed_journal: [u8] = embed "../test/fixtures/before_renaming.journal"
+
+test "traps that earlier versions saved are renamed, and are never taken for each other" {
+  scenarios.run(main, settings: flags(), files: [("data/state.1", mixed_journal)], () => {
+    ask_all(["CURRENT 0 0", "ARM A7"])
+    begin_distant_ping()
+    pass_identifier_on()
+    ask_all(["RENAME C7 B7"])
+    expect write_bytes("pinger", "", 5s).bytes().starts_with("OK A17 state=set depth=5.00 pings=4 ")
+    expect ask("RELEASE A7") == "ERR not_armed"
+
+    power_loss()
+    restart()
+    expect ask("TRAP A7") == "OK A7 state=set depth=5.00 pings=3 east=77.56 north=-6.41 within=2.06"
+    expect ask("LOG B7")
+      == "OK 1\nB7 setting=1 depth=5.00 pings=4 east=0.35 north=10.21 within=2.02 soak=7"
+
+    ask_all(["CURRENT 0 0", "BOAT 0 300 0 0"])
+    haul_it("A17")
+    expect ask("LOG A17").ends_with(" soak=unknown") and state_of("A7") == "set"
+  })
+}
+
+// ## Renames that race or fail
+
+test "of two clients that want the same trap or the same identifier at once, one gets it" {
+  (rival, loser, traps) = each(
+    ("RENAME A7 C7", "ERR unknown_trap", 2),
+    ("RENAME B7 A17", "ERR trap_exists", 2),
+    ("SET A17 0 0 5", "ERR trap_exists", 3),
+  )
+  with_server(() => {
+    ask_all(["SET A7 0 0 5", "SET B7 0 0 5"])
+    (first, second) = simulate(
+      only: [],
+      () => tasks.all(() => ask_on("bow", "RENAME A7 A17"), () => ask_on("stern", rival)),
+    )
+
+    expect [first, second].sorted() == [loser, "OK"]
+    expect ask("TRAPS").starts_with("OK {if first == "OK" { 2 } else { traps }}\n")
+  })
+}
+
+test "a RENAME that races with a HAUL leaves one trap, with its haul logged if that was accepted" {
+  with_server(() => {
+    set_shallow()
+    release_and_come_alongside()
+    (renamed, hauled) = simulate(
+      only: [],
+      () => tasks.all(() => ask_on("bow", "RENAME A7 A17"), () => ask_on("stern", "HAUL A7")),
+    )
+
+    expect renamed == "OK" and ask("TRAP A7") == "ERR unknown_trap"
+    expect (hauled, whereabouts("A17")) is ("OK A7 state=aboard settings=1", "OK 0, OK 1, OK 1")
+      | ("ERR unknown_trap", "OK 1, OK 0, OK 0")
+  })
+}
+
+test "a RELEASE isn't sent once a RENAME has overtaken it" {
+  with_server(() => {
+    for id in ["A7", "B7"] { set_shallow(id) }
+    ask_all(["ARM A7"])
+    set_disk_fault(:slow(500ms))
+    (line, refusal) = each(("TRAPS", "ERR unknown_trap"), ("RENAME B7 A7", "ERR not_armed"))
+    _ = write_bytes("bow", "RENAME A7 A17\n", 100ms)
+    _ = write_bytes("stern", "{line}\n", 100ms)
+    expect ask("RELEASE A7") == refusal
+
+    set_disk_fault(:ok)
+    wait(2s)
+    for id in ["A17", if line == "TRAPS" { "B7" } else { "A7" }] {
+      expect ask("PING {id}").starts_with("OK {id} state=set ")
+    }
+  })
+}
+
+test "no reply calls a trap set under a passing identifier while its release is being saved" {
+  with_server(() => {
+    set_shallow()
+    ask_all(["ARM A7"])
+    set_disk_fault(:slow(1s))
+    _ = write_bytes("bow", "RENAME A7 A17\n", 500ms)
+    _ = write_bytes("stern", "RENAME A17 A7\n", 100ms)
+    queue(["RELEASE A7"])
+
+    // The first RENAME is saved half a second before the rest.
+    expect write_bytes("bow", "", 1s).bytes() == "OK\n"
+    expect ask_on("helm", "TRAP A17").starts_with("OK A17 state=unconfirmed ")
+    expect verdicts("", 1) == ["RELEASED"]
+  })
+}
+
+test "a RENAME that can't be saved is a fault, and can be sent again" {
+  with_server(() => {
+    set_and_locate("A7")
+    wait(2m)
+    stand_off_and_arm("A7")
+    expect ask("RELEASE A7").starts_with("RELEASED A7 ")
+
+    listed = ask("TRAPS")
+    set_disk_fault(:full)
+    expect ask("RENAME A7 A17") == "FAULT storage" and ask("TRAPS") == listed
+    set_disk_fault(:ok)
+    expect ask("HAUL A7") == "ERR still_rising"
+    expect ask("RENAME A7 A17") == "OK" and ask("HAUL A17") == "ERR still_rising"
+  })
+}
+
+test "whatever fails, a RENAME leaves one trap, with its log" {
+  is_set_again = each(false, true)
+  with_server(() => {
+    set_shallow()
+    haul_it()
+    if is_set_again { ask_all(["SET A7 0 0 5"]) }
+    before = [ask("TRAPS"), ask("ABOARD"), ask("LOG A7")]
+    reply = simulate(() => ask_on("deckhand", "RENAME A7 A17"))
+
+    restart()
+    id = if ask("TRAP A7") == "ERR unknown_trap" { "A17" } else { "A7" }
+    expect [ask("TRAPS"), ask("ABOARD"), ask("LOG {id}")] == before.map(it => it.replace("A7", id))
+    expect reply is "FAULT storage" | "" or (reply == "OK" and id == "A17")
   })
 }
 
