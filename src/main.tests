@@ -1855,10 +1855,17 @@ test "whatever fails, a RENAME leaves one trap, with its log" {
 // ## Against a model
 
 // Two traps are located, 600 m apart. The third is out of range, so it never is.
-table Pot | id: Str | dropped_at: Int {
-  west    | "A7"    | 0
-  east    | "a7"    | 600
-  far     | "A07"   | 9000
+table Pot | dropped_at: Int {
+  west    | 0
+  east    | 600
+  far     | 9000
+}
+
+table Tag | id: Str {
+  upper   | "A7"
+  lower   | "a7"
+  padded  | "A07"
+  spare   | "A17"
 }
 
 type Place = clear | over_west | over_east | out_of_range
@@ -1876,6 +1883,8 @@ type Action =
   | set(Pot)
   | retire(Pot)
   | turn_around(Pot, retires: Bool)  // It's recovered and set again.
+  | rename(Pot, Tag)
+  | arm_and_rename(Pot, Tag, goes_back: Bool)  // A RELEASE follows.
   | refused(Slip)
   | sail(Place)
   | pause(is_long: Bool)
@@ -1887,7 +1896,8 @@ type Actions = List<Action> where it.size <= 14
 type Model {
   water: Water = :quiet,
   boat: (Place, Int)? = none,
-  arming: (Pot, Int)? = none,
+  tags: [Tag; 3] = [:upper, :lower, :padded],  // A retired pot's is one that's free.
+  arming: (Pot, Int, Tag)? = none,
   has_current: Bool = true,
   is_open: [Bool; 3] = [false; 3],
   states: List<Text> = ["set", "set", "set"],
@@ -1895,6 +1905,8 @@ type Model {
   rising_since: [Int; 3] = [0; 3],
   logs: List<List<Int>> = [[], [], []],  // How many answers each haul had, oldest first.
 }
+
+fn Model.id(self, pot: Pot) -> Text { @tags[Int(pot)].id }
 
 fn Model.absence(self, pot: Pot) -> Text? {
   match @states[Int(pot)][..] {
@@ -1932,20 +1944,20 @@ fn Model.listen(edit self, pot: Pot, place: Place) -> Bool {
 fn Model.arm(edit self, pot: Pot, now: Int) -> Text {
   @arming = none
   if @state_refusal(pot) is some(refusal) { return refusal }
-  @arming = (pot, now)
-  "OK {pot.id}"
+  @arming = (pot, now, @tags[Int(pot)])
+  "OK {@id(pot)}"
 }
 
 fn Model.ping(edit self, pot: Pot, now: Int) -> Text {
   place = @place(now) else return "ERR boat_unknown"
   if @absence(pot) is some(refusal) { return refusal }
-  if @listen(pot, place) { "OK {pot.id} " } else { "SILENT {pot.id}" }
+  if @listen(pot, place) { "OK {@id(pot)} " } else { "SILENT {@id(pot)}" }
 }
 
 fn Model.release(edit self, pot: Pot, now: Int, is_late: Bool = false) -> Text {
   if @state_refusal(pot) is some(refusal) { return refusal }
-  some((armed, since)) = @arming else return "ERR not_armed"
-  if armed != pot or now - since > 60_000 { return "ERR not_armed" }
+  some((armed, since, tag)) = @arming else return "ERR not_armed"
+  if armed != pot or tag != @tags[Int(pot)] or now - since > 60_000 { return "ERR not_armed" }
   place = @place(now) else return "ERR boat_unknown"
   if not @has_current { return "ERR current_unknown" }
   if pot == :far { return "ERR position_uncertain" }
@@ -1956,7 +1968,7 @@ fn Model.release(edit self, pot: Pot, now: Int, is_late: Bool = false) -> Text {
   @states[Int(pot)] = "unconfirmed"
   @is_open[Int(pot)] = @reaches(pot, place)
   @rising_since[Int(pot)] = now
-  if @listen(pot, place) { "RELEASED {pot.id} " } else { "UNCONFIRMED {pot.id} " }
+  if @listen(pot, place) { "RELEASED {@id(pot)} " } else { "UNCONFIRMED {@id(pot)} " }
 }
 
 fn Model.haul(edit self, pot: Pot, now: Int) -> Text {
@@ -1970,7 +1982,7 @@ fn Model.haul(edit self, pot: Pot, now: Int) -> Text {
 
   @states[at] = "aboard"
   @logs[at].push(@answers[at])
-  "OK {pot.id} state=aboard settings={@logs[at].size}"
+  "OK {@id(pot)} state=aboard settings={@logs[at].size}"
 }
 
 fn Model.set(edit self, pot: Pot) -> Text {
@@ -1989,6 +2001,17 @@ fn Model.retire(edit self, pot: Pot) -> Text {
   "OK"
 }
 
+fn Model.rename(edit self, pot: Pot, tag: Tag) -> Text {
+  if @states[Int(pot)] == "retired" { return "ERR unknown_trap" }
+  if @tags.find(tag) is some(holder) {
+    if @states[holder] != "retired" { return "ERR trap_exists" }
+    @tags[holder] = @tags[Int(pot)]
+  }
+
+  @tags[Int(pot)] = tag
+  "OK"
+}
+
 // The time of the next request. If that's too close to call for a deadline, this waits it out.
 fn Model.now(self) -> Int {
   deadlines = [@boat.map(boat => boat.1 + 30_000), @arming.map(arming => arming.1 + 60_000)]
@@ -2003,23 +2026,23 @@ fn expect_reply(request: Str, start: Str) { expect ask(request).first_bytes(star
 fn Model.play(edit self, action: Action, edit boats: List<Text>) {
   now = @now()
   match action {
-    :arm(pot) => expect_reply("ARM {pot.id}", @arm(pot, now))
+    :arm(pot) => expect_reply("ARM {@id(pot)}", @arm(pot, now))
     :disarm => {
       @arming = none
       ask_all(["DISARM"])
     }
-    :release(pot) => expect_reply("RELEASE {pot.id}", @release(pot, now))
+    :release(pot) => expect_reply("RELEASE {@id(pot)}", @release(pot, now))
     :arm_and_release(pot) => {
       @play(:arm(pot), edit boats)
       @play(:release(pot), edit boats)
     }
     :late_release(pot) => {
       @play(:arm(pot), edit boats)
-      _ = write_bytes("chart", "RELEASE {pot.id}", 3s)  // The end of its line is held up.
+      _ = write_bytes("chart", "RELEASE {@id(pot)}", 3s)  // The end of its line is held up.
       expect_reply("", @release(pot, @now(), is_late: true))
     }
-    :ping(pot) => expect_reply("PING {pot.id}", @ping(pot, now))
-    :haul(pot) => expect_reply("HAUL {pot.id}", @haul(pot, now))
+    :ping(pot) => expect_reply("PING {@id(pot)}", @ping(pot, now))
+    :haul(pot) => expect_reply("HAUL {@id(pot)}", @haul(pot, now))
     :recover(pot) => {
       alongside = Action.sail(if pot == :west { :over_west } else { :over_east })
       for step in [
@@ -2036,14 +2059,22 @@ fn Model.play(edit self, action: Action, edit boats: List<Text>) {
     }
     :set(pot) => {
       reply = @set(pot)
-      expect_reply("SET {pot.id} {pot.dropped_at} 0 60", reply)
+      expect_reply("SET {@id(pot)} {pot.dropped_at} 0 60", reply)
       if reply == "OK" { @locate_again(pot, edit boats) }
     }
-    :retire(pot) => expect_reply("RETIRE {pot.id}", @retire(pot))
+    :retire(pot) => expect_reply("RETIRE {@id(pot)}", @retire(pot))
     :turn_around(pot, retires) => {
       @play(:recover(pot), edit boats)
       if retires { @play(:retire(pot), edit boats) }
       @play(:set(pot), edit boats)
+    }
+    :rename(pot, tag) => expect_reply("RENAME {@id(pot)} {tag.id}", @rename(pot, tag))
+    :arm_and_rename(pot, tag, goes_back) => {
+      armed_as = @tags[Int(pot)]
+      @play(:arm(pot), edit boats)
+      @play(:rename(pot, tag), edit boats)
+      if goes_back { @play(:rename(pot, armed_as), edit boats) }
+      @play(:release(pot), edit boats)
     }
     :refused(slip) => {
       match slip {
@@ -2079,10 +2110,10 @@ fn Model.play(edit self, action: Action, edit boats: List<Text>) {
 fn Model.locate_again(edit self, pot: Pot, edit boats: List<Text>) {
   @expect_same_traps()
   if @water != :quiet or not @has_current { @play(:power_cut(:quiet, true), edit boats) }
-  locate(pot.id, pot.dropped_at)
+  locate(@id(pot), pot.dropped_at)
   @answers[Int(pot)] = 3
   boats[Int(if pot == :west { Place.over_west } else { :over_east })] =
-    boat_over_buoy(pot.id, "chart")
+    boat_over_buoy(@id(pot), "chart")
   @play(:sail(:clear), edit boats)
 }
 
@@ -2093,22 +2124,22 @@ fn Model.expect_same_traps(self) {
   for pot in Pot.all {
     at = Int(pot)
     if @absence(pot) is none {
-      expect listed.contains("\n{pot.id} state={@states[at]} depth=60.00 pings={@answers[at]} ")
+      expect listed.contains("\n{@id(pot)} state={@states[at]} depth=60.00 pings={@answers[at]} ")
     } else if @states[at] == "aboard" {
-      expect aboard.contains("\n{pot.id} state=aboard settings={@logs[at].size}")
+      expect aboard.contains("\n{@id(pot)} state=aboard settings={@logs[at].size}")
     }
   }
 }
 
 fn Model.expect_same_log(self, pot: Pot) {
-  log = ask("LOG {pot.id}")
+  log = ask("LOG {@id(pot)}")
   hauls = @logs[Int(pot)]
   lines = log.lines()
   is_retired = @states[Int(pot)] == "retired"
   expect lines[0] == if is_retired { "ERR unknown_trap" } else { "OK {min(hauls.size, 10)}" }
   for age, answers in hauls.last_items(10).reversed() {
     expect lines[1 + age].starts_with(
-      "{pot.id} setting={hauls.size - age} depth=60.00 pings={answers} "
+      "{@id(pot)} setting={hauls.size - age} depth=60.00 pings={answers} "
     )
   }
 }
