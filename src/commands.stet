@@ -43,6 +43,10 @@ pub fn run(request: Request, arrival: Arrival, noise: Noise) -> Text {
   claim before State.haul(_, id, _, _) { request == :haul(id) }
   claim before State.retire(_, id) { request == :retire(id) }
 
+  // Only RENAME changes an identifier, from the first that it names to the second.
+  claim before State.rename(_, old_id, new_id) { request == :rename(old_id, new_id) }
+  claim if succeeds and request is :rename(_, _) { State.rename returned _ }
+
   // The unit is told just what the chart app said, who said it and when.
   claim before Deck.report_current(_, current, told, _) {
     request == :current(current) and told == arrival

@@ -18,8 +18,8 @@ import ./trap
 // Nothing opens a latch but the one function that needs a permit.
 claim never uses sea.Gear.receive_release except [state.State.send_release]
 
-// There's no way around the functions whose claims are about releases, answers, armings and
-// hauls.
+// There's no way around the functions whose claims are about releases, answers, armings, hauls
+// and renames.
 claim never uses state.State.send_release except [acoustics.transmit]
 claim never uses acoustics.transmit except [acoustics.send]
 claim never uses acoustics.send except [acoustics.release]
@@ -32,6 +32,7 @@ claim never uses deck.Deck.report_current except [commands.run]
 claim never uses logbook.Logbook.with_haul except [state.State.haul]
 claim never uses state.State.haul except [commands.run]
 claim never uses state.State.retire except [commands.run]
+claim never uses state.State.rename except [commands.run]
 claim never uses commands.run except [talk.handle_connection]
 
 data Options is cli.Cli {

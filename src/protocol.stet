@@ -29,6 +29,13 @@ pub fn parse(line: [u8]) -> Request {
   claim if succeeds and result is :release(id) { has_words(line, "RELEASE", id) }
   claim if succeeds and result is :haul(id) { has_words(line, "HAUL", id) }
   claim if succeeds and result is :retire(id) { has_words(line, "RETIRE", id) }
+  claim if succeeds and result is :rename(old_id, new_id) {
+    line.utf8() is some(said)
+      and said.words().remaining()[..] is [first, second, third]
+      and first == "RENAME"
+      and second == old_id
+      and third == new_id
+  }
 
   // A line that says DISARM is never refused or taken for anything else.
   claim if line.utf8() is some(said)

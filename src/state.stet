@@ -142,7 +142,6 @@ pub fn State.hear(edit self, setting: Setting, call: Call) -> Contact? {
   }
 
   // The answer counts once, and for the trap that gave it. Silence changes nothing.
-  claim if fails { identical(self, old self) }
   claim identical(self, State { ..old self, traps: @traps })
   claim if succeeds {
     match result {
@@ -273,10 +272,37 @@ pub fn State.retire(edit self, id: TrapId) {
 }
 
 pub fn State.rename(edit self, old_id: TrapId, new_id: TrapId) {
+  spec was_known = (old @traps).has(old_id) or (old @aboard).has(old_id)
+  spec was_taken = (old @traps).has(new_id) or (old @aboard).has(new_id)
+  claim (fails Refusal.unknown_trap) == not was_known
+  claim (fails Refusal.trap_exists) == (was_known and was_taken)
+  claim succeeds == (was_known and not was_taken)
+  claim if fails { identical(self, old self) }
+
+  // It's the same trap, in the same place, and the old identifier is free.
+  claim if succeeds {
+    @traps.get(new_id) == (old @traps).get(old_id).map(trap => trap.renamed_from(old_id))
+      and @aboard.get(new_id) == (old @aboard).get(old_id)
+      and not @traps.has(old_id)
+      and not @aboard.has(old_id)
+  }
+
+  // No trap or log is lost or doubled, and no buoy's rise is timed anew.
+  claim @traps.size() == (old @traps).size() and @aboard.size() == (old @aboard).size()
+  claim if succeeds { @log(new_id) == (old self).log(old_id) }
+  claim identical(self, State { ..old self, traps: @traps, aboard: @aboard })
+  claim every other: TrapId {
+    if other != old_id and other != new_id {
+      @traps.get(other) == (old @traps).get(other)
+        and @aboard.get(other) == (old @aboard).get(other)
+    }
+  }
+
   if not @has(old_id) { fail Refusal.unknown_trap }
   if @has(new_id) { fail Refusal.trap_exists }
 
   if @traps.get(old_id) is some(trap) {
+    if @aboard.has(old_id) { panic("no two traps have the same identifier") }
     @traps.remove(old_id)
     @traps.insert(new_id, trap.renamed_from(old_id))
   }
