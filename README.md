@@ -4,7 +4,7 @@ A TCP server that plays a boat's acoustic deck unit, and the ropeless fish traps
     stet build
     tmp/main --listen 127.0.0.1:7400
 
-`--data DIR` is where the traps are saved (`data` by default). `--call-loss N` and `--reply-loss N` are the percentages of calls and of replies that are lost (10 each by default). There's no sign-in, so listen only where everyone may release traps. A version from before HAUL refuses data that this one has added to, so keep a copy if you might go back.
+`--data DIR` is where the traps are saved (`data` by default). `--call-loss N` and `--reply-loss N` are the percentages of calls and of replies that are lost (10 each by default). There's no sign-in, so listen only where everyone may release traps. An earlier version may refuse data that this one has added to, so keep a copy if you might go back.
 
 ## A trap's day
 Connect with any line client, such as `nc 127.0.0.1 7400`, and send the lines on the left. Your numbers will differ, since a trap strays as it sinks. If a ping gets `SILENT`, send it again.
@@ -52,12 +52,14 @@ A request is one line of words, of at most 256 bytes. Positions are metres east 
 | `ABOARD [after]` | `OK n`, then n lines of `aboard` | Lists up to 100 of the traps that are aboard, by identifier. |
 | `LOG id` | `OK n`, then n lines of `haul` | Lists a trap's last 10 hauls, newest first. |
 | `RETIRE id` | `OK` | Forgets a trap that's aboard and its log, and frees its place. |
+| `RENAME old new` | `OK` | Corrects the identifier of a trap that's in the water or aboard, without a sound. It keeps everything else, including its log, and `old` is free at once. |
 
 - `trap` is `id state=… depth=… pings=… east=… north=… within=…`. The trap is at most `within` metres from that point, `pings` counts its answers, and `state` is `set`, `unconfirmed` or `released`. It's `unconfirmed` from the moment that a release is permitted, which DISARM can't take back.
 - `buoy` is `id east=… north=… within=… rise=…`, where `rise` is the seconds that it takes to come up.
 - `aboard` is `id state=aboard settings=…`, which counts the times that it has been set.
 - `haul` is `id setting=… depth=… pings=… east=… north=… within=… soak=…`. The middle five are as TRAP showed them just before the HAUL. `soak` is the whole seconds from SET to HAUL by the calendar, and is never below 0. It's `unknown` for a setting that was saved before the unit could haul.
 - A request is about whichever setting is current when it's run. A PING that's under way when its trap is hauled gets `SILENT`, even if the identifier has been set again.
+- **After a RENAME, arm the trap under its new identifier.** An ARM is for one trap under one identifier. A PING or a RELEASE that's under way still counts, and its reply has the new identifier, unless that reply is `SILENT`.
 - **`UNCONFIRMED` means that the buoy may be rising.** Either the call or its reply was lost. Keep clear, and ping until the trap answers. It's then `released`, or else `set`, and can be armed again.
 - **`FAULT storage`** means that the disk failed or fell far behind, so the request may or may not have taken effect. After a RELEASE, treat it as `UNCONFIRMED`, as you would a lost connection.
 - **`STALE`** means that this BOAT, CURRENT or ARM may be out of date. The boat or the current is then unknown, or no trap is armed, until you send it again. That happens if another connection spoke of the same thing while the request waited, or if a BOAT may have waited for over 2 seconds. The wait comes out of an ARM's minute or a CURRENT's 30, and one that's used up is stale too.
@@ -82,24 +84,26 @@ That also goes for a line that's too long or isn't UTF-8, and for one that's unf
 | `boat_unknown`, `current_unknown` | Send BOAT or CURRENT again. |
 | `busy` | The unit is listening for the answer to another connection's call. |
 | `too_late` | The RELEASE may have waited for over 2 seconds. Every other refusal comes first. The arming is kept, so you can send it again. |
-| `unknown_trap`, `trap_exists`, `too_many_traps`, `bad_arguments` | What they say. There's room for 10,000 traps, counting those aboard. |
+| `unknown_trap`, `trap_exists`, `too_many_traps`, `bad_arguments` | What they say. There's room for 10,000 traps, counting those aboard. A RENAME gets `unknown_trap` for `old`, or else `trap_exists` if any trap is called `new`, even the same one. |
 | `unknown_command`, `line_too_long`, `too_many_clients` | What they say, and the connection is closed. |
 
 ## What's proved
-- **Only the armed trap.** Only ARM arms and only RELEASE releases, each with the identifier exactly as it's written on its line. A DISARM that's answered leaves no trap armed. A release is permitted only for the identifier that was armed in the last minute, and uses up that arming. It's sent only with that permit and within 2 seconds of it, it changes no other trap, and nothing else opens a latch.
+- **Only the armed trap.** Only ARM arms and only RELEASE releases, each with the identifier exactly as it's written on its line. A DISARM that's answered leaves no trap armed. A release is permitted only for the identifier that was armed in the last minute, and the trap that had it then, and uses up that arming. It's sent only with that permit, within 2 seconds of it and while the trap has that identifier, it changes no other trap, and nothing else opens a latch.
 - **Only once in each setting.** One RELEASE sends at most one release, and never to a trap whose latch has opened, even if its reply was lost.
 - **Not while it's uncertain.** A release is permitted only if the saved trap of that identifier has answered 3 times, and its position is known to 25 m. The count starts at 0 with each SET, and goes up by one for each answer heard and for nothing else.
 - **Not under the boat.** A release is permitted only if the course in the last BOAT keeps the boat 30 m from every point of the buoy's circle, less 2 cm for rounding, until a minute after the buoy is up. That BOAT was run in the last 30 seconds, and the CURRENT arrived in the last 30 minutes. The circle holds a buoy that starts anywhere in the trap's circle, drifts with that current, and strays by up to a fifth of the drift. A BOAT that's found to have waited over 2 seconds leaves the boat unknown.
 - **An old word doesn't replace a new one.** A BOAT, a CURRENT or an ARM is taken only if no other client's word on that subject, including a DISARM or a refused line, was run since it may have arrived. Otherwise the unit forgets what it knew of the subject.
 - **A refused word takes back the old one.** If a line is read in full and refused, and its first word is BOAT, CURRENT, ARM or DISARM, the unit forgets that subject before it replies. No release is then permitted until a good BOAT, CURRENT or ARM has replaced it.
 - **Not too late.** A release is permitted only within 2 seconds of the earliest that its RELEASE may have arrived. Only one that has waited longer, and is otherwise good, is judged `too_late`.
-- **Silence isn't success.** A reply begins with `RELEASED` only if it's to a RELEASE of the trap that it names, and that trap's answer to that call said that its latch was open. A trap is never recorded as `released` while it holds its buoy, or as `set` once it has let go.
+- **Silence isn't success.** A reply begins with `RELEASED` only if it's to a RELEASE, and the answer to that call, from the trap that it was sent to, said that its latch was open. It names that trap by the identifier that it had when it answered. A trap is never recorded as `released` while it holds its buoy, or as `set` once it has let go.
 - **A safe release is permitted.** That's one of a trap that's armed, `set` and located, with a fresh BOAT and CURRENT, a RELEASE that has waited for 2 seconds or less, and a reckoned course that keeps 30.03 m outside the buoy's circle. The circle is no larger than its rule says, to the centimetre.
 - **The trap is in its circle,** whatever the simulated sea does to the echoes, and wherever the pings come from.
 - **Off the chart only by HAUL.** A trap leaves the water only to go aboard, by a HAUL of exactly its identifier. That's allowed just when it's `released`, its buoy has had its `rise` since its last release was sent or else since the unit started, and the boat is known and in reach. Only RETIRE forgets a trap, and never one that's in the water.
-- **Nothing carries over to another setting.** Each SET gets a serial number that the unit has never used, and starts `set`, with no answers or ranges and the whole landing circle. An ARM or a PING is for the setting that's current when it's run. An arming, a release or an answer counts only for the identifier and serial number that it was for.
+- **Nothing carries over to another setting.** Each SET gets a serial number that the unit has never used, and starts `set`, with no answers or ranges and the whole landing circle. An ARM or a PING is for the setting that's current when it's run. An arming, a release or an answer counts only for the setting that it was for, which is known by its serial number and the identifier that it was set under. A RENAME changes neither.
 - **A trap that's aboard can be set again,** even in a full unit, and one in the water can't. A new one can be set just when there are fewer than 10,000, counting those aboard.
 - **The log.** A haul adds the setting's number, depth, answers, circle and soak, and keeps the nine hauls before it. Setting the trap again keeps its log.
+- **A RENAME changes only the identifier.** It's allowed just when `old` is a trap's and `new` isn't, exactly as they're written. The trap is then under `new` and not under `old`, with all that was known of it, its log and the time of its release. No other trap changes, and a refusal changes nothing.
+- **No two traps have the same identifier.** No change gives one trap's identifier to another, in the water or aboard. This is also checked on every save.
 - **No change to a trap in the water** moves it, closes its latch, takes back `released`, widens its circle, counts more than one answer or alters its log. These rules are also checked on every save.
 
 ### Where the proofs stop
@@ -118,10 +122,11 @@ That also goes for a line that's too long or isn't UTF-8, and for one that's unf
 - That no reply calls a trap `set` while its release is being saved.
 - When the unit started, that it keeps the time of each release until it stops, and the dates that a soak is worked out from.
 - Which traps and hauls TRAPS, ABOARD and LOG list, and that a ping of a hauled trap is reported as `SILENT`.
-- Opening the traps that were saved before the unit could haul.
-- Clients that act at once, restarts, crashes and disk faults.
+- That an answer still reaches a trap that's renamed while it's on its way, and which identifier a PING's reply or an `UNCONFIRMED` has.
+- Opening the traps that were saved before the unit could haul or rename.
+- Clients that act at once, restarts, crashes and disk faults, including that a RENAME is saved whole or not at all.
 
-Generated runs of the whole server are also compared with a plain model of arming, releasing, pinging, hauling, setting again and retiring, through lost sound, waits and power cuts.
+Generated runs of the whole server are also compared with a plain model of arming, releasing, pinging, hauling, setting again, retiring and renaming, through lost sound, waits and power cuts.
 
 ## The code
 | In src/ | |
