@@ -88,18 +88,20 @@ That also goes for a line that's too long or isn't UTF-8, and for one that's unf
 | `unknown_command`, `line_too_long`, `too_many_clients` | What they say, and the connection is closed. |
 
 ## What's proved
-- **Only the armed trap.** Only ARM arms and only RELEASE releases, each with the identifier exactly as it's written on its line. A DISARM that's answered leaves no trap armed. A release is permitted only for the identifier that was armed in the last minute, and the trap that had it then, and uses up that arming. It's sent only with that permit, within 2 seconds of it and while the trap has that identifier, it changes no other trap, and nothing else opens a latch.
+A release is *permitted* when the unit has checked a RELEASE and decided to send it. A *setting* is one stay of a trap in the water, from its SET to its HAUL.
+
+- **Only the armed trap.** Only ARM arms and only RELEASE releases, each with the identifier exactly as it's written. A DISARM that gets `OK` clears the arming. A release is permitted only for the trap that was armed in the last minute, under the same identifier, and uses up that arming. It's sent within 2 seconds of being permitted or not at all, and only while the trap still has that identifier. It changes no other trap, and nothing else opens a latch.
 - **Only once in each setting.** One RELEASE sends at most one release, and never to a trap whose latch has opened, even if its reply was lost.
 - **Not while it's uncertain.** A release is permitted only if the saved trap of that identifier has answered 3 times, and its position is known to 25 m. The count starts at 0 with each SET, and goes up by one for each answer heard and for nothing else.
 - **Not under the boat.** A release is permitted only if the course in the last BOAT keeps the boat 30 m from every point of the buoy's circle, less 2 cm for rounding, until a minute after the buoy is up. That BOAT was run in the last 30 seconds, and the CURRENT arrived in the last 30 minutes. The circle holds a buoy that starts anywhere in the trap's circle, drifts with that current, and strays by up to a fifth of the drift. A BOAT that's found to have waited over 2 seconds leaves the boat unknown.
-- **An old word doesn't replace a new one.** A BOAT, a CURRENT or an ARM is taken only if no other client's word on that subject, including a DISARM or a refused line, was run since it may have arrived. Otherwise the unit forgets what it knew of the subject.
+- **An old word doesn't replace a new one, if the unit can tell which is older.** A BOAT, a CURRENT or an ARM is taken only if no other connection has spoken of the same thing since it arrived. A DISARM or a refused line counts as speaking. Otherwise the unit forgets the boat, the current or the arming.
 - **A refused word takes back the old one.** If a line is read in full and refused, and its first word is BOAT, CURRENT, ARM or DISARM, the unit forgets that subject before it replies. No release is then permitted until a good BOAT, CURRENT or ARM has replaced it.
-- **Not too late.** A release is permitted only within 2 seconds of the earliest that its RELEASE may have arrived. Only one that has waited longer, and is otherwise good, is judged `too_late`.
+- **Not too late.** A release is permitted only within 2 seconds of its RELEASE's arrival. It's refused as `too_late` only if it has waited longer, and is otherwise good.
 - **Silence isn't success.** A reply begins with `RELEASED` only if it's to a RELEASE, and the answer to that call, from the trap that it was sent to, said that its latch was open. It names that trap by the identifier that it had when it answered. A trap is never recorded as `released` while it holds its buoy, or as `set` once it has let go.
-- **A safe release is permitted.** That's one of a trap that's armed, `set` and located, with a fresh BOAT and CURRENT, a RELEASE that has waited for 2 seconds or less, and a reckoned course that keeps 30.03 m outside the buoy's circle. The circle is no larger than its rule says, to the centimetre.
+- **A safe release is permitted, unless the unit is `busy`.** The trap has to be armed, `set` and located, the BOAT and CURRENT fresh, and the RELEASE at most 2 seconds old. The boat's course has to keep 30.03 m outside the buoy's circle, which is no wider than the trap's circle plus a fifth of the drift, to the centimetre.
 - **The trap is in its circle,** whatever the simulated sea does to the echoes, and wherever the pings come from.
-- **Off the chart only by HAUL.** A trap leaves the water only to go aboard, by a HAUL of exactly its identifier. That's allowed just when it's `released`, its buoy has had its `rise` since its last release was sent or else since the unit started, and the boat is known and in reach. Only RETIRE forgets a trap, and never one that's in the water.
-- **Nothing carries over to another setting.** Each SET gets a serial number that the unit has never used, and starts `set`, with no answers or ranges and the whole landing circle. An ARM or a PING is for the setting that's current when it's run. An arming, a release or an answer counts only for the setting that it was for, which is known by its serial number and the identifier that it was set under. A RENAME changes neither.
+- **Off the chart only by HAUL.** A trap leaves the water only to go aboard, by a HAUL of exactly its identifier. That's allowed just when it's `released`, its buoy has had time to rise, and the boat is known and in reach. The rise is timed from its last release, or from a restart since then. Only RETIRE forgets a trap, and never one that's in the water.
+- **Nothing carries over to another setting.** Each SET starts `set`, with no answers or ranges and the whole landing circle. An ARM or a PING is for the setting that's current when it's run. An arming, a release or an answer counts only for its own setting, even after a RENAME. It's proved that each SET gets a new serial number, but only tested that the unit tells two settings apart by it.
 - **A trap that's aboard can be set again,** even in a full unit, and one in the water can't. A new one can be set just when there are fewer than 10,000, counting those aboard.
 - **The log.** A haul adds the setting's number, depth, answers, circle and soak, and keeps the nine hauls before it. Setting the trap again keeps its log.
 - **A RENAME changes only the identifier.** It's allowed just when `old` is a trap's and `new` isn't, exactly as they're written. The trap is then under `new` and not under `old`, with all that was known of it, its log and the time of its release. No other trap changes, and a refusal changes nothing.
@@ -107,17 +109,19 @@ That also goes for a line that's too long or isn't UTF-8, and for one that's unf
 - **No change to a trap in the water** moves it, closes its latch, takes back `released`, widens its circle, counts more than one answer or alters its log. These rules are also checked on every save.
 
 ### Where the proofs stop
+- **They go by the unit's own idea of when a request arrived, which can be later than the truth.** It can't see a delay in the network, a freeze of under a second, one that began before the client connected, or time that its machine spent asleep. It can also mistake the order of lines that come almost together on two connections, so an earlier ARM or BOAT can undo a later DISARM or BOAT. That's a bug, which REVIEWS.md describes.
+- Where a rule says that a request is allowed, what's proved is the unit's decision. That a good line gets as far as that decision is only tested.
 - They take the word of Stet's libraries, such as the store, the shared state and the listener.
-- Those about a result say nothing of a call that panics, which would close that connection. The largest numbers that a line can give are tested.
+- A proof about a reply says nothing of a request that hits an internal error (a panic), which would close its connection. The largest numbers that a line can give are tested.
 - They trust the chart app's BOAT and CURRENT, and that the boat holds its course. They're about the simulated sea, and not a real one.
-- They date a request from when the unit could see it. It can't see a delay in the network, a freeze that began before the client connected, or time that its machine spent asleep.
 - The minute after a buoy is up is reckoned as if it were let go when the release is judged. The BOAT's wait, the save and the call's way down can each take up to 2 seconds of it.
 
 ### What's only tested
 - Which client a request came from, and the earliest that it may have arrived.
 - Taking back a line that's too long, or that's left behind when its connection ends.
 - The waits for sound, and that `RELEASED` isn't sent if one is cut short.
-- Reading the numbers in a request, and wording the rest of each reply, including the circles.
+- That a SET or a PING is for the trap that its line names, and that a SET, a HAUL or a RETIRE that gets `OK` was carried out.
+- Reading the numbers in a request, and the wording of each reply, including its circle. Only the `RELEASED` and the identifier after it are proved.
 - That a permitted release gets through and is reported as `RELEASED`, and that a few pings give a small circle.
 - That no reply calls a trap `set` while its release is being saved.
 - When the unit started, that it keeps the time of each release until it stops, and the dates that a soak is worked out from.
