@@ -821,6 +821,35 @@ test "a client that speaks another protocol takes nothing back" {
   })
 }
 
+// ## Words that the unit reads late
+
+// Sends a line, and goes on after 0.2 s if there's no reply.
+fn send_on(connection: Str, line: Str) { _ = write_bytes(connection, "{line}\n", 200ms) }
+
+// Reads whatever replies are still to come.
+fn drain(connections: [Str]) {
+  for connection in connections { _ = write_bytes(connection, "", 1s) }
+}
+
+test "an ARM or a BOAT that came during a short freeze doesn't undo a later word" {
+  with_server(() => {
+    arm_in_slack_water()
+    over_buoy = boat_over_buoy()  // This opens the helm's connection.
+    (earlier, later) = each(("ARM A7", "DISARM"), ("BOAT 0 300 0 0", over_buoy))
+    freeze(450ms)
+    send_on(each("chart", "helm"), "TRAP A7")
+    send_on("helm", earlier)
+    send_on("chart", later)
+    drain(["chart", "helm"])
+
+    if later == "DISARM" {
+      expect ask("RELEASE A7") == "ERR not_armed"
+    } else {
+      expect ask("RELEASE A7") is "ERR under_boat" | "ERR boat_unknown"
+    }
+  })
+}
+
 // ## Releases that are queued
 
 test "a RELEASE behind a silent ping is too late, sends nothing and keeps the arming" {

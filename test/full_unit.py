@@ -12,11 +12,7 @@ CLIENTS = 100
 
 def haul(chart, name):
     """Locates, releases and hauls a trap that was set at the origin, in 5 m of water."""
-    chart.expect("CURRENT 0 0", "OK")
-    for place in ["-200 0", "200 0", "0 200"]:
-        chart.expect(f"BOAT {place} 0 0", "OK")
-        chart.expect(f"PING {name}", "OK")
-    chart.expect("BOAT 0 300 0 0", "OK")
+    chart.locate(name)
     chart.expect(f"ARM {name}", "OK")
     chart.expect(f"RELEASE {name}", "RELEASED ")
     chart.expect(f"HAUL {name}", "ERR still_rising")

@@ -23,6 +23,7 @@ class Server:
 class Client:
     def __init__(self):
         self.socket = socket.create_connection(("127.0.0.1", PORT), timeout=60)
+        self.socket.setsockopt(socket.IPPROTO_TCP, socket.TCP_NODELAY, 1)
         self.stream = self.socket.makefile("r")
 
     def read(self):
@@ -39,3 +40,16 @@ class Client:
         reply = self.ask(request)
         assert reply.startswith(start), (request, reply)
         return reply
+
+    def locate(self, name):
+        """Pings a trap near the origin from three sides, and stands off in slack water."""
+        self.expect("CURRENT 0 0", "OK")
+        for place in ["-200 0", "200 0", "0 200"]:
+            self.expect(f"BOAT {place} 0 0", "OK")
+            self.expect(f"PING {name}", "OK")
+        self.expect("BOAT 0 300 0 0", "OK")
+
+    def boat_over(self, name):
+        """Returns the BOAT that stops at the point where the chart shows this trap."""
+        fields = dict(word.split("=") for word in self.expect(f"TRAP {name}", "OK").split()[2:])
+        return f"BOAT {fields['east']} {fields['north']} 0 0"

@@ -1,0 +1,47 @@
+#!/usr/bin/env python3
+"""Sends words that the built server reads late or out of order, which depends on real sockets."""
+import signal
+import time
+
+from harness import Client, Server
+
+QUIET_WATER = ["--call-loss", "0", "--reply-loss", "0"]
+
+
+def locate_a7():
+    chart = Client()
+    chart.expect("SET A7 0 0 5", "OK")
+    chart.locate("A7")
+    return chart
+
+
+def cross_words():
+    with Server("--data", "crossed", *QUIET_WATER) as process:
+        chart, helm = locate_a7(), Client()
+        over_the_trap = chart.boat_over("A7")
+
+        def cross(earlier, later, gap):
+            if gap:
+                process.send_signal(signal.SIGSTOP)
+            for client, line in [(chart, "TRAP A7"), (helm, earlier), (chart, later)]:
+                if gap:
+                    time.sleep(gap)
+                client.send(line)
+            if gap:
+                process.send_signal(signal.SIGCONT)
+            for client in [chart, helm, chart]:
+                assert client.read().split()[0] in ["OK", "STALE"]
+
+        gaps = [0] * 40 + [0.2] * 3
+        for gap in gaps:
+            cross("ARM A7", "DISARM", gap)
+            chart.expect("RELEASE A7", "ERR not_armed")
+
+        time.sleep(0.6)
+        for gap in gaps:
+            cross("BOAT 0 300 0 0", over_the_trap, gap)
+            chart.expect("ARM A7", "OK A7")
+            chart.expect("RELEASE A7", ("ERR under_boat", "ERR boat_unknown"))
+
+
+cross_words()
