@@ -850,6 +850,56 @@ test "an ARM or a BOAT that came during a short freeze doesn't undo a later word
   })
 }
 
+table Caller | connection: Str {
+  chart      | "chart"
+  helm       | "helm"
+  bow        | "bow"
+}
+
+type GapMs = Int where 1 <= it <= 300
+type FreezeMs = Int where 0 <= it <= 3_000
+
+// A word, and the time until the next. It may follow a request that has no bearing on it.
+data Saying { word: Word, caller: Caller, follows_request: Bool, gap: GapMs }
+type Sayings = List<Saying> where it.size <= 8
+
+test "through a freeze of any length, no word replaces one that came after it" (
+  sayings: Sayings,
+  frozen: FreezeMs,
+) {
+  set_time_limit(120s)
+  with_server(() => {
+    arm_in_slack_water()
+    trap = ask("TRAP A7")
+    var latest = [Word.boat(false), :current(true), :arm(true)]
+    for word in latest { ask_all([word.line(trap)]) }
+    connections = Caller.all.map(caller => caller.connection)
+    for connection in connections { _ = ask_on(connection, "TRAPS") }
+
+    freeze(frozen * 1ms)
+    for saying in sayings {
+      latest[saying.word.subject()] = saying.word
+      lines = "{if saying.follows_request { "TRAPS\n" } else { "" }}{saying.word.line(trap)}\n"
+      _ = write_bytes(saying.caller.connection, lines, saying.gap * 1ms)
+    }
+
+    wait(frozen * 1ms)
+    drain(connections)
+
+    // What the unit goes by is the last word on each subject, or else nothing.
+    buoy = ask("BUOY A7")
+    if buoy != "ERR current_unknown" {
+      expect latest[1] == :current(field(buoy, "east") > field(trap, "east") + 60.0)
+    }
+
+    ping = ask("PING A7")
+    if ping != "ERR boat_unknown" { expect latest[0] == :boat(field(ping, "range") > 100.0) }
+
+    ask_all(["BOAT 0 300 0 0", "CURRENT 0 0"])
+    if ask("RELEASE A7") != "ERR not_armed" { expect latest[2] == :arm(true) }
+  })
+}
+
 // ## Releases that are queued
 
 test "a RELEASE behind a silent ping is too late, sends nothing and keeps the arming" {
