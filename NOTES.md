@@ -12,7 +12,8 @@ None.
 5. I'm never told that a trap was released unless the trap itself said so, or that it's set while
    its buoy may be rising.
 6. A trap really is inside the circle that my chart shows for it.
-7. My latest BOAT, CURRENT, ARM or DISARM is never replaced by one that reached the unit earlier.
+7. My latest BOAT, CURRENT, ARM or DISARM is never replaced by one that reached the unit earlier, on
+   any connection.
 8. Once I've sent a BOAT, CURRENT, ARM or DISARM, no later RELEASE relies on the one that it was
    meant to replace or cancel, even if it was refused. It counts once it has had its reply, or if it
    came earlier on the RELEASE's own connection. A RELEASE doesn't wait for other connections' queues.
@@ -29,7 +30,8 @@ None.
   30 m from anywhere that the buoy may surface. A buoy is taken to rise at 1 m/s.
 - Positions are on a flat grid, as in one UTM zone. The chart app converts from latitude and
   longitude.
-- A queued BOAT, CURRENT or ARM that may be out of date gets `STALE`, and its subject is forgotten.
+- A BOAT, CURRENT or ARM that may be out of date gets `STALE`, and its subject is forgotten. If the
+  unit can't tell which of two connections' words came first, that's the one that's run second.
 - BOAT doesn't carry the time of its fix, so one that was held up in the network counts as fresh.
 - A RELEASE gets `busy` for as long as another connection has pings queued.
 - A trap may be named `RELEASED`, and its line in a list or a log then begins with that word.

@@ -2,8 +2,8 @@
 import error
 import net
 import shared_state
-import tasks
 import server/listener
+import ./arrivals
 import ./commands
 import ./deck { SharedDeck }
 import ./protocol
@@ -13,8 +13,6 @@ import ./turns { Arrival, ClientId }
 
 const max_line_size = 256
 const last_read_size = 64 << 10  // A client that's cut off may go on sending for ever.
-const never_woken = tasks.Notify.new()
-const watch_time = 500ms  // How long an idle connection waits before it looks at the clock again.
 
 pub const options: listener.Options = listener.Options {
   idle_timeout: 30m,
@@ -70,7 +68,7 @@ fn handle_connection(edit connection: listener.Connection, client: ClientId, noi
   var caught_up_at = Clock.monotonic()
   loop {
     connection.mark_idle()  // A shutdown doesn't wait for a connection that is between requests.
-    if not has_input(edit connection) { caught_up_at = wait_for_request(edit connection) }
+    caught_up_at = arrivals.wait_for_request(edit connection, caught_up_at)
     line = connection.read_line(max_line_size)
 
     arrival = Arrival { client, earliest: caught_up_at }
@@ -88,33 +86,10 @@ fn handle_connection(edit connection: listener.Connection, client: ClientId, noi
     }
 
     // This comes before the reply, so that a client who waits for it is never taken to be queuing.
-    if not has_input(edit connection) { caught_up_at = Clock.monotonic() }
+    caught_up_at = arrivals.catch_up(edit connection) else caught_up_at
     connection.send("{reply}\n")
     connection.flush()  // The next request may wait for sound, and this reply mustn't.
   }
-}
-
-// Waits for a request's first byte, and returns the earliest that it may have come. One long wait
-// wouldn't show that the whole unit had been frozen, with the request lying unread.
-fn wait_for_request(edit connection: listener.Connection) -> MonotonicTime {
-  idle_since = Clock.monotonic()
-  loop {
-    watched_from = Clock.monotonic()
-    if watched_from - idle_since >= options.idle_timeout { fail listener.EndReason.idle }
-    _ = connection.wait_for_input_or(never_woken, watch_time, () => false)
-
-    if has_input(edit connection) {
-      now = Clock.monotonic()
-      was_frozen = now - watched_from > 2 * watch_time
-      return if was_frozen { watched_from } else { now }
-    }
-  }
-}
-
-// Whether any of the next request has arrived. This doesn't wait.
-fn has_input(edit connection: listener.Connection) -> Bool {
-  if connection.buffered_size() == 0 { _ = connection.wait_for(never_woken, 0s, () => false) }
-  connection.buffered_size() > 0
 }
 
 pub fn send_goodbye(socket: net.Conn, reason: listener.EndReason) {
