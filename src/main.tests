@@ -850,6 +850,16 @@ test "an ARM or a BOAT that came during a short freeze doesn't undo a later word
   })
 }
 
+test "a RELEASE on a new connection to a frozen unit is too late, and a later one isn't" {
+  with_server(() => {
+    arm_in_slack_water()
+    freeze(4s)
+    expect ask_on("helm", "RELEASE A7") == "ERR too_late" and state_of("A7") == "set"
+    wait(3s)
+    expect ask_on("bow", "RELEASE A7").starts_with("RELEASED A7 ")
+  })
+}
+
 table Caller | connection: Str {
   chart      | "chart"
   helm       | "helm"

@@ -4,6 +4,7 @@ import socket
 import subprocess
 
 PORT = int(os.environ["PORT"])
+QUIET_WATER = ["--call-loss", "0", "--reply-loss", "0"]
 
 
 class Server:
@@ -53,3 +54,11 @@ class Client:
         """Returns the BOAT that stops at the point where the chart shows this trap."""
         fields = dict(word.split("=") for word in self.expect(f"TRAP {name}", "OK").split()[2:])
         return f"BOAT {fields['east']} {fields['north']} 0 0"
+
+
+def locate_a7():
+    """Returns the connection that set and located it."""
+    chart = Client()
+    chart.expect("SET A7 0 0 5", "OK")
+    chart.locate("A7")
+    return chart

@@ -3,16 +3,7 @@
 import signal
 import time
 
-from harness import Client, Server
-
-QUIET_WATER = ["--call-loss", "0", "--reply-loss", "0"]
-
-
-def locate_a7():
-    chart = Client()
-    chart.expect("SET A7 0 0 5", "OK")
-    chart.locate("A7")
-    return chart
+from harness import QUIET_WATER, Client, Server, locate_a7
 
 
 def cross_words():
@@ -44,4 +35,20 @@ def cross_words():
             chart.expect("RELEASE A7", ("ERR under_boat", "ERR boat_unknown"))
 
 
+def release_to_a_paused_unit():
+    with Server("--data", "paused", *QUIET_WATER) as process:
+        chart = locate_a7()
+        chart.expect("ARM A7", "OK A7")
+        process.send_signal(signal.SIGSTOP)
+        newcomer = Client()
+        newcomer.send("RELEASE A7")
+        time.sleep(4)
+        process.send_signal(signal.SIGCONT)
+        assert newcomer.read() == "ERR too_late"
+        chart.expect("TRAP A7", "OK A7 state=set ")
+        time.sleep(3)
+        Client().expect("RELEASE A7", "RELEASED A7 ")
+
+
 cross_words()
+release_to_a_paused_unit()
