@@ -446,7 +446,7 @@ test "a freeze doesn't count the time that a connection was idle before it" {
   })
 }
 
-type Holdup = nothing | echoes | slow_save | late_end(cut: Cut) | frozen
+type Holdup = nothing | echoes | slow_save | late_end(cut: Cut) | frozen | not_taken_up
 type Cut = Int where 1 <= it <= 14
 type Seconds = Int where 1 <= it <= 25
 type IdleMs = Int where 0 <= it <= 4_000
@@ -465,6 +465,11 @@ fn hold_up(line: Str, holdup: Holdup, seconds: Seconds) -> Text {
       verdicts(line[cut..], 1)
     }
     :frozen => {
+      freeze(seconds * 1s)
+      verdicts(line, 1)
+    }
+    :not_taken_up => {
+      close("chart")
       freeze(seconds * 1s)
       verdicts(line, 1)
     }
@@ -860,10 +865,12 @@ test "a RELEASE on a new connection to a frozen unit is too late, and a later on
   })
 }
 
+// The last two connect with their first word.
 table Caller | connection: Str {
   chart      | "chart"
   helm       | "helm"
-  bow        | "bow"
+  newcomer   | "newcomer"
+  latecomer  | "latecomer"
 }
 
 type GapMs = Int where 1 <= it <= 300
@@ -883,8 +890,7 @@ test "through a freeze of any length, no word replaces one that came after it" (
     trap = ask("TRAP A7")
     var latest = [Word.boat(false), :current(true), :arm(true)]
     for word in latest { ask_all([word.line(trap)]) }
-    connections = Caller.all.map(caller => caller.connection)
-    for connection in connections { _ = ask_on(connection, "TRAPS") }
+    _ = ask_on("helm", "TRAPS")
 
     freeze(frozen * 1ms)
     for saying in sayings {
@@ -894,7 +900,7 @@ test "through a freeze of any length, no word replaces one that came after it" (
     }
 
     wait(frozen * 1ms)
-    drain(connections)
+    drain(Caller.all.map(caller => caller.connection))
 
     // What the unit goes by is the last word on each subject, or else nothing.
     buoy = ask("BUOY A7")
@@ -1019,7 +1025,7 @@ test "whatever holds a RELEASE up, it's too late after three seconds and in time
   seconds: Seconds,
   idle: IdleMs,
 ) {
-  holdup = each(Holdup.nothing, :echoes, :slow_save, :late_end(cut), :frozen)
+  holdup = each(Holdup.nothing, :echoes, :slow_save, :late_end(cut), :frozen, :not_taken_up)
   with_server(() => {
     arm_in_slack_water()
     ask_all(["BOAT 450 0 0 0"])
