@@ -32,6 +32,7 @@ None.
   longitude.
 - A BOAT, CURRENT or ARM that may be out of date gets `STALE`, and its subject is forgotten. If the
   unit can't tell which of two connections' words came first, that's the one that's run second.
+- A line's wait includes the time before the unit took up its connection.
 - BOAT doesn't carry the time of its fix, so one that was held up in the network counts as fresh.
 - A RELEASE gets `busy` for as long as another connection has pings queued.
 - A trap may be named `RELEASED`, and its line in a list or a log then begins with that word.

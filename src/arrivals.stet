@@ -1,11 +1,66 @@
 // The earliest that a request may have reached the unit. The unit can be held up at any point, so
 // when it reads a line says nothing of when that came. All it knows is when it last saw none there.
+import net
 import tasks
 import server/listener
 
 // How long the unit waits before it looks again. A request may be dated this much too early.
 const watch_time = 50ms
+const glance_time = 1ms  // No wait can be shorter.
 const never_woken = tasks.Notify.new()
+
+// ## New connections
+//
+// One may wait in the system's queue, and then again in the listener's, before it's served.
+
+pub shared port SharedLobby = Lobby { note_empty, admit, leave }
+
+pub type Lobby {
+  empty_at: MonotonicTime,  // when the system's queue was last seen to be empty
+  waiting: Map<net.ConnId, MonotonicTime> = Map(),  // the earliest that each may have connected
+}
+
+// Call this before listening.
+pub fn Lobby.new() -> Lobby { Lobby { empty_at: Clock.monotonic() } }
+
+fn Lobby.note_empty(edit self, at: MonotonicTime) { @empty_at = at }
+
+fn Lobby.admit(edit self, socket: net.ConnId) {
+  @waiting.retain((other, _) => Net.is_open(other))  // Those that are turned away aren't taken up.
+  @waiting[socket] = @empty_at
+}
+
+// There's no telling when a connection came if it has been forgotten.
+fn Lobby.leave(edit self, socket: net.ConnId) -> MonotonicTime {
+  @waiting.swap_remove(socket) else MonotonicTime.distant_past()
+}
+
+// Waits for the next connection, as `Net.accept` does.
+pub fn accept(listening: net.Conn) -> Net.accept {
+  loop {
+    // Only a wait that times out shows that the queue was empty. The glance does that even if
+    // clients connect too often for the longer wait to.
+    for patience in [glance_time, watch_time] {
+      now = Clock.monotonic()
+      outcome = tasks.limit_waits(patience, () => Net.accept(listening))
+      if outcome is :ok(socket) { SharedLobby.admit(socket.id()) }
+      if outcome is not :timed_out or tasks.is_canceled() { return outcome }
+      SharedLobby.note_empty(now)
+    }
+  }
+}
+
+// Returns the earliest that a new connection's first request may have come.
+pub fn take_up(connection: listener.Connection) -> MonotonicTime {
+  earliest = SharedLobby.leave(connection.socket)
+
+  // A client that connects again as soon as it has a reply leaves no time even for a glance, and
+  // would soon seem to have waited for seconds. This makes a gap.
+  if Clock.monotonic() - earliest > 2 * watch_time { _ = tasks.sleep(5 * glance_time) }
+  earliest
+}
+
+// ## Requests
 
 // Returns a time that the next request will come after, or none if some of it is here already.
 pub fn catch_up(edit connection: listener.Connection) -> MonotonicTime? {

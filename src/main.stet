@@ -7,6 +7,7 @@ import tasks
 import server/listener
 import server/saved_state
 import ./acoustics
+import ./arrivals { Lobby, SharedLobby }
 import ./commands
 import ./deck { SharedDeck }
 import ./logbook
@@ -43,15 +44,18 @@ data Options is cli.Cli {
 }
 
 fn run_listener(address: net.Address, noise: Noise) {
-  has_listened = listener.serve(
-    address.host,
-    address.port,
-    talk.options,
-    port => Console.line("listening on {address.line_with_port(port)}"),
-    connection => talk.serve_client(edit connection, noise),
-    talk.send_goodbye,
-  )
-  if not has_listened { tasks.quit(1) }
+  with SharedLobby = Lobby.new() {
+    socket = net.listen(address.host, address.port)
+    port = net.LocalPort.of_conn(socket) else panic("a TCP socket has a port")
+    listener.serve_on(
+      socket,
+      talk.options,
+      () => arrivals.accept(socket),
+      connection => talk.serve_client(edit connection, noise),
+      talk.send_goodbye,
+      background: () => Console.line("listening on {address.line_with_port(port)}"),
+    )
+  }
 }
 
 // The exit code is 2 for a bad option, 3 if the data is in use, 4 if it's damaged, and 1 for any

@@ -865,6 +865,19 @@ test "a RELEASE on a new connection to a frozen unit is too late, and a later on
   })
 }
 
+test "a client that connects for each request is served as any other" (idle: IdleMs) {
+  with_server(() => {
+    set_shallow()
+    wait(idle * 1ms)
+    for number, line in List.filled(5, "BOAT 0 300 0 0") + ["CURRENT 0 0", "ARM A7"] {
+      wait(400ms)
+      expect ask_on("app-{number}", line).starts_with("OK")
+    }
+
+    expect ask_on("helm", "RELEASE A7").starts_with("RELEASED A7 ")
+  })
+}
+
 // The last two connect with their first word.
 table Caller | connection: Str {
   chart      | "chart"

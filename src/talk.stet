@@ -65,7 +65,7 @@ fn handle_connection(edit connection: listener.Connection, client: ClientId, noi
   }
 
   // A request that's queued behind others came at some time after this. There's no telling when.
-  var caught_up_at = Clock.monotonic()
+  var caught_up_at = arrivals.take_up(connection)
   loop {
     connection.mark_idle()  // A shutdown doesn't wait for a connection that is between requests.
     caught_up_at = arrivals.wait_for_request(edit connection, caught_up_at)

@@ -50,5 +50,21 @@ def release_to_a_paused_unit():
         Client().expect("RELEASE A7", "RELEASED A7 ")
 
 
+def connect_for_each_request():
+    with Server("--data", "hurried", *QUIET_WATER):
+        locate_a7()
+        for request in ["BOAT 0 300 0 0"] * 5 + ["CURRENT 0 0", "ARM A7"]:
+            time.sleep(0.6)
+            Client().expect(request, "OK")
+
+        # These leave the unit no time to see that no other client is waiting.
+        deadline = time.monotonic() + 3
+        while time.monotonic() < deadline:
+            Client().expect("TRAP A7", "OK A7 state=set ")
+        Client().expect("BOAT 0 300 0 0", "OK")
+        Client().expect("RELEASE A7", "RELEASED A7 ")
+
+
 cross_words()
+connect_for_each_request()
 release_to_a_paused_unit()
