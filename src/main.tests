@@ -1189,6 +1189,41 @@ test "a release that can't be saved is a fault, and uses up the arming" {
   })
 }
 
+// Lets this many writes, syncs and truncations through, and fails the next `failures`. A sync that
+// fails may have saved its data all the same.
+fn break_disk(successes: Int, failures: Int) {
+  scenarios.main_host().edit_disk(disk => {
+    disk.failing_changes = [successes] + List.filled(failures - 1, 0)
+    disk.false_sync_failures = failures
+  })
+}
+
+fn mend_disk() {
+  scenarios.main_host().edit_disk(disk => disk.failing_changes.clear())
+}
+
+test "a release that the disk can neither sync nor take back is unconfirmed" {
+  with_server(() => {
+    arm_in_slack_water()
+    break_disk(successes: 1, failures: 1_000)
+    expect ask("RELEASE A7") == "FAULT storage"
+    for connection in ["chart", "helm"] {
+      expect ask_on(connection, "TRAP A7").starts_with("OK A7 state=unconfirmed ")
+      expect ask_on(connection, "TRAPS").contains("\nA7 state=unconfirmed ")
+      for word in ["ARM", "HAUL", "RELEASE"] {
+        expect ask_on(connection, "{word} A7") == "ERR release_unconfirmed"
+      }
+    }
+
+    expect ask("PING A7") == "FAULT storage" and state_of("A7") == "unconfirmed"
+    scenarios.kill()
+    mend_disk()
+    restart()
+    ask_all(["BOAT 0 300 0 0"])
+    expect ask("PING A7").starts_with("OK A7 state=released ")
+  })
+}
+
 test "a release that the store holds up isn't sent after the boat has moved over it" {
   with_server(() => {
     set_and_locate("A7")
