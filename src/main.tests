@@ -1224,6 +1224,27 @@ test "a release that the disk can neither sync nor take back is unconfirmed" {
   })
 }
 
+test "however the disk fails, no reply says that a trap is set if it turns out to have let go" {
+  set_time_limit(120s)
+  (successes, failures, delay) = (each(0..=3), each(1, 2, 3, 1_000), each(0s, 10s))
+  with_server(() => {
+    arm_in_slack_water()
+    break_disk(successes, failures)
+    _ = ask("RELEASE A7")
+    wait(delay)
+    said_set = Question.all.filter(question => {
+      ask_all(["DISARM"])  // so that no second release goes out
+      ask_on("helm", question.line).contains(question.if_set)
+    })
+
+    scenarios.kill()
+    mend_disk()
+    restart()
+    ask_all(["BOAT 0 300 0 0", "PING A7"])
+    if state_of("A7") != "set" { expect said_set == [] }
+  })
+}
+
 test "a release that the store holds up isn't sent after the boat has moved over it" {
   with_server(() => {
     set_and_locate("A7")
