@@ -63,6 +63,8 @@ None.
   `unknown_trap`, or `not_armed` if another trap has the identifier, and uses up the arming.
 - Any other refused RELEASE keeps the arming. One that ends in `FAULT storage` uses it up. That's
   the reply if the disk holds a release back for over 2 s, and it's then never sent.
+- After a RELEASE gets `FAULT storage`, its trap is `unconfirmed` unless the release surely wasn't
+  sent. That lasts until an answer from the trap is saved, or until a restart, when the disk decides.
 - A trap lands within 30 m plus half its depth of where it was dropped, and stays there until it's
   hauled. The unit knows its depth exactly. It still answers pings after it's released.
 - Sound travels at 1,497 to 1,503 m/s, and a trap answers after 250 ms. Beyond 1,500 m sound fades,

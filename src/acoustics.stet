@@ -45,7 +45,7 @@ pub fn release(id: TrapId, arrival: Arrival, noise: Noise) -> Release {
 
   claim if succeeds and result.is_confirmed { was_heard_released(id, result.id) }
 
-  // What's judged is the saved trap of this identifier.
+  // What's judged is the saved trap of this identifier, with any doubt about an earlier release.
   claim before Deck.permit_release(_, asked, judged, _, _) {
     asked == id and was_loaded(id, judged)
   }
@@ -96,7 +96,7 @@ fn get_permit(id: TrapId, arrival: Arrival) -> Permit {
     last Clock.monotonic returned now and now == at
   }
 
-  trap = database.state().trap(id)
+  trap = deck.as_known(id, database.state().trap(id))
   shared_state.change(
     SharedDeck,
     (unit, _) => unit.permit_release(id, trap, arrival, Clock.monotonic()),
@@ -107,7 +107,17 @@ fn get_permit(id: TrapId, arrival: Arrival) -> Permit {
 fn send(permit: Permit, call: Call) {
   claim saved_state.Database.change.calls.size <= 1
 
-  database.change(rules.no_caller(), (state, _) => transmit(edit state, permit, call))
+  database.change(rules.no_caller(), (state, _) => transmit(edit state, permit, call)) catch e {
+    may_be_sent = e is error.Error(failure) and not failure.had_no_effect()
+    if not may_be_sent { settle(permit.setting) }
+    fail e
+  }
+
+  settle(permit.setting)
+}
+
+fn settle(setting: Setting) {
+  shared_state.change(SharedDeck, (unit, _) => unit.settle(setting))
 }
 
 // On a slow disk a change can wait minutes for its turn, and the boat moves on meanwhile.
@@ -133,17 +143,24 @@ fn listen(_transducer: Transducer, setting: Setting, call: Call) -> Contact? {
   claim before State.hear(_, heard, heard_call) { heard == setting and heard_call == call }
   claim saved_state.Database.change.calls.size <= 1
 
+  // Only an answer settles a release that's in doubt.
+  claim before Deck.settle(_, settled) {
+    settled == setting and any State.hear returned heard { heard is not none }
+  }
+
   echo = database.state().trap_during(setting).map(((_, trap)) => trap)?.echo(call)
 
   // If a shutdown cuts the wait short, the echo hasn't arrived.
   if tasks.sleep(echo?.round_trip else listening_time) is not :woke or echo is none { return none }
-  database.change(rules.no_caller(), (state, _) => state.hear(setting, call))
+  contact = try database.change(rules.no_caller(), (state, _) => state.hear(setting, call))
+  settle(setting)
+  contact
 }
 
 spec fn was_loaded(id: TrapId, trap: Trap) -> Bool {
   last saved_state.Database<State>.state returned saved
     and saved.traps.row(id) is some(row)
-    and identical(row, trap)
+    and (identical(row, trap) or identical(row.in_doubt(), trap))
 }
 
 pub spec fn is_current(target: Target) -> Bool {

@@ -5,7 +5,7 @@ import ./acoustics
 import ./boat { Boat }
 import ./buoy
 import ./chart { Depth, Point, Velocity }
-import ./deck { Deck, SharedDeck, Target }
+import ./deck { Deck, SharedDeck, Target, as_known }
 import ./hauling { Lookout }
 import ./logbook { Logbook }
 import ./protocol { Request }
@@ -146,12 +146,6 @@ fn disarm(arrival: Arrival) {
 }
 
 spec fn is_now(at: MonotonicTime) -> Bool { last Clock.monotonic returned now and now == at }
-
-// A release goes out before its save has finished, and until then the saved trap is still set.
-fn as_known(id: TrapId, saved: Trap) -> Trap {
-  is_releasing = shared_state.read(SharedDeck, unit => unit.releasing == saved.setting(id))
-  if is_releasing { saved.in_doubt() } else { saved }
-}
 
 fn set_trap(id: TrapId, at: Point, depth: Depth) -> Text {
   scatter = Scatter.draw()

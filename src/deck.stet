@@ -41,7 +41,7 @@ pub type Deck {
   arm_turns: Turns = Turns.new(),
   clients: Int = 0,  // How many have ever connected.
   is_transducer_taken: Bool = false,
-  pub readonly releasing: Setting? = none,  // From a permit until the transducer is free again.
+  in_doubt: Set<Setting> = Set(),  // Each may have been sent a release that isn't saved.
 }
   // Only the chart app's word makes any of these newer or different.
   claim every method except [report_boat, forget_boat] {
@@ -55,6 +55,11 @@ pub type Deck {
   claim every method { @started_at == old @started_at }
   claim every method except [arm, disarm] { @arm_turns == old @arm_turns }
   claim every method except [arm, disarm, permit_release] { @arm_order == old @arm_order }
+  claim every method except [settle] {
+    every setting: Setting {
+      if (old @in_doubt).has(setting) { @in_doubt.has(setting) }
+    }
+  }
 
 pub fn Deck.new_client(edit self) -> ClientId {
   @clients += 1
@@ -184,7 +189,7 @@ pub fn Deck.permit_release(
 
   claim if succeeds { result.id == id and result.setting == trap.setting(id) }
 
-  claim if succeeds { @arm_order is none and @releasing == result.setting }
+  claim if succeeds { @arm_order is none and @in_doubt.has(result.setting) }
   claim if succeeds { result.judged_at == now and now - arrival.earliest <= 2s }
 
   claim if succeeds { trap.status is :set and safety.is_located(trap) }
@@ -232,7 +237,7 @@ pub fn Deck.permit_release(
   if now - arrival.earliest > max_release_wait { fail Refusal.too_late }
 
   @arm_order = none
-  @releasing = setting
+  @in_doubt.add(setting)
   Permit { id, setting, boat_position: boat.position, surfacing, judged_at: now }
 }
 
@@ -270,6 +275,25 @@ proof fn clear_keeps_off(reckoned: Boat, reported: Boat, age: Int, surfacing: Su
   }
 }
 
+// ## Releases in doubt
+//
+// A release goes out before its save has finished, and until then the saved trap is still set. If
+// the save fails it may stay that way, and yet be found on the disk after a restart.
+
+pub fn as_known(id: TrapId, saved: Trap) -> Trap {
+  is_in_doubt = shared_state.read(SharedDeck, unit => unit.in_doubt.has(saved.setting(id)))
+  if is_in_doubt { saved.in_doubt() } else { saved }
+}
+
+// The saved trap now says all that's known of this setting's latch.
+pub fn Deck.settle(edit self, setting: Setting) {
+  claim every other: Setting {
+    @in_doubt.has(other) == (other != setting and (old @in_doubt).has(other))
+  }
+
+  @in_doubt.swap_remove(setting)
+}
+
 // ## Hauling
 
 pub fn Deck.lookout(self, now: MonotonicTime) -> Lookout {
@@ -304,8 +328,5 @@ pub fn take_transducer() -> Transducer {
 }
 
 fn free_transducer() {
-  shared_state.change(SharedDeck, (deck, _) => {
-    deck.is_transducer_taken = false
-    deck.releasing = none
-  })
+  shared_state.change(SharedDeck, (deck, _) => deck.is_transducer_taken = false)
 }

@@ -1224,6 +1224,26 @@ test "a release that the disk can neither sync nor take back is unconfirmed" {
   })
 }
 
+test "once the disk is sound, only its own trap's answer settles a release that got a fault" {
+  with_server(() => {
+    set_and_locate("B7")
+    arm_in_slack_water()
+    break_disk(successes: 1, failures: 1_000)
+    expect ask("RELEASE A7") == "FAULT storage"
+    mend_disk()
+    wait(10s)
+
+    ask_all(["PING B7", "RENAME A7 A17", "ARM B7"])
+    expect ask("RELEASE B7").starts_with("RELEASED B7 ")
+    ask_all(["BOAT 0 4000 0 0"])
+    expect ask("PING A17") == "SILENT A17" and state_of("A17") == "unconfirmed"
+
+    ask_all(["BOAT 0 300 0 0"])
+    expect ask("PING A17").starts_with("OK A17 state=set ") and state_of("A17") == "set"
+    release_it("A17")
+  })
+}
+
 test "however the disk fails, no reply says that a trap is set if it turns out to have let go" {
   set_time_limit(120s)
   (successes, failures, delay) = (each(0..=3), each(1, 2, 3, 1_000), each(0s, 10s))
@@ -1258,6 +1278,7 @@ test "a release that the store holds up isn't sent after the boat has moved over
     queue(["RELEASE A7"])
     expect ask_on("helm", boat_over_buoy()) == "OK"
     expect write_bytes("chart", "", 5m).bytes().utf8_lossy() == "FAULT storage\n"
+    expect state_of("A7") == "set"
 
     set_disk_fault(:ok)
     ask_all(["BOAT 0 300 0 0"])
@@ -1958,7 +1979,7 @@ test "a RELEASE isn't sent once a RENAME has overtaken it" {
     (line, refusal) = each(("TRAPS", "ERR unknown_trap"), ("RENAME B7 A7", "ERR not_armed"))
     _ = write_bytes("bow", "RENAME A7 A17\n", 100ms)
     _ = write_bytes("stern", "{line}\n", 100ms)
-    expect ask("RELEASE A7") == refusal
+    expect ask("RELEASE A7") == refusal and state_of("A17") == "set"
 
     set_disk_fault(:ok)
     wait(2s)
