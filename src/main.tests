@@ -2037,6 +2037,48 @@ test "whatever fails, a RENAME leaves one trap, with its log" {
   })
 }
 
+// ## An ARM or a RETIRE that a RENAME overtakes
+
+// A7 and B7 are located, or else hauled, and a ping of FAR takes five seconds.
+fn prepare_two_traps(are_hauled: Bool) {
+  ask_all(["SET FAR 9000 0 5"])
+  for id in ["A7", "B7"] {
+    set_shallow(id)
+    if are_hauled { haul_it(id) }
+  }
+}
+
+fn queue_behind_silence(lines: Str) { _ = write_bytes("helm", "PING FAR\n{lines}\n", 1s) }
+
+// Returns the replies that follow the ping's.
+fn replies_behind_silence(count: Int = 1) -> Text {
+  replies = write_bytes_until("helm", "", 1m, reply => reply.bytes().count(b => b == '\n') > count)
+  replies.bytes().utf8_lossy().trim_prefix("SILENT FAR\n").trim_end()
+}
+
+test "a waiting ARM doesn't arm the trap that took its identifier, and can be sent again" {
+  with_server(() => {
+    prepare_two_traps(are_hauled: false)
+    queue_behind_silence("ARM A7")
+    pass_identifier_on()
+    expect replies_behind_silence() == "STALE"
+    for id in ["A7", "A17"] { expect ask("RELEASE {id}") == "ERR not_armed" }
+    expect ask_on("helm", "ARM A7") == "OK A7"
+  })
+}
+
+test "a waiting RETIRE doesn't forget the trap that took its identifier, and can be sent again" {
+  with_server(() => {
+    prepare_two_traps(are_hauled: true)
+    queue_behind_silence("RETIRE A7")
+    pass_identifier_on()
+    expect replies_behind_silence() == "STALE"
+    expect ask("ABOARD") == "OK 2\nA17 state=aboard settings=1\nA7 state=aboard settings=1"
+    for id in ["A7", "A17"] { expect ask("LOG {id}").starts_with("OK 1\n") }
+    expect ask_on("helm", "RETIRE A7") == "OK"
+  })
+}
+
 // ## Against a model
 
 // Two traps are located, 600 m apart. The third is out of range, so it never is.
