@@ -2079,6 +2079,76 @@ test "a waiting RETIRE doesn't forget the trap that took its identifier, and can
   })
 }
 
+table Name | id: Str {
+  a7       | "A7"
+  b7       | "B7"
+  c7       | "C7"
+}
+
+type Renames = List<(Name, Name)> where it.size <= 6
+
+// Returns whether the unit should allow it.
+fn rename_in(edit names: Set<Name>, from: Name, to: Name) -> Bool {
+  if not names.has(from) or names.has(to) { return false }
+  names.swap_remove(from)
+  names.add(to)
+}
+
+test "a waiting ARM or RETIRE is stale just if another connection gave its identifier to a trap" (
+  others: Renames,
+  own: Renames,
+) {
+  set_time_limit(120s)
+  (word, name) = (each("ARM", "RETIRE"), each(Name.all))
+  with_server(() => {
+    prepare_two_traps(are_hauled: word == "RETIRE")
+    if word == "ARM" { ask_all(["ARM A7"]) }
+    lines = own.map(((from, to)) => "RENAME {from.id} {to.id}\n").join("")
+    queue_behind_silence("{lines}{word} {name.id}")
+
+    var names = Set.of([Name.a7, :b7]), was_given = false
+    for (from, to) in others {
+      is_done = rename_in(edit names, from, to)
+      expect (ask("RENAME {from.id} {to.id}") == "OK") == is_done
+      if is_done and to == name { was_given = true }
+    }
+
+    for (from, to) in own { _ = rename_in(edit names, from, to) }
+    reply = replies_behind_silence(own.size + 1).lines()[own.size]
+    is_taken = names.has(name) and not was_given
+    if is_taken {
+      expect reply == if word == "ARM" { "OK {name.id}" } else { "OK" }
+    } else {
+      expect reply == if names.has(name) { "STALE" } else { "ERR unknown_trap" }
+    }
+
+    if word == "RETIRE" {
+      expect ask("ABOARD").starts_with(if is_taken { "OK 1\n" } else { "OK 2\n" })
+    } else {
+      for each in names {
+        is_armed = ask("RELEASE {each.id}") != "ERR not_armed"
+        expect is_armed == (is_taken and each == name)
+      }
+    }
+  })
+}
+
+test "an ARM or a RETIRE that comes while a RENAME is being saved doesn't take the renamed trap" {
+  (word, delay) = (each("ARM", "RETIRE"), each(100ms, 900ms))
+  with_server(() => {
+    prepare_two_traps(are_hauled: word == "RETIRE")
+    ask_all(["RENAME A7 A17"])
+    set_disk_fault(:slow(1s))
+    _ = write_bytes("chart", "RENAME B7 A7\n", delay)
+    if word == "ARM" {
+      queue_behind_silence("ARM A7")
+      expect replies_behind_silence() == "STALE"
+    } else {
+      expect ask_on("helm", "RETIRE A7") == "STALE"
+    }
+  })
+}
+
 // ## Against a model
 
 // Two traps are located, 600 m apart. The third is out of range, so it never is.
