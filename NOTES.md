@@ -52,6 +52,9 @@ None.
 - An arming is for one trap under one identifier (rules 1 and 11). After `ARM A7` and
   `RENAME A7 A17`, A17 isn't armed, and nor is another trap that becomes A7. The arming isn't
   cancelled, so it's good again if the trap is renamed back within its minute.
+- An ARM or a RETIRE that's otherwise good gets `STALE` if another connection's RENAME gave its
+  identifier to a trap while it may have been waiting, whichever trap has it by then. That ARM counts
+  as a DISARM, and that RETIRE changes nothing. Other requests go to whichever trap has the identifier.
 - The answer to a PING or a RELEASE that's under way counts for its trap, even if that's renamed
   meanwhile. The reply has the new identifier, since the old one may be another trap's by then (rules
   5 and 6). `SILENT` repeats the one that was asked for.

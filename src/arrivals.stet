@@ -3,11 +3,25 @@
 import net
 import tasks
 import server/listener
+import ./state { database }
+import ./turns { Arrival, ClientId }
 
 // How long the unit waits before it looks again. A request may be dated this much too early.
 const watch_time = 50ms
 const glance_time = 1ms  // No wait can be shorter.
 const never_woken = tasks.Notify.new()
+
+// How things stood just before the unit looked for a request or a connection.
+pub type Look { at: MonotonicTime, renames: Int }
+
+fn Look.now() -> Look {
+  Look { at: Clock.monotonic(), renames: database.state().renames.count() }
+}
+
+// The arrival of a request that this look didn't find.
+pub fn Look.arrival(self, client: ClientId) -> Arrival {
+  Arrival { client, earliest: @at, renames_seen: @renames }
+}
 
 // ## New connections
 //
@@ -16,14 +30,14 @@ const never_woken = tasks.Notify.new()
 pub shared port SharedLobby = Lobby { note_empty, admit, leave }
 
 pub type Lobby {
-  empty_at: MonotonicTime,  // when the system's queue was last seen to be empty
-  waiting: Map<net.ConnId, MonotonicTime> = Map(),  // the earliest that each may have connected
+  empty_at: Look,                          // when the system's queue was last seen to be empty
+  waiting: Map<net.ConnId, Look> = Map(),  // the earliest that each may have connected
 }
 
 // Call this before listening.
-pub fn Lobby.new() -> Lobby { Lobby { empty_at: Clock.monotonic() } }
+pub fn Lobby.new() -> Lobby { Lobby { empty_at: Look.now() } }
 
-fn Lobby.note_empty(edit self, at: MonotonicTime) { @empty_at = at }
+fn Lobby.note_empty(edit self, look: Look) { @empty_at = look }
 
 fn Lobby.admit(edit self, socket: net.ConnId) {
   @waiting.retain((other, _) => Net.is_open(other))  // Those that are turned away aren't taken up.
@@ -31,8 +45,8 @@ fn Lobby.admit(edit self, socket: net.ConnId) {
 }
 
 // There's no telling when a connection came if it has been forgotten.
-fn Lobby.leave(edit self, socket: net.ConnId) -> MonotonicTime {
-  @waiting.swap_remove(socket) else MonotonicTime.distant_past()
+fn Lobby.leave(edit self, socket: net.ConnId) -> Look {
+  @waiting.swap_remove(socket) else Look { at: MonotonicTime.distant_past(), renames: 0 }
 }
 
 // Waits for the next connection, as `Net.accept` does.
@@ -41,7 +55,7 @@ pub fn accept(listening: net.Conn) -> Net.accept {
     // Only a wait that times out shows that the queue was empty. The glance does that even if
     // clients connect too often for the longer wait to.
     for patience in [glance_time, watch_time] {
-      now = Clock.monotonic()
+      now = Look.now()
       outcome = tasks.limit_waits(patience, () => Net.accept(listening))
       if outcome is :ok(socket) { SharedLobby.admit(socket.id()) }
       if outcome is not :timed_out or tasks.is_canceled() { return outcome }
@@ -51,37 +65,34 @@ pub fn accept(listening: net.Conn) -> Net.accept {
 }
 
 // Returns the earliest that a new connection's first request may have come.
-pub fn take_up(connection: listener.Connection) -> MonotonicTime {
+pub fn take_up(connection: listener.Connection) -> Look {
   earliest = SharedLobby.leave(connection.socket)
 
   // A client that connects again as soon as it has a reply leaves no time even for a glance, and
   // would soon seem to have waited for seconds. This makes a gap.
-  if Clock.monotonic() - earliest > 2 * watch_time { _ = tasks.sleep(5 * glance_time) }
+  if Clock.monotonic() - earliest.at > 2 * watch_time { _ = tasks.sleep(5 * glance_time) }
   earliest
 }
 
 // ## Requests
 
-// Returns a time that the next request will come after, or none if some of it is here already.
-pub fn catch_up(edit connection: listener.Connection) -> MonotonicTime? {
+// Returns a look that the next request will come after, or none if some of it is here already.
+pub fn catch_up(edit connection: listener.Connection) -> Look? {
   // The clock is read first, since the unit may freeze between that and the look.
   claim before has_input(_) { Clock.monotonic called }
   claim if succeeds and result is not none { last has_input returned false }
 
-  now = Clock.monotonic()
+  now = Look.now()
   if has_input(edit connection) { none } else { now }
 }
 
 // Waits for a request's first byte, and returns the earliest that it may have come. That's
 // `caught_up_at` if it's here already.
-pub fn wait_for_request(
-  edit connection: listener.Connection,
-  caught_up_at: MonotonicTime,
-) -> MonotonicTime {
+pub fn wait_for_request(edit connection: listener.Connection, caught_up_at: Look) -> Look {
   idle_since = Clock.monotonic()
   var earliest = caught_up_at
   while catch_up(edit connection) is some(now) {
-    if now - idle_since >= connection.idle_timeout { fail listener.EndReason.idle }
+    if now.at - idle_since >= connection.idle_timeout { fail listener.EndReason.idle }
     earliest = now
     _ = connection.wait_for_input_or(never_woken, watch_time, () => false)
   }

@@ -1,6 +1,7 @@
 // Carries out each request, and returns its reply.
 import shared_state
 import server/rules
+import server/saved_state
 import ./acoustics
 import ./boat { Boat }
 import ./buoy
@@ -32,8 +33,14 @@ pub fn run(request: Request, arrival: Arrival, noise: Noise) -> Text {
   claim before acoustics.release(id, told, _) { request == :release(id) and told == arrival }
   claim before Deck.arm(_, target, _, _) { acoustics.is_current(target) }
   claim acoustics.release.calls.size <= 1
-  claim if succeeds and request is :arm(_) { Deck.arm called }
+  claim if succeeds and request is :arm(_) { Deck.arm called or Deck.disarm called }
   claim if succeeds and request is :disarm { Deck.disarm called }
+
+  // No trap is armed under an identifier that another client may have given it meanwhile.
+  claim before Deck.arm(_, target, _, _) {
+    last saved_state.Database<State>.state returned saved
+      and not saved.renames.may_have_given(target.id, arrival)
+  }
 
   // No release goes out unless it was permitted within 2 s of when its RELEASE may have arrived.
   claim before State.send_release(_, permit, _, _) { permit.judged_at - arrival.earliest <= 2s }
@@ -41,10 +48,13 @@ pub fn run(request: Request, arrival: Arrival, noise: Noise) -> Text {
   // Only HAUL takes a trap out of the water and only RETIRE forgets one, each the one that it
   // names.
   claim before State.haul(_, id, _, _) { request == :haul(id) }
-  claim before State.retire(_, id) { request == :retire(id) }
+  claim before State.retire(_, id, told) { request == :retire(id) and told == arrival }
 
   // Only RENAME changes an identifier, from the first that it names to the second.
-  claim before State.rename(_, old_id, new_id) { request == :rename(old_id, new_id) }
+  claim before State.rename(_, old_id, new_id, client) {
+    request == :rename(old_id, new_id) and client == arrival.client
+  }
+
   claim if succeeds and request is :rename(_, _) { State.rename returned _ }
 
   // The unit is told just what the chart app said, who said it and when.
@@ -70,8 +80,14 @@ pub fn run(request: Request, arrival: Arrival, noise: Noise) -> Text {
     :traps(after) => list_traps(after)
     :buoy(id) => forecast_buoy(id)
     :arm(id) => {
-      trap = as_known(id, database.state().trap(id))
+      saved = database.state()
+      trap = as_known(id, saved.trap(id))
       trap.check_is_set()
+      if saved.renames.may_have_given(id, arrival) {
+        disarm(arrival)
+        return "STALE"
+      }
+
       if arm(Target { id, setting: trap.setting(id) }, arrival) { "OK {id}" } else { "STALE" }
     }
     :disarm => {
@@ -87,11 +103,11 @@ pub fn run(request: Request, arrival: Arrival, noise: Noise) -> Text {
     :aboard(after) => list_aboard(after)
     :log(id) => list_hauls(id)
     :retire(id) => {
-      database.change(rules.no_caller(), (state, _) => state.retire(id))
-      "OK"
+      is_retired = database.change(rules.no_caller(), (state, _) => state.retire(id, arrival))
+      if is_retired { "OK" } else { "STALE" }
     }
     :rename(old_id, new_id) => {
-      database.change(rules.no_caller(), (state, _) => state.rename(old_id, new_id))
+      database.change(rules.no_caller(), (state, _) => state.rename(old_id, new_id, arrival.client))
       "OK"
     }
   }

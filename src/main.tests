@@ -1936,6 +1936,13 @@ test "traps that earlier versions saved are renamed, and are never taken for eac
   })
 }
 
+test "a connection's own RENAME doesn't make its ARM stale" {
+  with_server(() => {
+    set_shallow()
+    expect verdicts("RENAME A7 A17\nARM A17\nRELEASE A17\n", 3) == ["OK", "OK", "RELEASED"]
+  })
+}
+
 // ## Renames that race or fail
 
 test "of two clients that want the same trap or the same identifier at once, one gets it" {

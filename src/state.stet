@@ -7,8 +7,10 @@ import ./hauling { Lookout }
 import ./logbook { Logbook }
 import ./ranging { Range }
 import ./refusal { Refusal }
+import ./renames { Renames }
 import ./sea { Call, Scatter }
 import ./trap { Setting, Trap, TrapId }
+import ./turns { Arrival, ClientId }
 
 const max_traps = 10_000
 
@@ -28,6 +30,8 @@ pub type State {
   // When each setting's last release was sent. The steady clock's readings mean nothing after a
   // restart, so these aren't saved.
   sent_at: store.Table<Setting, MonotonicTime, store.Unsaved> = store.Table(),
+
+  pub readonly renames: Renames = Renames.new(),
 }
 
 pub State is store.Tables
@@ -259,19 +263,28 @@ pub fn State.haul(edit self, id: TrapId, lookout: Lookout, date: Moment) -> Logb
   log
 }
 
-pub fn State.retire(edit self, id: TrapId) {
+// Returns false if the request is stale, since it may have been meant for another trap.
+pub fn State.retire(edit self, id: TrapId, arrival: Arrival) -> Bool {
   // It forgets that trap and no other, and never one that's in the water.
   claim succeeds == ((old @aboard).has(id) and not (old @traps).has(id))
-  claim if succeeds { not @aboard.has(id) and @count() == (old self).count() - 1 }
+  claim if succeeds { result == not (old @renames).may_have_given(id, arrival) }
+  claim if succeeds and result {
+    not @aboard.has(id) and @count() == (old self).count() - 1
+  } else {
+    identical(self, old self)
+  }
+
   claim @aboard.differs_only_at(old @aboard, id)
   claim identical(self, State { ..old self, aboard: @aboard })
 
   if @traps.has(id) { fail Refusal.not_aboard }
   if not @aboard.has(id) { fail Refusal.unknown_trap }
+  if @renames.may_have_given(id, arrival) { return false }
   @aboard.remove(id)
+  true
 }
 
-pub fn State.rename(edit self, old_id: TrapId, new_id: TrapId) {
+pub fn State.rename(edit self, old_id: TrapId, new_id: TrapId, client: ClientId) {
   spec was_known = (old @traps).has(old_id) or (old @aboard).has(old_id)
   spec was_taken = (old @traps).has(new_id) or (old @aboard).has(new_id)
   claim (fails Refusal.unknown_trap) == not was_known
@@ -290,7 +303,7 @@ pub fn State.rename(edit self, old_id: TrapId, new_id: TrapId) {
   // No trap or log is lost or doubled, and no buoy's rise is timed anew.
   claim @traps.size() == (old @traps).size() and @aboard.size() == (old @aboard).size()
   claim if succeeds { @log(new_id) == (old self).log(old_id) }
-  claim identical(self, State { ..old self, traps: @traps, aboard: @aboard })
+  claim identical(self, State { ..old self, traps: @traps, aboard: @aboard, renames: @renames })
   claim every other: TrapId {
     if other != old_id and other != new_id {
       @traps.get(other) == (old @traps).get(other)
@@ -298,8 +311,12 @@ pub fn State.rename(edit self, old_id: TrapId, new_id: TrapId) {
     }
   }
 
+  // Requests that are waiting can find out about it.
+  claim if succeeds { Renames.note(_, client, new_id) returned _ }
+
   if not @has(old_id) { fail Refusal.unknown_trap }
   if @has(new_id) { fail Refusal.trap_exists }
+  @renames.note(client, new_id)
 
   if @traps.get(old_id) is some(trap) {
     if @aboard.has(old_id) { panic("no two traps have the same identifier") }

@@ -104,7 +104,7 @@ test "a trap may change its identifier, but nothing else along with it" {
 test "no change can give a trap in the water and one aboard the same identifier" {
   expect not is_allowed(state => state.aboard.put("A7", one_haul()))
   expect not is_allowed(state => {
-    state.rename("A7", "A17") catch _ { panic("A17 is free") }
+    state.rename("A7", "A17", ClientId(1)) catch _ { panic("A17 is free") }
     state.aboard.put("A17", one_haul())
   })
 }

@@ -71,7 +71,7 @@ fn handle_connection(edit connection: listener.Connection, client: ClientId, noi
     caught_up_at = arrivals.wait_for_request(edit connection, caught_up_at)
     line = connection.read_line(max_line_size)
 
-    arrival = Arrival { client, earliest: caught_up_at }
+    arrival = caught_up_at.arrival(client)
     reply = commands.run(protocol.parse(line), arrival, noise) catch e {
       commands.take_back(line, arrival)
       match e {

@@ -3,8 +3,9 @@
 
 pub type ClientId = distinct Int
 
-// Who sent a request, and the earliest that it may have reached the unit.
-pub data Arrival { client: ClientId, earliest: MonotonicTime }
+// Who sent a request, the earliest that it may have reached the unit, and how many RENAMEs had been
+// saved by then.
+pub data Arrival { client: ClientId, earliest: MonotonicTime, renames_seen: Int = 0 }
 
 // Who spoke last on one subject, such as where the boat is.
 pub type Turns {
