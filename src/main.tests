@@ -817,6 +817,31 @@ test "a line that closes or loses its connection takes back its own subject, and
   })
 }
 
+test "a mistyped DISARM leaves no trap armed, and keeps the boat and the current" {
+  with_server(() => {
+    arm_in_slack_water()
+    lines: List<Text> = [
+      "disarm",
+      "",
+      "DISRAM",
+      "DISARM;",
+      "\u{feff}DISARM",
+      "DISARM\u{a0}",
+      "x".repeat(300),
+    ]
+    for number, line in lines {
+      reply = write_bytes("typist-{number}", "{line}\n", 1s)
+      reason = if line.size > 256 { "line_too_long" } else { "unknown_command" }
+      expect reply.bytes().utf8_lossy() == "ERR {reason}\n" and reply.is_closed()
+      expect ask("RELEASE A7") == "ERR not_armed"
+      wait(1s)
+      expect ask("ARM A7") == "OK A7"
+    }
+
+    expect ask("RELEASE A7").starts_with("RELEASED A7 ")
+  })
+}
+
 test "a client that speaks another protocol takes nothing back" {
   with_server(() => {
     arm_in_slack_water()
