@@ -842,6 +842,44 @@ test "a mistyped DISARM leaves no trap armed, and keeps the boat and the current
   })
 }
 
+type Garble = List<u8> where it.size <= 8
+
+test "any line that the unit can't make out is a DISARM, even for an ARM that's still queued" (
+  before: Garble,
+  after: Garble,
+  command: Command?,
+  is_padded: Bool,
+) {
+  is_arm_queued = each(false, true)
+  with_server(() => {
+    arm_in_slack_water()
+    if is_arm_queued { queue(["PING FAR", "ARM A7"]) }
+    padding = if is_padded { " ".repeat(257) } else { "" }
+    line = concat([before, command?.word else "", after, padding]).replace("\n", "")
+    reply = write_bytes("helm", concat([line, "\n"]), 1s).bytes()
+    if reply != "ERR unknown_command\n" and reply != "ERR line_too_long\n" { return }
+
+    if is_arm_queued { expect verdicts("", 2) == ["SILENT", "STALE"] }
+    expect ask("RELEASE A7") == "ERR not_armed"
+  })
+}
+
+test "a mistyped DISARM that's still queued when its client hangs up leaves no trap armed" {
+  with_server(() => {
+    arm_in_slack_water()
+    line = each(
+      concat(["disarm"]),
+      concat([""]),
+      concat(["TRAP ", [0xff]]),
+      concat(["TRAP", " ".repeat(300)]),
+    )
+    _ = write_bytes("helm", concat(["PING A7\nPING A7\nTRAPS\n", line, "\n"]), 100ms)
+    close("helm")
+    wait(5s)
+    expect ask("RELEASE A7") == "ERR not_armed"
+  })
+}
+
 test "a client that speaks another protocol takes nothing back" {
   with_server(() => {
     arm_in_slack_water()

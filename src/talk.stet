@@ -5,7 +5,7 @@ import shared_state
 import server/listener
 import ./arrivals
 import ./commands
-import ./deck { SharedDeck }
+import ./deck { Deck, SharedDeck }
 import ./protocol
 import ./refusal { Refusal }
 import ./sea { Noise }
@@ -21,6 +21,9 @@ pub const options: listener.Options = listener.Options {
 }
 
 pub fn serve_client(edit connection: listener.Connection, noise: Noise) {
+  // A line that's too long to read may have been meant as a DISARM.
+  claim if fails listener.EndReason.too_long { Deck.disarm called }
+
   client = shared_state.change(SharedDeck, (unit, _) => unit.new_client())
   handle_connection(edit connection, client, noise) catch reason {
     take_back_leftovers(connection, client)
@@ -62,6 +65,11 @@ fn handle_connection(edit connection: listener.Connection, client: ClientId, noi
     after listener.Connection.read_line returned line {
       commands.run returned _ or commands.take_back(line) returned _
     }
+  }
+
+  // A line that isn't understood has disarmed the unit before its reply.
+  claim before listener.Connection.send(_, _) {
+    after protocol.parse failed Refusal.unknown_command { Deck.disarm called }
   }
 
   // A request that's queued behind others came at some time after this. There's no telling when.
