@@ -32,6 +32,9 @@ None.
   longitude.
 - A BOAT, CURRENT or ARM that may be out of date gets `STALE`, and its subject is forgotten. If the
   unit can't tell which of two connections' words came first, that's the one that's run second.
+- Every line that gets `unknown_command` or `line_too_long` counts as a DISARM, and so does a whole
+  line that would have if its connection hadn't been lost. An unfinished line goes by its first word,
+  and a web browser's request, which gets no reply, changes nothing.
 - A line's wait includes the time before the unit took up its connection.
 - BOAT doesn't carry the time of its fix, so one that was held up in the network counts as fresh.
 - A RELEASE gets `busy` for as long as another connection has pings queued.

@@ -155,7 +155,7 @@ fn arm(target: Target, arrival: Arrival) -> Bool {
   shared_state.change(SharedDeck, (unit, _) => unit.arm(target, arrival, Clock.monotonic()))
 }
 
-fn disarm(arrival: Arrival) {
+pub fn disarm(arrival: Arrival) {
   claim before Deck.disarm(_, _, at) { is_now(at) }
 
   shared_state.change(SharedDeck, (unit, _) => unit.disarm(arrival, Clock.monotonic()))

@@ -813,6 +813,12 @@ test "a line that closes or loses its connection takes back its own subject, and
     }
 
     wait(3s)
+    if mishap is :not_text | :too_long {
+      // These also count as a DISARM, whatever their subject.
+      expect ask("RELEASE A7") == "ERR not_armed"
+      if command is not :arm | :disarm { ask_all(["ARM A7"]) }
+    }
+
     expect verdicts("RELEASE A7\n", 1) == [command.afterward]
   })
 }
@@ -880,11 +886,17 @@ test "a mistyped DISARM that's still queued when its client hangs up leaves no t
   })
 }
 
-test "a client that speaks another protocol takes nothing back" {
+test "a client that speaks another protocol takes back nothing but the arming, if it gets a reply" {
   with_server(() => {
     arm_in_slack_water()
     greeting: Str = each("HELLO", "", "disarm", "DISARMED", "POST / HTTP/1.1\r\nHost: deck\r\n\r")
-    expect write_bytes("stranger", "{greeting}\nDISARM\nBOAT\n", 1s).is_closed()
+    reply = write_bytes("stranger", "{greeting}\nDISARM\nBOAT\n", 1s)
+    expect reply.is_closed() and reply.bytes().is_empty() == greeting.starts_with("POST")
+    if not reply.bytes().is_empty() {
+      expect ask("RELEASE A7") == "ERR not_armed"
+      ask_all(["ARM A7"])
+    }
+
     expect ask("RELEASE A7").starts_with("RELEASED A7 ")
   })
 }

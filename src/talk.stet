@@ -26,22 +26,36 @@ pub fn serve_client(edit connection: listener.Connection, noise: Noise) {
 
   client = shared_state.change(SharedDeck, (unit, _) => unit.new_client())
   handle_connection(edit connection, client, noise) catch reason {
-    take_back_leftovers(connection, client)
+    arrival = Arrival { client, earliest: Clock.monotonic() }
+    if reason is :too_long { commands.disarm(arrival) }
+    take_back_leftovers(connection, arrival, was_cut_off: reason is :aborted)
     fail reason
   }
 }
 
 // The lines that a connection leaves behind will never be run, so they count as refused. One may be
 // too long or unfinished, or may not have been read yet.
-fn take_back_leftovers(connection: listener.Connection, client: ClientId) {
+fn take_back_leftovers(connection: listener.Connection, arrival: Arrival, was_cut_off: Bool) {
   var leftovers = copy connection.buffered()
   leftovers.reserve(last_read_size)
   _ = Net.read_some(connection.socket, edit leftovers, last_read_size)
 
+  // Otherwise a whole line is only left if the listener took it for a web page's, and ignored it.
+  if was_cut_off and leftovers.cut_last('\n') is (whole_lines, some(_)) {
+    if whole_lines.split('\n').any(line => is_garbled(line)) { commands.disarm(arrival) }
+  }
+
   for line in leftovers.split('\n') {
     if not protocol.is_command(protocol.first_word(line)) { return }  // It may be another protocol.
-    commands.take_back(line, Arrival { client, earliest: Clock.monotonic() })
+    commands.take_back(line, arrival)
   }
+}
+
+// Whether a line would get `line_too_long` or `unknown_command`.
+fn is_garbled(line: [u8]) -> Bool {
+  (line.strip_suffix("\r") else line).size > max_line_size
+    or line.utf8() is none
+    or not protocol.is_command(protocol.first_word(line))
 }
 
 fn handle_connection(edit connection: listener.Connection, client: ClientId, noise: Noise) {
@@ -83,8 +97,12 @@ fn handle_connection(edit connection: listener.Connection, client: ClientId, noi
     reply = commands.run(protocol.parse(line), arrival, noise) catch e {
       commands.take_back(line, arrival)
       match e {
-        // The client may be speaking another protocol, so its later lines mustn't run as commands.
-        Refusal(:unknown_command) => return connection.send("ERR unknown_command\n")
+        // It may be a mistyped DISARM. Or the client may be speaking another protocol, so its later
+        // lines mustn't run as commands.
+        Refusal(:unknown_command) => {
+          commands.disarm(arrival)
+          return connection.send("ERR unknown_command\n")
+        }
         Refusal(reason) => "ERR {reason.name}"
         error.Error(failure) => {
           Log.line("can't save a change: {failure}")
