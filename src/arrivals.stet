@@ -79,11 +79,15 @@ pub fn take_up(connection: listener.Connection) -> Look {
 // Returns a look that the next request will come after, or none if some of it is here already.
 pub fn catch_up(edit connection: listener.Connection) -> Look? {
   // The clock is read first, since the unit may freeze between that and the look.
-  claim before has_input(_) { Clock.monotonic called }
-  claim if succeeds and result is not none { last has_input returned false }
+  claim before listener.Connection.wait_for(_, _, _, _) { Clock.monotonic called }
+  claim if succeeds and result is not none {
+    listener.Connection.wait_for returned _ and connection.buffered_size() == 0
+  }
 
+  if connection.buffered_size() > 0 { return none }
   now = Look.now()
-  if has_input(edit connection) { none } else { now }
+  _ = connection.wait_for(never_woken, 0s, () => false)  // This reads whatever has come.
+  if connection.buffered_size() > 0 { none } else { now }
 }
 
 // Waits for a request's first byte, and returns the earliest that it may have come. That's
@@ -98,10 +102,4 @@ pub fn wait_for_request(edit connection: listener.Connection, caught_up_at: Look
   }
 
   earliest
-}
-
-// Whether any of the next request has arrived. This doesn't wait.
-fn has_input(edit connection: listener.Connection) -> Bool {
-  if connection.buffered_size() == 0 { _ = connection.wait_for(never_woken, 0s, () => false) }
-  connection.buffered_size() > 0
 }
