@@ -79,15 +79,17 @@ pub fn take_up(connection: listener.Connection) -> Look {
 // Returns a look that the next request will come after, or none if some of it is here already.
 pub fn catch_up(edit connection: listener.Connection) -> Look? {
   // The clock is read first, since the unit may freeze between that and the look.
-  claim before listener.Connection.wait_for(_, _, _, _) { Clock.monotonic called }
+  claim before Net.peek(_) { Clock.monotonic called }
   claim if succeeds and result is not none {
-    listener.Connection.wait_for returned _ and connection.buffered_size() == 0
+    last Net.peek returned :quiet and connection.buffered_size() == 0
   }
 
   if connection.buffered_size() > 0 { return none }
   now = Look.now()
-  _ = connection.wait_for(never_woken, 0s, () => false)  // This reads whatever has come.
-  if connection.buffered_size() > 0 { none } else { now }
+
+  // This fails if the connection is over. It doesn't promise to read all that has come.
+  _ = connection.wait_for(never_woken, 0s, () => false)
+  if connection.buffered_size() == 0 and Net.peek(connection.socket) is :quiet { now } else { none }
 }
 
 // Waits for a request's first byte, and returns the earliest that it may have come. That's

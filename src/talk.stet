@@ -40,7 +40,8 @@ fn take_back_leftovers(connection: listener.Connection, arrival: Arrival, was_cu
   leftovers.reserve(last_read_size)
   _ = Net.read_some(connection.socket, edit leftovers, last_read_size)
 
-  // Otherwise a whole line is only left if the listener took it for a web page's, and ignored it.
+  // A connection that closes cleanly only leaves whole lines if it's a web page's, which is
+  // ignored.
   if was_cut_off and leftovers.cut_last('\n') is (whole_lines, some(_)) {
     if whole_lines.split('\n').any(line => is_garbled(line)) { commands.disarm(arrival) }
   }
