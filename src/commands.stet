@@ -33,14 +33,14 @@ pub fn run(request: Request, arrival: Arrival, noise: Noise) -> Text {
   claim before acoustics.release(id, told, _) { request == :release(id) and told == arrival }
   claim before Deck.arm(_, target, _, _) { acoustics.is_current(target) }
   claim acoustics.release.calls.size <= 1
-  claim if succeeds and request is :arm(_) { Deck.arm called or Deck.disarm called }
+  claim if succeeds and request is :arm(id) {
+    Deck.arm called or (was_overtaken(id, arrival) and Deck.disarm called)
+  }
+
   claim if succeeds and request is :disarm { Deck.disarm called }
 
   // No trap is armed under an identifier that another client may have given it meanwhile.
-  claim before Deck.arm(_, target, _, _) {
-    last saved_state.Database<State>.state returned saved
-      and not saved.renames.may_have_given(target.id, arrival)
-  }
+  claim before Deck.arm(_, target, _, _) { not was_overtaken(target.id, arrival) }
 
   // No release goes out unless it was permitted within 2 s of when its RELEASE may have arrived.
   claim before State.send_release(_, permit, _, _) { permit.judged_at - arrival.earliest <= 2s }
@@ -111,6 +111,11 @@ pub fn run(request: Request, arrival: Arrival, noise: Noise) -> Text {
       "OK"
     }
   }
+}
+
+spec fn was_overtaken(id: TrapId, arrival: Arrival) -> Bool {
+  last saved_state.Database<State>.state returned saved
+    and saved.renames.may_have_given(id, arrival)
 }
 
 // A line that was refused may have been sent to correct the last word on its subject, so the unit

@@ -22,7 +22,7 @@ pub const options: listener.Options = listener.Options {
 
 pub fn serve_client(edit connection: listener.Connection, noise: Noise) {
   // A line that's too long to read may have been meant as a DISARM.
-  claim if fails listener.EndReason.too_long { Deck.disarm called }
+  claim after handle_connection failed listener.EndReason.too_long { Deck.disarm called }
 
   client = shared_state.change(SharedDeck, (unit, _) => unit.new_client())
   handle_connection(edit connection, client, noise) catch reason {
