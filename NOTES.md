@@ -17,7 +17,8 @@ None.
 8. Once I've sent a BOAT, CURRENT, ARM or DISARM, no later RELEASE relies on the one that it was
    meant to replace or cancel, even if it was refused. It counts once it has had its reply, or if it
    came earlier on the RELEASE's own connection. A RELEASE doesn't wait for other connections' queues.
-9. No release is permitted if my RELEASE may have waited for over 2 seconds.
+9. No release is permitted if my RELEASE may have waited for over 2 seconds, counting the wait before
+   the unit took up its connection.
 10. A trap leaves my chart only by HAUL, after it has said that it's released and its buoy has had
     time to rise.
 11. No arming, answer, range or release from one setting counts toward another, even if the
@@ -35,7 +36,6 @@ None.
 - Every line that gets `unknown_command` or `line_too_long` counts as a DISARM, and so does a whole
   line that would have if its connection hadn't been lost. An unfinished line goes by its first word,
   and a web browser's request, which gets no reply, changes nothing.
-- A line's wait includes the time before the unit took up its connection.
 - BOAT doesn't carry the time of its fix, so one that was held up in the network counts as fresh.
 - A RELEASE gets `busy` for as long as another connection has pings queued.
 - A trap may be named `RELEASED`, and its line in a list or a log then begins with that word.
