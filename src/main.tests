@@ -33,6 +33,52 @@ fn field(reply: Str, name: Str) -> F64 {
   word.trim_prefix("{name}=").to_float() else panic("not a number")
 }
 
+// ## Working traps
+
+// Sets a trap east of the origin, or at it, and surveys it in slack water.
+fn locate(id: Str = "A7", depth: Int = 5, east: Int = 0) {
+  ask_all(["SET {id} {east} 0 {depth}", "CURRENT 0 0"])
+  survey(id, east)
+}
+
+// Pings a trap from three sides, and stands off 300 m to the north.
+fn survey(id: Str = "A7", east: Int = 0) {
+  for place in ["{east - 200} 0", "{east + 200} 0", "{east} 200"] {
+    ask_all(["BOAT {place} 0 0", "PING {id}"])
+  }
+
+  ask_all(["BOAT {east} 300 0 0"])
+}
+
+// Says all that a release of A7 needs, once that's located.
+fn stand_off_and_arm() { ask_all(["BOAT 0 300 0 0", "CURRENT 0.5 0", "ARM A7"]) }
+
+// Leaves A7 ready to be released, in 60 m of water.
+fn locate_and_arm() {
+  locate(depth: 60)
+  stand_off_and_arm()
+}
+
+// A ping of either holds up the requests behind it. MID's echo takes under 1.9 s however the trap
+// strays, which is too short to make them late. FAR is silent for five seconds.
+fn set_distant_traps() { ask_all(["SET MID 1100 300 20", "SET FAR 9000 0 60"]) }
+
+fn release_it(id: Str = "A7") {
+  ask_all(["ARM {id}"])
+  expect ask("RELEASE {id}").starts_with("RELEASED {id} ")
+}
+
+fn release_and_come_alongside(id: Str = "A7") {
+  release_it(id)
+  wait(5s)
+  ask_all(["BOAT 0 0 0 0"])
+}
+
+fn haul_it(id: Str = "A7") {
+  release_and_come_alongside(id)
+  ask_all(["HAUL {id}"])
+}
+
 // ## Setting traps
 
 test "a new trap is somewhere around where it was dropped" {
@@ -237,20 +283,6 @@ test "only a trap that exists can be armed" {
   })
 }
 
-// Sets a trap east of the origin, or at it, and pings it from three sides.
-fn set_and_locate(id: Str, east: Int = 0) {
-  ask_all(["SET {id} {east} 0 60"])
-  locate(id, east)
-}
-
-fn locate(id: Str, east: Int) {
-  for place in ["{east - 200} 0", "{east + 200} 0", "{east} 200"] {
-    ask_all(["BOAT {place} 0 0", "PING {id}"])
-  }
-}
-
-fn stand_off_and_arm(id: Str) { ask_all(["BOAT 0 300 0 0", "CURRENT 0.5 0", "ARM {id}"]) }
-
 fn state_of(id: Str) -> Text {
   ask("TRAP {id}").words().get(2)?.trim_prefix("state=") else panic("no such trap")
 }
@@ -262,8 +294,8 @@ fn restart(call_loss: Int = 0, reply_loss: Int = 0) {
 
 test "the armed trap is released once, and the one beside it stays down" {
   with_server(() => {
-    for id in ["A7", "a7"] { set_and_locate(id) }
-    stand_off_and_arm("A7")
+    for id in ["A7", "a7"] { locate(id, depth: 60) }
+    stand_off_and_arm()
     expect ask("RELEASE a7") == "ERR not_armed"
 
     forecast = ask("BUOY A7").trim_prefix("OK ")
@@ -303,9 +335,9 @@ test "each reason to refuse a release is given, and sends nothing" {
 
 test "after a lost reply, a release is unconfirmed until a ping shows that it worked" {
   with_server(() => {
-    set_and_locate("A7")
+    locate(depth: 60)
     restart(reply_loss: 100)
-    stand_off_and_arm("A7")
+    stand_off_and_arm()
     expect ask("RELEASE A7") == "UNCONFIRMED {ask("BUOY A7").trim_prefix("OK ")}"
     expect ask("PING A7") == "SILENT A7" and state_of("A7") == "unconfirmed"
     expect ask("ARM A7") == "ERR release_unconfirmed"
@@ -319,8 +351,7 @@ test "after a lost reply, a release is unconfirmed until a ping shows that it wo
 
 test "after a lost call, a ping shows that the trap is still set, and it can be tried again" {
   with_server(() => {
-    set_and_locate("A7")
-    stand_off_and_arm("A7")
+    locate_and_arm()
     ask_all(["BOAT 0 4000 0 0"])
     expect ask("RELEASE A7").starts_with("UNCONFIRMED A7 ")
 
@@ -333,8 +364,7 @@ test "after a lost call, a ping shows that the trap is still set, and it can be 
 
 test "an arming lasts for a minute from its ARM" {
   with_server(() => {
-    set_and_locate("A7")
-    stand_off_and_arm("A7")
+    locate_and_arm()
     (delay, verdict) = each((59s, "RELEASED A7 "), (60s, "ERR not_armed"))
     wait(delay)
     ask_all(["BOAT 0 300 0 0"])
@@ -344,8 +374,7 @@ test "an arming lasts for a minute from its ARM" {
 
 test "a restart disarms the unit" {
   with_server(() => {
-    set_and_locate("A7")
-    stand_off_and_arm("A7")
+    locate_and_arm()
     restart()
     expect ask("RELEASE A7") == "ERR not_armed"
   })
@@ -365,13 +394,6 @@ fn verdicts(requests: Str, count: Int) -> List<Text> {
   })
 }
 
-// A7 is ready to be released, and a ping of FAR takes five seconds.
-fn arm_beside_silent_trap() {
-  set_and_locate("A7")
-  ask_all(["SET FAR 9000 0 60"])
-  stand_off_and_arm("A7")
-}
-
 fn boat_over_buoy(id: Str = "A7", connection: Str = "helm") -> Text {
   buoy = ask_on(connection, "BUOY {id}")
   "BOAT {field(buoy, "east")} {field(buoy, "north")} 0 0"
@@ -379,7 +401,8 @@ fn boat_over_buoy(id: Str = "A7", connection: Str = "helm") -> Text {
 
 test "a BOAT that was queued behind a ping can't hide that the boat is now over the buoy" {
   with_server(() => {
-    arm_beside_silent_trap()
+    set_distant_traps()
+    locate_and_arm()
     queue(["PING FAR", "BOAT 0 300 0 0", "RELEASE A7"])
     expect ask_on("helm", boat_over_buoy()) == "OK"
     expect verdicts("", 3) == ["SILENT", "STALE", "ERR boat_unknown"]
@@ -389,7 +412,8 @@ test "a BOAT that was queued behind a ping can't hide that the boat is now over 
 
 test "after a stale BOAT, the one before it isn't used either, until a fresh one is given" {
   with_server(() => {
-    arm_beside_silent_trap()
+    set_distant_traps()
+    locate_and_arm()
     queue(["PING FAR"])
     expect verdicts("{boat_over_buoy()}\nRELEASE A7\n", 3)
       == ["SILENT", "STALE", "ERR boat_unknown"]
@@ -419,7 +443,7 @@ test "a BOAT that was queued behind a slow save is stale too" {
 
 test "a BOAT whose end comes late can't hide that the boat is now over the buoy" {
   with_server(() => {
-    arm_beside_silent_trap()
+    locate_and_arm()
     _ = write_bytes("chart", "BOAT 0 300 0 ", 20s)
     expect ask_on("helm", boat_over_buoy()) == "OK"
     expect verdicts("0\nRELEASE A7\n", 2) == ["STALE", "ERR boat_unknown"]
@@ -431,7 +455,7 @@ fn freeze(time: Duration) { scenarios.main_host().pause(time) }
 
 test "a BOAT that came while the unit was frozen isn't taken as fresh" {
   with_server(() => {
-    arm_beside_silent_trap()
+    locate_and_arm()
     freeze(40s)
     expect verdicts("BOAT 0 300 0 0\nRELEASE A7\n", 2) == ["STALE", "ERR boat_unknown"]
   })
@@ -504,11 +528,6 @@ test "whatever holds a BOAT up, it's stale after three seconds and fresh after o
 // Sends requests behind a ping that takes under two seconds, which is too short to make them stale.
 fn queue_behind_echo(requests: [Text]) { queue(["PING MID", requests.join("\n")]) }
 
-fn arm_beside_distant_trap() {
-  ask_all(["SET MID 1100 300 20"])  // However the traps stray, its echo takes under 1.9 s.
-  arm_beside_silent_trap()
-}
-
 test "clients that take turns, and wait for their replies, are never stale" {
   with_server(() => {
     ask_all(["SET A7 0 0 60"])
@@ -522,7 +541,8 @@ test "clients that take turns, and wait for their replies, are never stale" {
 
 test "a queued ARM doesn't undo a later DISARM, or the arming of another trap" {
   with_server(() => {
-    arm_beside_distant_trap()
+    set_distant_traps()
+    locate_and_arm()
     queue_behind_echo(["ARM A7", "RELEASE A7"])
     expect ask_on("helm", each("DISARM", "ARM FAR")).starts_with("OK")
     expect verdicts("", 3) == ["OK", "STALE", "ERR not_armed"]
@@ -531,7 +551,8 @@ test "a queued ARM doesn't undo a later DISARM, or the arming of another trap" {
 
 test "a queued CURRENT can't hide that the buoy would now drift under the boat" {
   with_server(() => {
-    arm_beside_distant_trap()
+    set_distant_traps()
+    locate_and_arm()
     queue_behind_echo(["CURRENT 0.5 0", "RELEASE A7"])
     buoy = ask_on("helm", "BUOY A7")
     expect ask_on("helm", "CURRENT 0 {((300.0 - field(buoy, "north")) / 60.0).to_fixed(2)}") == "OK"
@@ -541,7 +562,8 @@ test "a queued CURRENT can't hide that the buoy would now drift under the boat" 
 
 test "a BOAT that was queued for under two seconds can't hide that the boat has turned" {
   with_server(() => {
-    arm_beside_distant_trap()
+    set_distant_traps()
+    locate_and_arm()
     queue_behind_echo(["BOAT 0 300 0 0", "RELEASE A7"])
     expect ask_on("helm", "BOAT {field(ask_on("helm", "BUOY A7"), "east")} 300 0 -4") == "OK"
     expect verdicts("", 3) == ["OK", "STALE", "ERR boat_unknown"]
@@ -550,7 +572,8 @@ test "a BOAT that was queued for under two seconds can't hide that the boat has 
 
 test "the time that an ARM spends queued comes out of its minute" {
   with_server(() => {
-    arm_beside_silent_trap()
+    set_distant_traps()
+    locate_and_arm()
     (delay, verdict) = each((54s, "RELEASED A7 "), (55s, "ERR not_armed"))
     expect verdicts("PING FAR\nARM A7\n", 2) == ["SILENT", "OK"]
     wait(delay)
@@ -601,7 +624,8 @@ fn Word.line(self, trap: Str) -> Text {
 test "a release goes by the words that were sent last, whichever were run last" (words: Words) {
   set_time_limit(120s)
   with_server(() => {
-    arm_beside_distant_trap()
+    set_distant_traps()
+    locate_and_arm()
     trap = ask("TRAP A7")
     var latest = [Word.boat(false), :current(true), :arm(true)]
     for word in latest { ask_all([word.line(trap)]) }
@@ -632,15 +656,9 @@ test "a release goes by the words that were sent last, whichever were run last" 
 
 // ## Words that are refused
 
-// A7 is ready to be released, in slack water, and a ping of FAR takes five seconds.
-fn arm_in_slack_water() {
-  set_and_locate("A7")
-  ask_all(["SET FAR 9000 0 60", "CURRENT 0 0", "BOAT 0 300 0 0", "ARM A7"])
-}
-
 test "a refused BOAT leaves the boat unknown until a good one comes" {
   with_server(() => {
-    arm_in_slack_water()
+    locate_and_arm()
     expect ask("BOAT 0.125 0 0 0") == "ERR bad_arguments"
     expect ask("RELEASE A7") == "ERR boat_unknown"
     expect ask("PING A7") == "ERR boat_unknown"
@@ -652,7 +670,7 @@ test "a refused BOAT leaves the boat unknown until a good one comes" {
 
 test "a refused CURRENT leaves the current unknown until a good one comes" {
   with_server(() => {
-    arm_in_slack_water()
+    locate_and_arm()
     expect ask("CURRENT 0 21") == "ERR bad_arguments"
     expect ask("BUOY A7") == "ERR current_unknown"
     expect ask("RELEASE A7") == "ERR current_unknown"
@@ -668,7 +686,8 @@ test "a refused BOAT or CURRENT makes an earlier one that's still queued stale" 
       ("BOAT 0 300 0 0", "BOAT 0.125 0 0 0", "ERR boat_unknown"),
       ("CURRENT 0 0", "CURRENT 0 21", "ERR current_unknown"),
     )
-    arm_beside_distant_trap()
+    set_distant_traps()
+    locate_and_arm()
     queue_behind_echo([queued, "RELEASE A7"])
     expect ask_on("helm", refused) == "ERR bad_arguments"
     expect verdicts("", 3) == ["OK", "STALE", verdict]
@@ -677,7 +696,7 @@ test "a refused BOAT or CURRENT makes an earlier one that's still queued stale" 
 
 test "a refused ARM or DISARM leaves no trap armed, and a refused PING doesn't" {
   with_server(() => {
-    arm_in_slack_water()
+    locate_and_arm()
     for (line, reply) in [
       ("DISARM A7", "ERR bad_arguments"),
       ("ARM a7", "ERR unknown_trap"),
@@ -699,8 +718,8 @@ test "an ARM of a trap that isn't set leaves no trap armed" {
       (300, "RELEASED B2 ", "ERR already_released"),
       (4000, "UNCONFIRMED B2 ", "ERR release_unconfirmed"),
     )
-    set_and_locate("B2")
-    arm_in_slack_water()
+    locate("B2", depth: 60)
+    locate_and_arm()
     ask_all(["BOAT 0 {north} 0 0", "ARM B2"])
     expect ask("RELEASE B2").starts_with(verdict)
 
@@ -712,7 +731,8 @@ test "an ARM of a trap that isn't set leaves no trap armed" {
 
 test "a refused DISARM makes an earlier ARM that's still queued stale" {
   with_server(() => {
-    arm_in_slack_water()
+    set_distant_traps()
+    locate_and_arm()
     _ = write_bytes("chart", "PING FAR\nARM A7\nRELEASE A7\n", 500ms)
     expect ask_on("helm", "DISARM A7") == "ERR bad_arguments"
     expect verdicts("", 3) == ["SILENT", "STALE", "ERR not_armed"]
@@ -721,7 +741,7 @@ test "a refused DISARM makes an earlier ARM that's still queued stale" {
 
 test "an ARM that's too long to read leaves no trap armed" {
   with_server(() => {
-    arm_in_slack_water()
+    locate_and_arm()
     expect ask_on("helm", "ARM {"B".repeat(300)}") == "ERR line_too_long"
     expect ask("RELEASE A7") == "ERR not_armed"
   })
@@ -729,7 +749,7 @@ test "an ARM that's too long to read leaves no trap armed" {
 
 test "a DISARM that's still queued when its client hangs up leaves no trap armed" {
   with_server(() => {
-    arm_in_slack_water()
+    locate_and_arm()
     _ = write_bytes("helm", "PING A7\nPING A7\nDISARM\n", 100ms)
     close("helm")
     wait(5s)
@@ -773,7 +793,7 @@ test "a refused line takes back the last word on its own subject, and on no othe
 ) {
   command = each(Command.all)
   with_server(() => {
-    arm_in_slack_water()
+    locate_and_arm()
     var line = concat([if is_indented { " \t" } else { "" }, command.word])
     for argument in arguments { line += concat([" ", argument.bytes]) }
     if not write_bytes("helm", concat([line, "\n"]), 10s).bytes().starts_with("ERR") { return }
@@ -797,7 +817,7 @@ type Mishap = not_text | too_long | unfinished | abandoned | stranded
 test "a line that closes or loses its connection takes back its own subject, and no other" {
   (command, mishap) = (each(Command.all), each(Mishap.all))
   with_server(() => {
-    arm_in_slack_water()
+    locate_and_arm()
     bytes = match mishap {
       :not_text => concat([command.word, " ", [0xff], "\n"])
       :too_long => concat([command.word, " 0".repeat(200), "\n"])
@@ -825,7 +845,7 @@ test "a line that closes or loses its connection takes back its own subject, and
 
 test "a mistyped DISARM leaves no trap armed, and keeps the boat and the current" {
   with_server(() => {
-    arm_in_slack_water()
+    locate_and_arm()
     lines: List<Text> = [
       "disarm",
       "",
@@ -858,7 +878,8 @@ test "any line that the unit can't make out is a DISARM, even for an ARM that's 
 ) {
   is_arm_queued = each(false, true)
   with_server(() => {
-    arm_in_slack_water()
+    set_distant_traps()
+    locate_and_arm()
     if is_arm_queued { queue(["PING FAR", "ARM A7"]) }
     padding = if is_padded { " ".repeat(257) } else { "" }
     line = concat([before, command?.word else "", after, padding]).replace("\n", "")
@@ -872,7 +893,7 @@ test "any line that the unit can't make out is a DISARM, even for an ARM that's 
 
 test "a mistyped DISARM that's still queued when its client hangs up leaves no trap armed" {
   with_server(() => {
-    arm_in_slack_water()
+    locate_and_arm()
     line = each(
       concat(["disarm"]),
       concat([""]),
@@ -888,7 +909,7 @@ test "a mistyped DISARM that's still queued when its client hangs up leaves no t
 
 test "a client that speaks another protocol takes back nothing but the arming, if it gets a reply" {
   with_server(() => {
-    arm_in_slack_water()
+    locate_and_arm()
     greeting: Str = each("HELLO", "", "disarm", "DISARMED", "POST / HTTP/1.1\r\nHost: deck\r\n\r")
     reply = write_bytes("stranger", "{greeting}\nDISARM\nBOAT\n", 1s)
     expect reply.is_closed() and reply.bytes().is_empty() == greeting.starts_with("POST")
@@ -913,7 +934,7 @@ fn drain(connections: [Str]) {
 
 test "an ARM or a BOAT that came during a short freeze doesn't undo a later word" {
   with_server(() => {
-    arm_in_slack_water()
+    locate_and_arm()
     over_buoy = boat_over_buoy()  // This opens the helm's connection.
     (earlier, later) = each(("ARM A7", "DISARM"), ("BOAT 0 300 0 0", over_buoy))
     freeze(450ms)
@@ -932,7 +953,7 @@ test "an ARM or a BOAT that came during a short freeze doesn't undo a later word
 
 test "a RELEASE on a new connection to a frozen unit is too late, and a later one isn't" {
   with_server(() => {
-    arm_in_slack_water()
+    locate_and_arm()
     freeze(4s)
     expect ask_on("helm", "RELEASE A7") == "ERR too_late" and state_of("A7") == "set"
     wait(3s)
@@ -942,7 +963,7 @@ test "a RELEASE on a new connection to a frozen unit is too late, and a later on
 
 test "a client that connects for each request is served as any other" (idle: IdleMs) {
   with_server(() => {
-    set_shallow()
+    locate()
     wait(idle * 1ms)
     for number, line in List.filled(5, "BOAT 0 300 0 0") + ["CURRENT 0 0", "ARM A7"] {
       wait(400ms)
@@ -974,7 +995,8 @@ test "through a freeze of any length, no word replaces one that came after it" (
 ) {
   set_time_limit(120s)
   with_server(() => {
-    arm_in_slack_water()
+    set_distant_traps()
+    locate_and_arm()
     trap = ask("TRAP A7")
     var latest = [Word.boat(false), :current(true), :arm(true)]
     for word in latest { ask_all([word.line(trap)]) }
@@ -1008,7 +1030,8 @@ test "through a freeze of any length, no word replaces one that came after it" (
 
 test "a RELEASE behind a silent ping is too late, sends nothing and keeps the arming" {
   with_server(() => {
-    arm_in_slack_water()
+    set_distant_traps()
+    locate_and_arm()
     expect verdicts("PING FAR\nRELEASE A7\n", 2) == ["SILENT", "ERR too_late"]
     expect ask("TRAP A7").starts_with("OK A7 state=set depth=60.00 pings=3 ")
     expect ask("RELEASE A7").starts_with("RELEASED A7 ")
@@ -1017,7 +1040,8 @@ test "a RELEASE behind a silent ping is too late, sends nothing and keeps the ar
 
 test "a RELEASE behind a silent ping doesn't go out ahead of my DISARM, or my new position" {
   with_server(() => {
-    arm_in_slack_water()
+    set_distant_traps()
+    locate_and_arm()
     (line, verdict) = each(("DISARM", "OK"), (boat_over_buoy(), "STALE"))
     _ = write_bytes("chart", "PING FAR\nRELEASE A7\n", 500ms)
     expect verdicts("{line}\n", 3) == ["SILENT", "ERR too_late", verdict]
@@ -1026,7 +1050,7 @@ test "a RELEASE behind a silent ping doesn't go out ahead of my DISARM, or my ne
 
 test "a RELEASE behind a short ping goes out, even if a DISARM is behind it or I hang up" {
   with_server(() => {
-    arm_in_slack_water()
+    locate_and_arm()
     queue(["PING A7", "RELEASE A7"])
     match each("wait", "disarm", "hang up") {
       "wait" => expect verdicts("", 2) == ["OK", "RELEASED"]
@@ -1083,7 +1107,8 @@ fn main_with_pauses() -> u8 {
 
 test "a client that sends its next request the instant that it has a reply isn't queuing" {
   scenarios.run(main_with_pauses, settings: flags(), () => {
-    arm_in_slack_water()
+    set_distant_traps()
+    locate_and_arm()
     expect ask("PING FAR") == "SILENT FAR"
     expect ask("RELEASE A7").starts_with("RELEASED A7 ")
   })
@@ -1091,7 +1116,8 @@ test "a client that sends its next request the instant that it has a reply isn't
 
 test "every other refusal comes before too_late" {
   with_server(() => {
-    arm_in_slack_water()
+    set_distant_traps()
+    locate_and_arm()
     (before, id, refusal) = each(
       ("TRAPS", "B9", "unknown_trap"),
       ("DISARM", "A7", "not_armed"),
@@ -1115,7 +1141,7 @@ test "whatever holds a RELEASE up, it's too late after three seconds and in time
 ) {
   holdup = each(Holdup.nothing, :echoes, :slow_save, :late_end(cut), :frozen, :not_taken_up)
   with_server(() => {
-    arm_in_slack_water()
+    locate_and_arm()
     ask_all(["BOAT 450 0 0 0"])
     wait(idle * 1ms)
 
@@ -1132,8 +1158,7 @@ test "whatever holds a RELEASE up, it's too late after three seconds and in time
 
 test "of three clients that release at once, one does" {
   with_server(() => {
-    set_and_locate("A7")
-    stand_off_and_arm("A7")
+    locate_and_arm()
     replies = simulate(only: [], () => tasks.map_index(3, i => ask_on("app-{i}", "RELEASE A7")))
     expect replies.count(reply => reply.starts_with("RELEASED A7 ")) == 1
     expect replies.count(reply => reply == "ERR busy") == 2
@@ -1142,8 +1167,8 @@ test "of three clients that release at once, one does" {
 
 test "a release that races with the arming of another trap never lets that one go" {
   with_server(() => {
-    for id in ["A7", "B2"] { set_and_locate(id) }
-    stand_off_and_arm("A7")
+    for id in ["A7", "B2"] { locate(id, depth: 60) }
+    stand_off_and_arm()
     (reply, _) = simulate(
       only: [],
       () => tasks.all(() => ask_on("bow", "RELEASE A7"), () => ask_on("stern", "ARM B2")),
@@ -1158,8 +1183,7 @@ test "a release that races with the arming of another trap never lets that one g
 
 test "a power failure while the unit listens leaves the release unconfirmed" {
   with_server(() => {
-    set_and_locate("A7")
-    stand_off_and_arm("A7")
+    locate_and_arm()
     expect write_bytes("chart", "RELEASE A7\n", 100ms).bytes().is_empty()
     power_loss()
     restart()
@@ -1171,7 +1195,7 @@ test "a power failure while the unit listens leaves the release unconfirmed" {
 
 test "a shutdown that runs out of time before the echo is back leaves the release unconfirmed" {
   with_server(() => {
-    arm_in_slack_water()
+    locate_and_arm()
     ask_all(["BOAT 0 1300 0 0"])  // The echo takes about two seconds from here.
 
     // A shutdown gives a request 9.4 s, and saving this release takes all but one of them.
@@ -1194,8 +1218,7 @@ test "a shutdown that runs out of time before the echo is back leaves the releas
 
 test "on a slow disk, a release isn't reported until it's saved" {
   with_server(() => {
-    set_and_locate("A7")
-    stand_off_and_arm("A7")
+    locate_and_arm()
     set_disk_fault(:slow(8s))
     expect ask("RELEASE A7") == ""
     expect write_bytes("chart", "", 30s).bytes().starts_with("RELEASED A7 ")
@@ -1209,8 +1232,7 @@ test "on a slow disk, a release isn't reported until it's saved" {
 
 test "a DISARM that's too late isn't followed by a report that the trap is still set" {
   with_server(() => {
-    set_and_locate("A7")
-    stand_off_and_arm("A7")
+    locate_and_arm()
     set_disk_fault(:slow(8s))
     queue(["RELEASE A7"])
     expect ask_on("helm", "DISARM") == "OK"
@@ -1237,9 +1259,8 @@ test "once a release has gone out, no reply says that its trap is set" (
   sync: SyncMs,
 ) {
   with_server(() => {
-    set_and_locate("A7")
     ask_all(["SET B2 0 0 60"])
-    stand_off_and_arm("A7")
+    locate_and_arm()
     set_disk_fault(:slow(sync * 1ms))
     queue(["RELEASE A7"])
     for question in questions {
@@ -1253,8 +1274,7 @@ test "once a release has gone out, no reply says that its trap is set" (
 
 test "a release that can't be saved is a fault, and uses up the arming" {
   with_server(() => {
-    set_and_locate("A7")
-    stand_off_and_arm("A7")
+    locate_and_arm()
     set_disk_fault(:full)
     expect ask("RELEASE A7") == "FAULT storage" and state_of("A7") == "set"
 
@@ -1279,7 +1299,7 @@ fn mend_disk() {
 
 test "a release that the disk can neither sync nor take back is unconfirmed" {
   with_server(() => {
-    arm_in_slack_water()
+    locate_and_arm()
     break_disk(successes: 1, failures: 1_000)
     expect ask("RELEASE A7") == "FAULT storage"
     for connection in ["chart", "helm"] {
@@ -1301,8 +1321,8 @@ test "a release that the disk can neither sync nor take back is unconfirmed" {
 
 test "once the disk is sound, only its own trap's answer settles a release that got a fault" {
   with_server(() => {
-    set_and_locate("B7")
-    arm_in_slack_water()
+    locate("B7", depth: 60)
+    locate_and_arm()
     break_disk(successes: 1, failures: 1_000)
     expect ask("RELEASE A7") == "FAULT storage"
     mend_disk()
@@ -1323,7 +1343,7 @@ test "however the disk fails, no reply says that a trap is set if it turns out t
   set_time_limit(120s)
   (successes, failures, delay) = (each(0..=3), each(1, 2, 3, 1_000), each(0s, 10s))
   with_server(() => {
-    arm_in_slack_water()
+    locate_and_arm()
     break_disk(successes, failures)
     _ = ask("RELEASE A7")
     wait(delay)
@@ -1342,14 +1362,14 @@ test "however the disk fails, no reply says that a trap is set if it turns out t
 
 test "a release that the store holds up isn't sent after the boat has moved over it" {
   with_server(() => {
-    set_and_locate("A7")
+    locate(depth: 60)
 
     // By the end of this wait, the store has fallen so far behind that new changes have to queue.
     set_disk_fault(:slow(8s))
     _ = write_bytes("setter", "SET B2 0 0 60\n", 100ms)
     wait(70s)
 
-    stand_off_and_arm("A7")
+    stand_off_and_arm()
     queue(["RELEASE A7"])
     expect ask_on("helm", boat_over_buoy()) == "OK"
     expect write_bytes("chart", "", 5m).bytes().utf8_lossy() == "FAULT storage\n"
@@ -1365,8 +1385,7 @@ test "a release that the store holds up isn't sent after the boat has moved over
 // full disk or a failed sync, at each write and sync in turn.
 test "whatever fails, what the unit says of a release agrees with what the trap says later" {
   with_server(() => {
-    set_and_locate("A7")
-    stand_off_and_arm("A7")
+    locate_and_arm()
     reply = simulate(() => ask_on("releaser", "RELEASE A7"))
 
     restart()
@@ -1386,33 +1405,6 @@ test "whatever fails, what the unit says of a release agrees with what the trap 
 
 // ## Hauling
 
-// Sets a trap in 5 m of slack water, pings it from three sides, and stands off.
-fn set_shallow(id: Str = "A7") {
-  ask_all(["SET {id} 0 0 5", "CURRENT 0 0"])
-  survey_shallow(id)
-}
-
-fn survey_shallow(id: Str) {
-  for place in ["-200 0", "200 0", "0 200"] { ask_all(["BOAT {place} 0 0", "PING {id}"]) }
-  ask_all(["BOAT 0 300 0 0"])
-}
-
-fn release_it(id: Str = "A7") {
-  ask_all(["ARM {id}"])
-  expect ask("RELEASE {id}").starts_with("RELEASED {id} ")
-}
-
-fn release_and_come_alongside(id: Str = "A7") {
-  release_it(id)
-  wait(5s)
-  ask_all(["BOAT 0 0 0 0"])
-}
-
-fn haul_it(id: Str = "A7") {
-  release_and_come_alongside(id)
-  ask_all(["HAUL {id}"])
-}
-
 fn stop_east_of(id: Str, metres: F64) {
   trap = ask("TRAP {id}")
   ask_all(["BOAT {(field(trap, "east") + metres).to_fixed(2)} {field(trap, "north")} 0 0"])
@@ -1420,7 +1412,7 @@ fn stop_east_of(id: Str, metres: F64) {
 
 test "a trap is hauled once it's released, its buoy is up and the boat is near" {
   with_server(() => {
-    set_shallow()
+    locate()
     expect ask("HAUL a7") == "ERR unknown_trap"
     expect ask("HAUL A7") == "ERR not_released" and ask("LOG A7") == "OK 0"
     release_it()
@@ -1437,7 +1429,7 @@ test "a trap is hauled once it's released, its buoy is up and the boat is near" 
 
 test "a haul goes by where the boat has got to, and needs to know that last of all" {
   with_server(() => {
-    set_shallow()
+    locate()
     release_it()
     expect ask("BOAT") == "ERR bad_arguments" and ask("HAUL A7") == "ERR still_rising"
     wait(5s)
@@ -1455,7 +1447,7 @@ test "a haul goes by where the boat has got to, and needs to know that last of a
 
 test "a trap that's aboard is off the chart, and can't be pinged, armed or released" {
   with_server(() => {
-    set_shallow()
+    locate()
     haul_it()
     ask_all(["SET B7 500 0 60", "ARM B7"])
     expect ask("TRAP A7") == "OK A7 state=aboard settings=1"
@@ -1476,7 +1468,7 @@ test "the traps aboard are listed 100 at a time, and take up none of the chart's
     expect ask("ABOARD") == "OK 0"
     ids = ["A7"] + List.filled_by(150, i => "T{(i + 1).zero_pad(3)}")
     for id in ids {
-      set_shallow(id)
+      locate(id)
       haul_it(id)
     }
 
@@ -1497,7 +1489,7 @@ fn begin_distant_ping() {
 
 test "a ping that's under way when its trap is hauled is silent" {
   with_server(() => {
-    set_shallow()
+    locate()
     release_and_come_alongside()
     begin_distant_ping()
     ask_all(["BOAT 0 0 0 0", "HAUL A7"])
@@ -1531,9 +1523,9 @@ test "the deepest trap is hauled in a corner of the chart, and not from the oppo
 
 test "after a restart, a buoy's rise counts from the restart" {
   with_server(() => {
-    set_shallow()
+    locate()
     restart(reply_loss: 100)
-    ask_all(["BOAT 0 300 0 0", "CURRENT 0 0", "ARM A7"])
+    stand_off_and_arm()
     expect ask("RELEASE A7").starts_with("UNCONFIRMED A7 ")
     expect ask("HAUL A7") == "ERR release_unconfirmed"
 
@@ -1553,7 +1545,7 @@ test "after a restart, a buoy's rise counts from the restart" {
 
 test "a buoy's rise counts from its last release, whatever is pinged or the date does" {
   with_server(() => {
-    set_shallow()
+    locate()
     ask_all(["BOAT 0 4000 0 0", "ARM A7"])
     expect ask("RELEASE A7").starts_with("UNCONFIRMED A7 ")
     ask_all(["BOAT 0 300 0 0", "PING A7", "ARM A7"])
@@ -1571,9 +1563,9 @@ test "a buoy's rise counts from its last release, whatever is pinged or the date
 
 test "a disk that fails doesn't make the unit forget that a buoy is rising" {
   with_server(() => {
-    set_and_locate("A7")
+    locate(depth: 60)
     wait(2m)
-    stand_off_and_arm("A7")
+    stand_off_and_arm()
     expect ask("RELEASE A7").starts_with("RELEASED A7 ")
 
     set_disk_fault(each(:full, :error))
@@ -1589,7 +1581,7 @@ test "a disk that fails doesn't make the unit forget that a buoy is rising" {
 
 test "a trap that's set again starts afresh, and is released once more" {
   with_server(() => {
-    set_shallow()
+    locate()
     haul_it()
     expect ask("SET A7 1000 0 8") == "OK" and ask("ABOARD") == "OK 0"
     expect ask("TRAP A7")
@@ -1598,8 +1590,7 @@ test "a trap that's set again starts afresh, and is released once more" {
     ask_all(["ARM A7"])
     expect ask("RELEASE A7") == "ERR position_uncertain"
 
-    for place in ["800 0", "1200 0", "1000 200"] { ask_all(["BOAT {place} 0 0", "PING A7"]) }
-    ask_all(["BOAT 1000 300 0 0"])
+    survey(east: 1000)
     expect ask("RELEASE A7").starts_with("RELEASED A7 ")
     expect ask("RELEASE A7") == "ERR already_released"
     expect ask("SET A7 0 0 5") == "ERR trap_exists"
@@ -1619,7 +1610,7 @@ test "a trap that's set again starts afresh, and is released once more" {
 
 test "a ping that's under way says nothing of the trap's next setting" {
   with_server(() => {
-    set_shallow()
+    locate()
     release_and_come_alongside()
     begin_distant_ping()
     ask_all(["BOAT 0 0 0 0", "HAUL A7"])
@@ -1632,9 +1623,9 @@ test "a ping that's under way says nothing of the trap's next setting" {
 
 test "a request that was queued during one setting is about the one that's current when it's run" {
   with_server(() => {
-    set_shallow()
+    locate()
     release_and_come_alongside()
-    ask_all(["SET FAR 9000 0 60"])
+    set_distant_traps()
     _ = write_bytes("helm", "PING FAR\nARM A7\n", 100ms)
     ask_all(["HAUL A7", "SET A7 0 0 5"])
     wait(5s)
@@ -1652,7 +1643,7 @@ test "the log has the last ten hauls, newest first, as the chart showed each" {
     expect ask("LOG A7") == "ERR unknown_trap"
     var lines = List<Text>()
     for setting in 1..=11 {
-      set_shallow()
+      locate()
       expect ask("LOG A7") == (["OK {lines.size}"] + lines).join("\n")
 
       release_and_come_alongside()
@@ -1669,7 +1660,7 @@ test "the log has the last ten hauls, newest first, as the chart showed each" {
 test "a soak goes by the calendar, even while the unit is off, and is never below 0" {
   with_server(() => {
     (time_off, soak) = each((72h, 259_208.0), (-1h, 0.0))
-    set_shallow()
+    locate()
     power_loss()
     scenarios.move_clock(time_off)
     restart()
@@ -1704,7 +1695,7 @@ test "a trap that was saved before there were logs is in its first setting, of u
 test "a retired trap's identifier is like one that was never used, even after a power cut" {
   with_server(() => {
     expect ask("RETIRE A7") == "ERR unknown_trap"
-    set_shallow()
+    locate()
     expect ask("RETIRE A7") == "ERR not_aboard"
     release_and_come_alongside()
     expect ask("RETIRE A7") == "ERR not_aboard"
@@ -1716,7 +1707,7 @@ test "a retired trap's identifier is like one that was never used, even after a 
     for word in ["TRAP", "LOG", "HAUL", "RETIRE"] { expect ask("{word} A7") == "ERR unknown_trap" }
     expect ask("ABOARD") == "OK 0"
 
-    set_shallow()
+    locate()
     expect ask("LOG A7") == "OK 0"
     haul_it()
     expect ask("TRAP A7") == "OK A7 state=aboard settings=1"
@@ -1732,7 +1723,7 @@ test "of three clients that haul, set again or retire at once, one does" {
     ("RETIRE A7", "OK", "ERR unknown_trap"),
   )
   with_server(() => {
-    set_shallow()
+    locate()
     release_and_come_alongside()
     if line != "HAUL A7" { ask_all(["HAUL A7"]) }
     replies = simulate(only: [], () => tasks.map_index(3, i => ask_on("app-{i}", line)))
@@ -1742,7 +1733,7 @@ test "of three clients that haul, set again or retire at once, one does" {
 
 test "a RETIRE that races with a SET never takes a trap off the chart" {
   with_server(() => {
-    set_shallow()
+    locate()
     haul_it()
     (set, retired) = simulate(
       only: [],
@@ -1761,7 +1752,7 @@ test "on any disk, an answer that crosses a haul is either logged or silent" (
   sync: SyncMs,
 ) {
   with_server(() => {
-    set_shallow()
+    locate()
     release_and_come_alongside()
     begin_distant_ping()
     ask_all(["BOAT 0 0 0 0"])
@@ -1778,12 +1769,12 @@ test "on any disk, an answer that crosses a haul is either logged or silent" (
 
 test "a HAUL doesn't say that a trap is set while the store holds its release up" {
   with_server(() => {
-    set_and_locate("A7")
+    locate(depth: 60)
     set_disk_fault(:slow(8s))
     _ = write_bytes("setter", "SET B2 0 0 60\n", 100ms)
     wait(70s)
 
-    stand_off_and_arm("A7")
+    stand_off_and_arm()
     queue(["RELEASE A7"])
     expect ask_on("helm", "HAUL A7") == "ERR release_unconfirmed"
   })
@@ -1791,11 +1782,11 @@ test "a HAUL doesn't say that a trap is set while the store holds its release up
 
 test "a haul, a new setting or a retirement that can't be saved is a fault, and can be sent again" {
   with_server(() => {
-    set_shallow()
+    locate()
     for line in ["HAUL A7", "SET A7 0 0 5", "RETIRE A7"] {
       if line == "HAUL A7" { release_and_come_alongside() }
       if line == "RETIRE A7" {
-        survey_shallow("A7")
+        survey()
         haul_it()
       }
 
@@ -1820,7 +1811,7 @@ test "whatever fails, a haul, a new setting or a retirement happens whole or not
     ("RETIRE A7", "OK 0, OK 0, ERR unknown_trap"),
   )
   with_server(() => {
-    set_shallow()
+    locate()
     release_and_come_alongside()
     if line != "HAUL A7" { ask_all(["HAUL A7"]) }
     before = whereabouts()
@@ -1852,7 +1843,7 @@ test "a renamed trap has its new identifier, and the old one is free" {
 
 test "a renamed trap keeps its pings and its circle, and its soak runs from its SET" {
   with_server(() => {
-    set_shallow()
+    locate()
     wait(3s)
     shown = ask("TRAP A7").trim_prefix("OK A7 ")
     expect ask("RENAME A7 A17") == "OK"
@@ -1870,7 +1861,7 @@ test "a renamed trap keeps its pings and its circle, and its soak runs from its 
 
 test "a renamed trap keeps its log, whether it's aboard or has been set again" {
   with_server(() => {
-    set_shallow()
+    locate()
     haul_it()
     haul = ask("LOG A7").trim_prefix("OK 1\nA7 ")
     expect ask("RENAME A7 A17") == "OK"
@@ -1884,7 +1875,7 @@ test "a renamed trap keeps its log, whether it's aboard or has been set again" {
 
 test "each reason to refuse a RENAME is given, and changes nothing" {
   with_server(() => {
-    set_shallow()
+    locate()
     haul_it()
     ask_all(["SET B7 500 0 60"])
     lists = [ask("TRAPS"), ask("ABOARD")]
@@ -1926,7 +1917,7 @@ fn pass_identifier_on() {
 
 test "an answer that's on its way counts for its own trap, and has that trap's new identifier" {
   with_server(() => {
-    for id in ["A7", "B7"] { set_shallow(id) }
+    for id in ["A7", "B7"] { locate(id) }
     other = ask("TRAP B7").trim_prefix("OK B7 ")
     begin_distant_ping()
     pass_identifier_on()
@@ -1941,7 +1932,7 @@ test "a release that's under way is reported and recorded under its trap's new i
   with_server(() => {
     (reply_loss, verdict, state) =
       each((0, "RELEASED", "released"), (100, "UNCONFIRMED", "unconfirmed"))
-    for id in ["A7", "B7"] { set_shallow(id) }
+    for id in ["A7", "B7"] { locate(id) }
     restart(reply_loss: reply_loss)
     ask_all(["CURRENT 0 0", "BOAT 0 1300 0 0", "ARM A7"])
     forecast = ask("BUOY A7").trim_prefix("OK A7 ")
@@ -1956,7 +1947,7 @@ test "a release that's under way is reported and recorded under its trap's new i
 
 test "an arming passes neither to its trap's new identifier, nor to the trap that takes the old" {
   with_server(() => {
-    for id in ["A7", "B7"] { set_shallow(id) }
+    for id in ["A7", "B7"] { locate(id) }
     ask_all(["ARM A7", "RENAME A7 A17"])
     expect ask("RELEASE A17") == "ERR not_armed" and ask("RELEASE A7") == "ERR unknown_trap"
     ask_all(["RENAME B7 A7"])
@@ -1969,7 +1960,7 @@ test "an arming passes neither to its trap's new identifier, nor to the trap tha
 
 test "a RENAME doesn't restart or shorten a buoy's rise, or let it be released twice" {
   with_server(() => {
-    for id in ["A7", "B7"] { set_shallow(id) }
+    for id in ["A7", "B7"] { locate(id) }
     haul_it("B7")
     ask_all(["BOAT 0 300 0 0", "ARM A7"])
     sent_at = checkpoint().at
@@ -2013,7 +2004,7 @@ test "traps that earlier versions saved are renamed, and are never taken for eac
 
 test "a connection's own RENAME doesn't make its ARM stale" {
   with_server(() => {
-    set_shallow()
+    locate()
     expect verdicts("RENAME A7 A17\nARM A17\nRELEASE A17\n", 3) == ["OK", "OK", "RELEASED"]
   })
 }
@@ -2040,7 +2031,7 @@ test "of two clients that want the same trap or the same identifier at once, one
 
 test "a RENAME that races with a HAUL leaves one trap, with its haul logged if that was accepted" {
   with_server(() => {
-    set_shallow()
+    locate()
     release_and_come_alongside()
     (renamed, hauled) = simulate(
       only: [],
@@ -2055,7 +2046,7 @@ test "a RENAME that races with a HAUL leaves one trap, with its haul logged if t
 
 test "a RELEASE isn't sent once a RENAME has overtaken it" {
   with_server(() => {
-    for id in ["A7", "B7"] { set_shallow(id) }
+    for id in ["A7", "B7"] { locate(id) }
     ask_all(["ARM A7"])
     set_disk_fault(:slow(500ms))
     (line, refusal) = each(("TRAPS", "ERR unknown_trap"), ("RENAME B7 A7", "ERR not_armed"))
@@ -2073,7 +2064,7 @@ test "a RELEASE isn't sent once a RENAME has overtaken it" {
 
 test "no reply calls a trap set under a passing identifier while its release is being saved" {
   with_server(() => {
-    set_shallow()
+    locate()
     ask_all(["ARM A7"])
     set_disk_fault(:slow(1s))
     _ = write_bytes("bow", "RENAME A7 A17\n", 500ms)
@@ -2089,9 +2080,9 @@ test "no reply calls a trap set under a passing identifier while its release is 
 
 test "a RENAME that can't be saved is a fault, and can be sent again" {
   with_server(() => {
-    set_and_locate("A7")
+    locate(depth: 60)
     wait(2m)
-    stand_off_and_arm("A7")
+    stand_off_and_arm()
     expect ask("RELEASE A7").starts_with("RELEASED A7 ")
 
     listed = ask("TRAPS")
@@ -2106,7 +2097,7 @@ test "a RENAME that can't be saved is a fault, and can be sent again" {
 test "whatever fails, a RENAME leaves one trap, with its log" {
   is_set_again = each(false, true)
   with_server(() => {
-    set_shallow()
+    locate()
     haul_it()
     if is_set_again { ask_all(["SET A7 0 0 5"]) }
     before = [ask("TRAPS"), ask("ABOARD"), ask("LOG A7")]
@@ -2123,9 +2114,9 @@ test "whatever fails, a RENAME leaves one trap, with its log" {
 
 // A7 and B7 are located, or else hauled, and a ping of FAR takes five seconds.
 fn prepare_two_traps(are_hauled: Bool) {
-  ask_all(["SET FAR 9000 0 5"])
+  set_distant_traps()
   for id in ["A7", "B7"] {
-    set_shallow(id)
+    locate(id)
     if are_hauled { haul_it(id) }
   }
 }
@@ -2489,7 +2480,7 @@ fn Model.play(edit self, action: Action, edit boats: List<Text>) {
 fn Model.locate_again(edit self, pot: Pot, edit boats: List<Text>) {
   @expect_same_traps()
   if @water != :quiet or not @has_current { @play(:power_cut(:quiet, true), edit boats) }
-  locate(@id(pot), pot.dropped_at)
+  survey(@id(pot), pot.dropped_at)
   @answers[Int(pot)] = 3
   boats[Int(if pot == :west { Place.over_west } else { :over_east })] =
     boat_over_buoy(@id(pot), "chart")
@@ -2528,8 +2519,8 @@ test "the unit agrees with a plain model, through lost sound, waits and power cu
 ) {
   set_time_limit(120s)
   with_server(() => {
-    set_and_locate("A7")
-    set_and_locate("a7", east: 600)
+    locate(depth: 60)
+    locate("a7", depth: 60, east: 600)
     ask_all(["SET A07 9000 0 60", "CURRENT 0.5 0"])
     var boats: List<Text> = [
       "BOAT 300 300 0 0",
