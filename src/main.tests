@@ -15,6 +15,8 @@ fn flags(call_loss: Int = 0, reply_loss: Int = 0) -> List<Text> {
 // The water is quiet, unless a test starts the server again with other flags.
 fn with_server(scenario: fn()) { scenarios.run(main, settings: flags(), scenario) }
 
+// ## Talking
+
 // Sends a request on the named connection, which stays open. Returns the reply, which is empty if
 // there wasn't one.
 fn ask_on(connection: Str, request: Str) -> Text {
@@ -27,10 +29,44 @@ fn ask_all(requests: [Str]) {
   for request in requests { expect ask(request).starts_with("OK") }
 }
 
+// Sends lines, and goes on after `patience` if there's no reply. One that does come is dropped.
+fn queue(lines: [u8], on: Str = "chart", patience: Duration = 100ms) {
+  _ = write_bytes(on, concat([lines, "\n"]), patience)
+}
+
+// Returns whatever a connection is sent next, if that comes in time.
+fn listen_on(connection: Str, patience: Duration) -> Text {
+  write_bytes(connection, "", patience).bytes().utf8_lossy()
+}
+
+// Sends any more text, and returns the next `count` replies.
+fn next_replies(more: Str, count: Int, on: Str = "chart") -> List<Text> {
+  replies = write_bytes_until(on, more, 1m, reply => reply.bytes().count(b => b == '\n') >= count)
+  replies.bytes().utf8_lossy().lines().map(line => copy line)
+}
+
+// The same, with only the first word of each reply that isn't a refusal.
+fn verdicts(more: Str, count: Int) -> List<Text> {
+  next_replies(more, count).map(line => {
+    if line.starts_with("ERR") { copy line } else { copy line.cut(' ').0 }
+  })
+}
+
+// ## Reading the chart
+
 // Returns the number in a reply's `name=number`.
 fn field(reply: Str, name: Str) -> F64 {
   word = reply.words().first_where(word => word.starts_with("{name}=")) else panic("no such field")
   word.trim_prefix("{name}=").to_float() else panic("not a number")
+}
+
+fn state_of(id: Str) -> Text {
+  ask("TRAP {id}").words().get(2)?.trim_prefix("state=") else panic("no such trap")
+}
+
+// Where the unit has its one trap, and how many hauls are in its log.
+fn whereabouts(id: Str = "A7") -> Text {
+  ["TRAPS", "ABOARD", "LOG {id}"].map(line => copy ask(line).cut('\n').0).join(", ")
 }
 
 // ## Working traps
@@ -77,6 +113,41 @@ fn release_and_come_alongside(id: Str = "A7") {
 fn haul_it(id: Str = "A7") {
   release_and_come_alongside(id)
   ask_all(["HAUL {id}"])
+}
+
+// Returns the BOAT that stops where this trap's buoy should surface.
+fn boat_over_buoy(id: Str = "A7", connection: Str = "helm") -> Text {
+  buoy = ask_on(connection, "BUOY {id}")
+  "BOAT {field(buoy, "east")} {field(buoy, "north")} 0 0"
+}
+
+// Pings A7 on the connection "pinger". The echo takes about two seconds, and half a second of that
+// has passed on return.
+fn begin_distant_ping() {
+  ask_all(["BOAT 0 1300 0 0"])
+  expect write_bytes("pinger", "PING A7\n", 500ms).bytes().is_empty()
+}
+
+// A7 becomes A17, and B7 takes its place.
+fn pass_identifier_on() {
+  expect verdicts("RENAME A7 A17\nRENAME B7 A7\n", 2) == ["OK", "OK"]
+}
+
+// ## Mishaps
+
+fn restart(call_loss: Int = 0, reply_loss: Int = 0) {
+  close("chart")
+  start(flags(call_loss, reply_loss))
+}
+
+// Stops the server for a while, as a machine that's short of memory or stuck on its disk does.
+fn freeze(time: Duration) { scenarios.main_host().pause(time) }
+
+// By the end of this, the store is so far behind its disk that new changes have to queue.
+fn let_the_store_fall_behind() {
+  set_disk_fault(:slow(8s))
+  queue("SET B2 0 0 60", on: "setter")
+  wait(70s)
 }
 
 // ## Setting traps
@@ -226,7 +297,7 @@ test "of three clients that ping at once, two are told that the unit is busy" {
 test "a ping holds up no other command, and its client can leave without jamming the unit" {
   with_server(() => {
     ask_all(["SET A7 0 0 20", "BOAT 5000 0 0 0"])
-    _ = write_bytes("leaver", "PING A7\n", 1s)
+    queue("PING A7", on: "leaver", patience: 1s)
     close("leaver")
     ask_all(["BOAT 0 0 0 0", "TRAP A7"])
     wait(4s)
@@ -238,7 +309,7 @@ test "a reply isn't held back by a ping that's queued behind it" {
   with_server(() => {
     ask_all(["SET A7 0 0 20"])
     expect ask("BOAT 5000 0 0 0\nPING A7") == "OK"
-    expect write_bytes("chart", "", 5s).bytes() == "SILENT A7\n"
+    expect listen_on("chart", 5s) == "SILENT A7\n"
   })
 }
 
@@ -281,15 +352,6 @@ test "only a trap that exists can be armed" {
     expect ask("ARM A7") == "OK A7"
     expect ask("DISARM") == "OK"
   })
-}
-
-fn state_of(id: Str) -> Text {
-  ask("TRAP {id}").words().get(2)?.trim_prefix("state=") else panic("no such trap")
-}
-
-fn restart(call_loss: Int = 0, reply_loss: Int = 0) {
-  close("chart")
-  start(flags(call_loss, reply_loss))
 }
 
 test "the armed trap is released once, and the one beside it stays down" {
@@ -382,28 +444,11 @@ test "a restart disarms the unit" {
 
 // ## Positions that are queued
 
-// Sends requests without waiting for their replies.
-fn queue(requests: [Str]) { _ = write_bytes("chart", "{requests.join("\n")}\n", 100ms) }
-
-// Sends any more requests, and returns the first word of each of the next `count` replies.
-fn verdicts(requests: Str, count: Int) -> List<Text> {
-  replies =
-    write_bytes_until("chart", requests, 1m, reply => reply.bytes().count(b => b == '\n') >= count)
-  replies.bytes().utf8_lossy().lines().map(line => {
-    if line.starts_with("ERR") { copy line } else { copy line.cut(' ').0 }
-  })
-}
-
-fn boat_over_buoy(id: Str = "A7", connection: Str = "helm") -> Text {
-  buoy = ask_on(connection, "BUOY {id}")
-  "BOAT {field(buoy, "east")} {field(buoy, "north")} 0 0"
-}
-
 test "a BOAT that was queued behind a ping can't hide that the boat is now over the buoy" {
   with_server(() => {
     set_distant_traps()
     locate_and_arm()
-    queue(["PING FAR", "BOAT 0 300 0 0", "RELEASE A7"])
+    queue("PING FAR\nBOAT 0 300 0 0\nRELEASE A7")
     expect ask_on("helm", boat_over_buoy()) == "OK"
     expect verdicts("", 3) == ["SILENT", "STALE", "ERR boat_unknown"]
     expect state_of("A7") == "set"
@@ -414,7 +459,7 @@ test "after a stale BOAT, the one before it isn't used either, until a fresh one
   with_server(() => {
     set_distant_traps()
     locate_and_arm()
-    queue(["PING FAR"])
+    queue("PING FAR")
     expect verdicts("{boat_over_buoy()}\nRELEASE A7\n", 3)
       == ["SILENT", "STALE", "ERR boat_unknown"]
 
@@ -449,9 +494,6 @@ test "a BOAT whose end comes late can't hide that the boat is now over the buoy"
     expect verdicts("0\nRELEASE A7\n", 2) == ["STALE", "ERR boat_unknown"]
   })
 }
-
-// Stops the server for a while, as a machine that's short of memory or stuck on its disk does.
-fn freeze(time: Duration) { scenarios.main_host().pause(time) }
 
 test "a BOAT that came while the unit was frozen isn't taken as fresh" {
   with_server(() => {
@@ -525,9 +567,6 @@ test "whatever holds a BOAT up, it's stale after three seconds and fresh after o
 
 // ## Clients whose words cross
 
-// Sends requests behind a ping that takes under two seconds, which is too short to make them stale.
-fn queue_behind_echo(requests: [Text]) { queue(["PING MID", requests.join("\n")]) }
-
 test "clients that take turns, and wait for their replies, are never stale" {
   with_server(() => {
     ask_all(["SET A7 0 0 60"])
@@ -543,7 +582,7 @@ test "a queued ARM doesn't undo a later DISARM, or the arming of another trap" {
   with_server(() => {
     set_distant_traps()
     locate_and_arm()
-    queue_behind_echo(["ARM A7", "RELEASE A7"])
+    queue("PING MID\nARM A7\nRELEASE A7")
     expect ask_on("helm", each("DISARM", "ARM FAR")).starts_with("OK")
     expect verdicts("", 3) == ["OK", "STALE", "ERR not_armed"]
   })
@@ -553,7 +592,7 @@ test "a queued CURRENT can't hide that the buoy would now drift under the boat" 
   with_server(() => {
     set_distant_traps()
     locate_and_arm()
-    queue_behind_echo(["CURRENT 0.5 0", "RELEASE A7"])
+    queue("PING MID\nCURRENT 0.5 0\nRELEASE A7")
     buoy = ask_on("helm", "BUOY A7")
     expect ask_on("helm", "CURRENT 0 {((300.0 - field(buoy, "north")) / 60.0).to_fixed(2)}") == "OK"
     expect verdicts("", 3) == ["OK", "STALE", "ERR current_unknown"]
@@ -564,7 +603,7 @@ test "a BOAT that was queued for under two seconds can't hide that the boat has 
   with_server(() => {
     set_distant_traps()
     locate_and_arm()
-    queue_behind_echo(["BOAT 0 300 0 0", "RELEASE A7"])
+    queue("PING MID\nBOAT 0 300 0 0\nRELEASE A7")
     expect ask_on("helm", "BOAT {field(ask_on("helm", "BUOY A7"), "east")} 300 0 -4") == "OK"
     expect verdicts("", 3) == ["OK", "STALE", "ERR boat_unknown"]
   })
@@ -630,14 +669,14 @@ test "a release goes by the words that were sent last, whichever were run last" 
     var latest = [Word.boat(false), :current(true), :arm(true)]
     for word in latest { ask_all([word.line(trap)]) }
 
-    queue(["PING MID"])
+    queue("PING MID")
     for (word, is_helm) in words {
       latest[word.subject()] = word
       if is_helm {
         reply = ask_on("helm", word.line(trap))
         expect reply.starts_with(if word is :refused(_) { "ERR" } else { "OK" })
       } else {
-        queue([word.line(trap)])
+        queue(word.line(trap))
       }
     }
 
@@ -688,7 +727,7 @@ test "a refused BOAT or CURRENT makes an earlier one that's still queued stale" 
     )
     set_distant_traps()
     locate_and_arm()
-    queue_behind_echo([queued, "RELEASE A7"])
+    queue("PING MID\n{queued}\nRELEASE A7")
     expect ask_on("helm", refused) == "ERR bad_arguments"
     expect verdicts("", 3) == ["OK", "STALE", verdict]
   })
@@ -733,7 +772,7 @@ test "a refused DISARM makes an earlier ARM that's still queued stale" {
   with_server(() => {
     set_distant_traps()
     locate_and_arm()
-    _ = write_bytes("chart", "PING FAR\nARM A7\nRELEASE A7\n", 500ms)
+    queue("PING FAR\nARM A7\nRELEASE A7", patience: 500ms)
     expect ask_on("helm", "DISARM A7") == "ERR bad_arguments"
     expect verdicts("", 3) == ["SILENT", "STALE", "ERR not_armed"]
   })
@@ -750,7 +789,7 @@ test "an ARM that's too long to read leaves no trap armed" {
 test "a DISARM that's still queued when its client hangs up leaves no trap armed" {
   with_server(() => {
     locate_and_arm()
-    _ = write_bytes("helm", "PING A7\nPING A7\nDISARM\n", 100ms)
+    queue("PING A7\nPING A7\nDISARM", on: "helm")
     close("helm")
     wait(5s)
     expect ask("RELEASE A7") == "ERR not_armed"
@@ -880,7 +919,7 @@ test "any line that the unit can't make out is a DISARM, even for an ARM that's 
   with_server(() => {
     set_distant_traps()
     locate_and_arm()
-    if is_arm_queued { queue(["PING FAR", "ARM A7"]) }
+    if is_arm_queued { queue("PING FAR\nARM A7") }
     padding = if is_padded { " ".repeat(257) } else { "" }
     line = concat([before, command?.word else "", after, padding]).replace("\n", "")
     reply = write_bytes("helm", concat([line, "\n"]), 1s).bytes()
@@ -900,7 +939,7 @@ test "a mistyped DISARM that's still queued when its client hangs up leaves no t
       concat(["TRAP ", [0xff]]),
       concat(["TRAP", " ".repeat(300)]),
     )
-    _ = write_bytes("helm", concat(["PING A7\nPING A7\nTRAPS\n", line, "\n"]), 100ms)
+    queue(concat(["PING A7\nPING A7\nTRAPS\n", line]), on: "helm")
     close("helm")
     wait(5s)
     expect ask("RELEASE A7") == "ERR not_armed"
@@ -924,24 +963,16 @@ test "a client that speaks another protocol takes back nothing but the arming, i
 
 // ## Words that the unit reads late
 
-// Sends a line, and goes on after 0.2 s if there's no reply.
-fn send_on(connection: Str, line: Str) { _ = write_bytes(connection, "{line}\n", 200ms) }
-
-// Reads whatever replies are still to come.
-fn drain(connections: [Str]) {
-  for connection in connections { _ = write_bytes(connection, "", 1s) }
-}
-
 test "an ARM or a BOAT that came during a short freeze doesn't undo a later word" {
   with_server(() => {
     locate_and_arm()
     over_buoy = boat_over_buoy()  // This opens the helm's connection.
     (earlier, later) = each(("ARM A7", "DISARM"), ("BOAT 0 300 0 0", over_buoy))
     freeze(450ms)
-    send_on(each("chart", "helm"), "TRAP A7")
-    send_on("helm", earlier)
-    send_on("chart", later)
-    drain(["chart", "helm"])
+    queue("TRAP A7", on: each("chart", "helm"), patience: 200ms)
+    queue(earlier, on: "helm", patience: 200ms)
+    queue(later, patience: 200ms)
+    for connection in ["chart", "helm"] { _ = listen_on(connection, 1s) }
 
     if later == "DISARM" {
       expect ask("RELEASE A7") == "ERR not_armed"
@@ -1005,12 +1036,12 @@ test "through a freeze of any length, no word replaces one that came after it" (
     freeze(frozen * 1ms)
     for saying in sayings {
       latest[saying.word.subject()] = saying.word
-      lines = "{if saying.follows_request { "TRAPS\n" } else { "" }}{saying.word.line(trap)}\n"
-      _ = write_bytes(saying.caller.connection, lines, saying.gap * 1ms)
+      lines = "{if saying.follows_request { "TRAPS\n" } else { "" }}{saying.word.line(trap)}"
+      queue(lines, on: saying.caller.connection, patience: saying.gap * 1ms)
     }
 
     wait(frozen * 1ms)
-    drain(Caller.all.map(caller => caller.connection))
+    for caller in Caller.all { _ = listen_on(caller.connection, 1s) }
 
     // What the unit goes by is the last word on each subject, or else nothing.
     buoy = ask("BUOY A7")
@@ -1043,7 +1074,7 @@ test "a RELEASE behind a silent ping doesn't go out ahead of my DISARM, or my ne
     set_distant_traps()
     locate_and_arm()
     (line, verdict) = each(("DISARM", "OK"), (boat_over_buoy(), "STALE"))
-    _ = write_bytes("chart", "PING FAR\nRELEASE A7\n", 500ms)
+    queue("PING FAR\nRELEASE A7", patience: 500ms)
     expect verdicts("{line}\n", 3) == ["SILENT", "ERR too_late", verdict]
   })
 }
@@ -1051,7 +1082,7 @@ test "a RELEASE behind a silent ping doesn't go out ahead of my DISARM, or my ne
 test "a RELEASE behind a short ping goes out, even if a DISARM is behind it or I hang up" {
   with_server(() => {
     locate_and_arm()
-    queue(["PING A7", "RELEASE A7"])
+    queue("PING A7\nRELEASE A7")
     match each("wait", "disarm", "hang up") {
       "wait" => expect verdicts("", 2) == ["OK", "RELEASED"]
       "disarm" => expect verdicts("DISARM\n", 3) == ["OK", "RELEASED", "OK"]
@@ -1129,7 +1160,7 @@ test "every other refusal comes before too_late" {
       ("PING FAR", "A7", "busy"),
     )
     _ = write_bytes("chart", "RELEASE {id}", 3s)
-    _ = write_bytes("helm", "{before}\n", 2s)
+    queue(before, on: "helm", patience: 2s)
     expect verdicts("\n", 1) == ["ERR {refusal}"]
   })
 }
@@ -1200,7 +1231,7 @@ test "a shutdown that runs out of time before the echo is back leaves the releas
 
     // A shutdown gives a request 9.4 s, and saving this release takes all but one of them.
     set_disk_fault(:slow(8.5s))
-    queue(["RELEASE A7"])
+    queue("RELEASE A7")
     set_disk_fault(:ok)
     since = checkpoint()
     (reply, _) = tasks.all(() => write_bytes("chart", "", 30s), () => send_sigterm())
@@ -1221,7 +1252,7 @@ test "on a slow disk, a release isn't reported until it's saved" {
     locate_and_arm()
     set_disk_fault(:slow(8s))
     expect ask("RELEASE A7") == ""
-    expect write_bytes("chart", "", 30s).bytes().starts_with("RELEASED A7 ")
+    expect listen_on("chart", 30s).starts_with("RELEASED A7 ")
 
     set_disk_fault(:ok)
     power_loss()
@@ -1234,7 +1265,7 @@ test "a DISARM that's too late isn't followed by a report that the trap is still
   with_server(() => {
     locate_and_arm()
     set_disk_fault(:slow(8s))
-    queue(["RELEASE A7"])
+    queue("RELEASE A7")
     expect ask_on("helm", "DISARM") == "OK"
     expect ask_on("helm", "TRAP A7").starts_with("OK A7 state=unconfirmed ")
     expect verdicts("", 1) == ["RELEASED"]
@@ -1262,7 +1293,7 @@ test "once a release has gone out, no reply says that its trap is set" (
     ask_all(["SET B2 0 0 60"])
     locate_and_arm()
     set_disk_fault(:slow(sync * 1ms))
-    queue(["RELEASE A7"])
+    queue("RELEASE A7")
     for question in questions {
       expect not ask_on("helm", question.line).contains(question.if_set)
     }
@@ -1363,16 +1394,11 @@ test "however the disk fails, no reply says that a trap is set if it turns out t
 test "a release that the store holds up isn't sent after the boat has moved over it" {
   with_server(() => {
     locate(depth: 60)
-
-    // By the end of this wait, the store has fallen so far behind that new changes have to queue.
-    set_disk_fault(:slow(8s))
-    _ = write_bytes("setter", "SET B2 0 0 60\n", 100ms)
-    wait(70s)
-
+    let_the_store_fall_behind()
     stand_off_and_arm()
-    queue(["RELEASE A7"])
+    queue("RELEASE A7")
     expect ask_on("helm", boat_over_buoy()) == "OK"
-    expect write_bytes("chart", "", 5m).bytes().utf8_lossy() == "FAULT storage\n"
+    expect listen_on("chart", 5m) == "FAULT storage\n"
     expect state_of("A7") == "set"
 
     set_disk_fault(:ok)
@@ -1481,12 +1507,6 @@ test "the traps aboard are listed 100 at a time, and take up none of the chart's
   })
 }
 
-// The echo takes about two seconds, and half a second of that has passed on return.
-fn begin_distant_ping() {
-  ask_all(["BOAT 0 1300 0 0"])
-  expect write_bytes("pinger", "PING A7\n", 500ms).bytes().is_empty()
-}
-
 test "a ping that's under way when its trap is hauled is silent" {
   with_server(() => {
     locate()
@@ -1496,7 +1516,7 @@ test "a ping that's under way when its trap is hauled is silent" {
     (line, shown) =
       each(("TRAPS", "OK A7 state=aboard settings=1"), ("RETIRE A7", "ERR unknown_trap"))
     ask_all([line])
-    expect write_bytes("pinger", "", 5s).bytes() == "SILENT A7\n"
+    expect listen_on("pinger", 5s) == "SILENT A7\n"
     expect ask("TRAP A7") == shown
   })
 }
@@ -1550,7 +1570,7 @@ test "a buoy's rise counts from its last release, whatever is pinged or the date
     expect ask("RELEASE A7").starts_with("UNCONFIRMED A7 ")
     ask_all(["BOAT 0 300 0 0", "PING A7", "ARM A7"])
 
-    queue(["RELEASE A7"])
+    queue("RELEASE A7")
     scenarios.move_clock(each(-1h, 1h))
     expect ask_on("helm", "BOAT 0 0 0 0") == "OK"
     wait(4s)
@@ -1616,7 +1636,7 @@ test "a ping that's under way says nothing of the trap's next setting" {
     ask_all(["BOAT 0 0 0 0", "HAUL A7"])
     if each(false, true) { ask_all(["RETIRE A7"]) }
     ask_all(["SET A7 0 0 5"])
-    expect write_bytes("pinger", "", 5s).bytes() == "SILENT A7\n"
+    expect listen_on("pinger", 5s) == "SILENT A7\n"
     expect ask("TRAP A7").starts_with("OK A7 state=set depth=5.00 pings=0 ")
   })
 }
@@ -1626,10 +1646,10 @@ test "a request that was queued during one setting is about the one that's curre
     locate()
     release_and_come_alongside()
     set_distant_traps()
-    _ = write_bytes("helm", "PING FAR\nARM A7\n", 100ms)
+    queue("PING FAR\nARM A7", on: "helm")
     ask_all(["HAUL A7", "SET A7 0 0 5"])
     wait(5s)
-    expect write_bytes("helm", "", 1s).bytes() == "SILENT FAR\nOK A7\n"
+    expect listen_on("helm", 1s) == "SILENT FAR\nOK A7\n"
     expect ask("RELEASE A7") == "ERR position_uncertain"
   })
 }
@@ -1686,7 +1706,7 @@ test "a trap that was saved before there were logs is in its first setting, of u
 
     // Its setting had no serial number, and isn't mistaken for the first that has one.
     ask_all(["SET A7 0 0 5"])
-    expect write_bytes("pinger", "", 5s).bytes() == "SILENT A7\n"
+    expect listen_on("pinger", 5s) == "SILENT A7\n"
   })
 }
 
@@ -1760,7 +1780,7 @@ test "on any disk, an answer that crosses a haul is either logged or silent" (
     wait(delay * 1ms)
     expect verdicts("HAUL A7\nSET A7 0 0 5\n", 2) == ["OK", "OK"]
 
-    reply = write_bytes("pinger", "", 10s).bytes().utf8_lossy()
+    reply = listen_on("pinger", 10s)
     expect reply == "SILENT A7\n" or reply.starts_with("OK A7 state=released depth=5.00 pings=5 ")
     expect field(ask("LOG A7"), "pings") == if reply == "SILENT A7\n" { 4.0 } else { 5.0 }
     expect ask("TRAP A7").starts_with("OK A7 state=set depth=5.00 pings=0 ")
@@ -1770,12 +1790,9 @@ test "on any disk, an answer that crosses a haul is either logged or silent" (
 test "a HAUL doesn't say that a trap is set while the store holds its release up" {
   with_server(() => {
     locate(depth: 60)
-    set_disk_fault(:slow(8s))
-    _ = write_bytes("setter", "SET B2 0 0 60\n", 100ms)
-    wait(70s)
-
+    let_the_store_fall_behind()
     stand_off_and_arm()
-    queue(["RELEASE A7"])
+    queue("RELEASE A7")
     expect ask_on("helm", "HAUL A7") == "ERR release_unconfirmed"
   })
 }
@@ -1797,11 +1814,6 @@ test "a haul, a new setting or a retirement that can't be saved is a fault, and 
       ask_all([line])
     }
   })
-}
-
-// Where the unit has its one trap, and how many hauls are in its log.
-fn whereabouts(id: Str = "A7") -> Text {
-  ["TRAPS", "ABOARD", "LOG {id}"].map(line => copy ask(line).cut('\n').0).join(", ")
 }
 
 test "whatever fails, a haul, a new setting or a retirement happens whole or not at all" {
@@ -1910,11 +1922,6 @@ test "renamed traps are listed in their new order, even after a power cut" {
 
 // ## Renaming a trap that's being called
 
-// A7 becomes A17, and B7 takes its place.
-fn pass_identifier_on() {
-  expect verdicts("RENAME A7 A17\nRENAME B7 A7\n", 2) == ["OK", "OK"]
-}
-
 test "an answer that's on its way counts for its own trap, and has that trap's new identifier" {
   with_server(() => {
     for id in ["A7", "B7"] { locate(id) }
@@ -1922,7 +1929,7 @@ test "an answer that's on its way counts for its own trap, and has that trap's n
     begin_distant_ping()
     pass_identifier_on()
 
-    reply = write_bytes("pinger", "", 5s).bytes().utf8_lossy()
+    reply = listen_on("pinger", 5s)
     expect reply.starts_with("OK A17 state=set depth=5.00 pings=4 ")
     expect ask("TRAP A17") == reply.cut_text(" range=").0 and ask("TRAP A7") == "OK A7 {other}"
   })
@@ -1940,7 +1947,7 @@ test "a release that's under way is reported and recorded under its trap's new i
     pass_identifier_on()
     expect state_of("A17") == "unconfirmed" and state_of("A7") == "set"
 
-    expect write_bytes("helm", "", 5s).bytes().utf8_lossy() == "{verdict} A17 {forecast}\n"
+    expect listen_on("helm", 5s) == "{verdict} A17 {forecast}\n"
     expect state_of("A17") == state and state_of("A7") == "set"
   })
 }
@@ -1987,7 +1994,7 @@ test "traps that earlier versions saved are renamed, and are never taken for eac
     begin_distant_ping()
     pass_identifier_on()
     ask_all(["RENAME C7 B7"])
-    expect write_bytes("pinger", "", 5s).bytes().starts_with("OK A17 state=set depth=5.00 pings=4 ")
+    expect listen_on("pinger", 5s).starts_with("OK A17 state=set depth=5.00 pings=4 ")
     expect ask("RELEASE A7") == "ERR not_armed"
 
     power_loss()
@@ -2050,8 +2057,8 @@ test "a RELEASE isn't sent once a RENAME has overtaken it" {
     ask_all(["ARM A7"])
     set_disk_fault(:slow(500ms))
     (line, refusal) = each(("TRAPS", "ERR unknown_trap"), ("RENAME B7 A7", "ERR not_armed"))
-    _ = write_bytes("bow", "RENAME A7 A17\n", 100ms)
-    _ = write_bytes("stern", "{line}\n", 100ms)
+    queue("RENAME A7 A17", on: "bow")
+    queue(line, on: "stern")
     expect ask("RELEASE A7") == refusal and state_of("A17") == "set"
 
     set_disk_fault(:ok)
@@ -2067,12 +2074,12 @@ test "no reply calls a trap set under a passing identifier while its release is 
     locate()
     ask_all(["ARM A7"])
     set_disk_fault(:slow(1s))
-    _ = write_bytes("bow", "RENAME A7 A17\n", 500ms)
-    _ = write_bytes("stern", "RENAME A17 A7\n", 100ms)
-    queue(["RELEASE A7"])
+    queue("RENAME A7 A17", on: "bow", patience: 500ms)
+    queue("RENAME A17 A7", on: "stern")
+    queue("RELEASE A7")
 
     // The first RENAME is saved half a second before the rest.
-    expect write_bytes("bow", "", 1s).bytes() == "OK\n"
+    expect listen_on("bow", 1s) == "OK\n"
     expect ask_on("helm", "TRAP A17").starts_with("OK A17 state=unconfirmed ")
     expect verdicts("", 1) == ["RELEASED"]
   })
@@ -2121,20 +2128,12 @@ fn prepare_two_traps(are_hauled: Bool) {
   }
 }
 
-fn queue_behind_silence(lines: Str) { _ = write_bytes("helm", "PING FAR\n{lines}\n", 1s) }
-
-// Returns the replies that follow the ping's.
-fn replies_behind_silence(count: Int = 1) -> Text {
-  replies = write_bytes_until("helm", "", 1m, reply => reply.bytes().count(b => b == '\n') > count)
-  replies.bytes().utf8_lossy().trim_prefix("SILENT FAR\n").trim_end()
-}
-
 test "a waiting ARM doesn't arm the trap that took its identifier, and can be sent again" {
   with_server(() => {
     prepare_two_traps(are_hauled: false)
-    queue_behind_silence("ARM A7")
+    queue("PING FAR\nARM A7", on: "helm", patience: 1s)
     pass_identifier_on()
-    expect replies_behind_silence() == "STALE"
+    expect next_replies("", 2, on: "helm") == ["SILENT FAR", "STALE"]
     for id in ["A7", "A17"] { expect ask("RELEASE {id}") == "ERR not_armed" }
     expect ask_on("helm", "ARM A7") == "OK A7"
   })
@@ -2143,9 +2142,9 @@ test "a waiting ARM doesn't arm the trap that took its identifier, and can be se
 test "a waiting RETIRE doesn't forget the trap that took its identifier, and can be sent again" {
   with_server(() => {
     prepare_two_traps(are_hauled: true)
-    queue_behind_silence("RETIRE A7")
+    queue("PING FAR\nRETIRE A7", on: "helm", patience: 1s)
     pass_identifier_on()
-    expect replies_behind_silence() == "STALE"
+    expect next_replies("", 2, on: "helm") == ["SILENT FAR", "STALE"]
     expect ask("ABOARD") == "OK 2\nA17 state=aboard settings=1\nA7 state=aboard settings=1"
     for id in ["A7", "A17"] { expect ask("LOG {id}").starts_with("OK 1\n") }
     expect ask_on("helm", "RETIRE A7") == "OK"
@@ -2177,7 +2176,7 @@ test "a waiting ARM or RETIRE is stale just if another connection gave its ident
     prepare_two_traps(are_hauled: word == "RETIRE")
     if word == "ARM" { ask_all(["ARM A7"]) }
     lines = own.map(((from, to)) => "RENAME {from.id} {to.id}\n").join("")
-    queue_behind_silence("{lines}{word} {name.id}")
+    queue("PING FAR\n{lines}{word} {name.id}", on: "helm", patience: 1s)
 
     var names = Set.of([Name.a7, :b7]), was_given = false
     for (from, to) in others {
@@ -2187,7 +2186,7 @@ test "a waiting ARM or RETIRE is stale just if another connection gave its ident
     }
 
     for (from, to) in own { _ = rename_in(edit names, from, to) }
-    reply = replies_behind_silence(own.size + 1).lines()[own.size]
+    reply = next_replies("", own.size + 2, on: "helm")[own.size + 1]
     is_taken = names.has(name) and not was_given
     if is_taken {
       expect reply == if word == "ARM" { "OK {name.id}" } else { "OK" }
@@ -2212,10 +2211,10 @@ test "an ARM or a RETIRE that comes while a RENAME is being saved doesn't take t
     prepare_two_traps(are_hauled: word == "RETIRE")
     ask_all(["RENAME A7 A17"])
     set_disk_fault(:slow(1s))
-    _ = write_bytes("chart", "RENAME B7 A7\n", delay)
+    queue("RENAME B7 A7", patience: delay)
     if word == "ARM" {
-      queue_behind_silence("ARM A7")
-      expect replies_behind_silence() == "STALE"
+      queue("PING FAR\nARM A7", on: "helm", patience: 1s)
+      expect next_replies("", 2, on: "helm") == ["SILENT FAR", "STALE"]
     } else {
       expect ask_on("helm", "RETIRE A7") == "STALE"
     }
