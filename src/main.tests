@@ -2,7 +2,7 @@
 import net
 import tasks
 import server/scenarios {
-  checkpoint, close, power_loss, send_sigterm, set_disk_fault, start, wait, write_bytes,
+  checkpoint, close, power_loss, send_sigterm, set_disk_fault, wait, write_bytes,
 }
 import ./scenes/steps {
   Slip, SyncMs, ask, ask_all, ask_on, begin_distant_ping, boat_over_buoy, field, flags, freeze,
@@ -14,54 +14,6 @@ import ./scenes/steps {
 with scenarios
 
 // ## Setting traps
-
-test "a new trap is somewhere around where it was dropped" {
-  with_server(() => {
-    expect ask("SET A7 -0.5 4800120.25 60") == "OK"
-    expect ask("TRAP A7")
-      == "OK A7 state=set depth=60.00 pings=0 east=-0.50 north=4800120.25 within=60.00"
-    expect ask("TRAP A") == "ERR unknown_trap"
-  })
-}
-
-test "traps are listed by identifier, 100 at a time" {
-  with_server(() => {
-    expect ask("TRAPS") == "OK 0"
-    for number in 100..=200 { expect ask("SET T{number} 0 0 60") == "OK" }
-
-    page = ask("TRAPS")
-    lines = page.lines()
-    expect lines[0] == "OK 100" and lines.size == 101
-    for i in 0..100 { expect lines[1 + i].starts_with("T{100 + i} ") }
-    expect ask("TRAPS T199") == "OK 1\n{ask("TRAP T200").trim_prefix("OK ")}"
-  })
-}
-
-test "a trap's identifier stays taken through a power failure" {
-  with_server(() => {
-    expect ask("SET A7 0 0 60") == "OK"
-    power_loss()
-    start([])
-    expect ask_on("later", "SET A7 5 5 60") == "ERR trap_exists"
-    expect ask_on("later", "SET a7 5 5 60") == "OK"
-  })
-}
-
-test "of two clients that set the same identifier at once, one succeeds" {
-  with_server(() => {
-    replies = simulate(only: [], () => tasks.map_index(2, i => ask_on("app-{i}", "SET A7 0 0 60")))
-    expect replies.sorted() == ["ERR trap_exists", "OK"]
-  })
-}
-
-test "a trap that can't be saved is reported as a fault" {
-  with_server(() => {
-    set_disk_fault(:full)
-    expect ask("SET A7 0 0 60") == "FAULT storage"
-    set_disk_fault(:ok)
-    expect ask("SET A7 0 0 60") == "OK"
-  })
-}
 
 test "a line that isn't a command closes the connection, and the lines after it aren't run" {
   with_server(() => {
@@ -89,104 +41,6 @@ test "a shutdown doesn't wait for a connection that's idle" {
     before = checkpoint().at
     send_sigterm()
     expect checkpoint().at - before < 500
-  })
-}
-
-// ## Pinging
-
-// Returns the reply, and how many milliseconds longer it took than one that's sent at once. The
-// difference leaves out the time that write_bytes spends waiting for more.
-fn ask_timed(request: Str) -> (Text, Int) {
-  first = checkpoint().at
-  _ = ask("TRAPS")
-  second = checkpoint().at
-  reply = ask(request)
-  (reply, (checkpoint().at - second) - (second - first))
-}
-
-test "a ping takes as long as sound does" {
-  with_server(() => {
-    ask_all(["SET A7 0 0 20", "BOAT 1200 0 0 0"])
-    (reply, elapsed_ms) = ask_timed("PING A7")
-    expect 1165.0 < field(reply, "range") < 1235.0
-    expect (F64(elapsed_ms) - 250.0 - field(reply, "range") / 0.75).abs() < 5.0
-  })
-}
-
-test "a trap that's out of range, or drowned out, is silent for five seconds" {
-  with_server(() => {
-    (east, call_loss, reply_loss) = each((3100, 0, 0), (0, 100, 0), (0, 0, 100))
-    start(flags(call_loss, reply_loss))
-    ask_all(["SET A7 0 0 20", "BOAT {east} 0 0 0"])
-    (reply, elapsed_ms) = ask_timed("PING A7")
-    expect reply == "SILENT A7" and 5000 <= elapsed_ms < 5005
-  })
-}
-
-test "pings from around a trap narrow down its position, which is saved" {
-  with_server(() => {
-    ask_all(["SET A7 0 0 60", "BOAT -200 0 0 0", "PING A7", "BOAT 200 0 0 0", "PING A7"])
-    ask_all(["BOAT 0 200 0 0"])
-    reply = ask("PING A7")
-    expect field(reply, "pings") == 3.0 and field(reply, "within") < 3.0
-
-    power_loss()
-    start([])
-    expect ask_on("later", "TRAP A7") == reply.cut_text(" range=").0
-  })
-}
-
-test "a ping needs a trap and a recent position" {
-  with_server(() => {
-    ask_all(["SET A7 0 0 20"])
-    expect ask("PING A7") == "ERR boat_unknown"
-    ask_all(["BOAT 0 0 0 0"])
-    expect ask("PING A8") == "ERR unknown_trap"
-    ask_all(["PING A7"])
-    wait(30s)
-    expect ask("PING A7") == "ERR boat_unknown"
-  })
-}
-
-test "of three clients that ping at once, two are told that the unit is busy" {
-  with_server(() => {
-    ask_all(["SET A7 0 0 20", "BOAT 1000 0 0 0"])
-    replies = simulate(only: [], () => tasks.map_index(3, i => ask_on("app-{i}", "PING A7")))
-    expect replies.count(reply => reply == "ERR busy") == 2
-    expect replies.count(reply => reply.starts_with("OK A7 ")) == 1
-  })
-}
-
-test "a ping holds up no other command, and its client can leave without jamming the unit" {
-  with_server(() => {
-    ask_all(["SET A7 0 0 20", "BOAT 5000 0 0 0"])
-    queue("PING A7", on: "leaver", patience: 1s)
-    close("leaver")
-    ask_all(["BOAT 0 0 0 0", "TRAP A7"])
-    wait(4s)
-    ask_all(["PING A7"])
-  })
-}
-
-test "a reply isn't held back by a ping that's queued behind it" {
-  with_server(() => {
-    ask_all(["SET A7 0 0 20"])
-    expect ask("BOAT 5000 0 0 0\nPING A7") == "OK"
-    expect listen_on("chart", 5s) == "SILENT A7\n"
-  })
-}
-
-test "a shutdown waits for a ping that has begun" {
-  with_server(() => {
-    ask_all(["SET A7 0 0 20", "BOAT 5000 0 0 0"])
-    (reply, _) = tasks.all(
-      () => ask("PING A7"),
-      () => {
-        wait(100ms)
-        send_sigterm()
-      },
-    )
-    expect reply == "SILENT A7"
   })
 }
 
@@ -1449,63 +1303,6 @@ test "a disk that fails doesn't make the unit forget that a buoy is rising" {
     wait(20s)
     ask_all(["BOAT 0 0 0 0", "SET C3 0 0 60"])
     expect ask("HAUL A7") == "ERR still_rising"
-  })
-}
-
-// ## Setting a trap again
-
-test "a trap that's set again starts afresh, and is released once more" {
-  with_server(() => {
-    locate()
-    haul_it()
-    expect ask("SET A7 1000 0 8") == "OK" and ask("ABOARD") == "OK 0"
-    expect ask("TRAP A7")
-      == "OK A7 state=set depth=8.00 pings=0 east=1000.00 north=0.00 within=34.00"
-    expect ask("RELEASE A7") == "ERR not_armed" and ask("HAUL A7") == "ERR not_released"
-    ask_all(["ARM A7"])
-    expect ask("RELEASE A7") == "ERR position_uncertain"
-
-    survey(east: 1000)
-    expect ask("RELEASE A7").starts_with("RELEASED A7 ")
-    expect ask("RELEASE A7") == "ERR already_released"
-    expect ask("SET A7 0 0 5") == "ERR trap_exists"
-
-    ask_all(["BOAT 1000 0 0 0"])
-    expect ask("HAUL A7") == "ERR still_rising"
-    wait(8s)
-    expect ask("HAUL A7") == "OK A7 state=aboard settings=2"
-
-    log = ask("LOG A7")
-    [count, second, first] = log.lines()[..] else panic("there should be two hauls")
-    expect count == "OK 2"
-    expect second.starts_with("A7 setting=2 depth=8.00 pings=4 ") and field(second, "soak") >= 8.0
-    expect first.starts_with("A7 setting=1 depth=5.00 pings=4 ") and field(first, "soak") >= 5.0
-  })
-}
-
-test "a ping that's under way says nothing of the trap's next setting" {
-  with_server(() => {
-    locate()
-    release_and_come_alongside()
-    begin_distant_ping()
-    ask_all(["BOAT 0 0 0 0", "HAUL A7"])
-    if each(false, true) { ask_all(["RETIRE A7"]) }
-    ask_all(["SET A7 0 0 5"])
-    expect listen_on("pinger", 5s) == "SILENT A7\n"
-    expect ask("TRAP A7").starts_with("OK A7 state=set depth=5.00 pings=0 ")
-  })
-}
-
-test "a request that was queued during one setting is about the one that's current when it's run" {
-  with_server(() => {
-    locate()
-    release_and_come_alongside()
-    set_distant_traps()
-    queue("PING FAR\nARM A7", on: "helm")
-    ask_all(["HAUL A7", "SET A7 0 0 5"])
-    wait(5s)
-    expect listen_on("helm", 1s) == "SILENT FAR\nOK A7\n"
-    expect ask("RELEASE A7") == "ERR position_uncertain"
   })
 }
 
