@@ -4,7 +4,7 @@ sets it again, retires it and renames another."""
 import time
 from concurrent.futures import ThreadPoolExecutor
 
-from harness import Client, Server
+from harness import QUIET_WATER, Client, Server
 
 MAX_TRAPS = 10_000
 CLIENTS = 100
@@ -40,7 +40,7 @@ def fill_the_seabed():
 
 
 def haul_in_a_full_unit():
-    with Server("--data", "full", "--call-loss", "0", "--reply-loss", "0"):
+    with Server("--data", "full", *QUIET_WATER):
         chart = Client()
         assert haul(chart, "T00000") == "OK T00000 state=aboard settings=1"
         chart.expect("SET NEW 0 0 5", "ERR too_many_traps")

@@ -47,7 +47,7 @@ class Client:
         self.expect("CURRENT 0 0", "OK")
         for place in ["-200 0", "200 0", "0 200"]:
             self.expect(f"BOAT {place} 0 0", "OK")
-            self.expect(f"PING {name}", "OK")
+            self.expect(f"PING {name}", f"OK {name} state=set ")
         self.expect("BOAT 0 300 0 0", "OK")
 
     def boat_over(self, name):

@@ -5,16 +5,14 @@ import signal
 import socket
 import time
 
-from harness import Client, Server
+from harness import QUIET_WATER, Client, Server
 
 
 def release_with_its_reply_lost():
-    with Server("--call-loss", "0", "--reply-loss", "0"):
+    with Server(*QUIET_WATER):
         chart = Client()
         chart.expect("SET A7 0 0 60", "OK")
-        for place in ["-200 0", "200 0", "0 200"]:
-            chart.expect(f"BOAT {place} 0 0", "OK")
-            chart.expect("PING A7", "OK A7 state=set ")
+        chart.locate("A7")
 
     with Server("--call-loss", "0", "--reply-loss", "100"):
         chart = Client()
@@ -22,7 +20,7 @@ def release_with_its_reply_lost():
             chart.expect(request, "OK")
         chart.expect("RELEASE A7", "UNCONFIRMED A7 ")
 
-    with Server("--call-loss", "0", "--reply-loss", "0"):
+    with Server(*QUIET_WATER):
         chart = Client()
         chart.expect("TRAP A7", "OK A7 state=unconfirmed ")
         chart.expect("BOAT 0 300 0 0", "OK")
@@ -58,14 +56,11 @@ def queue_a_position():
 
 
 def take_words_back():
-    with Server("--data", "words", "--call-loss", "0", "--reply-loss", "0"):
+    with Server("--data", "words", *QUIET_WATER):
         chart = Client()
-        for request in ["SET A7 0 0 60", "SET FAR 9000 0 60", "CURRENT 0 0"]:
+        for request in ["SET A7 0 0 60", "SET FAR 9000 0 60"]:
             chart.expect(request, "OK")
-        for place in ["-200 0", "200 0", "0 200"]:
-            chart.expect(f"BOAT {place} 0 0", "OK")
-            chart.expect("PING A7", "OK")
-        chart.expect("BOAT 0 300 0 0", "OK")
+        chart.locate("A7")
 
         # The longest line that's read, the shortest that isn't, and a far longer one.
         for size, reply in [(256, "bad_arguments"), (257, "line_too_long"), (60_000, "line_too_long")]:
@@ -95,7 +90,7 @@ def take_words_back():
 def ping_at_the_limits():
     """The deepest trap, in a corner of the chart, with the longest name and the fastest current."""
     name, edge = "Z" * 32, 10_000_000
-    with Server("--data", "limits", "--call-loss", "0", "--reply-loss", "0"):
+    with Server("--data", "limits", *QUIET_WATER):
         chart = Client()
         chart.expect(f"SET {name} {edge} {edge} 1000", "OK")
         chart.expect("CURRENT 20 20", "OK")
