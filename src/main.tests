@@ -4,6 +4,17 @@ import ./scenes/steps { ask, ask_all, ask_on, with_server }
 
 with scenarios
 
+test "a line may have any spacing and end in a carriage return, and is at most 256 bytes" {
+  with_server(() => {
+    expect ask("  SET\tA7 0 0 60 \r") == "OK"
+    expect ask("{"TRAP A7".pad_end(256)}\r")
+      == "OK A7 state=set depth=60.00 pings=0 east=0.00 north=0.00 within=60.00"
+
+    reply = write_bytes("chart", "{"TRAP A7".pad_end(257)}\r\n", 1s)
+    expect reply.bytes() == "ERR line_too_long\n" and reply.is_closed()
+  })
+}
+
 test "a line that isn't a command closes the connection, and the lines after it aren't run" {
   with_server(() => {
     reply = write_bytes("stranger", "HELLO\nSET A7 0 0 60\n", 1s)

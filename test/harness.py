@@ -8,8 +8,8 @@ QUIET_WATER = ["--call-loss", "0", "--reply-loss", "0"]
 
 
 class Server:
-    def __init__(self, *flags):
-        self.command = [os.environ["PROGRAM"], "--listen", f"127.0.0.1:{PORT}", *flags]
+    def __init__(self, *flags, port=PORT):
+        self.command = [os.environ["PROGRAM"], "--listen", f"127.0.0.1:{port}", *flags]
 
     def __enter__(self):
         self.process = subprocess.Popen(self.command, stdout=subprocess.PIPE, text=True)

@@ -5,7 +5,7 @@ import signal
 import socket
 import time
 
-from harness import QUIET_WATER, Client, Server
+from harness import QUIET_WATER, Client, Server, locate_a7
 
 
 def release_with_its_reply_lost():
@@ -87,6 +87,22 @@ def take_words_back():
         chart.expect("RELEASE A7", "RELEASED A7 ")
 
 
+def leave_a_line_unfinished():
+    """It goes by its first word, so a mistyped one doesn't disarm."""
+    with Server("--data", "unfinished", *QUIET_WATER):
+        chart = locate_a7()
+        chart.expect("SET B7 0 0 5", "OK")
+        chart.locate("B7")
+        for name, word, reply in [("A7", b"DISARM", "ERR not_armed"), ("B7", b"disarm", "RELEASED B7 ")]:
+            chart.expect(f"ARM {name}", "OK")
+            leaver = Client()
+            leaver.socket.sendall(word)
+            leaver.socket.shutdown(socket.SHUT_WR)
+            assert leaver.stream.read() == ""
+            time.sleep(1)
+            chart.expect(f"RELEASE {name}", reply)
+
+
 def ping_at_the_limits():
     """The deepest trap, in a corner of the chart, with the longest name and the fastest current."""
     name, edge = "Z" * 32, 10_000_000
@@ -104,4 +120,5 @@ def ping_at_the_limits():
 release_with_its_reply_lost()
 queue_a_position()
 take_words_back()
+leave_a_line_unfinished()
 ping_at_the_limits()

@@ -277,3 +277,26 @@ test "a line that closes or loses its connection takes back its own subject, and
     expect verdicts("RELEASE A7\n", 1) == [command.afterward]
   })
 }
+
+test "the lines that are left behind count up to the first that isn't a command" {
+  (lines, is_armed, afterward) = each(
+    ("TRAP {"x".repeat(300)}\nBOAT", false, "ERR boat_unknown"),
+    ("{"x".repeat(300)}\nBOAT", false, "RELEASED"),
+    ("PING A7\nPING A7\nTRAPS\nHELLO\nBOAT", false, "RELEASED"),
+    ("PING A7\nPING A7\nTRAPS\n{"TRAPS".pad_end(257)}\r\nBOAT", false, "ERR boat_unknown"),
+    ("PING A7\nPING A7\nTRAPS\n{"TRAPS".pad_end(256)}\r\nBOAT", true, "ERR boat_unknown"),
+    ("PING A7\nPING A7\nTRAPS\nCURRENT\ndisarm", true, "ERR current_unknown"),
+  )
+  with_server(() => {
+    locate_and_arm()
+    _ = write_bytes("helm", lines, 100ms)
+    close("helm")
+    wait(5s)
+    if not is_armed {
+      expect ask("RELEASE A7") == "ERR not_armed"
+      ask_all(["ARM A7"])
+    }
+
+    expect verdicts("RELEASE A7\n", 1) == [afterward]
+  })
+}

@@ -49,6 +49,22 @@ test "a haul goes by where the boat has got to, and needs to know that last of a
   })
 }
 
+test "a haul isn't held up by another connection's ping, and leaves another trap armed" {
+  with_server(() => {
+    ask_all(["SET FAR 9000 0 5"])
+    for id in ["A7", "B7"] { locate(id) }
+    release_it()
+    ask_all(["ARM B7", "BOAT 0 0 0 0"])
+    wait(5s)
+
+    queue("PING FAR", on: "helm", patience: 1s)
+    expect ask("HAUL A7") == "OK A7 state=aboard settings=1"
+    expect listen_on("helm", 5s) == "SILENT FAR\n"
+    ask_all(["BOAT 0 300 0 0"])
+    expect ask("RELEASE B7").starts_with("RELEASED B7 ")
+  })
+}
+
 test "a trap that's aboard is off the chart, and can't be pinged, armed or released" {
   with_server(() => {
     locate()

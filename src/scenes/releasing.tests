@@ -2,8 +2,8 @@
 import tasks
 import server/scenarios { wait }
 import ./steps {
-  ask, ask_all, ask_on, field, locate, locate_and_arm, restart, stand_off_and_arm, state_of,
-  with_server,
+  ask, ask_all, ask_on, field, locate, locate_and_arm, release_it, restart, stand_off_and_arm,
+  state_of, with_server,
 }
 
 with scenarios
@@ -19,6 +19,19 @@ test "a buoy's forecast follows the current, for 30 minutes after that's given" 
     ask_all(["BUOY A7"])
     wait(1m)
     expect ask("BUOY A7") == "ERR current_unknown"
+  })
+}
+
+test "a buoy's forecast follows the latest current, even once it has been released" {
+  with_server(() => {
+    locate()
+    release_it()
+    ask_all(["CURRENT 3 -4"])
+    (trap, buoy) = (ask("TRAP A7"), ask("BUOY A7"))
+    expect buoy.ends_with(" rise=5.00")
+    for (name, more) in [("east", "15.00"), ("north", "-20.00"), ("within", "5.00")] {
+      expect (field(buoy, name) - field(trap, name)).to_fixed(2) == more
+    }
   })
 }
 

@@ -103,6 +103,19 @@ test "an answer that's on its way counts for its own trap, and has that trap's n
   })
 }
 
+test "a PING that's still queued goes to whichever trap has its identifier when it's run" {
+  with_server(() => {
+    ask_all(["SET FAR 9000 0 5", "SET A7 0 0 10", "SET B7 0 0 20", "BOAT 0 300 0 0"])
+    queue("PING FAR\nPING A7", on: "helm", patience: 1s)
+    pass_identifier_on()
+
+    replies = next_replies("", 2, on: "helm")
+    expect replies[0] == "SILENT FAR"
+    expect replies[1].starts_with("OK A7 state=set depth=20.00 pings=1 ")
+    expect field(ask("TRAP A17"), "pings") == 0.0
+  })
+}
+
 test "a release that's under way is reported and recorded under its trap's new identifier" {
   with_server(() => {
     (reply_loss, verdict, state) =

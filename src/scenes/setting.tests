@@ -30,6 +30,20 @@ test "traps are listed by identifier, 100 at a time" {
   })
 }
 
+test "a list is in the order of its identifiers' bytes, and can start after one that's no trap's" {
+  with_server(() => {
+    for id in ["a1", "A9", "RELEASED", "A10", "7", "A-1"] { ask_all(["SET {id} 0 0 5"]) }
+
+    lines = ["7", "A-1", "A10", "A9", "RELEASED", "a1"].map(id => {
+      "{id} state=set depth=5.00 pings=0 east=0.00 north=0.00 within=32.50"
+    })
+
+    expect ask("TRAPS") == "OK 6\n{lines.join("\n")}"
+    expect ask("TRAPS A5") == "OK 3\n{lines[3..].join("\n")}"
+    expect ask("TRAPS z") == "OK 0"
+  })
+}
+
 test "a trap's identifier stays taken through a power failure" {
   with_server(() => {
     expect ask("SET A7 0 0 60") == "OK"
