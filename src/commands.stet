@@ -3,18 +3,18 @@ import shared_state
 import server/rules
 import server/saved_state
 import ./acoustics
-import ./boat { Boat }
 import ./buoy
-import ./chart { Depth, Point, Velocity }
-import ./deck { Deck, SharedDeck, Target, as_known }
+import ./chart { Depth, Point }
+import ./deck { Deck, SharedDeck, Target, Word, as_known }
 import ./hauling { Lookout }
+import ./latest { Subject }
 import ./logbook { Logbook }
 import ./protocol { Request }
 import ./replies
 import ./sea { Noise, Scatter }
 import ./state { State, database }
 import ./trap { Trap, TrapId }
-import ./turns { Arrival }
+import ./turns { Arrival, ClientId }
 
 const traps_per_page = 100
 
@@ -27,20 +27,32 @@ pub fn run(request: Request, arrival: Arrival, noise: Noise) -> Text {
     }
   }
 
-  // Only ARM arms and only RELEASE releases, each the trap that it names. DISARM always disarms.
-  claim before Deck.arm(_, target, told, _) { request == :arm(target.id) and told == arrival }
-  claim before Deck.disarm(_, told, _) { told == arrival }
-  claim before acoustics.release(id, told, _) { request == :release(id) and told == arrival }
-  claim before Deck.arm(_, target, _, _) { acoustics.is_current(target) }
-  claim acoustics.release.calls.size <= 1
-  claim if succeeds and request is :arm(id) {
-    Deck.arm called or (was_overtaken(id, arrival) and Deck.disarm called)
+  // The unit is told just what the chart app said, who said it and when. So only ARM arms, and only
+  // the trap that it names, unless another client may have given that its identifier meanwhile.
+  claim before Deck.tell(_, word, told, _) {
+    told == arrival and match word {
+      :boat(boat) => request == :boat(boat)
+      :current(current) => request == :current(current)
+      :arm(target) => request == :arm(target.id)
+        and acoustics.is_current(target)
+        and not was_overtaken(target.id, arrival)
+    }
   }
 
-  claim if succeeds and request is :disarm { Deck.disarm called }
+  claim if succeeds and request is :boat(_) | :current(_) { Deck.tell called }
+  claim if succeeds and request is :arm(id) {
+    Deck.tell called or (was_overtaken(id, arrival) and Deck.forget called)
+  }
 
-  // No trap is armed under an identifier that another client may have given it meanwhile.
-  claim before Deck.arm(_, target, _, _) { not was_overtaken(target.id, arrival) }
+  // DISARM always disarms, and no request forgets the boat or the current in this way.
+  claim if succeeds and request is :disarm { Deck.forget called }
+  claim before Deck.forget(_, subject, client, _) {
+    subject is :arming and client == arrival.client
+  }
+
+  // Only RELEASE releases, and only the trap that it names.
+  claim before acoustics.release(id, told, _) { request == :release(id) and told == arrival }
+  claim acoustics.release.calls.size <= 1
 
   // No release goes out unless it was permitted within 2 s of when its RELEASE may have arrived.
   claim before State.send_release(_, permit, _, _) { permit.judged_at - arrival.earliest <= 2s }
@@ -57,19 +69,9 @@ pub fn run(request: Request, arrival: Arrival, noise: Noise) -> Text {
 
   claim if succeeds and request is :rename(_, _) { State.rename returned _ }
 
-  // The unit is told just what the chart app said, who said it and when.
-  claim before Deck.report_current(_, current, told, _) {
-    request == :current(current) and told == arrival
-  }
-
-  claim before Deck.report_boat(_, boat, told, _) { request == :boat(boat) and told == arrival }
-
-  claim if succeeds and request is :current(_) { Deck.report_current called }
-  claim if succeeds and request is :boat(_) { Deck.report_boat called }
-
   match request {
-    :boat(boat) => if report_boat(boat, arrival) { "OK" } else { "STALE" }
-    :current(current) => if report_current(current, arrival) { "OK" } else { "STALE" }
+    :boat(boat) => if tell(:boat(boat), arrival) { "OK" } else { "STALE" }
+    :current(current) => if tell(:current(current), arrival) { "OK" } else { "STALE" }
     :set(id, at, depth) => set_trap(id, at, depth)
     :ping(id) => {
       contact = acoustics.ping(id, noise) else return "SILENT {id}"
@@ -84,14 +86,18 @@ pub fn run(request: Request, arrival: Arrival, noise: Noise) -> Text {
       trap = as_known(id, saved.trap(id))
       trap.check_is_set()
       if saved.renames.may_have_given(id, arrival) {
-        disarm(arrival)
+        forget(:arming, arrival.client)
         return "STALE"
       }
 
-      if arm(Target { id, setting: trap.setting(id) }, arrival) { "OK {id}" } else { "STALE" }
+      if tell(:arm(Target { id, setting: trap.setting(id) }), arrival) {
+        "OK {id}"
+      } else {
+        "STALE"
+      }
     }
     :disarm => {
-      disarm(arrival)
+      forget(:arming, arrival.client)
       "OK"
     }
     :release(id) => {
@@ -120,50 +126,32 @@ spec fn was_overtaken(id: TrapId, arrival: Arrival) -> Bool {
 
 // A line that was refused may have been sent to correct the last word on its subject, so the unit
 // forgets that. It still takes its turn, which makes an older word that's queued stale.
-pub fn take_back(line: [u8], arrival: Arrival) {
+pub fn take_back(line: [u8], client: ClientId) {
   // It forgets what the line's first word is about, and nothing else.
-  claim (Deck.forget_boat called) == (protocol.first_word(line) == "BOAT")
-  claim (Deck.forget_current called) == (protocol.first_word(line) == "CURRENT")
-  claim (Deck.disarm called) == (protocol.first_word(line) is "ARM" | "DISARM")
-  claim before Deck.forget_boat(_, told, at) { told == arrival and is_now(at) }
-  claim before Deck.forget_current(_, told, at) { told == arrival and is_now(at) }
-  claim before Deck.disarm(_, told, at) { told == arrival and is_now(at) }
+  claim (Deck.forget(subject: Subject.boat) called) == (protocol.first_word(line) == "BOAT")
+  claim (Deck.forget(subject: Subject.current) called) == (protocol.first_word(line) == "CURRENT")
+  claim (Deck.forget(subject: Subject.arming) called)
+    == (protocol.first_word(line) is "ARM" | "DISARM")
+  claim before Deck.forget(_, _, told, _) { told == client }
 
   match protocol.first_word(line) {
-    "BOAT" =>
-      shared_state.change(SharedDeck, (unit, _) => unit.forget_boat(arrival, Clock.monotonic()))
-    "CURRENT" =>
-      shared_state.change(SharedDeck, (unit, _) => unit.forget_current(arrival, Clock.monotonic()))
-    "ARM" | "DISARM" => disarm(arrival)
+    "BOAT" => forget(:boat, client)
+    "CURRENT" => forget(:current, client)
+    "ARM" | "DISARM" => forget(:arming, client)
     else => {}
   }
 }
 
-fn report_boat(boat: Boat, arrival: Arrival) -> Bool {
-  claim before Deck.report_boat(_, _, _, at) { is_now(at) }
+fn tell(word: Word, arrival: Arrival) -> Bool {
+  claim before Deck.tell(_, _, _, at) { is_now(at) }
 
-  shared_state.change(SharedDeck, (unit, _) => unit.report_boat(boat, arrival, Clock.monotonic()))
+  shared_state.change(SharedDeck, (unit, _) => unit.tell(word, arrival, Clock.monotonic()))
 }
 
-fn report_current(current: Velocity, arrival: Arrival) -> Bool {
-  claim before Deck.report_current(_, _, _, at) { is_now(at) }
+pub fn forget(subject: Subject, client: ClientId) {
+  claim before Deck.forget(_, _, _, at) { is_now(at) }
 
-  shared_state.change(
-    SharedDeck,
-    (unit, _) => unit.report_current(current, arrival, Clock.monotonic()),
-  )
-}
-
-fn arm(target: Target, arrival: Arrival) -> Bool {
-  claim before Deck.arm(_, _, _, at) { is_now(at) }
-
-  shared_state.change(SharedDeck, (unit, _) => unit.arm(target, arrival, Clock.monotonic()))
-}
-
-pub fn disarm(arrival: Arrival) {
-  claim before Deck.disarm(_, _, at) { is_now(at) }
-
-  shared_state.change(SharedDeck, (unit, _) => unit.disarm(arrival, Clock.monotonic()))
+  shared_state.change(SharedDeck, (unit, _) => unit.forget(subject, client, Clock.monotonic()))
 }
 
 spec fn is_now(at: MonotonicTime) -> Bool { last Clock.monotonic returned now and now == at }

@@ -5,56 +5,43 @@ import ./boat { Boat, away_as_reported }
 import ./buoy { Surfacing }
 import ./chart { Point, Velocity }
 import ./hauling { Lookout }
+import ./latest { Latest, Subject, Told }
 import ./refusal { Refusal }
 import ./safety
 import ./trap { Setting, Trap, TrapId }
 import ./turns { Arrival, ClientId, Turns }
 
-const boat_lifetime = 30s
-const max_boat_wait = 2s
 const max_release_wait = 2s
-const current_lifetime = 30m  // The tide turns.
-const arm_lifetime = 1m
 
 pub shared port SharedDeck = SharedState<Deck>
 
 pub fn new() -> SharedState<Deck> { shared_state.new(Deck { started_at: Clock.monotonic() }) }
-
-// Something that the chart app said, and when.
-data Told<T> { value: T, at: MonotonicTime }
-
-// Returns what was said, unless it's older than `lifetime`.
-fn if_fresh<T: Copy>(told: Told<T>?, lifetime: Duration, now: MonotonicTime) -> Told<T>? {
-  if told is some(latest) and now - latest.at <= lifetime { latest } else { none }
-}
 
 // An ARM is for one identifier, and for the setting that had it then.
 pub data Target { id: TrapId, setting: Setting }
 
 pub type Deck {
   started_at: MonotonicTime,
-  boat_report: Told<Boat>? = none,
-  current_report: Told<Velocity>? = none,
-  arm_order: Told<Target>? = none,
-  boat_turns: Turns = Turns.new(),
-  current_turns: Turns = Turns.new(),
-  arm_turns: Turns = Turns.new(),
+  boat_report: Latest<Boat> = Latest.new(:boat),
+  current_report: Latest<Velocity> = Latest.new(:current),
+  arm_order: Latest<Target> = Latest.new(:arming),
   clients: Int = 0,  // How many have ever connected.
   is_transducer_taken: Bool = false,
   in_doubt: Set<Setting> = Set(),  // Each may have been sent a release that isn't saved.
 }
+  claim @boat_report.subject is :boat
+  claim @current_report.subject is :current
+  claim @arm_order.subject is :arming
+
   // Only the chart app's word makes any of these newer or different.
-  claim every method except [report_boat, forget_boat] {
-    @boat_report == old @boat_report and @boat_turns == old @boat_turns
+  claim every method except [tell, forget] {
+    @boat_report == old @boat_report
+      and @current_report == old @current_report
+      and @arm_order.turns == old @arm_order.turns
   }
 
-  claim every method except [report_current, forget_current] {
-    @current_report == old @current_report and @current_turns == old @current_turns
-  }
-
+  claim every method except [tell, forget, permit_release] { @arm_order == old @arm_order }
   claim every method { @started_at == old @started_at }
-  claim every method except [arm, disarm] { @arm_turns == old @arm_turns }
-  claim every method except [arm, disarm, permit_release] { @arm_order == old @arm_order }
   claim every method except [settle] {
     every setting: Setting {
       if (old @in_doubt).has(setting) { @in_doubt.has(setting) }
@@ -66,102 +53,103 @@ pub fn Deck.new_client(edit self) -> ClientId {
   ClientId(@clients)
 }
 
-// ## The boat and the current
-//
-// A word that's stale gives false. The one before it can't be trusted either, since this one may
-// have been sent to correct it.
+// ## The chart app's words
 
-// This counts from now. From any earlier, the boat might be reckoned clear of a buoy too soon.
-pub fn Deck.report_boat(edit self, boat: Boat, arrival: Arrival, now: MonotonicTime) -> Bool {
-  claim result == ((old @boat_turns).is_latest(arrival) and now - arrival.earliest <= 2s)
-  claim if result { @boat_report == Told { value: boat, at: now } } else { @boat_report is none }
-  claim @boat_turns.has_noted(old @boat_turns, arrival.client, now)
+pub type Word = boat(Boat) | current(Velocity) | arm(Target)
 
-  is_fresh = @boat_turns.speak(arrival, now) and now - arrival.earliest <= max_boat_wait
-  @boat_report = if is_fresh { Told { value: boat, at: now } } else { none }
-  is_fresh
+// Replaces the last word on this one's subject. If it's stale, that leaves none and gives false.
+pub fn Deck.tell(edit self, word: Word, arrival: Arrival, now: MonotonicTime) -> Bool {
+  spec subject = match word {
+    :boat(_) => Subject.boat
+    :current(_) => :current
+    :arm(_) => :arming
+  }
+
+  spec longest_wait = match word {
+    :boat(_) => 2s
+    :current(_) => 30m
+    :arm(_) => 60s
+  }
+
+  claim result
+    == ((old self).turns(subject).is_latest(arrival) and now - arrival.earliest <= longest_wait)
+  claim if result {
+    match word {
+      :boat(boat) => @boat_report.told == Told { value: boat, at: now }
+      :current(current) => @current_report.told == Told { value: current, at: arrival.earliest }
+      :arm(target) => @arm_order.told == Told { value: target, at: arrival.earliest }
+    }
+  } else {
+    @has_no_word_on(subject)
+  }
+
+  claim @turns(subject).has_noted((old self).turns(subject), arrival.client, now)
+  claim @differs_only_on(old self, subject)
+
+  match word {
+    :boat(boat) => @boat_report.tell(boat, arrival, now)
+    :current(current) => @current_report.tell(current, arrival, now)
+    :arm(target) => @arm_order.tell(target, arrival, now)
+  }
 }
 
-pub fn Deck.forget_boat(edit self, arrival: Arrival, now: MonotonicTime) {
-  claim @boat_report is none
-  claim @boat_turns.has_noted(old @boat_turns, arrival.client, now)
+pub fn Deck.forget(edit self, subject: Subject, client: ClientId, now: MonotonicTime) {
+  claim @has_no_word_on(subject)
+  claim @turns(subject).has_noted((old self).turns(subject), client, now)
+  claim @differs_only_on(old self, subject)
 
-  _ = @boat_turns.speak(arrival, now)
-  @boat_report = none
+  match subject {
+    :boat => @boat_report.forget(client, now)
+    :current => @current_report.forget(client, now)
+    :arming => @arm_order.forget(client, now)
+  }
+}
+
+spec fn Deck.turns(self, subject: Subject) -> Turns {
+  match subject {
+    :boat => @boat_report.turns
+    :current => @current_report.turns
+    :arming => @arm_order.turns
+  }
+}
+
+spec fn Deck.has_no_word_on(self, subject: Subject) -> Bool {
+  match subject {
+    :boat => @boat_report.told is none
+    :current => @current_report.told is none
+    :arming => @arm_order.told is none
+  }
+}
+
+spec fn Deck.differs_only_on(self, before: Deck, subject: Subject) -> Bool {
+  (subject is :boat or @boat_report == before.boat_report)
+    and (subject is :current or @current_report == before.current_report)
+    and (subject is :arming or @arm_order == before.arm_order)
 }
 
 // The boat as it is now, by dead reckoning from its last report.
-pub fn Deck.boat(self, now: MonotonicTime) -> Boat {
-  claim succeeds == (@boat_report is some(told) and now - told.at <= 30s)
-  claim if succeeds {
-    @boat_report is some(told) and result.is_reckoned_from(told.value, (now - told.at).ms())
-  }
-
-  report = if_fresh(@boat_report, boat_lifetime, now) else fail Refusal.boat_unknown
+fn Deck.reckon_boat(self, now: MonotonicTime) -> Boat? {
+  report = try @boat_report.if_fresh(now)
   report.value.after(now - report.at)
 }
 
-pub fn Deck.report_current(
-  edit self,
-  current: Velocity,
-  arrival: Arrival,
-  now: MonotonicTime,
-) -> Bool {
-  claim result == ((old @current_turns).is_latest(arrival) and now - arrival.earliest <= 30m)
-  claim if result {
-    @current_report == Told { value: current, at: arrival.earliest }
-  } else {
-    @current_report is none
+pub fn Deck.boat(self, now: MonotonicTime) -> Boat {
+  claim succeeds == (@boat_report.told is some(told) and now - told.at <= 30s)
+  claim if succeeds {
+    @boat_report.told is some(told) and result.is_reckoned_from(told.value, (now - told.at).ms())
   }
 
-  claim @current_turns.has_noted(old @current_turns, arrival.client, now)
-
-  is_fresh = @current_turns.speak(arrival, now) and now - arrival.earliest <= current_lifetime
-  @current_report = if is_fresh { Told { value: current, at: arrival.earliest } } else { none }
-  is_fresh
-}
-
-pub fn Deck.forget_current(edit self, arrival: Arrival, now: MonotonicTime) {
-  claim @current_report is none
-  claim @current_turns.has_noted(old @current_turns, arrival.client, now)
-
-  _ = @current_turns.speak(arrival, now)
-  @current_report = none
+  @reckon_boat(now) else fail Refusal.boat_unknown
 }
 
 pub fn Deck.current(self, now: MonotonicTime) -> Velocity {
-  claim succeeds == (@current_report is some(told) and now - told.at <= 30m)
-  claim if succeeds { @current_report?.value == result }
+  claim succeeds == (@current_report.told is some(told) and now - told.at <= 30m)
+  claim if succeeds { @current_report.told?.value == result }
 
-  if_fresh(@current_report, current_lifetime, now)?.value else fail Refusal.current_unknown
+  @current_report.if_fresh(now)?.value else fail Refusal.current_unknown
 }
 
-// ## Arming
-
-// Any other trap that was armed no longer is, even if this is stale and gives false.
-pub fn Deck.arm(edit self, target: Target, arrival: Arrival, now: MonotonicTime) -> Bool {
-  claim result == ((old @arm_turns).is_latest(arrival) and now - arrival.earliest <= 60s)
-  claim if result {
-    @arm_order == Told { value: target, at: arrival.earliest }
-  } else {
-    @arm_order is none
-  }
-
-  claim @arm_turns.has_noted(old @arm_turns, arrival.client, now)
-
-  is_fresh = @arm_turns.speak(arrival, now) and now - arrival.earliest <= arm_lifetime
-  @arm_order = if is_fresh { Told { value: target, at: arrival.earliest } } else { none }
-  is_fresh
-}
-
-// This is safe however late it is.
-pub fn Deck.disarm(edit self, arrival: Arrival, now: MonotonicTime) {
-  claim @arm_order is none
-  claim @arm_turns.has_noted(old @arm_turns, arrival.client, now)
-
-  _ = @arm_turns.speak(arrival, now)
-  @arm_order = none
-}
+// ## Releasing
 
 // Leave to send a release to one trap. Only `Deck.permit_release` makes one.
 pub type Permit {
@@ -184,12 +172,12 @@ pub fn Deck.permit_release(
   // It's for exactly the identifier and the setting that were armed in the last minute, and uses up
   // that arming.
   claim if succeeds {
-    old @arm_order is some(order) and order.value == asked and now - order.at <= 60s
+    old @arm_order.told is some(order) and order.value == asked and now - order.at <= 60s
   }
 
   claim if succeeds { result.id == id and result.setting == trap.setting(id) }
 
-  claim if succeeds { @arm_order is none and @in_doubt.has(result.setting) }
+  claim if succeeds { @arm_order.told is none and @in_doubt.has(result.setting) }
   claim if succeeds { result.judged_at == now and now - arrival.earliest <= 2s }
 
   claim if succeeds { trap.status is :set and safety.is_located(trap) }
@@ -200,7 +188,8 @@ pub fn Deck.permit_release(
 
   // The buoy doesn't come up under the boat, going by the chart app's own words.
   claim if succeeds {
-    old @boat_report is some(told) and keeps_off(told.value, (now - told.at).ms(), result.surfacing)
+    old @boat_report.told is some(told)
+      and keeps_off(told.value, (now - told.at).ms(), result.surfacing)
   }
 
   // A release that's armed, safe and prompt is permitted.
@@ -225,30 +214,30 @@ pub fn Deck.permit_release(
 
   trap.check_is_set()
   setting = trap.setting(id)
-  armed = if_fresh(@arm_order, arm_lifetime, now)?.value
+  armed = @arm_order.if_fresh(now)?.value
   if armed != some(Target { id, setting }) { fail Refusal.not_armed }
   boat = @boat(now)
   surfacing = safety.assess(trap, boat, @current(now))
-  proof if @boat_report is some(told) {
+  proof if @boat_report.told is some(told) {
     clear_keeps_off(boat, told.value, (now - told.at).ms(), surfacing)
   }
 
   // A line that would stop this release may be queued behind it.
   if now - arrival.earliest > max_release_wait { fail Refusal.too_late }
 
-  @arm_order = none
+  @arm_order.use_up()
   @in_doubt.add(setting)
   Permit { id, setting, boat_position: boat.position, surfacing, judged_at: now }
 }
 
 // This trap is armed, and the boat and the current have been given lately.
 spec fn Deck.is_ready(self, target: Target, now: MonotonicTime) -> Bool {
-  @arm_order is some(order)
+  @arm_order.told is some(order)
     and order.value == target
     and now - order.at <= 60s
-    and @boat_report is some(boat)
+    and @boat_report.told is some(boat)
     and now - boat.at <= 30s
-    and @current_report is some(current)
+    and @current_report.told is some(current)
     and now - current.at <= 30m
 }
 
@@ -298,7 +287,7 @@ pub fn Deck.settle(edit self, setting: Setting) {
 
 pub fn Deck.lookout(self, now: MonotonicTime) -> Lookout {
   claim result.now == now and result.started_at == @started_at
-  claim if @boat_report is some(told) and now - told.at <= 30s {
+  claim if @boat_report.told is some(told) and now - told.at <= 30s {
     result.boat is some(position)
       and Boat { position, velocity: told.value.velocity }.is_reckoned_from(
         told.value,
@@ -308,9 +297,7 @@ pub fn Deck.lookout(self, now: MonotonicTime) -> Lookout {
     result.boat is none
   }
 
-  report = if_fresh(@boat_report, boat_lifetime, now)
-  position = report.map(told => told.value.after(now - told.at).position)
-  Lookout { now, started_at: @started_at, boat: position }
+  Lookout { now, started_at: @started_at, boat: @reckon_boat(now)?.position }
 }
 
 // ## The transducer

@@ -5,11 +5,11 @@ import ./sea { Scatter }
 fn prompt(now: MonotonicTime) -> Arrival { Arrival { client: ClientId(1), earliest: now } }
 
 fn Deck.tell_boat(edit self, boat: Boat, now: MonotonicTime) {
-  expect @report_boat(boat, prompt(now), now)
+  expect @tell(:boat(boat), prompt(now), now)
 }
 
 fn Deck.tell_current(edit self, current: Velocity, now: MonotonicTime) {
-  expect @report_current(current, prompt(now), now)
+  expect @tell(:current(current), prompt(now), now)
 }
 
 fn Deck.ask_release(edit self, id: TrapId, trap: Trap, now: MonotonicTime) -> Permit {
@@ -37,7 +37,7 @@ fn armed_deck(now: MonotonicTime) -> Deck {
   var deck = Deck { started_at: now }
   deck.tell_boat(stopped_at(0, 100), now)
   deck.tell_current(still, now)
-  expect deck.arm(target("A7"), prompt(now), now)
+  expect deck.tell(:arm(target("A7")), prompt(now), now)
   deck
 }
 
@@ -54,9 +54,9 @@ test "disarming, or arming another trap, ends an arming" {
   now = Clock.monotonic()
   var deck = armed_deck(now)
   if each(true, false) {
-    deck.disarm(prompt(now), now)
+    deck.forget(:arming, ClientId(1), now)
   } else {
-    expect deck.arm(target("B2"), prompt(now), now)
+    expect deck.tell(:arm(target("B2")), prompt(now), now)
   }
 
   expect deck.ask_release("A7", located_trap(), now) fails :not_armed
@@ -87,12 +87,13 @@ test "a RELEASE may wait for two seconds, and one that's too late keeps the armi
 test "an ARM or a CURRENT that was queued for longer than it lasts is stale" {
   start = Clock.monotonic()
   var deck = armed_deck(start)
-  expect deck.arm(target("A7"), prompt(start), start + 1m)
-  expect not deck.arm(target("A7"), prompt(start), start + 1m + 1us) and deck.arm_order is none
+  expect deck.tell(:arm(target("A7")), prompt(start), start + 1m)
+  expect not deck.tell(:arm(target("A7")), prompt(start), start + 1m + 1us)
+  expect deck.arm_order.told is none
 
-  expect deck.report_current(still, prompt(start), start + 30m)
+  expect deck.tell(:current(still), prompt(start), start + 30m)
   expect deck.current(start + 30m + 1us) fails :current_unknown
-  expect not deck.report_current(still, prompt(start), start + 30m + 1us)
+  expect not deck.tell(:current(still), prompt(start), start + 30m + 1us)
 }
 
 test "a release is judged from where the boat has got to, and a refusal keeps the arming" {

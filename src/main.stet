@@ -28,9 +28,7 @@ claim never uses acoustics.release except [commands.run]
 claim never uses trap.Trap.hear except [state.State.hear]
 claim never uses state.State.hear except [acoustics.listen]
 claim never uses deck.Deck.settle except [acoustics.send, acoustics.listen]
-claim never uses deck.Deck.arm except [commands.run]
-claim never uses deck.Deck.report_boat except [commands.run]
-claim never uses deck.Deck.report_current except [commands.run]
+claim never uses deck.Deck.tell except [commands.run]
 claim never uses logbook.Logbook.with_haul except [state.State.haul]
 claim never uses state.State.haul except [commands.run]
 claim never uses state.State.retire except [commands.run]

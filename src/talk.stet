@@ -6,10 +6,11 @@ import server/listener
 import ./arrivals
 import ./commands
 import ./deck { Deck, SharedDeck }
+import ./latest { Subject }
 import ./protocol
 import ./refusal { Refusal }
 import ./sea { Noise }
-import ./turns { Arrival, ClientId }
+import ./turns { ClientId }
 
 const max_line_size = 256
 const last_read_size = 64 << 10  // A client that's cut off may go on sending for ever.
@@ -22,20 +23,21 @@ pub const options: listener.Options = listener.Options {
 
 pub fn serve_client(edit connection: listener.Connection, noise: Noise) {
   // A line that's too long to read may have been meant as a DISARM.
-  claim after handle_connection failed listener.EndReason.too_long { Deck.disarm called }
+  claim after handle_connection failed listener.EndReason.too_long {
+    Deck.forget(subject: Subject.arming) called
+  }
 
   client = shared_state.change(SharedDeck, (unit, _) => unit.new_client())
   handle_connection(edit connection, client, noise) catch reason {
-    arrival = Arrival { client, earliest: Clock.monotonic() }
-    if reason is :too_long { commands.disarm(arrival) }
-    take_back_leftovers(connection, arrival, was_cut_off: reason is :aborted)
+    if reason is :too_long { commands.forget(:arming, client) }
+    take_back_leftovers(connection, client, was_cut_off: reason is :aborted)
     fail reason
   }
 }
 
 // The lines that a connection leaves behind will never be run, so they count as refused. One may be
 // too long or unfinished, or may not have been read yet.
-fn take_back_leftovers(connection: listener.Connection, arrival: Arrival, was_cut_off: Bool) {
+fn take_back_leftovers(connection: listener.Connection, client: ClientId, was_cut_off: Bool) {
   var leftovers = copy connection.buffered()
   leftovers.reserve(last_read_size)
   _ = Net.read_some(connection.socket, edit leftovers, last_read_size)
@@ -43,12 +45,12 @@ fn take_back_leftovers(connection: listener.Connection, arrival: Arrival, was_cu
   // A connection that closes cleanly only leaves whole lines if it's a web page's, which is
   // ignored.
   if was_cut_off and leftovers.cut_last('\n') is (whole_lines, some(_)) {
-    if whole_lines.split('\n').any(line => is_garbled(line)) { commands.disarm(arrival) }
+    if whole_lines.split('\n').any(line => is_garbled(line)) { commands.forget(:arming, client) }
   }
 
   for line in leftovers.split('\n') {
     if not protocol.is_command(protocol.first_word(line)) { return }  // It may be another protocol.
-    commands.take_back(line, arrival)
+    commands.take_back(line, client)
   }
 }
 
@@ -84,7 +86,9 @@ fn handle_connection(edit connection: listener.Connection, client: ClientId, noi
 
   // A line that isn't understood has disarmed the unit before its reply.
   claim before listener.Connection.send(_, _) {
-    after protocol.parse failed Refusal.unknown_command { Deck.disarm called }
+    after protocol.parse failed Refusal.unknown_command {
+      Deck.forget(subject: Subject.arming) called
+    }
   }
 
   // A request that's queued behind others came at some time after this. There's no telling when.
@@ -96,12 +100,12 @@ fn handle_connection(edit connection: listener.Connection, client: ClientId, noi
 
     arrival = caught_up_at.arrival(client)
     reply = commands.run(protocol.parse(line), arrival, noise) catch e {
-      commands.take_back(line, arrival)
+      commands.take_back(line, client)
       match e {
         // It may be a mistyped DISARM. Or the client may be speaking another protocol, so its later
         // lines mustn't run as commands.
         Refusal(:unknown_command) => {
-          commands.disarm(arrival)
+          commands.forget(:arming, client)
           return connection.send("ERR unknown_command\n")
         }
         Refusal(reason) => "ERR {reason.name}"

@@ -21,14 +21,21 @@ fn Turns.last_from_others(self, client: ClientId) -> MonotonicTime {
   if @last_client == client { @others_at } else { @last_at }
 }
 
-// Records a word that's being run. Returns false if another client's may have been sent after it.
+// Records a word that's being run.
+pub fn Turns.note(edit self, client: ClientId, now: MonotonicTime) {
+  claim @has_noted(old self, client, now)
+
+  @others_at = @last_from_others(client)
+  @last_client = client
+  @last_at = now
+}
+
+// Notes a word, and returns false if another client's may have been sent after it.
 pub fn Turns.speak(edit self, arrival: Arrival, now: MonotonicTime) -> Bool {
   claim result == (old self).is_latest(arrival)
   claim @has_noted(old self, arrival.client, now)
 
-  @others_at = @last_from_others(arrival.client)
-  @last_client = arrival.client
-  @last_at = now
+  @note(arrival.client, now)
   @others_at <= arrival.earliest
 }
 
