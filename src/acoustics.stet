@@ -4,12 +4,12 @@ import shared_state
 import tasks
 import server/rules
 import server/saved_state
+import ./arrivals { Arrival }
 import ./buoy { Surfacing }
 import ./deck { Deck, Permit, SharedDeck, Target, Transducer }
 import ./sea { Call, Noise }
 import ./state { Contact, State, database }
 import ./trap { Setting, Trap, TrapId }
-import ./turns { Arrival }
 
 const listening_time = 5s  // This is longer than an echo takes from the edge of the range.
 const permit_lifetime = 2s
@@ -58,7 +58,7 @@ pub fn release(id: TrapId, arrival: Arrival, noise: Noise) -> Release {
   }
 
   // It was permitted within 2 s of when it may have been asked for.
-  claim before State.send_release(_, permit, _, _) { permit.judged_at - arrival.earliest <= 2s }
+  claim before State.send_release(_, permit, _, _) { permit.judged_at - arrival.earliest.at <= 2s }
 
   // What's listened for is the answer to that very call, in the setting that it was sent to.
   claim before listen(_, heard, call) {

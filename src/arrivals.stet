@@ -4,28 +4,38 @@ import net
 import tasks
 import server/listener
 import ./state { database }
-import ./turns { Arrival, ClientId }
 
 // How long the unit waits before it looks again. A request may be dated this much too early.
 const watch_time = 50ms
-const glance_time = 1ms  // No wait can be shorter.
-const never_woken = tasks.Notify.new()
 
-// How things stood just before the unit looked for a request or a connection.
-pub type Look { at: MonotonicTime, renames: Int }
+pub type ClientId = distinct Int
+
+// How things stood just before the unit looked for a request or a connection: the time, and how
+// many RENAMEs had been saved.
+pub data Look { at: MonotonicTime, renames: Int }
 
 fn Look.now() -> Look {
   Look { at: Clock.monotonic(), renames: database.state().renames.count() }
 }
 
-// The arrival of a request that this look didn't find.
-pub fn Look.arrival(self, client: ClientId) -> Arrival {
-  Arrival { client, earliest: @at, renames_seen: @renames }
-}
+// Anything at all may have happened since this.
+fn Look.before_start() -> Look { Look { at: MonotonicTime.distant_past(), renames: 0 } }
+
+// Who sent a request, and the last look that didn't find it.
+pub data Arrival { client: ClientId, earliest: Look }
 
 // ## New connections
 //
 // One may wait in the system's queue, and then again in the listener's, before it's served.
+
+const glance_time = 1ms  // No wait can be shorter.
+
+// On a quiet unit, a new connection is dated about one `watch_time` ago at most. Twice that allows
+// for timers that are late, so an older date means that the queue isn't being seen empty.
+const max_quiet_age = 2 * watch_time
+
+// This is long enough for a whole glance to start and time out, even if its timer is late.
+const gap_time = 5 * glance_time
 
 pub shared port SharedLobby = Lobby { note_empty, admit, leave }
 
@@ -46,7 +56,7 @@ fn Lobby.admit(edit self, socket: net.ConnId) {
 
 // There's no telling when a connection came if it has been forgotten.
 fn Lobby.leave(edit self, socket: net.ConnId) -> Look {
-  @waiting.swap_remove(socket) else Look { at: MonotonicTime.distant_past(), renames: 0 }
+  @waiting.swap_remove(socket) else Look.before_start()
 }
 
 // Waits for the next connection, as `Net.accept` does.
@@ -69,12 +79,16 @@ pub fn take_up(connection: listener.Connection) -> Look {
   earliest = SharedLobby.leave(connection.socket)
 
   // A client that connects again as soon as it has a reply leaves no time even for a glance, and
-  // would soon seem to have waited for seconds. This makes a gap.
-  if Clock.monotonic() - earliest.at > 2 * watch_time { _ = tasks.sleep(5 * glance_time) }
+  // would soon seem to have waited for seconds. Holding its reply back makes a gap.
+  if Clock.monotonic() - earliest.at > max_quiet_age { _ = tasks.sleep(gap_time) }
   earliest
 }
 
 // ## Requests
+
+// The listener's timed waits also take a signal and a test that can end them early. Only input or
+// the timeout should end ours, so they get a signal that's never sent and a test that's never true.
+const never_woken = tasks.Notify.new()
 
 // Returns a look that the next request will come after, or none if some of it is here already.
 pub fn catch_up(edit connection: listener.Connection) -> Look? {

@@ -3,6 +3,7 @@ import shared_state
 import server/rules
 import server/saved_state
 import ./acoustics
+import ./arrivals { Arrival, ClientId }
 import ./buoy
 import ./chart { Depth, Point }
 import ./deck { Deck, SharedDeck, Target, Word, as_known }
@@ -14,7 +15,6 @@ import ./replies
 import ./sea { Noise, Scatter }
 import ./state { State, database }
 import ./trap { Trap, TrapId }
-import ./turns { Arrival, ClientId }
 
 const traps_per_page = 100
 
@@ -55,7 +55,7 @@ pub fn run(request: Request, arrival: Arrival, noise: Noise) -> Text {
   claim acoustics.release.calls.size <= 1
 
   // No release goes out unless it was permitted within 2 s of when its RELEASE may have arrived.
-  claim before State.send_release(_, permit, _, _) { permit.judged_at - arrival.earliest <= 2s }
+  claim before State.send_release(_, permit, _, _) { permit.judged_at - arrival.earliest.at <= 2s }
 
   // Only HAUL takes a trap out of the water and only RETIRE forgets one, each the one that it
   // names.

@@ -1,13 +1,12 @@
 import tasks
 import server/saved_state
 import server/scenarios
+import ./helpers { arrived }
 import ./protocol
-import ./turns { ClientId }
 
 // Runs a line as soon as it's sent, in quiet water.
 fn ask(line: Str) -> Text {
-  arrival = Arrival { client: ClientId(1), earliest: Clock.monotonic() }
-  run(protocol.parse(line), arrival, Noise { call_loss: 0, reply_loss: 0 })
+  run(protocol.parse(line), arrived(Clock.monotonic()), Noise { call_loss: 0, reply_loss: 0 })
 }
 
 test "a release whose wait is cut short before its echo is back is unconfirmed" with scenarios {

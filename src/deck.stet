@@ -1,6 +1,7 @@
 // The unit on the boat's deck, which all connections share. None of this is saved, since it would
 // be out of date after a restart.
 import shared_state { SharedState }
+import ./arrivals { Arrival, ClientId }
 import ./boat { Boat, away_as_reported }
 import ./buoy { Surfacing }
 import ./chart { Point, Velocity }
@@ -9,7 +10,7 @@ import ./latest { Latest, Subject, Told }
 import ./refusal { Refusal }
 import ./safety
 import ./trap { Setting, Trap, TrapId }
-import ./turns { Arrival, ClientId, Turns }
+import ./turns { Turns }
 
 const max_release_wait = 2s
 
@@ -72,12 +73,12 @@ pub fn Deck.tell(edit self, word: Word, arrival: Arrival, now: MonotonicTime) ->
   }
 
   claim result
-    == ((old self).turns(subject).is_latest(arrival) and now - arrival.earliest <= longest_wait)
+    == ((old self).turns(subject).is_latest(arrival) and now - arrival.earliest.at <= longest_wait)
   claim if result {
     match word {
       :boat(boat) => @boat_report.told == Told { value: boat, at: now }
-      :current(current) => @current_report.told == Told { value: current, at: arrival.earliest }
-      :arm(target) => @arm_order.told == Told { value: target, at: arrival.earliest }
+      :current(current) => @current_report.told == Told { value: current, at: arrival.earliest.at }
+      :arm(target) => @arm_order.told == Told { value: target, at: arrival.earliest.at }
     }
   } else {
     @has_no_word_on(subject)
@@ -178,7 +179,7 @@ pub fn Deck.permit_release(
   claim if succeeds { result.id == id and result.setting == trap.setting(id) }
 
   claim if succeeds { @arm_order.told is none and @in_doubt.has(result.setting) }
-  claim if succeeds { result.judged_at == now and now - arrival.earliest <= 2s }
+  claim if succeeds { result.judged_at == now and now - arrival.earliest.at <= 2s }
 
   claim if succeeds { trap.status is :set and safety.is_located(trap) }
   claim if succeeds {
@@ -200,7 +201,7 @@ pub fn Deck.permit_release(
 
   // Only one that has waited is called too late, and only if there's no other reason to refuse it.
   claim if fails Refusal.too_late {
-    now - arrival.earliest > 2s
+    now - arrival.earliest.at > 2s
       and (old self).is_ready(asked, now)
       and trap.status is :set
       and safety.is_located(trap)
@@ -223,7 +224,7 @@ pub fn Deck.permit_release(
   }
 
   // A line that would stop this release may be queued behind it.
-  if now - arrival.earliest > max_release_wait { fail Refusal.too_late }
+  if now - arrival.earliest.at > max_release_wait { fail Refusal.too_late }
 
   @arm_order.use_up()
   @in_doubt.add(setting)

@@ -1,19 +1,17 @@
-import ./helpers { at, clear_call, located_trap, still, stopped_at }
+import ./helpers { arrived, at, clear_call, located_trap, still, stopped_at }
 import ./sea { Scatter }
 
 // These are words from one client, each run as soon as it's sent.
-fn prompt(now: MonotonicTime) -> Arrival { Arrival { client: ClientId(1), earliest: now } }
-
 fn Deck.tell_boat(edit self, boat: Boat, now: MonotonicTime) {
-  expect @tell(:boat(boat), prompt(now), now)
+  expect @tell(:boat(boat), arrived(now), now)
 }
 
 fn Deck.tell_current(edit self, current: Velocity, now: MonotonicTime) {
-  expect @tell(:current(current), prompt(now), now)
+  expect @tell(:current(current), arrived(now), now)
 }
 
 fn Deck.ask_release(edit self, id: TrapId, trap: Trap, now: MonotonicTime) -> Permit {
-  @permit_release(id, trap, prompt(now), now)
+  @permit_release(id, trap, arrived(now), now)
 }
 
 test "the boat holds its course between reports, and is unknown after 30 seconds" {
@@ -37,7 +35,7 @@ fn armed_deck(now: MonotonicTime) -> Deck {
   var deck = Deck { started_at: now }
   deck.tell_boat(stopped_at(0, 100), now)
   deck.tell_current(still, now)
-  expect deck.tell(:arm(target("A7")), prompt(now), now)
+  expect deck.tell(:arm(target("A7")), arrived(now), now)
   deck
 }
 
@@ -56,7 +54,7 @@ test "disarming, or arming another trap, ends an arming" {
   if each(true, false) {
     deck.forget(:arming, ClientId(1), now)
   } else {
-    expect deck.tell(:arm(target("B2")), prompt(now), now)
+    expect deck.tell(:arm(target("B2")), arrived(now), now)
   }
 
   expect deck.ask_release("A7", located_trap(), now) fails :not_armed
@@ -80,20 +78,20 @@ test "an arming lasts a minute" {
 test "a RELEASE may wait for two seconds, and one that's too late keeps the arming" {
   start = Clock.monotonic()
   var deck = armed_deck(start)
-  expect deck.permit_release("A7", located_trap(), prompt(start), start + 2s + 1us) fails :too_late
-  expect deck.permit_release("A7", located_trap(), prompt(start), start + 2s).id == "A7"
+  expect deck.permit_release("A7", located_trap(), arrived(start), start + 2s + 1us) fails :too_late
+  expect deck.permit_release("A7", located_trap(), arrived(start), start + 2s).id == "A7"
 }
 
 test "an ARM or a CURRENT that was queued for longer than it lasts is stale" {
   start = Clock.monotonic()
   var deck = armed_deck(start)
-  expect deck.tell(:arm(target("A7")), prompt(start), start + 1m)
-  expect not deck.tell(:arm(target("A7")), prompt(start), start + 1m + 1us)
+  expect deck.tell(:arm(target("A7")), arrived(start), start + 1m)
+  expect not deck.tell(:arm(target("A7")), arrived(start), start + 1m + 1us)
   expect deck.arm_order.told is none
 
-  expect deck.tell(:current(still), prompt(start), start + 30m)
+  expect deck.tell(:current(still), arrived(start), start + 30m)
   expect deck.current(start + 30m + 1us) fails :current_unknown
-  expect not deck.tell(:current(still), prompt(start), start + 30m + 1us)
+  expect not deck.tell(:current(still), arrived(start), start + 30m + 1us)
 }
 
 test "a release is judged from where the boat has got to, and a refusal keeps the arming" {

@@ -1,3 +1,4 @@
+import ./arrivals { Arrival, ClientId, Look }
 import ./boat { Boat }
 import ./chart { Point, Velocity, metre }
 import ./sea { Call, Noise, Scatter }
@@ -5,6 +6,11 @@ import ./trap { Trap }
 
 // The point that's this many whole metres east and north.
 pub fn at(east: Int, north: Int) -> Point { Point { east: east * metre, north: north * metre } }
+
+// A request that came no earlier than this, when this many RENAMEs had been saved.
+pub fn arrived(earliest: MonotonicTime, client: Int = 1, renames: Int = 0) -> Arrival {
+  Arrival { client: ClientId(client), earliest: Look { at: earliest, renames } }
+}
 
 // A call in quiet water, with perfect timing.
 pub fn clear_call(from: Point) -> Call {

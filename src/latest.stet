@@ -1,5 +1,6 @@
 // The chart app's latest word on one subject: the boat, the current or the arming.
-import ./turns { Arrival, ClientId, Turns }
+import ./arrivals { Arrival, ClientId }
+import ./turns { Turns }
 
 // How the subjects differ. A word is stale if it may have waited for longer than `max_wait`, and is
 // otherwise good for its `lifetime`.
@@ -28,9 +29,9 @@ pub fn Latest.new<T: Copy>(subject: Subject) -> Latest<T> { Latest { subject } }
 // Returns false if the word is stale. The one before it can't be trusted either, since this one may
 // have been sent to correct it.
 pub fn Latest.tell(edit self, take value: T, arrival: Arrival, now: MonotonicTime) -> Bool {
-  is_fresh = @turns.speak(arrival, now) and now - arrival.earliest <= @subject.max_wait
+  is_fresh = @turns.speak(arrival, now) and now - arrival.earliest.at <= @subject.max_wait
   at = match @subject.counts_from {
-    :arrival => arrival.earliest
+    :arrival => arrival.earliest.at
     :run => now
   }
 

@@ -1,8 +1,8 @@
 // Which identifiers RENAME has given to traps lately, so that a request that was waiting meanwhile
 // isn't taken to mean one of those traps.
 import server/store
+import ./arrivals { Arrival, ClientId }
 import ./trap { TrapId }
-import ./turns { Arrival, ClientId }
 
 const max_kept = 100_000
 
@@ -33,10 +33,10 @@ pub fn Renames.note(edit self, client: ClientId, new_id: TrapId, kept: Int = max
 
 // Whether another client's RENAME may have given this identifier to a trap since a request came.
 pub fn Renames.may_have_given(self, id: TrapId, since: Arrival) -> Bool {
-  are_some_forgotten = @count() - since.renames_seen > @recent.size()
+  are_some_forgotten = @count() - since.earliest.renames > @recent.size()
   are_some_forgotten
     or @recent
       .all_with_key(it => it.new_id, id)
-      .after(since.renames_seen)
+      .after(since.earliest.renames)
       .any(found => found.value().client != since.client)
 }

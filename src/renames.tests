@@ -1,3 +1,5 @@
+import ./helpers { arrived }
+
 type Few = Int where 0 <= it <= 3
 
 test "no rename by another client is missed, and none is imagined while all are kept" (
@@ -11,7 +13,7 @@ test "no rename by another client is missed, and none is imagined while all are 
   for renames_seen in 0..=history.size {
     since = history[renames_seen..]
     was_given = since.any(((client, id)) => client != 0 and id == 0)
-    arrival = Arrival { client: ClientId(0), earliest: Clock.monotonic(), renames_seen }
+    arrival = arrived(Clock.monotonic(), client: 0, renames: renames_seen)
     expect renames.may_have_given("T0", arrival) == (was_given or since.size > kept + 1)
   }
 }

@@ -1,6 +1,7 @@
 // The traps, which are saved to disk.
 import server/saved_state
 import server/store
+import ./arrivals { Arrival, ClientId }
 import ./chart { Depth, Point }
 import ./deck { Permit }
 import ./hauling { Lookout }
@@ -10,7 +11,6 @@ import ./refusal { Refusal }
 import ./renames { Renames }
 import ./sea { Call, Scatter }
 import ./trap { Setting, Trap, TrapId }
-import ./turns { Arrival, ClientId }
 
 const max_traps = 10_000
 

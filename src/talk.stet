@@ -3,14 +3,13 @@ import error
 import net
 import shared_state
 import server/listener
-import ./arrivals
+import ./arrivals { Arrival, ClientId }
 import ./commands
 import ./deck { Deck, SharedDeck }
 import ./latest { Subject }
 import ./protocol
 import ./refusal { Refusal }
 import ./sea { Noise }
-import ./turns { ClientId }
 
 const max_line_size = 256
 const last_read_size = 64 << 10  // A client that's cut off may go on sending for ever.
@@ -98,7 +97,7 @@ fn handle_connection(edit connection: listener.Connection, client: ClientId, noi
     caught_up_at = arrivals.wait_for_request(edit connection, caught_up_at)
     line = connection.read_line(max_line_size)
 
-    arrival = caught_up_at.arrival(client)
+    arrival = Arrival { client, earliest: caught_up_at }
     reply = commands.run(protocol.parse(line), arrival, noise) catch e {
       commands.take_back(line, client)
       match e {

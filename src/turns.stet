@@ -1,11 +1,6 @@
 // Whether a request is surely the latest word on its subject. One client's requests run in the
 // order that they were sent, but one that's queued can be overtaken by another client's.
-
-pub type ClientId = distinct Int
-
-// Who sent a request, the earliest that it may have reached the unit, and how many RENAMEs had been
-// saved by then.
-pub data Arrival { client: ClientId, earliest: MonotonicTime, renames_seen: Int = 0 }
+import ./arrivals { Arrival, ClientId }
 
 // Who spoke last on one subject, such as where the boat is.
 pub type Turns {
@@ -36,12 +31,12 @@ pub fn Turns.speak(edit self, arrival: Arrival, now: MonotonicTime) -> Bool {
   claim @has_noted(old self, arrival.client, now)
 
   @note(arrival.client, now)
-  @others_at <= arrival.earliest
+  @others_at <= arrival.earliest.at
 }
 
 // No other client's word has been run since this one may have arrived.
 pub spec fn Turns.is_latest(self, arrival: Arrival) -> Bool {
-  @last_from_others(arrival.client) <= arrival.earliest
+  @last_from_others(arrival.client) <= arrival.earliest.at
 }
 
 // This is `before`, with one more word. It counts against every client but its own.

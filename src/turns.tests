@@ -1,3 +1,5 @@
+import ./helpers { arrived }
+
 // A word that's run `gap` seconds after the one before it, having waited for up to `wait` seconds.
 data Word { client: Few, gap: Few, wait: Few }
 type Few = Int where 0 <= it <= 3
@@ -9,7 +11,7 @@ test "a word is the latest unless another client's was run while it waited" (wor
     now += word.gap * 1s
     earliest = now - word.wait * 1s
     is_overtaken = history.any(((client, at)) => client != word.client and at > earliest)
-    expect turns.speak(Arrival { client: ClientId(word.client), earliest }, now) != is_overtaken
+    expect turns.speak(arrived(earliest, word.client), now) != is_overtaken
     history.push((word.client, now))
   }
 }
