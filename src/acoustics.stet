@@ -86,8 +86,7 @@ pub fn release(id: TrapId, arrival: Arrival, noise: Noise) -> Release {
 }
 
 fn current_id(unconfirmed: Setting) -> TrapId {
-  (id, _) = database.state().trap_during(unconfirmed) else panic("only a released trap is hauled")
-  id
+  database.state().id_during(unconfirmed) else panic("only a released trap is hauled")
 }
 
 fn get_permit(id: TrapId, arrival: Arrival) -> Permit {
@@ -96,7 +95,7 @@ fn get_permit(id: TrapId, arrival: Arrival) -> Permit {
     last Clock.monotonic returned now and now == at
   }
 
-  trap = deck.as_known(id, database.state().trap(id))
+  trap = database.state().trap(id)
   shared_state.change(
     SharedDeck,
     (unit, _) => unit.permit_release(id, trap, arrival, Clock.monotonic()),
@@ -148,7 +147,7 @@ fn listen(_transducer: Transducer, setting: Setting, call: Call) -> Contact? {
     settled == setting and any State.hear returned heard { heard is not none }
   }
 
-  echo = database.state().trap_during(setting).map(((_, trap)) => trap)?.echo(call)
+  echo = database.state().echo(setting, call)
 
   // If a shutdown cuts the wait short, the echo hasn't arrived.
   if tasks.sleep(echo?.round_trip else listening_time) is not :woke or echo is none { return none }
@@ -159,13 +158,13 @@ fn listen(_transducer: Transducer, setting: Setting, call: Call) -> Contact? {
 
 spec fn was_loaded(id: TrapId, trap: Trap) -> Bool {
   last saved_state.Database<State>.state returned saved
-    and saved.traps.row(id) is some(row)
+    and saved.trap_row(id) is some(row)
     and (identical(row, trap) or identical(row.in_doubt(), trap))
 }
 
 pub spec fn is_current(target: Target) -> Bool {
   last saved_state.Database<State>.state returned saved
-    and saved.traps.row(target.id) is some(row)
+    and saved.trap_row(target.id) is some(row)
     and row.setting(target.id) == target.setting
 }
 

@@ -6,7 +6,7 @@ import ./acoustics
 import ./arrivals { Arrival, ClientId }
 import ./buoy
 import ./chart { Depth, Point }
-import ./deck { Deck, SharedDeck, Target, Word, as_known }
+import ./deck { Deck, SharedDeck, Target, Word }
 import ./hauling { Lookout }
 import ./latest { Subject }
 import ./logbook { Logbook }
@@ -15,8 +15,6 @@ import ./replies
 import ./sea { Noise, Scatter }
 import ./state { State, database }
 import ./trap { Trap, TrapId }
-
-const traps_per_page = 100
 
 pub fn run(request: Request, arrival: Arrival, noise: Noise) -> Text {
   // RELEASED is only said in reply to a RELEASE, of the trap that it names, once that has said so.
@@ -83,7 +81,7 @@ pub fn run(request: Request, arrival: Arrival, noise: Noise) -> Text {
     :buoy(id) => forecast_buoy(id)
     :arm(id) => {
       saved = database.state()
-      trap = as_known(id, saved.trap(id))
+      trap = saved.trap(id)
       trap.check_is_set()
       if saved.renames.may_have_given(id, arrival) {
         forget(:arming, arrival.client)
@@ -170,7 +168,7 @@ fn haul_trap(id: TrapId) -> Logbook {
   }
 
   // The change asks this too, but it can't see a release that's permitted and still queued.
-  as_known(id, database.state().trap(id)).check_is_released()
+  database.state().trap(id).check_is_released()
   lookout = look_out()
   date = Clock.now()
   database.change(rules.no_caller(), (state, _) => state.haul(id, lookout, date))
@@ -185,16 +183,15 @@ fn look_out() -> Lookout {
 fn describe_trap(id: TrapId) -> Text {
   saved = database.state()
   if saved.aboard.get(id) is some(log) { return replies.aboard_fields(id, log) }
-  replies.trap_fields(id, as_known(id, saved.trap(id)))
+  replies.trap_fields(id, saved.trap(id))
 }
 
 fn list_traps(after: TrapId?) -> Text {
   claim result.starts_with("OK ")
 
-  start: Str = if after is some(id) { id } else { "" }
-  page = database.state().traps.all().after(start).limit(traps_per_page).to_list()
+  page = database.state().traps_after(after)
   var reply = "OK {page.size}"
-  for (id, trap) in page { reply.add("\n{replies.trap_fields(id, as_known(id, trap))}") }
+  for (id, trap) in page { reply.add("\n{replies.trap_fields(id, trap)}") }
 
   reply
 }
@@ -202,8 +199,7 @@ fn list_traps(after: TrapId?) -> Text {
 fn list_aboard(after: TrapId?) -> Text {
   claim result.starts_with("OK ")
 
-  start: Str = if after is some(id) { id } else { "" }
-  page = database.state().aboard.all().after(start).limit(traps_per_page).to_list()
+  page = database.state().aboard_after(after)
   var reply = "OK {page.size}"
   for (id, log) in page { reply.add("\n{replies.aboard_fields(id, log)}") }
 

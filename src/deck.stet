@@ -270,9 +270,8 @@ proof fn clear_keeps_off(reckoned: Boat, reported: Boat, age: Int, surfacing: Su
 // A release goes out before its save has finished, and until then the saved trap is still set. If
 // the save fails it may stay that way, and yet be found on the disk after a restart.
 
-pub fn as_known(id: TrapId, saved: Trap) -> Trap {
-  is_in_doubt = shared_state.read(SharedDeck, unit => unit.in_doubt.has(saved.setting(id)))
-  if is_in_doubt { saved.in_doubt() } else { saved }
+pub fn is_in_doubt(setting: Setting) -> Bool {
+  shared_state.read(SharedDeck, unit => unit.in_doubt.has(setting))
 }
 
 // The saved trap now says all that's known of this setting's latch.

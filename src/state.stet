@@ -9,10 +9,11 @@ import ./logbook { Logbook }
 import ./ranging { Range }
 import ./refusal { Refusal }
 import ./renames { Renames }
-import ./sea { Call, Scatter }
+import ./sea { Call, Echo, Scatter }
 import ./trap { Setting, Trap, TrapId }
 
 const max_traps = 10_000
+const traps_per_page = 100
 
 data TrapIndexes { setting: store.Index<Setting> }
 
@@ -21,9 +22,8 @@ TrapIndexes is store.Indexes<TrapId, Trap> {
 }
 
 pub type State {
-  // In the water.
-  pub readonly traps: store.Table<TrapId, Trap, store.InMemory, TrapIndexes> =
-    store.Table(max_rows: max_traps),
+  // In the water. It's private, since a row doesn't show a release that's in doubt.
+  traps: store.Table<TrapId, Trap, store.InMemory, TrapIndexes> = store.Table(max_rows: max_traps),
   pub readonly aboard: store.Table<TrapId, Logbook> = store.Table(max_rows: max_traps),
   last_serial: Size = 0,
 
@@ -118,21 +118,58 @@ fn is_renamed(before: State, after: State, setting: Setting) -> Bool {
     and later == earlier.renamed_from(old_id)
 }
 
-// An answer that was heard, and what's known of its trap as a result.
-pub data Contact { id: TrapId, range: Range, trap: Trap }
+// ## Reading
+//
+// Other modules can only look a trap up as it's known, so none can call it set while its release is
+// in doubt.
+
+fn as_known(id: TrapId, take saved: Trap) -> Trap {
+  if deck.is_in_doubt(saved.setting(id)) { saved.in_doubt() } else { saved }
+}
 
 // Returns a trap that's in the water.
-pub fn State.trap(self, id: TrapId) -> Trap {
+pub fn State.trap(self, id: TrapId) -> Trap { as_known(id, @saved_trap(id)) }
+
+pub fn State.traps_after(self, after: TrapId?) -> List<(TrapId, Trap)> {
+  page = @traps.all().after(after).limit(traps_per_page)
+  page.map(row => (row.key(), as_known(row.key(), row.value())))
+}
+
+pub fn State.aboard_after(self, after: TrapId?) -> List<(TrapId, Logbook)> {
+  @aboard.all().after(after).limit(traps_per_page).to_list()
+}
+
+pub fn State.log(self, id: TrapId) -> Logbook { @aboard.get(id) else @saved_trap(id).log }
+
+// The identifier that a setting's trap has now, if it's still in the water.
+pub fn State.id_during(self, setting: Setting) -> TrapId? { @trap_during(setting)?.0 }
+
+pub fn State.echo(self, setting: Setting, call: Call) -> Echo? {
+  (_, trap) = try @trap_during(setting)
+  trap.echo(call)
+}
+
+fn State.saved_trap(self, id: TrapId) -> Trap {
   @traps.get(id) else fail if @aboard.has(id) { Refusal.aboard } else { Refusal.unknown_trap }
 }
 
-pub fn State.log(self, id: TrapId) -> Logbook { @aboard.get(id) else @trap(id).log }
+// The same, for other modules' claims.
+pub spec fn State.trap_row(self, id: TrapId) -> Trap? { @traps.row(id) }
 
 // Returns a setting's trap and the identifier that it has now. That's none once the setting has
 // ended, even if its identifier has been set again.
-pub fn State.trap_during(self, setting: Setting) -> (TrapId, Trap)? {
+fn State.trap_during(self, setting: Setting) -> (TrapId, Trap)? {
   @traps.find(it => it.setting, setting)
 }
+
+fn State.has(self, id: TrapId) -> Bool { @traps.has(id) or @aboard.has(id) }
+
+fn State.count(self) -> Int { @traps.size() + @aboard.size() }
+
+// ## Changes
+
+// An answer that was heard, and what's known of its trap as a result.
+pub data Contact { id: TrapId, range: Range, trap: Trap }
 
 pub fn State.hear(edit self, setting: Setting, call: Call) -> Contact? {
   // There's no contact without an echo, and it says "released" only if the echo did.
@@ -164,10 +201,6 @@ pub fn State.hear(edit self, setting: Setting, call: Call) -> Contact? {
   @traps.put(id, trap)
   Contact { id, range, trap }
 }
-
-fn State.has(self, id: TrapId) -> Bool { @traps.has(id) or @aboard.has(id) }
-
-fn State.count(self) -> Int { @traps.size() + @aboard.size() }
 
 pub fn State.set_trap(
   edit self,
@@ -220,7 +253,7 @@ pub fn State.send_release(edit self, permit: Permit, call: Call, now: MonotonicT
   claim @sent_at.differs_only_at(old @sent_at, permit.setting)
   claim if succeeds { @sent_at.get(permit.setting) == now }
 
-  var trap = @trap(permit.id)
+  var trap = @saved_trap(permit.id)
   if trap.setting(permit.id) != permit.setting { fail Refusal.not_armed }
   trap.send_release(call)
   @traps.put(permit.id, trap)
@@ -254,7 +287,7 @@ pub fn State.haul(edit self, id: TrapId, lookout: Lookout, date: Moment) -> Logb
       and @sent_at.differs_only_at(old @sent_at, trap.setting(id))
   }
 
-  hauled = @trap(id)
+  hauled = @saved_trap(id)
   hauling.assess(hauled, @sent_at.get(hauled.setting(id)), lookout)
   log = hauled.log.with_haul(hauled.log_entry(date))
   @traps.remove(id)
