@@ -26,7 +26,7 @@ pub fn ping(id: TrapId, noise: Noise) -> Contact? {
   claim before listen(_, heard, _) { is_current(Target { id, setting: heard }) }
 
   transducer = deck.take_transducer()
-  boat = shared_state.read(SharedDeck, unit => unit.boat(Clock.monotonic()))
+  boat = deck.read_now((unit, now) => unit.boat(now))
   setting = database.state().trap(id).setting(id)
   listen(transducer, setting, Call.draw(boat.position, noise))
 }
@@ -91,15 +91,10 @@ fn current_id(unconfirmed: Setting) -> TrapId {
 
 fn get_permit(id: TrapId, arrival: Arrival) -> Permit {
   // It's judged at the present time.
-  claim before Deck.permit_release(_, _, _, _, at) {
-    last Clock.monotonic returned now and now == at
-  }
+  claim before Deck.permit_release(_, _, _, _, at) { deck.is_now(at) }
 
   trap = database.state().trap(id)
-  shared_state.change(
-    SharedDeck,
-    (unit, _) => unit.permit_release(id, trap, arrival, Clock.monotonic()),
-  )
+  deck.change_now((unit, now) => unit.permit_release(id, trap, arrival, now))
 }
 
 // The trap is saved as unconfirmed as the call goes out, so that's what a crash leaves behind.

@@ -1,20 +1,18 @@
 // Carries out each request, and returns its reply.
-import shared_state
 import server/rules
 import server/saved_state
 import ./acoustics
 import ./arrivals { Arrival, ClientId }
 import ./buoy
 import ./chart { Depth, Point }
-import ./deck { Deck, SharedDeck, Target, Word }
+import ./deck { Deck, Target, Word }
 import ./hauling { Lookout }
 import ./latest { Subject }
-import ./logbook { Logbook }
 import ./protocol { Request }
 import ./replies
 import ./sea { Noise, Scatter }
 import ./state { State, database }
-import ./trap { Trap, TrapId }
+import ./trap { TrapId }
 
 pub fn run(request: Request, arrival: Arrival, noise: Noise) -> Text {
   // RELEASED is only said in reply to a RELEASE, of the trap that it names, once that has said so.
@@ -68,52 +66,21 @@ pub fn run(request: Request, arrival: Arrival, noise: Noise) -> Text {
   claim if succeeds and request is :rename(_, _) { State.rename returned _ }
 
   match request {
-    :boat(boat) => if tell(:boat(boat), arrival) { "OK" } else { "STALE" }
-    :current(current) => if tell(:current(current), arrival) { "OK" } else { "STALE" }
+    :boat(boat) => report(:boat(boat), arrival)
+    :current(current) => report(:current(current), arrival)
     :set(id, at, depth) => set_trap(id, at, depth)
-    :ping(id) => {
-      contact = acoustics.ping(id, noise) else return "SILENT {id}"
-      fields = replies.trap_fields(contact.id, contact.trap)
-      "OK {fields} range={replies.metres(contact.range.distance)}"
-    }
-    :trap(id) => "OK {describe_trap(id)}"
+    :ping(id) => ping_trap(id, noise)
+    :trap(id) => describe_trap(id)
     :traps(after) => list_traps(after)
     :buoy(id) => forecast_buoy(id)
-    :arm(id) => {
-      saved = database.state()
-      trap = saved.trap(id)
-      trap.check_is_set()
-      if saved.renames.may_have_given(id, arrival) {
-        forget(:arming, arrival.client)
-        return "STALE"
-      }
-
-      if tell(:arm(Target { id, setting: trap.setting(id) }), arrival) {
-        "OK {id}"
-      } else {
-        "STALE"
-      }
-    }
-    :disarm => {
-      forget(:arming, arrival.client)
-      "OK"
-    }
-    :release(id) => {
-      release = acoustics.release(id, arrival, noise)
-      verdict = if release.is_confirmed { "RELEASED" } else { "UNCONFIRMED" }
-      "{verdict} {replies.buoy_fields(release.id, release.surfacing)}"
-    }
-    :haul(id) => "OK {replies.aboard_fields(id, haul_trap(id))}"
+    :arm(id) => arm_trap(id, arrival)
+    :disarm => disarm(arrival.client)
+    :release(id) => release_trap(id, arrival, noise)
+    :haul(id) => haul_trap(id)
     :aboard(after) => list_aboard(after)
     :log(id) => list_hauls(id)
-    :retire(id) => {
-      is_retired = database.change(rules.no_caller(), (state, _) => state.retire(id, arrival))
-      if is_retired { "OK" } else { "STALE" }
-    }
-    :rename(old_id, new_id) => {
-      database.change(rules.no_caller(), (state, _) => state.rename(old_id, new_id, arrival.client))
-      "OK"
-    }
+    :retire(id) => retire_trap(id, arrival)
+    :rename(old_id, new_id) => rename_trap(old_id, new_id, arrival.client)
   }
 }
 
@@ -133,26 +100,58 @@ pub fn take_back(line: [u8], client: ClientId) {
   claim before Deck.forget(_, _, told, _) { told == client }
 
   match protocol.first_word(line) {
-    "BOAT" => forget(:boat, client)
-    "CURRENT" => forget(:current, client)
-    "ARM" | "DISARM" => forget(:arming, client)
+    "BOAT" => deck.forget(:boat, client)
+    "CURRENT" => deck.forget(:current, client)
+    "ARM" | "DISARM" => deck.forget(:arming, client)
     else => {}
   }
 }
 
+// ## The boat, the current and the arming
+
+fn report(word: Word, arrival: Arrival) -> Text {
+  if tell(word, arrival) { "OK" } else { "STALE" }
+}
+
+fn arm_trap(id: TrapId, arrival: Arrival) -> Text {
+  state = database.state()
+  trap = state.trap(id)
+  trap.check_is_set()
+  if state.renames.may_have_given(id, arrival) {
+    deck.forget(:arming, arrival.client)
+    return "STALE"
+  }
+
+  target = Target { id, setting: trap.setting(id) }
+  if tell(:arm(target), arrival) { "OK {id}" } else { "STALE" }
+}
+
+fn disarm(client: ClientId) -> Text {
+  deck.forget(:arming, client)
+  "OK"
+}
+
 fn tell(word: Word, arrival: Arrival) -> Bool {
-  claim before Deck.tell(_, _, _, at) { is_now(at) }
+  claim before Deck.tell(_, _, _, at) { deck.is_now(at) }
 
-  shared_state.change(SharedDeck, (unit, _) => unit.tell(word, arrival, Clock.monotonic()))
+  deck.change_now((unit, now) => unit.tell(word, arrival, now))
 }
 
-pub fn forget(subject: Subject, client: ClientId) {
-  claim before Deck.forget(_, _, _, at) { is_now(at) }
+// ## Sound
 
-  shared_state.change(SharedDeck, (unit, _) => unit.forget(subject, client, Clock.monotonic()))
+fn ping_trap(id: TrapId, noise: Noise) -> Text {
+  contact = acoustics.ping(id, noise) else return "SILENT {id}"
+  fields = replies.trap_fields(contact.id, contact.trap)
+  "OK {fields} range={replies.metres(contact.range.distance)}"
 }
 
-spec fn is_now(at: MonotonicTime) -> Bool { last Clock.monotonic returned now and now == at }
+fn release_trap(id: TrapId, arrival: Arrival, noise: Noise) -> Text {
+  release = acoustics.release(id, arrival, noise)
+  verdict = if release.is_confirmed { "RELEASED" } else { "UNCONFIRMED" }
+  "{verdict} {replies.buoy_fields(release.id, release.surfacing)}"
+}
+
+// ## Changing the chart
 
 fn set_trap(id: TrapId, at: Point, depth: Depth) -> Text {
   scatter = Scatter.draw()
@@ -162,7 +161,7 @@ fn set_trap(id: TrapId, at: Point, depth: Depth) -> Text {
 }
 
 // A HAUL is judged as things stand now, however long its change waits for its turn.
-fn haul_trap(id: TrapId) -> Logbook {
+fn haul_trap(id: TrapId) -> Text {
   claim before State.haul(_, hauled, judged, _) {
     hauled == id and any Deck.lookout returned seen { seen == judged }
   }
@@ -171,53 +170,48 @@ fn haul_trap(id: TrapId) -> Logbook {
   database.state().trap(id).check_is_released()
   lookout = look_out()
   date = Clock.now()
-  database.change(rules.no_caller(), (state, _) => state.haul(id, lookout, date))
+  log = database.change(rules.no_caller(), (state, _) => state.haul(id, lookout, date))
+  "OK {replies.aboard_fields(id, log)}"
 }
 
 fn look_out() -> Lookout {
-  claim before Deck.lookout(_, at) { is_now(at) }
+  claim before Deck.lookout(_, at) { deck.is_now(at) }
 
-  shared_state.read(SharedDeck, unit => unit.lookout(Clock.monotonic()))
+  deck.read_now((unit, now) => unit.lookout(now))
 }
+
+fn retire_trap(id: TrapId, arrival: Arrival) -> Text {
+  is_retired = database.change(rules.no_caller(), (state, _) => state.retire(id, arrival))
+  if is_retired { "OK" } else { "STALE" }
+}
+
+fn rename_trap(old_id: TrapId, new_id: TrapId, client: ClientId) -> Text {
+  database.change(rules.no_caller(), (state, _) => state.rename(old_id, new_id, client))
+  "OK"
+}
+
+// ## Reading the chart
 
 fn describe_trap(id: TrapId) -> Text {
-  saved = database.state()
-  if saved.aboard.get(id) is some(log) { return replies.aboard_fields(id, log) }
-  replies.trap_fields(id, saved.trap(id))
-}
-
-fn list_traps(after: TrapId?) -> Text {
-  claim result.starts_with("OK ")
-
-  page = database.state().traps_after(after)
-  var reply = "OK {page.size}"
-  for (id, trap) in page { reply.add("\n{replies.trap_fields(id, trap)}") }
-
-  reply
-}
-
-fn list_aboard(after: TrapId?) -> Text {
-  claim result.starts_with("OK ")
-
-  page = database.state().aboard_after(after)
-  var reply = "OK {page.size}"
-  for (id, log) in page { reply.add("\n{replies.aboard_fields(id, log)}") }
-
-  reply
-}
-
-fn list_hauls(id: TrapId) -> Text {
-  claim if succeeds { result.starts_with("OK ") }
-
-  log = database.state().log(id)
-  var reply = "OK {log.entries.size}"
-  for entry in log.entries { reply.add("\n{replies.log_fields(id, entry)}") }
-
-  reply
+  state = database.state()
+  if state.aboard.get(id) is some(log) { return "OK {replies.aboard_fields(id, log)}" }
+  "OK {replies.trap_fields(id, state.trap(id))}"
 }
 
 fn forecast_buoy(id: TrapId) -> Text {
   trap = database.state().trap(id)
-  current = shared_state.read(SharedDeck, unit => unit.current(Clock.monotonic()))
+  current = deck.read_now((unit, now) => unit.current(now))
   "OK {replies.buoy_fields(id, buoy.forecast(trap.fix, trap.depth(), current))}"
+}
+
+fn list_traps(after: TrapId?) -> Text {
+  replies.list(database.state().traps_after(after), ((id, trap)) => replies.trap_fields(id, trap))
+}
+
+fn list_aboard(after: TrapId?) -> Text {
+  replies.list(database.state().aboard_after(after), ((id, log)) => replies.aboard_fields(id, log))
+}
+
+fn list_hauls(id: TrapId) -> Text {
+  replies.list(database.state().log(id).entries, entry => replies.log_fields(id, entry))
 }

@@ -11,7 +11,7 @@ fn ask(line: Str) -> Text {
 
 test "a release whose wait is cut short before its echo is back is unconfirmed" with scenarios {
   scenarios.run(() => 0, autostart: false, () => {
-    with saved_state.Store = database.open_in("data"), SharedDeck = deck.new() {
+    with saved_state.Store = database.open_in("data"), deck.SharedDeck = deck.new() {
       database.upkeep().run(() => {
         _ = ask("SET A7 0 0 60")
         for place in ["-200 0", "200 0", "0 200"] {

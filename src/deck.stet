@@ -18,6 +18,18 @@ pub shared port SharedDeck = SharedState<Deck>
 
 pub fn new() -> SharedState<Deck> { shared_state.new(Deck { started_at: Clock.monotonic() }) }
 
+// These give `f` the deck and the present time. The clock is read once the deck is held, so that
+// its times are in the same order as its changes.
+pub inline fn change_now<R: Owned, E>(f: pure fn(edit Deck, MonotonicTime) -> R fails E) -> R {
+  shared_state.change(SharedDeck, (unit, _) => f(edit unit, Clock.monotonic()))
+}
+
+pub inline fn read_now<R: Owned, E>(f: pure fn(Deck, MonotonicTime) -> R fails E) -> R {
+  shared_state.read(SharedDeck, unit => f(unit, Clock.monotonic()))
+}
+
+pub spec fn is_now(at: MonotonicTime) -> Bool { last Clock.monotonic returned now and now == at }
+
 // An ARM is for one identifier, and for the setting that had it then.
 pub data Target { id: TrapId, setting: Setting }
 
@@ -104,6 +116,12 @@ pub fn Deck.forget(edit self, subject: Subject, client: ClientId, now: Monotonic
     :current => @current_report.forget(client, now)
     :arming => @arm_order.forget(client, now)
   }
+}
+
+pub fn forget(subject: Subject, client: ClientId) {
+  claim before Deck.forget(_, _, _, at) { is_now(at) }
+
+  change_now((unit, now) => unit.forget(subject, client, now))
 }
 
 spec fn Deck.turns(self, subject: Subject) -> Turns {

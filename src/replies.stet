@@ -27,3 +27,13 @@ pub fn log_fields(id: TrapId, entry: Entry) -> Text {
 pub fn buoy_fields(id: TrapId, surfacing: Surfacing) -> Text {
   "{id} {circle(surfacing.area)} rise={surfacing.rise_time.float_seconds().to_fixed(2)}"
 }
+
+// A reply that has a count, and then a line for each item.
+pub inline fn list<T>(items: [T], line: fn(T) -> Text) -> Text {
+  claim result.starts_with("OK ")
+
+  var reply = "OK {items.size}"
+  for item in items { reply.add("\n{line(item)}") }
+
+  reply
+}

@@ -28,7 +28,7 @@ pub fn serve_client(edit connection: listener.Connection, noise: Noise) {
 
   client = shared_state.change(SharedDeck, (unit, _) => unit.new_client())
   handle_connection(edit connection, client, noise) catch reason {
-    if reason is :too_long { commands.forget(:arming, client) }
+    if reason is :too_long { deck.forget(:arming, client) }
     take_back_leftovers(connection, client, was_cut_off: reason is :aborted)
     fail reason
   }
@@ -44,7 +44,7 @@ fn take_back_leftovers(connection: listener.Connection, client: ClientId, was_cu
   // A connection that closes cleanly only leaves whole lines if it's a web page's, which is
   // ignored.
   if was_cut_off and leftovers.cut_last('\n') is (whole_lines, some(_)) {
-    if whole_lines.split('\n').any(line => is_garbled(line)) { commands.forget(:arming, client) }
+    if whole_lines.split('\n').any(line => is_garbled(line)) { deck.forget(:arming, client) }
   }
 
   for line in leftovers.split('\n') {
@@ -104,7 +104,7 @@ fn handle_connection(edit connection: listener.Connection, client: ClientId, noi
         // It may be a mistyped DISARM. Or the client may be speaking another protocol, so its later
         // lines mustn't run as commands.
         Refusal(:unknown_command) => {
-          commands.forget(:arming, client)
+          deck.forget(:arming, client)
           return connection.send("ERR unknown_command\n")
         }
         Refusal(reason) => "ERR {reason.name}"
