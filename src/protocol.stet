@@ -4,6 +4,8 @@ import ./chart { Coordinate, Depth, Point, Speed, Velocity }
 import ./refusal { Refusal }
 import ./trap { TrapId }
 
+pub const max_line_size = 256  // Not counting its end.
+
 pub type Request =
   | boat(Boat)
   | current(Velocity)
@@ -45,31 +47,38 @@ pub fn parse(line: [u8]) -> Request {
   }
 
   text = line.utf8() else fail Refusal.unknown_command
-  match text.words().list()[..] {
-    ["BOAT", east, north, east_speed, north_speed] => :boat(Boat {
-      position: parse_point(east, north),
-      velocity: parse_velocity(east_speed, north_speed),
-    })
-    ["CURRENT", east, north] => :current(parse_velocity(east, north))
-    ["SET", id, east, north, depth] =>
-      :set(parse_id(id), parse_point(east, north), parse_depth(depth))
-    ["PING", id] => :ping(parse_id(id))
-    ["TRAP", id] => :trap(parse_id(id))
-    ["TRAPS"] => :traps(none)
-    ["TRAPS", after] => :traps(parse_id(after))
-    ["BUOY", id] => :buoy(parse_id(id))
-    ["ARM", id] => :arm(parse_id(id))
-    ["DISARM"] => :disarm
-    ["RELEASE", id] => :release(parse_id(id))
-    ["HAUL", id] => :haul(parse_id(id))
-    ["ABOARD"] => :aboard(none)
-    ["ABOARD", after] => :aboard(parse_id(after))
-    ["LOG", id] => :log(parse_id(id))
-    ["RETIRE", id] => :retire(parse_id(id))
-    ["RENAME", old_id, new_id] => :rename(parse_id(old_id), parse_id(new_id))
-    [word, ..] if is_command(word) => fail Refusal.bad_arguments
+  words = text.words().list()
+  [command, ..] = words[..] else fail Refusal.unknown_command
+  arguments = words[1..]
+  match command {
+    "BOAT" => parse_boat(arguments)
+    "CURRENT" => parse_current(arguments)
+    "SET" => parse_set(arguments)
+    "PING" => :ping(parse_one_id(arguments))
+    "TRAP" => :trap(parse_one_id(arguments))
+    "TRAPS" => :traps(parse_optional_id(arguments))
+    "BUOY" => :buoy(parse_one_id(arguments))
+    "ARM" => :arm(parse_one_id(arguments))
+    "DISARM" => if arguments.is_empty() { :disarm } else { fail Refusal.bad_arguments }
+    "RELEASE" => :release(parse_one_id(arguments))
+    "HAUL" => :haul(parse_one_id(arguments))
+    "ABOARD" => :aboard(parse_optional_id(arguments))
+    "LOG" => :log(parse_one_id(arguments))
+    "RETIRE" => :retire(parse_one_id(arguments))
+    "RENAME" => parse_rename(arguments)
     else => fail Refusal.unknown_command
   }
+}
+
+// Whether a line, without its line feed, would get past `line_too_long` and `unknown_command`.
+pub fn is_understood(line: [u8]) -> Bool {
+  (line.strip_suffix("\r") else line).size <= max_line_size and is_command(line)
+}
+
+// Whether `parse` takes this for a command, with good arguments or not.
+pub fn is_command(line: [u8]) -> Bool {
+  _ = parse(line) catch refusal { return refusal is not :unknown_command }
+  true
 }
 
 // Returns a line's first word, however malformed the rest is. That's empty if the line is blank.
@@ -90,9 +99,34 @@ spec fn has_words(line: [u8], command: Str, id: Str) -> Bool {
     and second == id
 }
 
-pub fn is_command(word: [u8]) -> Bool {
-  word is "BOAT" | "CURRENT" | "SET" | "PING" | "TRAP" | "TRAPS" | "BUOY" | "ARM" | "DISARM"
-    | "RELEASE" | "HAUL" | "ABOARD" | "LOG" | "RETIRE" | "RENAME"
+fn parse_boat(arguments: [Str]) -> Request {
+  [east, north, east_speed, north_speed] = arguments else fail Refusal.bad_arguments
+  position = parse_point(east, north)
+  :boat(Boat { position, velocity: parse_velocity(east_speed, north_speed) })
+}
+
+fn parse_current(arguments: [Str]) -> Request {
+  [east, north] = arguments else fail Refusal.bad_arguments
+  :current(parse_velocity(east, north))
+}
+
+fn parse_set(arguments: [Str]) -> Request {
+  [id, east, north, depth] = arguments else fail Refusal.bad_arguments
+  :set(parse_id(id), parse_point(east, north), parse_depth(depth))
+}
+
+fn parse_rename(arguments: [Str]) -> Request {
+  [old_id, new_id] = arguments else fail Refusal.bad_arguments
+  :rename(parse_id(old_id), parse_id(new_id))
+}
+
+fn parse_one_id(arguments: [Str]) -> TrapId {
+  [id] = arguments else fail Refusal.bad_arguments
+  parse_id(id)
+}
+
+fn parse_optional_id(arguments: [Str]) -> TrapId? {
+  if arguments.is_empty() { none } else { parse_one_id(arguments) }
 }
 
 fn parse_id(word: Str) -> TrapId { TrapId.of(word) else fail Refusal.bad_arguments }

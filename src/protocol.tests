@@ -52,3 +52,12 @@ test "anything else isn't a command" {
   expect parse(each("", "set A 0 0 30", "GET / HTTP/1.1")) fails :unknown_command
   expect parse([0xff]) fails :unknown_command
 }
+
+test is_understood {
+  "TRAP"                               => true
+  concat(["TRAPS".pad_end(256), "\r"]) => true
+  "TRAPS".pad_end(257)                 => false
+  ""                                   => false
+  "disarm"                             => false
+  concat(["TRAP ", [0xff]])            => false
+}

@@ -11,7 +11,6 @@ import ./protocol
 import ./refusal { Refusal }
 import ./sea { Noise }
 
-const max_line_size = 256
 const last_read_size = 64 << 10  // A client that's cut off may go on sending for ever.
 
 pub const options: listener.Options = listener.Options {
@@ -44,20 +43,15 @@ fn take_back_leftovers(connection: listener.Connection, client: ClientId, was_cu
   // A connection that closes cleanly only leaves whole lines if it's a web page's, which is
   // ignored.
   if was_cut_off and leftovers.cut_last('\n') is (whole_lines, some(_)) {
-    if whole_lines.split('\n').any(line => is_garbled(line)) { deck.forget(:arming, client) }
+    if whole_lines.split('\n').any(line => not protocol.is_understood(line)) {
+      deck.forget(:arming, client)
+    }
   }
 
   for line in leftovers.split('\n') {
     if not protocol.is_command(protocol.first_word(line)) { return }  // It may be another protocol.
     commands.take_back(line, client)
   }
-}
-
-// Whether a line would get `line_too_long` or `unknown_command`.
-fn is_garbled(line: [u8]) -> Bool {
-  (line.strip_suffix("\r") else line).size > max_line_size
-    or line.utf8() is none
-    or not protocol.is_command(protocol.first_word(line))
 }
 
 fn handle_connection(edit connection: listener.Connection, client: ClientId, noise: Noise) {
@@ -95,7 +89,7 @@ fn handle_connection(edit connection: listener.Connection, client: ClientId, noi
   loop {
     connection.mark_idle()  // A shutdown doesn't wait for a connection that is between requests.
     caught_up_at = arrivals.wait_for_request(edit connection, caught_up_at)
-    line = connection.read_line(max_line_size)
+    line = connection.read_line(protocol.max_line_size)
 
     arrival = Arrival { client, earliest: caught_up_at }
     reply = commands.run(protocol.parse(line), arrival, noise) catch e {
