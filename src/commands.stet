@@ -7,7 +7,6 @@ import ./buoy
 import ./chart { Depth, Point }
 import ./deck { Deck, Target, Word }
 import ./hauling { Lookout }
-import ./latest { Subject }
 import ./protocol { Request }
 import ./replies
 import ./sea { Noise, Scatter }
@@ -87,24 +86,6 @@ pub fn run(request: Request, arrival: Arrival, noise: Noise) -> Text {
 spec fn was_overtaken(id: TrapId, arrival: Arrival) -> Bool {
   last saved_state.Database<State>.state returned saved
     and saved.renames.may_have_given(id, arrival)
-}
-
-// A line that was refused may have been sent to correct the last word on its subject, so the unit
-// forgets that. It still takes its turn, which makes an older word that's queued stale.
-pub fn take_back(line: [u8], client: ClientId) {
-  // It forgets what the line's first word is about, and nothing else.
-  claim (Deck.forget(subject: Subject.boat) called) == (protocol.first_word(line) == "BOAT")
-  claim (Deck.forget(subject: Subject.current) called) == (protocol.first_word(line) == "CURRENT")
-  claim (Deck.forget(subject: Subject.arming) called)
-    == (protocol.first_word(line) is "ARM" | "DISARM")
-  claim before Deck.forget(_, _, told, _) { told == client }
-
-  match protocol.first_word(line) {
-    "BOAT" => deck.forget(:boat, client)
-    "CURRENT" => deck.forget(:current, client)
-    "ARM" | "DISARM" => deck.forget(:arming, client)
-    else => {}
-  }
 }
 
 // ## The boat, the current and the arming

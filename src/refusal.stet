@@ -1,5 +1,5 @@
 // Why a request was refused. The client gets "ERR" and the case's name. No sound has gone out, and
-// nothing has changed but what `commands.take_back` forgets. An unknown command also disarms.
+// nothing has changed but what `bad_lines.take_back` forgets.
 pub type Refusal =
   | unknown_command
   | bad_arguments  // There are too many or too few, or one is malformed or out of range.

@@ -4,6 +4,7 @@ import net
 import shared_state
 import server/listener
 import ./arrivals { Arrival, ClientId }
+import ./bad_lines { Fate }
 import ./commands
 import ./deck { Deck, SharedDeck }
 import ./latest { Subject }
@@ -27,31 +28,17 @@ pub fn serve_client(edit connection: listener.Connection, noise: Noise) {
 
   client = shared_state.change(SharedDeck, (unit, _) => unit.new_client())
   handle_connection(edit connection, client, noise) catch reason {
-    if reason is :too_long { deck.forget(:arming, client) }
-    take_back_leftovers(connection, client, was_cut_off: reason is :aborted)
+    bad_lines.take_back_leftovers(read_leftovers(connection), reason, client)
     fail reason
   }
 }
 
-// The lines that a connection leaves behind will never be run, so they count as refused. One may be
-// too long or unfinished, or may not have been read yet.
-fn take_back_leftovers(connection: listener.Connection, client: ClientId, was_cut_off: Bool) {
+// Returns what a connection that has ended leaves behind, some of which hasn't been read yet.
+fn read_leftovers(connection: listener.Connection) -> List<u8> {
   var leftovers = copy connection.buffered()
   leftovers.reserve(last_read_size)
   _ = Net.read_some(connection.socket, edit leftovers, last_read_size)
-
-  // A connection that closes cleanly only leaves whole lines if it's a web page's, which is
-  // ignored.
-  if was_cut_off and leftovers.cut_last('\n') is (whole_lines, some(_)) {
-    if whole_lines.split('\n').any(line => not protocol.is_understood(line)) {
-      deck.forget(:arming, client)
-    }
-  }
-
-  for line in leftovers.split('\n') {
-    if not protocol.is_command(protocol.first_word(line)) { return }  // It may be another protocol.
-    commands.take_back(line, client)
-  }
+  leftovers
 }
 
 fn handle_connection(edit connection: listener.Connection, client: ClientId, noise: Noise) {
@@ -73,7 +60,7 @@ fn handle_connection(edit connection: listener.Connection, client: ClientId, noi
   // Before a line gets its reply, it has been carried out or taken back.
   claim before listener.Connection.send(_, _) {
     after listener.Connection.read_line returned line {
-      commands.run returned _ or commands.take_back(line) returned _
+      commands.run returned _ or bad_lines.take_back(line) returned _
     }
   }
 
@@ -93,14 +80,11 @@ fn handle_connection(edit connection: listener.Connection, client: ClientId, noi
 
     arrival = Arrival { client, earliest: caught_up_at }
     reply = commands.run(protocol.parse(line), arrival, noise) catch e {
-      commands.take_back(line, client)
+      fate: Fate = if e is Refusal(:unknown_command) { :unknown_command } else { :refused }
+      bad_lines.take_back(line, fate, client)
       match e {
-        // It may be a mistyped DISARM. Or the client may be speaking another protocol, so its later
-        // lines mustn't run as commands.
-        Refusal(:unknown_command) => {
-          deck.forget(:arming, client)
-          return connection.send("ERR unknown_command\n")
-        }
+        // The client may be speaking another protocol, so its later lines mustn't run as commands.
+        Refusal(:unknown_command) => return connection.send("ERR unknown_command\n")
         Refusal(reason) => "ERR {reason.name}"
         error.Error(failure) => {
           Log.line("can't save a change: {failure}")
