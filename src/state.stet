@@ -1,4 +1,5 @@
-// The traps, which are saved to disk.
+// The traps, and the rules for changing them. They and their logs are saved to disk. `sent_at` and
+// `renames` change along with them, but last only until the unit stops.
 import server/saved_state
 import server/store
 import ./arrivals { Arrival, ClientId }
@@ -38,77 +39,96 @@ pub State is store.Tables
 
 pub const database = saved_state.Database<State>.new()
 
+// ## Rules
+
 pub State is saved_state.Stored {
   // This runs after every change, and nothing is saved if a rule is broken.
   fn rules(before: State, after: State, edit tx: saved_state.Tx) {
-    is_hauled = after.traps.all_changes(before.traps, (id, old_trap, new_trap) => {
-      if old_trap is some(trap) and new_trap is none {
-        (trap.status is :released and after.aboard.get(id)?.hauls == trap.log.hauls + 1)
-          or is_renamed(before, after, trap.setting(id))
-      } else {
-        true
-      }
-    })
+    kept_hauls = tx.keeps_rule(
+      "only a released trap leaves the water, to go aboard",
+      leaves_only_by_haul(before, after),
+    )
+    proved require kept_hauls
 
-    kept_is_hauled = tx.keeps_rule("only a released trap leaves the water, to go aboard", is_hauled)
-    proved require kept_is_hauled
+    kept_releases = tx.keeps_rule("a released trap stays released", stays_released(before, after))
+    proved require kept_releases
 
-    is_final = after.traps.all_changes(before.traps, (_, old_trap, new_trap) => {
-      old_trap?.status is not some(:released) or new_trap?.status is none | some(:released)
-    })
+    kept_traps = tx.keeps_rule("a trap stays the same trap", stays_the_same_trap(before, after))
+    proved require kept_traps
 
-    kept_is_final = tx.keeps_rule("a released trap stays released", is_final)
-    proved require kept_is_final
+    kept_settings = tx.keeps_rule("each setting starts afresh", starts_afresh(before, after))
+    proved require kept_settings
 
-    // So what a release was judged on is still true when it's sent.
-    is_same = after.traps.all_changes(before.traps, (_, old_trap, new_trap) => {
-      if old_trap is some(earlier) and new_trap is some(later) {
-        later.follows(earlier)
-      } else {
-        true
-      }
-    })
+    kept_logs = tx.keeps_rule("a trap that's set again keeps its log", keeps_its_log(before, after))
+    proved require kept_logs
 
-    kept_is_same = tx.keeps_rule("a trap stays the same trap", is_same)
-    proved require kept_is_same
-
-    // A setting starts from nothing, and what's held for an earlier one can't be taken for its own.
-    is_new = after.last_serial >= before.last_serial
-      and after.traps.all_changes(before.traps, (id, old_trap, new_trap) => {
-        if old_trap is none and new_trap is some(trap) {
-          (before.last_serial < trap.serial <= after.last_serial
-              and trap.status is :set
-              and trap.answers == 0)
-            or is_renamed(before, after, trap.setting(id))
-        } else {
-          true
-        }
-      })
-
-    kept_is_new = tx.keeps_rule("each setting starts afresh", is_new)
-    proved require kept_is_new
-
-    is_carried = after.traps.all_changes(before.traps, (id, old_trap, new_trap) => {
-      match (old_trap, new_trap) {
-        (none, some(trap)) => trap.log == (before.aboard.get(id) else Logbook.new())
-          or is_renamed(before, after, trap.setting(id))
-        else => true
-      }
-    })
-
-    kept_is_carried = tx.keeps_rule("a trap that's set again keeps its log", is_carried)
-    proved require kept_is_carried
-
-    is_distinct = after.traps.all_changes(before.traps, (id, old_trap, _) => {
-      old_trap is not none or not after.aboard.has(id)
-    })
-      and after.aboard.all_changes(before.aboard, (id, old_log, _) => {
-        old_log is not none or not after.traps.has(id)
-      })
-
-    kept_is_distinct = tx.keeps_rule("no two traps have the same identifier", is_distinct)
-    proved require kept_is_distinct
+    kept_ids = tx.keeps_rule("no two traps have the same identifier", has_own_id(before, after))
+    proved require kept_ids
   }
+}
+
+fn leaves_only_by_haul(before: State, after: State) -> Bool {
+  all_leaving_water(before, after, (id, trap) => {
+    trap.status is :released and after.aboard.get(id)?.hauls == trap.log.hauls + 1
+  })
+}
+
+fn stays_released(before: State, after: State) -> Bool {
+  after.traps.all_changes(before.traps, (_, old_trap, new_trap) => {
+    old_trap?.status is not some(:released) or new_trap?.status is none | some(:released)
+  })
+}
+
+// So what a release was judged on is still true when it's sent.
+fn stays_the_same_trap(before: State, after: State) -> Bool {
+  after.traps.all_changes(before.traps, (_, old_trap, new_trap) => {
+    if old_trap is some(earlier) and new_trap is some(later) {
+      later.follows(earlier)
+    } else {
+      true
+    }
+  })
+}
+
+// A setting starts from nothing, and what's held for an earlier one can't be taken for its own.
+fn starts_afresh(before: State, after: State) -> Bool {
+  after.last_serial >= before.last_serial and all_entering_water(before, after, (_, trap) => {
+    before.last_serial < trap.serial <= after.last_serial
+      and trap.status is :set
+      and trap.answers == 0
+  })
+}
+
+fn keeps_its_log(before: State, after: State) -> Bool {
+  all_entering_water(before, after, (id, trap) => {
+    trap.log == (before.aboard.get(id) else Logbook.new())
+  })
+}
+
+// No identifier that one table gains is in the other.
+fn has_own_id(before: State, after: State) -> Bool {
+  after.traps.all_changes(before.traps, (id, old_trap, _) => {
+    old_trap is not none or not after.aboard.has(id)
+  })
+    and after.aboard.all_changes(before.aboard, (id, old_log, _) => {
+      old_log is not none or not after.traps.has(id)
+    })
+}
+
+// These say whether `rule` holds of each trap that a change takes out of the water, or puts in. A
+// RENAME removes one row and adds another, but its trap does neither.
+inline fn all_leaving_water(before: State, after: State, rule: fn(TrapId, Trap) -> Bool) -> Bool {
+  after.traps.all_changes(before.traps, (id, old_trap, new_trap) => match (old_trap, new_trap) {
+    (some(trap), none) => rule(id, trap) or is_renamed(before, after, trap.setting(id))
+    else => true
+  })
+}
+
+inline fn all_entering_water(before: State, after: State, rule: fn(TrapId, Trap) -> Bool) -> Bool {
+  after.traps.all_changes(before.traps, (id, old_trap, new_trap) => match (old_trap, new_trap) {
+    (none, some(trap)) => rule(id, trap) or is_renamed(before, after, trap.setting(id))
+    else => true
+  })
 }
 
 // Whether this setting's trap is in the water in both, and differs only as a RENAME makes it.
