@@ -41,11 +41,11 @@ fn may_be_mistyped_disarm(line: [u8], fate: Fate) -> Bool {
 
 // `leftovers` is what a connection had sent and the unit hadn't run, when that ended.
 pub fn take_back_leftovers(leftovers: [u8], reason: listener.EndReason, client: ClientId) {
-  lines = leftovers.split('\n').list()
-  for index, line in lines {
+  whole_lines = leftovers.count(byte => byte == '\n')
+  for index, line in leftovers.split('\n') {
     fate: Fate = match reason {
       :too_long if index == 0 => :too_long
-      :aborted if index < lines.size - 1 => :stranded  // The last has no line end.
+      :aborted if index < whole_lines => :stranded
       else => :dropped
     }
 

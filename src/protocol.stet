@@ -6,6 +6,24 @@ import ./trap { TrapId }
 
 pub const max_line_size = 256  // Not counting its end.
 
+table Command | word: Str {
+  boat        | "BOAT"
+  current     | "CURRENT"
+  set         | "SET"
+  ping        | "PING"
+  trap        | "TRAP"
+  traps       | "TRAPS"
+  buoy        | "BUOY"
+  arm         | "ARM"
+  disarm      | "DISARM"
+  release     | "RELEASE"
+  haul        | "HAUL"
+  aboard      | "ABOARD"
+  log         | "LOG"
+  retire      | "RETIRE"
+  rename      | "RENAME"
+}
+
 pub type Request =
   | boat(Boat)
   | current(Velocity)
@@ -46,40 +64,44 @@ pub fn parse(line: [u8]) -> Request {
     succeeds and result is :disarm
   }
 
-  text = line.utf8() else fail Refusal.unknown_command
-  words = text.words().list()
-  [command, ..] = words[..] else fail Refusal.unknown_command
-  arguments = words[1..]
+  (command, words) = read_command(line) else fail Refusal.unknown_command
+  arguments = words.list()
   match command {
-    "BOAT" => parse_boat(arguments)
-    "CURRENT" => parse_current(arguments)
-    "SET" => parse_set(arguments)
-    "PING" => :ping(parse_one_id(arguments))
-    "TRAP" => :trap(parse_one_id(arguments))
-    "TRAPS" => :traps(parse_optional_id(arguments))
-    "BUOY" => :buoy(parse_one_id(arguments))
-    "ARM" => :arm(parse_one_id(arguments))
-    "DISARM" => if arguments.is_empty() { :disarm } else { fail Refusal.bad_arguments }
-    "RELEASE" => :release(parse_one_id(arguments))
-    "HAUL" => :haul(parse_one_id(arguments))
-    "ABOARD" => :aboard(parse_optional_id(arguments))
-    "LOG" => :log(parse_one_id(arguments))
-    "RETIRE" => :retire(parse_one_id(arguments))
-    "RENAME" => parse_rename(arguments)
-    else => fail Refusal.unknown_command
+    :boat => parse_boat(arguments)
+    :current => parse_current(arguments)
+    :set => parse_set(arguments)
+    :ping => :ping(parse_one_id(arguments))
+    :trap => :trap(parse_one_id(arguments))
+    :traps => :traps(parse_optional_id(arguments))
+    :buoy => :buoy(parse_one_id(arguments))
+    :arm => :arm(parse_one_id(arguments))
+    :disarm => if arguments.is_empty() { :disarm } else { fail Refusal.bad_arguments }
+    :release => :release(parse_one_id(arguments))
+    :haul => :haul(parse_one_id(arguments))
+    :aboard => :aboard(parse_optional_id(arguments))
+    :log => :log(parse_one_id(arguments))
+    :retire => :retire(parse_one_id(arguments))
+    :rename => parse_rename(arguments)
   }
 }
 
 // Whether a line, without its line feed, would get past `line_too_long` and `unknown_command`.
 pub fn is_understood(line: [u8]) -> Bool {
-  (line.strip_suffix("\r") else line).size <= max_line_size and is_command(line)
+  (line.strip_suffix("\r") else line).size <= max_line_size and read_command(line) is not none
 }
 
-// Whether `parse` takes this for a command, with good arguments or not.
-pub fn is_command(line: [u8]) -> Bool {
-  _ = parse(line) catch refusal { return refusal is not :unknown_command }
-  true
+// Returns a line's command, and the words after that.
+fn read_command(line: [u8]) -> (Command, WordParts)? {
+  var words = (try line.utf8()).words()
+  command = try find_command(try words.next())
+  (command, words)
 }
+
+fn find_command(word: [u8]) -> Command? {
+  Command.all.first_where(command => command.word.bytes == word)
+}
+
+pub fn is_command(word: [u8]) -> Bool { find_command(word) is not none }
 
 // Returns a line's first word, however malformed the rest is. That's empty if the line is blank.
 pub fn first_word(line: [u8]) -> [u8] {

@@ -143,16 +143,22 @@ fn is_renamed(before: State, after: State, setting: Setting) -> Bool {
 // Other modules can only look a trap up as it's known, so none can call it set while its release is
 // in doubt.
 
-fn as_known(id: TrapId, take saved: Trap) -> Trap {
-  if deck.is_in_doubt(saved.setting(id)) { saved.in_doubt() } else { saved }
+fn show_doubt(id: TrapId, edit trap: Trap) {
+  if deck.is_in_doubt(trap.setting(id)) { trap = trap.in_doubt() }
 }
 
 // Returns a trap that's in the water.
-pub fn State.trap(self, id: TrapId) -> Trap { as_known(id, @saved_trap(id)) }
+pub fn State.trap(self, id: TrapId) -> Trap {
+  var trap = @saved_trap(id)
+  show_doubt(id, edit trap)
+  trap
+}
 
 pub fn State.traps_after(self, after: TrapId?) -> List<(TrapId, Trap)> {
-  page = @traps.all().after(after).limit(traps_per_page)
-  page.map(row => (row.key(), as_known(row.key(), row.value())))
+  var page = @traps.all().after(after).limit(traps_per_page).to_list()
+  for edit row in page { show_doubt(row.0, edit row.1) }
+
+  page
 }
 
 pub fn State.aboard_after(self, after: TrapId?) -> List<(TrapId, Logbook)> {

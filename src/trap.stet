@@ -163,8 +163,8 @@ pub fn Trap.log_entry(self, hauled_at: Moment) -> Entry {
 }
 
 // What's known of it once a release is on its way.
-pub fn Trap.in_doubt(self) -> Trap {
-  claim result.status is not :set and (result.status is :released) == (@status is :released)
+pub fn Trap.in_doubt(take self) -> Trap {
+  claim result.status is not :set and (result.status is :released) == (old @status is :released)
 
   Trap { ..self, status: if @status is :set { :unconfirmed } else { @status } }
 }
