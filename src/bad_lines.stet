@@ -41,6 +41,8 @@ fn may_be_mistyped_disarm(line: [u8], fate: Fate) -> Bool {
 
 // `leftovers` is what a connection had sent and the unit hadn't run, when that ended.
 pub fn take_back_leftovers(leftovers: [u8], reason: listener.EndReason, client: ClientId) {
+  claim if reason is :too_long { Deck.forget(subject: Subject.arming) called }
+
   whole_lines = leftovers.count(byte => byte == '\n')
   for index, line in leftovers.split('\n') {
     fate: Fate = match reason {

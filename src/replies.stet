@@ -29,7 +29,7 @@ pub fn buoy_fields(id: TrapId, surfacing: Surfacing) -> Text {
 }
 
 // A reply that has a count, and then a line for each item.
-pub inline fn list<T>(items: [T], line: fn(T) -> Text) -> Text {
+pub fn list<T>(items: [T], line: fn(T) -> Text) -> Text {
   claim result.starts_with("OK ")
 
   var reply = "OK {items.size}"
